@@ -1,0 +1,3 @@
+# Before Pulling the Pump
+
+A TCP dialogue that chooses a well repairer's next measurement.

@@ -1,0 +1,26 @@
+// What the server sends: a headline, any details indented under it, and then an empty line.
+
+pub data Reply { headline: Text, details: List<Text> = [] }
+
+pub fn Reply.text(self) -> Text {
+  var text = "{@headline}\n"
+  for detail in @details { text.add("  {detail}\n") }
+
+  text + "\n"
+}
+
+expect Reply { headline: "OK", details: ["a", "b"] }.text() == "OK\n  a\n  b\n\n"
+
+// A request that was turned down, and so changed nothing.
+pub data Refusal { reason: Reason, advice: Text }
+
+pub type Reason =
+  | unknown  // The line isn't a command.
+  | table    // The table of faults has a mistake.
+  | long     // The line is too long.
+  | full     // The server has no room.
+  | down     // The change couldn't be saved.
+
+pub fn Refusal.new(reason: Reason, advice: Str) -> Refusal { Refusal { reason, advice } }
+
+pub fn Refusal.reply(self) -> Reply { Reply { headline: "ERR {@reason.name} {@advice}" } }

@@ -1,0 +1,76 @@
+// Handles one connection. A change gets its reply only once it's on disk.
+import codec
+import error
+import net
+import tasks
+import server/listener
+import server/rules
+import ./reply { Refusal, Reply }
+import ./state { database }
+
+const max_line_size = 4_096
+const max_table_size = 128 << 10
+
+pub const options: listener.Options = listener.Options {
+  idle_timeout: 1h,  // A test takes a while, and a call can be resumed after a longer silence.
+  request_read_timeout: 2m,
+  shutdown_timeout: 4s,
+  files_per_connection: 0,
+  memory_per_connection: 1 << 20,
+  limits: tasks.Limits { cpu: :per_slice(10s), memory: 16 << 20 },
+}
+
+pub fn handle_connection(edit connection: listener.Connection) {
+  loop {
+    connection.mark_idle()  // A shutdown doesn't wait for a connection that is between requests.
+    line = connection.read_line(max_line_size)
+    if line != "TABLE" {
+      return connection.send(Refusal(:unknown, "That isn't a command.").reply().text())
+    }
+
+    reply = open_call(read_table(edit connection)) catch e {
+      match e {
+        listener.EndReason(reason) => fail reason
+        Refusal(refusal) => refusal.reply()
+        error.Error(failure) => {
+          Log.line("can't save a change: {failure}")
+          refusal = Refusal(:down, "That may not have been saved. Connect again.")
+          return connection.send(refusal.reply().text())
+        }
+      }
+    }
+
+    connection.send(reply.text())
+  }
+}
+
+// Reads the lines between TABLE and END.
+fn read_table(edit connection: listener.Connection) -> Text {
+  var bytes = List<u8>()
+  loop {
+    line = connection.read_line(max_line_size)
+    if line.trim().equals_no_case_ascii("END") { break }
+    if bytes.size + line.size >= max_table_size { fail listener.EndReason.too_long }
+    bytes.extend(line)
+    bytes.push('\n')
+  }
+
+  bytes.into_text() else fail Refusal(:table, "The table isn't UTF-8 text.")
+}
+
+fn open_call(table_text: Str) -> Reply {
+  code = codec.hex(Random.bytes(16))
+  database.change(rules.no_caller(), (state, _) => state.open_call(code, table_text))
+  Reply { headline: "CALL {code}" }
+}
+
+pub fn send_goodbye(socket: net.Conn, reason: listener.EndReason) {
+  refusal = match reason {
+    :full => Refusal(:full, "The server is busy. Try again later.")
+    :too_long =>
+      Refusal(:long, "A line may have {max_line_size} bytes, and a table {max_table_size}.")
+    :draining | :idle | :stopped(_) | :closed | :aborted => return
+  }
+
+  _ = Net.write(socket, refusal.reply().text())
+}
