@@ -1,5 +1,6 @@
 // These tests run the real main on a simulated network, disk and clock.
 import server/scenarios { write_bytes }
+import ./samples
 
 with scenarios
 
@@ -15,7 +16,7 @@ fn send(connection: Str, line: Str) -> Text {
 
 // Returns the call's code.
 fn open_call(connection: Str) -> Text {
-  reply = send(connection, "TABLE\nEND")
+  reply = send(connection, "TABLE\n{samples.small}\nEND")
   reply.lines()[0].strip_prefix("CALL ") else panic("no call was opened: {reply}")
 }
 
@@ -38,5 +39,12 @@ test "a line or a table that's too long is refused" {
   with_server(() => {
     expect send("ann", "x".repeat(5_000)).starts_with("ERR long")
     expect send("bo", "TABLE\n" + ("#".repeat(1_023) + "\n").repeat(129)).starts_with("ERR long")
+  })
+}
+
+test "a table with a mistake opens no call, and can be sent again" {
+  with_server(() => {
+    expect send("ann", "TABLE\nfix it\nEND") == "ERR table Line 1: Expected symptom, test or fault."
+    _ = open_call("ann")
   })
 }

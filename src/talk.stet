@@ -7,6 +7,7 @@ import server/listener
 import server/rules
 import ./reply { Refusal, Reply }
 import ./state { database }
+import ./table_reader
 
 const max_line_size = 4_096
 const max_table_size = 128 << 10
@@ -59,9 +60,13 @@ fn read_table(edit connection: listener.Connection) -> Text {
 }
 
 fn open_call(table_text: Str) -> Reply {
+  known = table_reader.read(table_text)
   code = codec.hex(Random.bytes(16))
   database.change(rules.no_caller(), (state, _) => state.open_call(code, table_text))
-  Reply { headline: "CALL {code}" }
+  Reply {
+    headline: "CALL {code}",
+    details: known.symptoms.map(symptom => "SYMPTOM {symptom.name}: {symptom.description}"),
+  }
 }
 
 pub fn send_goodbye(socket: net.Conn, reason: listener.EndReason) {

@@ -1,0 +1,62 @@
+// A repairer's table of faults, symptoms and tests. table_reader.stet builds it from his text.
+
+pub const max_minutes = 100_000
+
+pub type Percent = Int where 0 <= it <= 100
+pub type Minutes = Int where 0 <= it <= max_minutes
+pub type TestMinutes = Int where 1 <= it <= max_minutes
+pub type Weight = Int where 1 <= it <= 1_000_000
+
+// How often each outcome occurs. They add up to 100, and one that's left out never occurs.
+pub type Chances = Map<Text, Percent>
+
+// What has to be true of the pump while a test is done.
+pub type Condition =
+  | anytime   // It's safe, and means the same, with the power on or off.
+  | live      // The power is on.
+  | isolated  // The power is off.
+  | lifted    // The power is off and the pump is out of the well.
+
+pub type Place = surface | down
+
+// A measurement has this outcome from this value up to the next band.
+pub data Band { outcome: Text, from: F64 }
+
+pub data Test {
+  name: Text,
+  minutes: TestMinutes,
+  condition: Condition,
+  tools: List<Text>,
+  instruction: Text,
+  outcomes: List<Text>,
+  bands: List<Band>,  // In rising order. It's empty if the test doesn't give a number.
+}
+
+pub data Symptom { name: Text, description: Text }
+
+pub data Fault {
+  name: Text,
+  weight: Weight,  // How common it is, beside the other faults.
+  place: Place,
+  description: Text,
+  effects: Map<Text, Chances>,  // For each symptom or test that it affects.
+  fix: Text,
+  check_test: Test,
+  good_outcome: Text,  // What check_test gives once the fault is repaired.
+}
+
+pub data FaultTable {
+  symptoms: List<Symptom> = [],
+  tests: List<Test> = [],
+  faults: List<Fault> = [],
+
+  // For every symptom and test, its chances under a fault that doesn't affect it. A symptom's
+  // outcomes are "yes" and "no".
+  usual: Map<Text, Chances> = Map(),
+}
+
+pub fn FaultTable.find_test(self, name: Str) -> read Test? {
+  @tests.first_where(it => it.name == name)
+}
+
+pub fn FaultTable.has_symptom(self, name: Str) -> Bool { @symptoms.any(it => it.name == name) }
