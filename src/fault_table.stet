@@ -10,6 +10,8 @@ pub type Weight = Int where 1 <= it <= 1_000_000
 // How often each outcome occurs. They add up to 100, and one that's left out never occurs.
 pub type Chances = Map<Text, Percent>
 
+pub fn percent_of(chances: Chances, outcome: Str) -> Percent { chances.get(outcome) else 0 }
+
 // What has to be true of the pump while a test is done.
 pub type Condition =
   | anytime   // It's safe, and means the same, with the power on or off.
@@ -60,3 +62,8 @@ pub fn FaultTable.find_test(self, name: Str) -> read Test? {
 }
 
 pub fn FaultTable.has_symptom(self, name: Str) -> Bool { @symptoms.any(it => it.name == name) }
+
+// How a symptom or a test comes out under a fault.
+pub fn FaultTable.chances(self, fault: Fault, name: Str) -> read Chances {
+  if fault.effects.get(name) is some(chances) { chances } else { @usual[name] }
+}

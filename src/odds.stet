@@ -1,0 +1,108 @@
+// Weighs the faults against the evidence by Bayes' rule, and says how much a test would tell. It
+// assumes that there's one fault, and that the readings are independent once that's known.
+//
+// The listed faults have a rival, which stands for every fault that the table leaves out. Without
+// it, the last fault standing would look certain however badly it fitted, and nothing would be
+// worth measuring to confirm it.
+import ./fault_table { percent_of, Fault, FaultTable }
+
+const unlisted_prior = 0.05
+
+// An unlisted fault upsets this share of the readings, which then have any outcome.
+const unlisted_upset = 0.2
+
+pub data Reading { outcome: Text, measured: Text? = none }
+
+// All that the odds depend on.
+pub data Evidence {
+  readings: Map<Text, Reading> = Map(),  // By the name of the symptom or test.
+}
+
+pub data Suspect { fault: Fault, share: F64 }
+
+// The shares add up to 1.
+pub data Odds {
+  suspects: List<Suspect>,  // The faults that aren't ruled out, likeliest first.
+  unlisted: F64,
+}
+
+// Expected information, in millionths of a bit.
+pub type Gain = Int where 0 <= it <= 10_000_000
+
+pub fn rules_out(known: FaultTable, fault: Fault, name: Str, reading: Reading) -> Bool {
+  percent_of(known.chances(fault, name), reading.outcome) == 0
+}
+
+fn fits(known: FaultTable, evidence: Evidence, fault: Fault) -> Bool {
+  not evidence.readings.any((name, reading) => rules_out(known, fault, name, reading))
+}
+
+pub fn weigh(known: FaultTable, evidence: Evidence) -> Odds {
+  faults = known.faults.filter(fault => fits(known, evidence, fault))
+
+  // These are logarithms, since a product of hundreds of small chances would round to zero.
+  scores = faults.map(fault => score(known, evidence, fault))
+  unlisted = unlisted_score(known, evidence)
+  var top = unlisted
+  for each in scores { top = max(top, each) }
+
+  total = scores.sum(each => (each - top).exp()) + (unlisted - top).exp()
+  suspects = List.filled_by(faults.size, i => Suspect {
+    fault: faults[i],
+    share: (scores[i] - top).exp() / total,
+  })
+
+  Odds { suspects: suspects.sorted_by(it => -it.share), unlisted: (unlisted - top).exp() / total }
+}
+
+fn score(known: FaultTable, evidence: Evidence, fault: Fault) -> F64 {
+  total_weight: Int = known.faults.sum(it => it.weight)
+  var total = ((1.0 - unlisted_prior) * F64(fault.weight) / F64(total_weight)).ln()
+  for name, reading in evidence.readings {
+    total += chance(known, fault, name, reading.outcome).ln()
+  }
+
+  total
+}
+
+fn unlisted_score(known: FaultTable, evidence: Evidence) -> F64 {
+  var total = unlisted_prior.ln()
+  for name, reading in evidence.readings {
+    total += unlisted_chance(known, name, reading.outcome).ln()
+  }
+
+  total
+}
+
+fn chance(known: FaultTable, fault: Fault, name: Str, outcome: Str) -> F64 {
+  F64(percent_of(known.chances(fault, name), outcome)) / 100.0
+}
+
+fn unlisted_chance(known: FaultTable, name: Str, outcome: Str) -> F64 {
+  usual = known.usual[name]
+  (1.0 - unlisted_upset) * F64(usual[outcome]) / 100.0 + unlisted_upset / F64(usual.size)
+}
+
+// How much a test is expected to reduce the doubt about the fault. That's the doubt about its
+// outcome, less the doubt that would be left if the fault were known.
+pub fn Odds.gain(self, known: FaultTable, test_name: Str) -> Gain {
+  var bits = 0.0
+  for outcome, _ in known.usual[test_name] {
+    if_unlisted = unlisted_chance(known, test_name, outcome)
+    var overall = @unlisted * if_unlisted
+    bits -= @unlisted * entropy_term(if_unlisted)
+    for suspect in @suspects {
+      if_suspect = chance(known, suspect.fault, test_name, outcome)
+      overall += suspect.share * if_suspect
+      bits -= suspect.share * entropy_term(if_suspect)
+    }
+
+    bits += entropy_term(overall)
+  }
+
+  (bits * 1e6).round().to_int(0, 10_000_000) else panic("a gain is from 0 to log2(outcomes) bits")
+}
+
+fn entropy_term(p: F64) -> F64 {
+  if p > 0.0 { -p * p.log2() } else { 0.0 }
+}
