@@ -67,3 +67,12 @@ pub fn FaultTable.has_symptom(self, name: Str) -> Bool { @symptoms.any(it => it.
 pub fn FaultTable.chances(self, fault: Fault, name: Str) -> read Chances {
   if fault.effects.get(name) is some(chances) { chances } else { @usual[name] }
 }
+
+// Every tool that some test needs.
+pub fn FaultTable.tools(self) -> List<Text> { Set.of(@tests.flat_map(it => it.tools)).keys() }
+
+// The values that a reading may have, in words.
+pub fn Test.choices(self) -> Text {
+  if @bands.is_empty() { return "one of {@outcomes.join(", ")}" }
+  "a number, or one of {@bands.map(band => "{band.outcome} (from {band.from})").join(", ")}"
+}

@@ -30,7 +30,7 @@ test "each table opens a call with a code of its own" {
 test "a stranger's first line closes the connection, and the lines after it aren't run" {
   with_server(() => {
     reply = write_bytes("stranger", "HELLO\nTABLE\nEND\n", 1s)
-    expect reply.bytes() == "ERR unknown That isn't a command.\n\n"
+    expect reply.bytes() == "ERR unknown That isn't a command. HELP lists them.\n\n"
     expect reply.is_closed()
   })
 }
@@ -46,5 +46,27 @@ test "a table with a mistake opens no call, and can be sent again" {
   with_server(() => {
     expect send("ann", "TABLE\nfix it\nEND") == "ERR table Line 1: Expected symptom, test or fault."
     _ = open_call("ann")
+  })
+}
+
+test "symptoms and readings shift the odds, and a slip leaves the call open" {
+  with_server(() => {
+    expect send("ann", "ODDS") == "ERR order Open a call first."
+    _ = open_call("ann")
+    expect send("ann", "TOOLS meter meger") == "OK\n  UNUSED meger: No test needs it."
+    expect send("ann", "symptom hums") == "OK"
+    expect send("ann", "RAED volts 240").starts_with("ERR unknown")
+    expect send("ann", "READ amps 9") == "ERR missing The table has no test amps."
+    expect send("ann", "READ volts lots")
+      == "ERR value volts takes a number, or one of dead (from 0), normal (from 207)."
+    _ = send("ann", "READ volts 240")
+    expect send("ann", "ODDS") == """
+      ODDS
+        FAULT capacitor 88% surface: Bad capacitor
+        FAULT motor 6% down: Burnt motor
+        FAULT splice 3% down: Wet splice
+        UNLISTED 3%: A fault that isn't in the table
+      """
+    expect send("ann", "QUIT") == "BYE"
   })
 }

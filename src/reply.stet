@@ -16,6 +16,10 @@ pub data Refusal { reason: Reason, advice: Text }
 
 pub type Reason =
   | unknown  // The line isn't a command.
+  | usage    // The command has the wrong arguments.
+  | value    // A number or a reading isn't one that's allowed.
+  | missing  // There's nothing of that name.
+  | order    // Something else has to come first.
   | table    // The table of faults has a mistake.
   | long     // The line is too long.
   | full     // The server has no room.

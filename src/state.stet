@@ -1,10 +1,17 @@
 // What's saved: each open call, under its code.
 import server/saved_state
 import server/store
+import ./call { Call }
 
+// A call's table is large and never changes, so it's kept apart.
 data SavedTable { text: Text }
 
-pub type State { tables: store.Table<Text, SavedTable> = store.Table() }
+data SavedCall { call: Call }
+
+pub type State {
+  tables: store.Table<Text, SavedTable> = store.Table(),
+  calls: store.Table<Text, SavedCall> = store.Table(),
+}
 
 pub State is store.Tables
 
@@ -16,4 +23,7 @@ pub State is saved_state.Stored {
 
 pub fn State.open_call(edit self, code: Str, table_text: Str) {
   @tables.insert(code, SavedTable { text: table_text })
+  @calls.insert(code, SavedCall { call: Call() })
 }
+
+pub fn State.save_call(edit self, code: Str, call: Call) { @calls.put(code, SavedCall { call }) }

@@ -5,9 +5,13 @@ import net
 import tasks
 import server/listener
 import server/rules
+import ./call { Call }
+import ./dialogue { Dialogue }
+import ./protocol
 import ./reply { Refusal, Reply }
 import ./state { database }
 import ./table_reader
+import ./wording
 
 const max_line_size = 4_096
 const max_table_size = 128 << 10
@@ -21,18 +25,40 @@ pub const options: listener.Options = listener.Options {
   limits: tasks.Limits { cpu: :per_slice(10s), memory: 16 << 20 },
 }
 
+// The call that a connection has open.
+type Session { code: Text, dialogue: Dialogue }
+
 pub fn handle_connection(edit connection: listener.Connection) {
+  var session: Session? = none
   loop {
     connection.mark_idle()  // A shutdown doesn't wait for a connection that is between requests.
     line = connection.read_line(max_line_size)
-    if line != "TABLE" {
-      return connection.send(Refusal(:unknown, "That isn't a command.").reply().text())
-    }
-
-    reply = open_call(read_table(edit connection)) catch e {
+    reply = {
+      match protocol.parse(line) {
+        :nothing => continue
+        :quit => return connection.send(Reply { headline: "BYE" }.text())
+        :help => wording.help()
+        :open_call => {
+          session = none  // If the table is refused, later commands mustn't reach the last call.
+          open_call(edit session, read_table(edit connection))
+        }
+        :command(command) => {
+          edit open = session else fail Refusal(:order, "Open a call first.")
+          open.run(command)
+        }
+      }
+    } catch e {
       match e {
         listener.EndReason(reason) => fail reason
-        Refusal(refusal) => refusal.reply()
+        Refusal(refusal) => {
+          // Without a call, the client may be speaking another protocol, so its later lines mustn't
+          // run as commands. With one, it's a slip of the repairer's thumb.
+          if refusal.reason is :unknown and session is none {
+            return connection.send(refusal.reply().text())
+          }
+
+          refusal.reply()
+        }
         error.Error(failure) => {
           Log.line("can't save a change: {failure}")
           refusal = Refusal(:down, "That may not have been saved. Connect again.")
@@ -59,14 +85,23 @@ fn read_table(edit connection: listener.Connection) -> Text {
   bytes.into_text() else fail Refusal(:table, "The table isn't UTF-8 text.")
 }
 
-fn open_call(table_text: Str) -> Reply {
+fn open_call(edit session: Session?, table_text: Str) -> Reply {
   known = table_reader.read(table_text)
   code = codec.hex(Random.bytes(16))
   database.change(rules.no_caller(), (state, _) => state.open_call(code, table_text))
-  Reply {
-    headline: "CALL {code}",
-    details: known.symptoms.map(symptom => "SYMPTOM {symptom.name}: {symptom.description}"),
+  reply = wording.call_opened(code, known)
+  session = Session { code, dialogue: Dialogue(known, Call()) }
+  reply
+}
+
+fn Session.run(edit self, command: protocol.Command) -> Reply {
+  before = @dialogue.call
+  reply = @dialogue.respond(command)
+  if @dialogue.call != before {
+    database.change(rules.no_caller(), (state, _) => state.save_call(@code, @dialogue.call))
   }
+
+  reply
 }
 
 pub fn send_goodbye(socket: net.Conn, reason: listener.EndReason) {

@@ -1,0 +1,56 @@
+// What the repairer has said about one call. All of it is saved.
+import server/store
+import ./fault_table { FaultTable, Minutes, Test }
+import ./odds { Evidence, Reading }
+import ./reply { Refusal }
+
+pub type Call {
+  pub tools: Set<Text>? = none,       // This is none until he has said what's on the truck.
+  pub minutes_left: Minutes? = none,  // This is none if there's no limit.
+  pub readonly evidence: Evidence = Evidence {},
+  pub readonly skipped: Set<Text> = Set(),
+}
+
+pub Call is store.Row
+
+pub fn Call.new() -> Call { Call {} }
+
+// With none, he doesn't know whether the symptom is there, and that's no evidence.
+pub fn Call.note_symptom(edit self, known: FaultTable, name: Str, is_present: Bool?) {
+  if not known.has_symptom(name) { fail Refusal(:missing, "The table has no symptom {name}.") }
+  if is_present is some(answer) {
+    @evidence.readings[name] = Reading { outcome: if answer { "yes" } else { "no" } }
+  } else {
+    @evidence.readings.swap_remove(name)
+  }
+}
+
+// A second reading of a test corrects the first, so it takes no more time and isn't counted twice.
+pub fn Call.record(edit self, tested: Test, value: Str) {
+  reading = interpret(tested, value)
+  if not @evidence.readings.has(tested.name) { @spend(tested.minutes) }
+  @evidence.readings[tested.name] = reading
+  @skipped.swap_remove(tested.name)
+}
+
+// This also withdraws any reading of the test.
+pub fn Call.skip(edit self, tested: Test) {
+  @evidence.readings.swap_remove(tested.name)
+  @skipped.add(tested.name)
+}
+
+// Work that he does unasked may take longer than he had left.
+fn Call.spend(edit self, minutes: Minutes) {
+  if @minutes_left is some(left) { @minutes_left = max(left - minutes, 0) }
+}
+
+// The value is an outcome's name, or a measurement that falls in an outcome's band.
+fn interpret(tested: Test, value: Str) -> Reading {
+  if tested.outcomes.has(value) { return Reading { outcome: value } }
+  if value.to_float() is some(number)
+      and tested.bands.last_where(it => it.from <= number) is some(band) {
+    return Reading { outcome: band.outcome, measured: value }
+  }
+
+  fail Refusal(:value, "{tested.name} takes {tested.choices()}.")
+}

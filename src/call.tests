@@ -1,0 +1,39 @@
+import ./samples
+import ./table_reader
+
+fn sample_test(name: Str) -> Test {
+  table_reader.read(samples.small).find_test(name) else panic("the sample has no such test")
+}
+
+test "a measurement gets the outcome of its band, which includes its lower edge" {
+  volts = sample_test("volts")
+  for (value, outcome) in [("0", "dead"), ("206.9", "dead"), ("207", "normal"), ("480", "normal")] {
+    expect interpret(volts, value) == Reading { outcome, measured: value }
+  }
+
+  expect interpret(volts, "dead") == Reading { outcome: "dead" }
+  expect interpret(volts, each("-1", "nan", "inf", "1e999", "240v")) fails Refusal {
+    reason: :value,
+    ..,
+  }
+
+  expect interpret(sample_test("capacitor"), "5") fails Refusal { reason: :value, .. }
+}
+
+test "a corrected reading replaces the first, and takes no more time" {
+  var call = Call { minutes_left: 12 }
+  call.record(sample_test("volts"), "24")
+  call.record(sample_test("volts"), "240")
+  expect call.evidence.readings.values() == [Reading { outcome: "normal", measured: "240" }]
+  expect call.minutes_left == 7
+
+  call.record(sample_test("capacitor"), "good")
+  expect call.minutes_left == 0
+}
+
+test "a skipped test leaves no evidence, even if it had been read" {
+  var call = Call()
+  if each(false, true) { call.record(sample_test("volts"), "dead") }
+  call.skip(sample_test("volts"))
+  expect call.evidence == Evidence {}
+}

@@ -1,0 +1,77 @@
+// Parses a line into a request. README.md describes the commands.
+import ./fault_table { Minutes }
+import ./reply { Refusal }
+
+pub type Request = nothing | open_call | help | quit | command(Command)
+
+// These need an open call.
+pub type Command =
+  | symptom(name: Text, is_present: Bool?)
+  | tools(List<Text>)
+  | time(Minutes?)
+  | reading(test_name: Text, value: Text)
+  | skip(test_name: Text)
+  | odds
+
+// Each command's form, and what it does.
+pub const commands: List<(Text, Text)> = [
+  ("TABLE", "Open a call. Send the table's lines next, and then END."),
+  ("SYMPTOM name YES|NO|UNKNOWN", "Say whether the well has a symptom."),
+  ("TOOLS [name...]", "Say what's on the truck."),
+  ("TIME minutes|ANY", "Say how long is left for tests."),
+  ("READ test value", "Give or correct a reading."),
+  ("SKIP test", "Pass over a test, or withdraw its reading."),
+  ("ODDS", "List the faults that still fit."),
+  ("HELP", "List the commands."),
+  ("QUIT", "Hang up."),
+]
+
+pub fn parse(line: [u8]) -> Request {
+  text = (line.utf8() else fail not_a_command()).lower_ascii()
+
+  // Replies quote the words of a request, so they mustn't hold a terminal's control codes.
+  if text.chars.any(c => c != '\t' and c.is_unsafe_to_print()) { fail not_a_command() }
+  match text.words().list() {
+    [] => :nothing
+    ["table"] => :open_call
+    ["help"] => :help
+    ["quit"] => :quit
+    words => :command(parse_command(words))
+  }
+}
+
+fn parse_command(words: [Str]) -> Command {
+  match words {
+    ["symptom", name] | ["symptom", name, "yes"] => :symptom(name, true)
+    ["symptom", name, "no"] => :symptom(name, false)
+    ["symptom", name, "unknown"] => :symptom(name, none)
+    ["tools", ..] => :tools(words[1..].map(word => copy word))
+    ["time", "any"] => :time(none)
+    ["time", minutes] => :time(parse_minutes(minutes))
+    ["read", name, value] => :reading(name, value)
+    ["skip", name] => :skip(name)
+    ["odds"] => :odds
+    else => fail misuse(words[0])
+  }
+}
+
+fn parse_minutes(word: Str) -> Minutes {
+  if word.parse_digits(10) is some(number) and Minutes.of(number) is some(minutes) {
+    return minutes
+  }
+
+  fail Refusal(:value, "Minutes are a whole number from 0 to {fault_table.max_minutes}.")
+}
+
+fn misuse(word: Str) -> Refusal {
+  (form, _) = commands.first_where(it => it.0.cut(' ').0.equals_no_case_ascii(word))
+    else return not_a_command()
+  Refusal(:usage, "Expected {form}.")
+}
+
+fn not_a_command() -> Refusal { Refusal(:unknown, "That isn't a command. HELP lists them.") }
+
+expect parse(" Read  Volts 240") == :command(:reading("volts", "240"))
+expect parse("read volts") fails Refusal { advice: "Expected READ test value.", .. }
+expect parse(each("time -1", "time 100001", "time 1.5")) fails Refusal { reason: :value, .. }
+expect parse(each("hello", "skip \u{1b}[2J")) fails Refusal { reason: :unknown, .. }

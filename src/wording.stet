@@ -1,0 +1,49 @@
+// Puts the server's answers into words.
+import ./fault_table { FaultTable }
+import ./odds { Odds, Suspect }
+import ./protocol
+import ./reply { Reply }
+
+pub fn help() -> Reply {
+  Reply {
+    headline: "OK",
+    details: protocol.commands.map(((form, purpose)) => "{form.pad_end(29)}{purpose}"),
+  }
+}
+
+pub fn call_opened(code: Str, known: FaultTable) -> Reply {
+  symptoms = known.symptoms.map(symptom => "SYMPTOM {symptom.name}: {symptom.description}")
+  Reply { headline: "CALL {code}", details: symptoms + ["TOOLS {known.tools().join(" ")}".trim()] }
+}
+
+// A misspelled tool would silently rule tests out, so this points out the names that no test uses.
+pub fn tools_noted(known: FaultTable, names: [Text]) -> Reply {
+  used = known.tools()
+  Reply {
+    headline: "OK",
+    details: names
+      .filter(name => not used.has(name))
+      .map(name => "UNUSED {name}: No test needs it."),
+  }
+}
+
+pub fn odds_list(weighed: Odds) -> Reply {
+  listed = weighed.suspects.map(suspect => "FAULT {describe(suspect)}")
+  Reply { headline: "ODDS", details: listed + [unlisted_line(weighed)] }
+}
+
+fn describe(suspect: Suspect) -> Text {
+  fault = suspect.fault
+  "{fault.name} {percent(suspect.share)} {fault.place.name}: {fault.description}"
+}
+
+fn unlisted_line(weighed: Odds) -> Text {
+  "UNLISTED {percent(weighed.unlisted)}: A fault that isn't in the table"
+}
+
+// Rounding never makes a share look certain or impossible.
+fn percent(share: F64) -> Text {
+  if share < 0.01 { "<1%" } else if share > 0.99 { ">99%" } else { "{(share * 100.0).round()}%" }
+}
+
+expect [0.004, 0.376, 0.996].map(share => percent(share)) == ["<1%", "38%", ">99%"]
