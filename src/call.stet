@@ -15,6 +15,18 @@ pub Call is store.Row
 
 pub fn Call.new() -> Call { Call {} }
 
+pub fn Call.has_dealt_with(self, wanted: Test) -> Bool {
+  @evidence.readings.has(wanted.name) or @skipped.has(wanted.name)
+}
+
+pub fn Call.has_tool(self, name: Str) -> Bool { @tools is some(truck) and truck.has(name) }
+
+pub fn Call.has_tools_for(self, wanted: Test) -> Bool { wanted.tools.all(name => @has_tool(name)) }
+
+pub fn Call.has_time_for(self, minutes: Minutes) -> Bool {
+  if @minutes_left is some(left) { minutes <= left } else { true }
+}
+
 // With none, he doesn't know whether the symptom is there, and that's no evidence.
 pub fn Call.note_symptom(edit self, known: FaultTable, name: Str, is_present: Bool?) {
   if not known.has_symptom(name) { fail Refusal(:missing, "The table has no symptom {name}.") }

@@ -2,11 +2,17 @@
 import ./call { Call }
 import ./fault_table { FaultTable, Test }
 import ./odds
+import ./planner
+import ./power { Power }
 import ./protocol { Command }
 import ./reply { Refusal, Reply }
 import ./wording
 
-pub type Dialogue { pub readonly known: FaultTable, pub readonly call: Call }
+pub type Dialogue {
+  pub readonly known: FaultTable,
+  pub readonly call: Call,
+  power: Power = :unconfirmed,
+}
 
 pub fn Dialogue.new(take known: FaultTable, take call: Call) -> Dialogue {
   Dialogue { known, call }
@@ -17,22 +23,44 @@ pub fn Dialogue.respond(edit self, command: Command) -> Reply {
   @reply_to(command)
 }
 
+// A line that couldn't be understood may have said that the power is back on.
+pub fn Dialogue.cancel_confirmation(edit self) { @power = :unconfirmed }
+
 fn Dialogue.apply(edit self, command: Command) {
   match command {
     :symptom(name, is_present) => @call.note_symptom(@known, name, is_present)
     :tools(names) => @call.tools = Set.of(names)
     :time(minutes) => @call.minutes_left = minutes
-    :reading(name, value) => @call.record(@test_named(name), value)
+    :reading(name, value) => {
+      tested = @test_named(name)
+
+      // If he did this test properly, the power can't be as he last confirmed.
+      if not @power.allows(tested.condition) { @power = :unconfirmed }
+      @call.record(tested, value)
+    }
     :skip(name) => @call.skip(@test_named(name))
-    :odds => {}
+    :power_off => @power = :off
+    :power_on => @power = :on
+    :next | :odds => {}
   }
 }
 
 fn Dialogue.reply_to(self, command: Command) -> Reply {
   match command {
-    :symptom(_, _) | :time(_) | :reading(_, _) | :skip(_) => Reply { headline: "OK" }
+    :symptom(_, _) | :time(_) => Reply { headline: "OK" }
     :tools(names) => wording.tools_noted(@known, names)
     :odds => wording.odds_list(odds.weigh(@known, @call.evidence))
+    :reading(_, _) | :skip(_) | :power_off | :power_on | :next => @prompt()
+  }
+}
+
+fn Dialogue.prompt(self) -> Reply {
+  match planner.next_step(@known, @call, @power) {
+    :list_tools => wording.list_tools(@known)
+    :isolate => wording.isolate()
+    :energize(wanted) => wording.energize(wanted)
+    :measure(wanted) => wording.measure(wanted)
+    :conclude => wording.odds_list(odds.weigh(@known, @call.evidence))
   }
 }
 

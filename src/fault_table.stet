@@ -76,3 +76,5 @@ pub fn Test.choices(self) -> Text {
   if @bands.is_empty() { return "one of {@outcomes.join(", ")}" }
   "a number, or one of {@bands.map(band => "{band.outcome} (from {band.from})").join(", ")}"
 }
+
+pub fn Test.needs_power_off(self) -> Bool { @condition is :isolated | :lifted }

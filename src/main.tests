@@ -70,3 +70,28 @@ test "symptoms and readings shift the odds, and a slip leaves the call open" {
     expect send("ann", "QUIT") == "BYE"
   })
 }
+
+// Opens a call and takes it as far as the offer of a test that needs isolation.
+fn open_isolated_call(connection: Str) -> Text {
+  code = open_call(connection)
+  expect send(connection, "TOOLS meter megger") == "OK"
+  expect send(connection, "READ volts 240").starts_with("ISOLATE")
+  expect send(connection, "POWER OFF").starts_with("TEST capacitor")
+  code
+}
+
+test "a garbled line cancels the confirmation, since it may have meant POWER ON" {
+  with_server(() => {
+    _ = open_isolated_call("ann")
+    expect send("ann", each("POWR ON", "POWER ONN", "POWER", "POWER OFF NO"))
+      .starts_with("ERR unknown")
+    expect send("ann", "NEXT").starts_with("ISOLATE")
+  })
+}
+
+test "a confirmation doesn't carry over to the next call" {
+  with_server(() => {
+    _ = open_isolated_call("ann")
+    _ = open_isolated_call("ann")
+  })
+}

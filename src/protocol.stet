@@ -11,6 +11,9 @@ pub type Command =
   | time(Minutes?)
   | reading(test_name: Text, value: Text)
   | skip(test_name: Text)
+  | power_off
+  | power_on
+  | next
   | odds
 
 // Each command's form, and what it does.
@@ -19,6 +22,8 @@ pub const commands: List<(Text, Text)> = [
   ("SYMPTOM name YES|NO|UNKNOWN", "Say whether the well has a symptom."),
   ("TOOLS [name...]", "Say what's on the truck."),
   ("TIME minutes|ANY", "Say how long is left for tests."),
+  ("NEXT", "Ask what to do."),
+  ("POWER OFF|ON", "Confirm that the power is off and locked out, or that it's on."),
   ("READ test value", "Give or correct a reading."),
   ("SKIP test", "Pass over a test, or withdraw its reading."),
   ("ODDS", "List the faults that still fit."),
@@ -50,6 +55,10 @@ fn parse_command(words: [Str]) -> Command {
     ["time", minutes] => :time(parse_minutes(minutes))
     ["read", name, value] => :reading(name, value)
     ["skip", name] => :skip(name)
+    ["power", "off"] => :power_off
+    ["power", "on"] => :power_on
+    ["power", ..] => fail not_a_command()  // That cancels a confirmation.
+    ["next"] => :next
     ["odds"] => :odds
     else => fail misuse(words[0])
   }

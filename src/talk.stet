@@ -51,10 +51,11 @@ pub fn handle_connection(edit connection: listener.Connection) {
       match e {
         listener.EndReason(reason) => fail reason
         Refusal(refusal) => {
-          // Without a call, the client may be speaking another protocol, so its later lines mustn't
-          // run as commands. With one, it's a slip of the repairer's thumb.
-          if refusal.reason is :unknown and session is none {
-            return connection.send(refusal.reply().text())
+          if refusal.reason is :unknown {
+            // Without a call, the client may be speaking another protocol, so its later lines
+            // mustn't run as commands. With one, it's a slip of the repairer's thumb.
+            edit open = session else return connection.send(refusal.reply().text())
+            open.dialogue.cancel_confirmation()
           }
 
           refusal.reply()

@@ -1,5 +1,5 @@
 // Puts the server's answers into words.
-import ./fault_table { FaultTable }
+import ./fault_table { FaultTable, Test }
 import ./odds { Odds, Suspect }
 import ./protocol
 import ./reply { Reply }
@@ -26,6 +26,42 @@ pub fn tools_noted(known: FaultTable, names: [Text]) -> Reply {
       .map(name => "UNUSED {name}: No test needs it."),
   }
 }
+
+// ## Steps
+
+pub fn list_tools(known: FaultTable) -> Reply {
+  Reply {
+    headline: "TOOLS: Send TOOLS and what's on the truck.",
+    details: known.tools().map(name => "TOOL {name}"),
+  }
+}
+
+// This names no test, so that he isn't tempted to start on one.
+pub fn isolate() -> Reply {
+  Reply {
+    headline: "ISOLATE: Switch the pump's power off, lock it out and prove it dead.",
+    details: ["Then send POWER OFF."],
+  }
+}
+
+pub fn energize(wanted: Test) -> Reply {
+  Reply {
+    headline: "ENERGIZE {wanted.name}: This test needs the power on.",
+    details: [
+      "Remake any connections, get everyone clear and switch on.",
+      "Then send POWER ON. Or send SKIP {wanted.name}.",
+    ],
+  }
+}
+
+pub fn measure(wanted: Test) -> Reply {
+  Reply {
+    headline: "TEST {wanted.name} {wanted.minutes} min: {wanted.instruction}",
+    details: ["Send READ {wanted.name} and {wanted.choices()}. Or send SKIP {wanted.name}."],
+  }
+}
+
+// ## Findings
 
 pub fn odds_list(weighed: Odds) -> Reply {
   listed = weighed.suspects.map(suspect => "FAULT {describe(suspect)}")

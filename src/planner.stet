@@ -1,0 +1,67 @@
+// Chooses what the repairer is asked to do next.
+import ./call { Call }
+import ./fault_table { FaultTable, Test }
+import ./odds { Gain, Odds }
+import ./power { Power }
+
+// A test is worth doing if it's expected to tell a twentieth of a bit. A test that would settle a
+// doubt of 1 in 170 tells about that much.
+const worthwhile_gain = 50_000
+
+// Once one fault at the surface is this likely, repairing it is a better test than any other.
+const settled_share = 0.95
+
+pub type Step =
+  | list_tools  // Until then, the tests that need tools would look exhausted.
+  | isolate
+  | energize(Test)
+  | measure(Test)
+  | conclude
+
+data Candidate { test: Test, gain: Gain }
+
+pub fn next_step(known: FaultTable, call: Call, power: Power) -> Step {
+  if call.tools is none { return :list_tools }
+  weighed = odds.weigh(known, call.evidence)
+  if is_settled(weighed) { return :conclude }
+  choose(rate_tests(known, weighed), call, power)
+}
+
+fn is_settled(weighed: Odds) -> Bool {
+  weighed.suspects.any(it => it.fault.place is :surface and it.share >= settled_share)
+}
+
+fn rate_tests(known: FaultTable, weighed: Odds) -> List<Candidate> {
+  known.tests.map(it => Candidate { test: it, gain: weighed.gain(known, it.name) })
+}
+
+fn choose(candidates: [Candidate], call: Call, power: Power) -> Step {
+  useful = candidates.filter(it => it.is_worth_doing(call) and call.has_tools_for(it.test))
+  affordable =
+    useful.filter(it => it.test.condition is not :lifted and call.has_time_for(it.test.minutes))
+  best = best_of(affordable, power) else return :conclude
+  request(best.test, power)
+}
+
+// While the power is off, the tests that need that come first, so that it's cut only once for them.
+fn best_of(candidates: [Candidate], power: Power) -> Candidate? {
+  group = candidates.filter(it => power is :off and it.test.needs_power_off())
+  group.max_by(it => it.gain_per_hour()) else candidates.max_by(it => it.gain_per_hour())
+}
+
+// Every request for a test is made here.
+fn request(wanted: Test, power: Power) -> Step {
+  if power.allows(wanted.condition) {
+    :measure(wanted)
+  } else if wanted.needs_power_off() {
+    :isolate
+  } else {
+    :energize(wanted)
+  }
+}
+
+fn Candidate.is_worth_doing(self, call: Call) -> Bool {
+  @gain >= worthwhile_gain and not call.has_dealt_with(@test)
+}
+
+fn Candidate.gain_per_hour(self) -> Int { @gain * 60 / @test.minutes }
