@@ -1,5 +1,8 @@
 // These tests run the real main on a simulated network, disk and clock.
-import server/scenarios { write_bytes }
+import tasks
+import server/scenarios {
+  close, power_loss, send_sigterm, set_disk_fault, start, wait, write_bytes,
+}
 import ./samples
 
 with scenarios
@@ -51,7 +54,7 @@ test "a table with a mistake opens no call, and can be sent again" {
 
 test "symptoms and readings shift the odds, and a slip leaves the call open" {
   with_server(() => {
-    expect send("ann", "ODDS") == "ERR order Open a call first."
+    expect send("ann", "ODDS") == "ERR order Open a call first, by TABLE or RESUME."
     _ = open_call("ann")
     expect send("ann", "TOOLS meter meger") == "OK\n  UNUSED meger: No test needs it."
     expect send("ann", "symptom hums") == "OK"
@@ -93,5 +96,102 @@ test "a confirmation doesn't carry over to the next call" {
   with_server(() => {
     _ = open_isolated_call("ann")
     _ = open_isolated_call("ann")
+  })
+}
+
+test "reconnecting keeps the readings and cancels the confirmation, however it comes about" {
+  with_server(() => {
+    code = open_isolated_call("ann")
+    odds = send("ann", "ODDS")
+    match each("hang up", "silence", "power loss", "restart", "same connection") {
+      "silence" => wait(2h)
+      "power loss" => {
+        power_loss()
+        start([])
+      }
+      "restart" => {
+        send_sigterm()
+        start([])
+      }
+      "same connection" => expect send("ann", "RESUME {code}").starts_with("ISOLATE")
+      else => {}
+    }
+
+    close("ann")
+    expect send("ann", "RESUME {code}").starts_with("ISOLATE")
+    expect send("ann", "ODDS") == odds
+    expect send("ann", "POWER OFF").starts_with("TEST capacitor")
+  })
+}
+
+test "once a call is resumed, the old connection gets no tests and changes nothing" {
+  with_server(() => {
+    code = open_isolated_call("old")
+    expect send("new", "RESUME {code}").starts_with("ISOLATE")
+    odds = send("new", "ODDS")
+    for line in ["NEXT", "POWER OFF", "READ capacitor bad", "CLOSE"] {
+      expect send("old", line).starts_with("ERR taken")
+    }
+
+    _ = send("new", "RESUME {code}")
+    expect send("new", "ODDS") == odds
+  })
+}
+
+test "of connections that resume a call at once, exactly one has it" {
+  with_server(() => {
+    code = open_isolated_call("ann")
+    simulate(only: [], () => {
+      _ = tasks.map_index(3, i => send("client-{i}", "RESUME {code}"))
+      replies = tasks.map_index(3, i => send("client-{i}", "POWER OFF"))
+      expect replies.count(reply => reply.starts_with("TEST capacitor")) == 1
+      expect replies.count(reply => reply.starts_with("ERR")) == 2
+    })
+  })
+}
+
+test "a reading that races a resume is either refused or seen by the new connection" {
+  with_server(() => {
+    code = open_isolated_call("old")
+    simulate(only: [], () => {
+      (answer, _) =
+        tasks.all(() => send("old", "READ capacitor good"), () => send("new", "RESUME {code}"))
+      offered = if answer.starts_with("ERR taken") { "TEST capacitor" } else { "TEST insulation" }
+      expect send("new", "POWER OFF").starts_with(offered)
+    })
+  })
+}
+
+test "whatever fails, a reading that was answered is kept" {
+  with_server(() => {
+    code = open_isolated_call("before")
+    answer = simulate(() => send("before", "READ capacitor good"))
+    expect send("after", "RESUME {code}").starts_with("ISOLATE")
+    offer = send("after", "POWER OFF")
+    expect offer.starts_with("TEST insulation")
+      or (offer.starts_with("TEST capacitor") and not answer.starts_with("TEST"))
+  })
+}
+
+test "a reading that can't be saved ends the connection, and isn't counted" {
+  with_server(() => {
+    code = open_isolated_call("before")
+    set_disk_fault(:full)
+    reply = write_bytes("before", "READ capacitor good\nNEXT\n", 10s)
+    expect reply.bytes() == "ERR down That may not have been saved. Connect again.\n\n"
+    expect reply.is_closed()
+
+    set_disk_fault(:ok)
+    _ = send("after", "RESUME {code}")
+    expect send("after", "POWER OFF").starts_with("TEST capacitor")
+  })
+}
+
+test "a closed call can't be resumed" {
+  with_server(() => {
+    code = open_call("ann")
+    expect send("ann", "CLOSE") == "OK"
+    expect send("ann", "NEXT").starts_with("ERR order")
+    expect send("ann", "RESUME {code}") == "ERR missing No open call has that code."
   })
 }

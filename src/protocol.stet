@@ -2,7 +2,7 @@
 import ./fault_table { Minutes }
 import ./reply { Refusal }
 
-pub type Request = nothing | open_call | help | quit | command(Command)
+pub type Request = nothing | open_call | resume(code: Text) | close | help | quit | command(Command)
 
 // These need an open call.
 pub type Command =
@@ -19,6 +19,7 @@ pub type Command =
 // Each command's form, and what it does.
 pub const commands: List<(Text, Text)> = [
   ("TABLE", "Open a call. Send the table's lines next, and then END."),
+  ("RESUME code", "Go on with a call after reconnecting."),
   ("SYMPTOM name YES|NO|UNKNOWN", "Say whether the well has a symptom."),
   ("TOOLS [name...]", "Say what's on the truck."),
   ("TIME minutes|ANY", "Say how long is left for tests."),
@@ -27,8 +28,9 @@ pub const commands: List<(Text, Text)> = [
   ("READ test value", "Give or correct a reading."),
   ("SKIP test", "Pass over a test, or withdraw its reading."),
   ("ODDS", "List the faults that still fit."),
+  ("CLOSE", "End the call, and have the server forget it."),
   ("HELP", "List the commands."),
-  ("QUIT", "Hang up."),
+  ("QUIT", "Hang up, and leave the call open."),
 ]
 
 pub fn parse(line: [u8]) -> Request {
@@ -39,6 +41,8 @@ pub fn parse(line: [u8]) -> Request {
   match text.words().list() {
     [] => :nothing
     ["table"] => :open_call
+    ["resume", code] => :resume(code)
+    ["close"] => :close
     ["help"] => :help
     ["quit"] => :quit
     words => :command(parse_command(words))

@@ -20,6 +20,7 @@ pub type Reason =
   | value    // A number or a reading isn't one that's allowed.
   | missing  // There's nothing of that name.
   | order    // Something else has to come first.
+  | taken    // This connection no longer has the call.
   | table    // The table of faults has a mistake.
   | long     // The line is too long.
   | full     // The server has no room.

@@ -1,16 +1,11 @@
-// Handles one connection. A change gets its reply only once it's on disk.
-import codec
+// Handles one connection.
 import error
 import net
 import tasks
 import server/listener
-import server/rules
-import ./call { Call }
-import ./dialogue { Dialogue }
 import ./protocol
 import ./reply { Refusal, Reply }
-import ./state { database }
-import ./table_reader
+import ./sessions { Session }
 import ./wording
 
 const max_line_size = 4_096
@@ -25,9 +20,6 @@ pub const options: listener.Options = listener.Options {
   limits: tasks.Limits { cpu: :per_slice(10s), memory: 16 << 20 },
 }
 
-// The call that a connection has open.
-type Session { code: Text, dialogue: Dialogue }
-
 pub fn handle_connection(edit connection: listener.Connection) {
   var session: Session? = none
   loop {
@@ -39,11 +31,25 @@ pub fn handle_connection(edit connection: listener.Connection) {
         :quit => return connection.send(Reply { headline: "BYE" }.text())
         :help => wording.help()
         :open_call => {
-          session = none  // If the table is refused, later commands mustn't reach the last call.
-          open_call(edit session, read_table(edit connection))
+          session = none  // If this is refused, later commands mustn't reach the last call.
+          opened = sessions.open(read_table(edit connection))
+          introduction = opened.introduction()
+          session = opened
+          introduction
+        }
+        :resume(code) => {
+          session = none
+          var resumed = sessions.resume(code)
+          prompt = resumed.run(:next)
+          session = resumed
+          prompt
+        }
+        :close => {
+          (session.take() else fail no_call()).close()
+          Reply { headline: "OK" }
         }
         :command(command) => {
-          edit open = session else fail Refusal(:order, "Open a call first.")
+          edit open = session else fail no_call()
           open.run(command)
         }
       }
@@ -55,7 +61,7 @@ pub fn handle_connection(edit connection: listener.Connection) {
             // Without a call, the client may be speaking another protocol, so its later lines
             // mustn't run as commands. With one, it's a slip of the repairer's thumb.
             edit open = session else return connection.send(refusal.reply().text())
-            open.dialogue.cancel_confirmation()
+            open.cancel_confirmation()
           }
 
           refusal.reply()
@@ -72,6 +78,8 @@ pub fn handle_connection(edit connection: listener.Connection) {
   }
 }
 
+fn no_call() -> Refusal { Refusal(:order, "Open a call first, by TABLE or RESUME.") }
+
 // Reads the lines between TABLE and END.
 fn read_table(edit connection: listener.Connection) -> Text {
   var bytes = List<u8>()
@@ -84,25 +92,6 @@ fn read_table(edit connection: listener.Connection) -> Text {
   }
 
   bytes.into_text() else fail Refusal(:table, "The table isn't UTF-8 text.")
-}
-
-fn open_call(edit session: Session?, table_text: Str) -> Reply {
-  known = table_reader.read(table_text)
-  code = codec.hex(Random.bytes(16))
-  database.change(rules.no_caller(), (state, _) => state.open_call(code, table_text))
-  reply = wording.call_opened(code, known)
-  session = Session { code, dialogue: Dialogue(known, Call()) }
-  reply
-}
-
-fn Session.run(edit self, command: protocol.Command) -> Reply {
-  before = @dialogue.call
-  reply = @dialogue.respond(command)
-  if @dialogue.call != before {
-    database.change(rules.no_caller(), (state, _) => state.save_call(@code, @dialogue.call))
-  }
-
-  reply
 }
 
 pub fn send_goodbye(socket: net.Conn, reason: listener.EndReason) {

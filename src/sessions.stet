@@ -1,0 +1,49 @@
+// Ties a connection's dialogue to the saved call. A change gets its reply only once it's on disk.
+import codec
+import server/rules
+import ./call { Call }
+import ./dialogue { Dialogue }
+import ./protocol { Command }
+import ./reply { Reply }
+import ./state { database, Lease }
+import ./table_reader
+import ./wording
+
+pub type Session { lease: Lease, dialogue: Dialogue }
+
+pub fn open(table_text: Str) -> Session {
+  known = table_reader.read(table_text)
+  code = codec.hex(Random.bytes(16))
+  lease = database.change(rules.no_caller(), (state, _) => state.open_call(code, table_text))
+  Session { lease, dialogue: Dialogue(known, Call()) }
+}
+
+pub fn resume(code: Str) -> Session {
+  resumed = database.change(rules.no_caller(), (state, tx) => {
+    tx.allow_when_full()
+    state.resume_call(code)
+  })
+
+  known = table_reader.read(resumed.table_text) catch _ { panic("a saved table can be read") }
+  Session { lease: resumed.lease, dialogue: Dialogue(known, resumed.call) }
+}
+
+pub fn Session.introduction(self) -> Reply { wording.call_opened(@lease.code, @dialogue.known) }
+
+// If this fails to save, the session is ahead of the disk, and has to be dropped.
+pub fn Session.run(edit self, command: Command) -> Reply {
+  database.state().check_lease(@lease)
+  before = @dialogue.call
+  reply = @dialogue.respond(command)
+  if @dialogue.call != before {
+    database.change(rules.no_caller(), (state, _) => state.save_call(@lease, @dialogue.call))
+  }
+
+  reply
+}
+
+pub fn Session.cancel_confirmation(edit self) { @dialogue.cancel_confirmation() }
+
+pub fn Session.close(take self) {
+  database.change(rules.no_caller(), (state, _) => state.close_call(@lease))
+}
