@@ -6,6 +6,7 @@ import ./planner
 import ./power { Power }
 import ./protocol { Command }
 import ./reply { Refusal, Reply }
+import ./report
 import ./wording
 
 pub type Dialogue {
@@ -49,7 +50,7 @@ fn Dialogue.reply_to(self, command: Command) -> Reply {
   match command {
     :symptom(_, _) | :time(_) => Reply { headline: "OK" }
     :tools(names) => wording.tools_noted(@known, names)
-    :odds => wording.odds_list(odds.weigh(@known, @call.evidence))
+    :odds => report.odds_list(odds.weigh(@known, @call.evidence))
     :reading(_, _) | :skip(_) | :power_off | :power_on | :next => @prompt()
   }
 }
@@ -60,7 +61,7 @@ fn Dialogue.prompt(self) -> Reply {
     :isolate => wording.isolate()
     :energize(wanted) => wording.energize(wanted)
     :measure(wanted) => wording.measure(wanted)
-    :conclude => wording.odds_list(odds.weigh(@known, @call.evidence))
+    :conclude => report.conclusion(@known, @call)
   }
 }
 

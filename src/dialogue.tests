@@ -57,3 +57,58 @@ test "a skipped test isn't asked for again, and leaves the odds as they were" {
   expect dialogue.ask("SKIP volts") == "ISOLATE"
   expect dialogue.say("ODDS") == before
 }
+
+// A clue's second figure is its chance under the other faults. For the capacitor's reading, only an
+// unlisted fault gives it, so that's .05 × .1 / .715.
+test "the dialogue ends with a cause and the readings that support it" {
+  var dialogue = small_after(["TOOLS meter", "SYMPTOM hums no", "READ volts 238.5", "SKIP splice"])
+  expect dialogue.say("READ capacitor bad") == """
+    CAUSE capacitor 89% surface: Bad capacitor
+      FOR capacitor bad: >99% with this fault, <1% without
+      FOR volts normal (238.5): >99% with this fault, 46% without
+      AGAINST hums no: 10% with this fault, 89% without
+      UNLISTED 11%: A fault that isn't in the table
+      FIX: Replace the capacitor
+    """
+}
+
+test "once a fault at the surface is nearly certain, no more tests are asked for" {
+  var dialogue = small_after(["TOOLS meter megger", "POWER OFF"])
+  expect dialogue.ask("READ volts 0") == "CAUSE supply"
+}
+
+test "with no time or tool for a test, the best guess is marked as unsure" {
+  var dialogue = small_after(["TOOLS meter", "TIME 4"])
+  expect dialogue.say("NEXT") == """
+    UNSURE supply 38% surface: No supply
+      ALSO capacitor 28% surface: Bad capacitor
+      ALSO motor 19% down: Burnt motor
+      ALSO splice 10% down: Wet splice
+      UNLISTED 5%: A fault that isn't in the table
+      LACKING megger: A worthwhile test needs this tool.
+      SHORT: A worthwhile test needs more TIME.
+      FIX: Reset the breaker
+    """
+}
+
+test "readings that rule out every fault fit none, until one is corrected" {
+  var dialogue = small_after(["TOOLS meter megger", "READ volts 240", "READ capacitor good"])
+  expect dialogue.say("READ insulation good") == """
+    NOFIT: The readings fit no listed fault.
+      NOT supply: Ruled out by volts normal (240)
+      NOT capacitor: Ruled out by capacitor good
+      NOT motor: Ruled out by insulation good
+      NOT splice: Ruled out by insulation good
+    """
+  expect dialogue.ask("READ volts 24") == "CAUSE supply"
+}
+
+test "the last fault standing isn't blamed if it fits badly" {
+  known = table_reader.read(samples.small.replace("capacitor bad 100", "capacitor bad 99 good 1"))
+  var dialogue = Dialogue(known, Call())
+  for line in ["TOOLS", "READ volts 240", "READ capacitor good"] { _ = dialogue.say(line) }
+  expect dialogue.say("READ insulation good").starts_with("""
+    NOFIT: The readings fit no listed fault.
+      UNLIKELY capacitor 7% surface: Bad capacitor
+    """)
+}

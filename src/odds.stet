@@ -56,8 +56,7 @@ pub fn weigh(known: FaultTable, evidence: Evidence) -> Odds {
 }
 
 fn score(known: FaultTable, evidence: Evidence, fault: Fault) -> F64 {
-  total_weight: Int = known.faults.sum(it => it.weight)
-  var total = ((1.0 - unlisted_prior) * F64(fault.weight) / F64(total_weight)).ln()
+  var total = (F64(fault.weight) * prior_per_weight(known)).ln()
   for name, reading in evidence.readings {
     total += chance(known, fault, name, reading.outcome).ln()
   }
@@ -74,8 +73,25 @@ fn unlisted_score(known: FaultTable, evidence: Evidence) -> F64 {
   total
 }
 
-fn chance(known: FaultTable, fault: Fault, name: Str, outcome: Str) -> F64 {
+fn prior_per_weight(known: FaultTable) -> F64 {
+  total_weight: Int = known.faults.sum(it => it.weight)
+  (1.0 - unlisted_prior) / F64(total_weight)
+}
+
+pub fn chance(known: FaultTable, fault: Fault, name: Str, outcome: Str) -> F64 {
   F64(percent_of(known.chances(fault, name), outcome)) / 100.0
+}
+
+// The chance of an outcome if the trouble is anything but this fault, before any other evidence.
+pub fn chance_without(known: FaultTable, fault: Fault, name: Str, outcome: Str) -> F64 {
+  scale = prior_per_weight(known)
+  var joint = unlisted_prior * unlisted_chance(known, name, outcome)
+  for other in known.faults {
+    if other.name == fault.name { continue }
+    joint += F64(other.weight) * scale * chance(known, other, name, outcome)
+  }
+
+  joint / (1.0 - F64(fault.weight) * scale)
 }
 
 fn unlisted_chance(known: FaultTable, name: Str, outcome: Str) -> F64 {

@@ -27,6 +27,20 @@ pub fn next_step(known: FaultTable, call: Call, power: Power) -> Step {
   choose(rate_tests(known, weighed), call, power)
 }
 
+// What would let him do more tests that are worth doing.
+pub data Shortfall { tools: List<Text> = [], is_short_of_time: Bool = false }
+
+pub fn shortfall(known: FaultTable, call: Call, weighed: Odds) -> Shortfall {
+  if is_settled(weighed) { return Shortfall {} }
+  wanted = rate_tests(known, weighed)
+    .filter(it => it.is_worth_doing(call) and it.test.condition is not :lifted)
+  tools = wanted.flat_map(it => it.test.tools).filter(name => not call.has_tool(name))
+  Shortfall {
+    tools: Set.of(tools).keys(),
+    is_short_of_time: wanted.any(it => not call.has_time_for(it.test.minutes)),
+  }
+}
+
 fn is_settled(weighed: Odds) -> Bool {
   weighed.suspects.any(it => it.fault.place is :surface and it.share >= settled_share)
 }

@@ -1,6 +1,5 @@
-// Puts the server's answers into words.
+// Puts the server's answers and requests into words. Its findings are in report.stet.
 import ./fault_table { FaultTable, Test }
-import ./odds { Odds, Suspect }
 import ./protocol
 import ./reply { Reply }
 
@@ -60,26 +59,3 @@ pub fn measure(wanted: Test) -> Reply {
     details: ["Send READ {wanted.name} and {wanted.choices()}. Or send SKIP {wanted.name}."],
   }
 }
-
-// ## Findings
-
-pub fn odds_list(weighed: Odds) -> Reply {
-  listed = weighed.suspects.map(suspect => "FAULT {describe(suspect)}")
-  Reply { headline: "ODDS", details: listed + [unlisted_line(weighed)] }
-}
-
-fn describe(suspect: Suspect) -> Text {
-  fault = suspect.fault
-  "{fault.name} {percent(suspect.share)} {fault.place.name}: {fault.description}"
-}
-
-fn unlisted_line(weighed: Odds) -> Text {
-  "UNLISTED {percent(weighed.unlisted)}: A fault that isn't in the table"
-}
-
-// Rounding never makes a share look certain or impossible.
-fn percent(share: F64) -> Text {
-  if share < 0.01 { "<1%" } else if share > 0.99 { ">99%" } else { "{(share * 100.0).round()}%" }
-}
-
-expect [0.004, 0.376, 0.996].map(share => percent(share)) == ["<1%", "38%", ">99%"]

@@ -1,0 +1,43 @@
+// What the evidence comes to: a likely cause and the readings that bear on it, or no listed fault.
+import ./fault_table { Fault, FaultTable }
+import ./odds { Evidence, Odds, Reading, Suspect }
+
+// A reading bears on a fault if that makes it at least this many times more, or less, likely.
+const min_clue_ratio = 1.05
+
+// A reading, with its chance under the fault in question and under any other.
+pub data Clue { name: Text, reading: Reading, with_fault: F64, without_fault: F64 }
+
+// Returns none if the readings fit no listed fault. They don't if they rule them all out, or if an
+// unlisted fault is likelier than all of them together.
+pub fn likely_cause(weighed: Odds) -> Suspect? {
+  if weighed.unlisted > 0.5 { return none }
+  weighed.suspects.first()
+}
+
+// The readings for and against a fault, with the strongest support first.
+pub fn clues(known: FaultTable, evidence: Evidence, fault: Fault) -> List<Clue> {
+  all_clues = evidence.readings.map((name, reading) => Clue {
+    name,
+    reading,
+    with_fault: odds.chance(known, fault, name, reading.outcome),
+    without_fault: odds.chance_without(known, fault, name, reading.outcome),
+  })
+
+  all_clues.filter(clue => clue.supports() or clue.opposes()).sorted_by(clue => -clue.ratio())
+}
+
+pub fn Clue.supports(self) -> Bool { @ratio() >= min_clue_ratio }
+
+fn Clue.opposes(self) -> Bool { @ratio() <= 1.0 / min_clue_ratio }
+
+fn Clue.ratio(self) -> F64 { @with_fault / @without_fault }
+
+// The name of the first reading that rules a fault out.
+pub fn objection(known: FaultTable, evidence: Evidence, fault: Fault) -> Text? {
+  for name, reading in evidence.readings {
+    if odds.rules_out(known, fault, name, reading) { return name }
+  }
+
+  none
+}

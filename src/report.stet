@@ -1,0 +1,87 @@
+// Puts what the server has found into words.
+import ./call { Call }
+import ./fault_table { Fault, FaultTable }
+import ./finding
+import ./odds { Evidence, Odds, Reading, Suspect }
+import ./planner { Shortfall }
+import ./reply { Reply }
+
+const cause_share = 0.8   // A fault that's less likely than this is only a best guess.
+const rival_share = 0.05  // A fault that's at least this likely is named beside the cause.
+
+pub fn conclusion(known: FaultTable, call: Call) -> Reply {
+  weighed = odds.weigh(known, call.evidence)
+  lacking = shortfall_lines(planner.shortfall(known, call, weighed))
+  cause = finding.likely_cause(weighed) else return Reply {
+    headline: "NOFIT: The readings fit no listed fault.",
+    details: misfit_lines(known, call.evidence, weighed) + lacking,
+  }
+
+  Reply {
+    headline: "{if cause.share >= cause_share { "CAUSE" } else { "UNSURE" }} {describe(cause)}",
+    details: clue_lines(known, call.evidence, cause.fault)
+      + rival_lines(weighed)
+      + lacking
+      + ["FIX: {cause.fault.fix}"],
+  }
+}
+
+fn clue_lines(known: FaultTable, evidence: Evidence, fault: Fault) -> List<Text> {
+  finding.clues(known, evidence, fault).map(clue => {
+    side = if clue.supports() { "FOR" } else { "AGAINST" }
+    chances = "{percent(clue.with_fault)} with this fault, {percent(clue.without_fault)} without"
+    "{side} {reading_text(clue.name, clue.reading)}: {chances}"
+  })
+}
+
+fn rival_lines(weighed: Odds) -> List<Text> {
+  rivals = weighed.suspects[1..].filter(it => it.share >= rival_share)
+  var lines = rivals.map(rival => "ALSO {describe(rival)}")
+  if weighed.unlisted >= rival_share { lines.push(unlisted_line(weighed)) }
+  lines
+}
+
+fn misfit_lines(known: FaultTable, evidence: Evidence, weighed: Odds) -> List<Text> {
+  var lines = weighed.suspects.map(suspect => "UNLIKELY {describe(suspect)}")
+  for fault in known.faults {
+    name = finding.objection(known, evidence, fault) else continue
+    lines.push("NOT {fault.name}: Ruled out by {reading_text(name, evidence.readings[name])}")
+  }
+
+  lines
+}
+
+fn shortfall_lines(shortfall: Shortfall) -> List<Text> {
+  var lines = shortfall.tools.map(name => "LACKING {name}: A worthwhile test needs this tool.")
+  if shortfall.is_short_of_time { lines.push("SHORT: A worthwhile test needs more TIME.") }
+  lines
+}
+
+fn reading_text(name: Str, reading: Reading) -> Text {
+  if reading.measured is some(number) {
+    "{name} {reading.outcome} ({number})"
+  } else {
+    "{name} {reading.outcome}"
+  }
+}
+
+pub fn odds_list(weighed: Odds) -> Reply {
+  listed = weighed.suspects.map(suspect => "FAULT {describe(suspect)}")
+  Reply { headline: "ODDS", details: listed + [unlisted_line(weighed)] }
+}
+
+fn describe(suspect: Suspect) -> Text {
+  fault = suspect.fault
+  "{fault.name} {percent(suspect.share)} {fault.place.name}: {fault.description}"
+}
+
+fn unlisted_line(weighed: Odds) -> Text {
+  "UNLISTED {percent(weighed.unlisted)}: A fault that isn't in the table"
+}
+
+// Rounding never makes a share look certain or impossible.
+fn percent(share: F64) -> Text {
+  if share < 0.01 { "<1%" } else if share > 0.99 { ">99%" } else { "{(share * 100.0).round()}%" }
+}
+
+expect [0.004, 0.376, 0.996].map(share => percent(share)) == ["<1%", "38%", ">99%"]
