@@ -7,6 +7,8 @@ import ./reply { Refusal }
 pub type Call {
   pub tools: Set<Text>? = none,       // This is none until he has said what's on the truck.
   pub minutes_left: Minutes? = none,  // This is none if there's no limit.
+  pub lift_minutes: Minutes = 180,
+  pub readonly is_lifted: Bool = false,
   pub readonly evidence: Evidence = Evidence {},
   pub readonly skipped: Set<Text> = Set(),
 }
@@ -40,7 +42,14 @@ pub fn Call.note_symptom(edit self, known: FaultTable, name: Str, is_present: Bo
 // A second reading of a test corrects the first, so it takes no more time and isn't counted twice.
 pub fn Call.record(edit self, tested: Test, value: Str) {
   reading = interpret(tested, value)
-  if not @evidence.readings.has(tested.name) { @spend(tested.minutes) }
+  if not @evidence.readings.has(tested.name) {
+    if tested.condition is :lifted and not @is_lifted {
+      fail Refusal(:order, "{tested.name} needs the pump out of the well. Send PUMP UP first.")
+    }
+
+    @spend(tested.minutes)
+  }
+
   @evidence.readings[tested.name] = reading
   @skipped.swap_remove(tested.name)
 }
@@ -50,6 +59,13 @@ pub fn Call.skip(edit self, tested: Test) {
   @evidence.readings.swap_remove(tested.name)
   @skipped.add(tested.name)
 }
+
+pub fn Call.lift(edit self) {
+  if not @is_lifted { @spend(@lift_minutes) }
+  @is_lifted = true
+}
+
+pub fn Call.lower(edit self) { @is_lifted = false }
 
 // Work that he does unasked may take longer than he had left.
 fn Call.spend(edit self, minutes: Minutes) {

@@ -32,6 +32,7 @@ fn Dialogue.apply(edit self, command: Command) {
     :symptom(name, is_present) => @call.note_symptom(@known, name, is_present)
     :tools(names) => @call.tools = Set.of(names)
     :time(minutes) => @call.minutes_left = minutes
+    :lift_time(minutes) => @call.lift_minutes = minutes
     :reading(name, value) => {
       tested = @test_named(name)
 
@@ -42,16 +43,18 @@ fn Dialogue.apply(edit self, command: Command) {
     :skip(name) => @call.skip(@test_named(name))
     :power_off => @power = :off
     :power_on => @power = :on
+    :pump_up => @call.lift()
+    :pump_down => @call.lower()
     :next | :odds => {}
   }
 }
 
 fn Dialogue.reply_to(self, command: Command) -> Reply {
   match command {
-    :symptom(_, _) | :time(_) => Reply { headline: "OK" }
+    :symptom(_, _) | :time(_) | :lift_time(_) => Reply { headline: "OK" }
     :tools(names) => wording.tools_noted(@known, names)
     :odds => report.odds_list(odds.weigh(@known, @call.evidence))
-    :reading(_, _) | :skip(_) | :power_off | :power_on | :next => @prompt()
+    :reading(_, _) | :skip(_) | :power_off | :power_on | :pump_up | :pump_down | :next => @prompt()
   }
 }
 
@@ -61,6 +64,7 @@ fn Dialogue.prompt(self) -> Reply {
     :isolate => wording.isolate()
     :energize(wanted) => wording.energize(wanted)
     :measure(wanted) => wording.measure(wanted)
+    :lift => report.lift(@known, @call)
     :conclude => report.conclusion(@known, @call)
   }
 }

@@ -112,3 +112,38 @@ test "the last fault standing isn't blamed if it fits badly" {
       UNLIKELY capacitor 7% surface: Bad capacitor
     """)
 }
+
+test "the pump is lifted with the power off, and then tested" {
+  var dialogue = small_after(["TOOLS megger", "TIME 150", "LIFT 120", "READ insulation bad"])
+  expect dialogue.ask("NEXT") == "ISOLATE"
+  expect dialogue.say("POWER OFF") == """
+    LIFT 120 min: The trouble is 98% likely to be down the well.
+      FAULT motor 66% down: Burnt motor
+      FOR insulation bad: >99% with this fault, 12% without
+      ALSO splice 33% down: Wet splice
+      Lift the pump, and then send PUMP UP.
+    """
+  expect dialogue.ask("READ splice wet") == "ERR order"
+  expect dialogue.ask("PUMP UP") == "TEST splice"
+  expect dialogue.ask("PUMP UP") == "TEST splice"
+  expect dialogue.call.minutes_left == 10
+  expect dialogue.ask("POWER ON") == "ISOLATE"
+  expect dialogue.ask("READ splice wet") == "CAUSE splice"
+  expect dialogue.say("NEXT").contains("FIX: Remake the splice")
+}
+
+test "the pump stays down if the trouble may well be at the surface" {
+  var dialogue = Dialogue(table_reader.read(samples.small.replace("motor 20", "motor 100")), Call())
+  _ = dialogue.say("TOOLS")
+  expect dialogue.say("POWER OFF")
+    .ends_with("HOLD: Don't lift the pump yet. The trouble is only 58% likely to be down the well.")
+}
+
+test "the pump stays down if there's no time to lift it" {
+  var dialogue = small_after(["TOOLS megger", "READ insulation bad", "TIME 179"])
+  expect dialogue.say("POWER OFF").ends_with(
+    "HOLD: Don't lift the pump yet. There isn't TIME to finish the surface checks and lift it."
+  )
+  _ = dialogue.say("TIME 180")
+  expect dialogue.ask("NEXT") == "LIFT 180"
+}

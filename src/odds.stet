@@ -99,6 +99,11 @@ fn unlisted_chance(known: FaultTable, name: Str, outcome: Str) -> F64 {
   (1.0 - unlisted_upset) * F64(usual[outcome]) / 100.0 + unlisted_upset / F64(usual.size)
 }
 
+// The chance that the trouble is down the well. An unlisted fault doesn't count toward it.
+pub fn Odds.down_share(self) -> F64 {
+  @suspects.filter(it => it.fault.place is :down).sum(it => it.share)
+}
+
 // How much a test is expected to reduce the doubt about the fault. That's the doubt about its
 // outcome, less the doubt that would be left if the fault were known.
 pub fn Odds.gain(self, known: FaultTable, test_name: Str) -> Gain {

@@ -19,8 +19,8 @@ fn call_with(tools: [Text]) -> Call {
   call
 }
 
-fn chosen(candidates: [Candidate], call: Call, power: Power) -> Text {
-  match choose(candidates, call, power) {
+fn chosen(candidates: [Candidate], call: Call, power: Power, is_down: Bool = false) -> Text {
+  match choose(candidates, call, power, is_down) {
     :measure(wanted) => wanted.name
     :energize(wanted) => "energize for {wanted.name}"
     other => "{other}".trim_prefix(":")
@@ -77,4 +77,28 @@ test "while the power is off, the tests that need it come before a better one th
   expect chosen(candidates, call, :off) == "second"
   call.skip(candidates[2].test)
   expect chosen(candidates, call, :off) == "energize for amps"
+}
+
+test "the faintest worthwhile surface check comes before the best test of the lifted pump" {
+  candidates = [
+    candidate("motor", :lifted, 1, 1_000_000),
+    candidate("faint", :anytime, 500, 50_000),
+  ]
+  var call = call_with([])
+  expect chosen(candidates, call, :off, is_down: true) == "faint"
+
+  call.minutes_left = 499
+  expect chosen(candidates, call, :off, is_down: true) == "conclude"
+
+  call.skip(candidates[1].test)
+  expect chosen(candidates, call, :off, is_down: true) == "lift"
+  expect chosen(candidates, call, each(Power.on, Power.unconfirmed), is_down: true) == "isolate"
+  expect chosen(candidates, call, :off, is_down: false) == "conclude"
+}
+
+test "with the pump out of the well, he's never asked to power it" {
+  var call = call_with([])
+  call.lift()
+  expect chosen([candidate("amps", :live, 5, 900_000)], call, each(Power.all), is_down: true)
+    == "conclude"
 }

@@ -9,10 +9,13 @@ pub type Command =
   | symptom(name: Text, is_present: Bool?)
   | tools(List<Text>)
   | time(Minutes?)
+  | lift_time(Minutes)
   | reading(test_name: Text, value: Text)
   | skip(test_name: Text)
   | power_off
   | power_on
+  | pump_up
+  | pump_down
   | next
   | odds
 
@@ -22,11 +25,13 @@ pub const commands: List<(Text, Text)> = [
   ("RESUME code", "Go on with a call after reconnecting."),
   ("SYMPTOM name YES|NO|UNKNOWN", "Say whether the well has a symptom."),
   ("TOOLS [name...]", "Say what's on the truck."),
-  ("TIME minutes|ANY", "Say how long is left for tests."),
+  ("TIME minutes|ANY", "Say how long is left for tests and lifting."),
+  ("LIFT minutes", "Say how long this pump takes to lift."),
   ("NEXT", "Ask what to do."),
   ("POWER OFF|ON", "Confirm that the power is off and locked out, or that it's on."),
   ("READ test value", "Give or correct a reading."),
   ("SKIP test", "Pass over a test, or withdraw its reading."),
+  ("PUMP UP|DOWN", "Say that the pump is out of the well, or back in it."),
   ("ODDS", "List the faults that still fit."),
   ("CLOSE", "End the call, and have the server forget it."),
   ("HELP", "List the commands."),
@@ -57,11 +62,14 @@ fn parse_command(words: [Str]) -> Command {
     ["tools", ..] => :tools(words[1..].map(word => copy word))
     ["time", "any"] => :time(none)
     ["time", minutes] => :time(parse_minutes(minutes))
+    ["lift", minutes] => :lift_time(parse_minutes(minutes))
     ["read", name, value] => :reading(name, value)
     ["skip", name] => :skip(name)
     ["power", "off"] => :power_off
     ["power", "on"] => :power_on
     ["power", ..] => fail not_a_command()  // That cancels a confirmation.
+    ["pump", "up"] => :pump_up
+    ["pump", "down"] => :pump_down
     ["next"] => :next
     ["odds"] => :odds
     else => fail misuse(words[0])

@@ -22,7 +22,33 @@ pub fn conclusion(known: FaultTable, call: Call) -> Reply {
     details: clue_lines(known, call.evidence, cause.fault)
       + rival_lines(weighed)
       + lacking
-      + ["FIX: {cause.fault.fix}"],
+      + advice_lines(call, weighed, cause.fault),
+  }
+}
+
+// The repair of a fault down the well would mean lifting the pump, and only the planner says when.
+fn advice_lines(call: Call, weighed: Odds, fault: Fault) -> List<Text> {
+  if fault.place is :surface or call.is_lifted { return ["FIX: {fault.fix}"] }
+  reason: Text = if planner.is_likely_down(weighed) {
+    "There isn't TIME to finish the surface checks and lift it."
+  } else {
+    "The trouble is only {percent(weighed.down_share())} likely to be down the well."
+  }
+
+  ["HOLD: Don't lift the pump yet. {reason}"]
+}
+
+// This gives the case for lifting, since that takes hours.
+pub fn lift(known: FaultTable, call: Call) -> Reply {
+  weighed = odds.weigh(known, call.evidence)
+  leader = weighed.suspects.first() else panic("a listed fault is likely to be down the well")
+  Reply {
+    headline: "LIFT {call.lift_minutes} min: The trouble is {percent(weighed.down_share())} likely to be down the well.",
+    details: ["FAULT {describe(leader)}"]
+      + clue_lines(known, call.evidence, leader.fault)
+      + rival_lines(weighed)
+      + shortfall_lines(planner.shortfall(known, call, weighed))
+      + ["Lift the pump, and then send PUMP UP."],
   }
 }
 
