@@ -1,8 +1,13 @@
 // What the repairer has said about one call. All of it is saved.
 import server/store
-import ./fault_table { FaultTable, Minutes, Test }
+import ./fault_table { Fault, FaultTable, Minutes, Test }
 import ./odds { Evidence, Reading }
 import ./reply { Refusal }
+
+// The check's reading is kept apart from the evidence, which is about the well before the repair.
+pub data Repair { fault: Text, check: Check = :awaited }
+
+pub type Check = awaited | skipped | passed(Reading) | failed(Reading)
 
 pub type Call {
   pub tools: Set<Text>? = none,       // This is none until he has said what's on the truck.
@@ -11,11 +16,17 @@ pub type Call {
   pub readonly is_lifted: Bool = false,
   pub readonly evidence: Evidence = Evidence {},
   pub readonly skipped: Set<Text> = Set(),
+  pub readonly repair: Repair? = none,
 }
 
 pub Call is store.Row
 
 pub fn Call.new() -> Call { Call {} }
+
+pub fn Call.repaired_fault(self, known: FaultTable) -> Fault? {
+  repair = try @repair
+  known.find_fault(repair.fault) else panic("a repair names a fault in the call's table")
+}
 
 pub fn Call.has_dealt_with(self, wanted: Test) -> Bool {
   @evidence.readings.has(wanted.name) or @skipped.has(wanted.name)
@@ -60,12 +71,44 @@ pub fn Call.skip(edit self, tested: Test) {
   @skipped.add(tested.name)
 }
 
+// Lifting the pump undoes any repair's check.
 pub fn Call.lift(edit self) {
+  @repair = none
   if not @is_lifted { @spend(@lift_minutes) }
   @is_lifted = true
 }
 
 pub fn Call.lower(edit self) { @is_lifted = false }
+
+pub fn Call.note_repair(edit self, fault: Fault) {
+  if @is_lifted {
+    fail Refusal(:order, "Put the pump back in the well, and send PUMP DOWN first.")
+  }
+
+  @evidence.cleared.swap_remove(fault.name)
+  @repair = Repair { fault: fault.name }
+}
+
+// With no value, the check is skipped.
+pub fn Call.record_check(edit self, fault: Fault, tested: Test, value: Str?) {
+  if tested.name != fault.check_test.name {
+    fail Refusal(:order, "That isn't the repair's check. Send REOPEN to go back to testing.")
+  }
+
+  var check = Check.skipped
+  if value is some(given) {
+    reading = interpret(tested, given)
+    check = if reading.outcome == fault.good_outcome { :passed(reading) } else { :failed(reading) }
+  }
+
+  @repair = Repair { fault: fault.name, check }
+}
+
+// Goes back to testing. Only a check that failed counts against the fault that was repaired.
+pub fn Call.reopen(edit self) {
+  if @repair is some(Repair { fault, check: :failed(_) }) { @evidence.cleared.add(fault) }
+  @repair = none
+}
 
 // Work that he does unasked may take longer than he had left.
 fn Call.spend(edit self, minutes: Minutes) {

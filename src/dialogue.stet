@@ -38,14 +38,32 @@ fn Dialogue.apply(edit self, command: Command) {
 
       // If he did this test properly, the power can't be as he last confirmed.
       if not @power.allows(tested.condition) { @power = :unconfirmed }
-      @call.record(tested, value)
+      @record(tested, value)
     }
-    :skip(name) => @call.skip(@test_named(name))
+    :skip(name) => @record(@test_named(name), none)
     :power_off => @power = :off
     :power_on => @power = :on
     :pump_up => @call.lift()
     :pump_down => @call.lower()
+    :repaired(name) => {
+      @power = :unconfirmed  // He may well have switched on to try it.
+      @call.note_repair(
+        @known.find_fault(name) else fail Refusal(:missing, "The table has no fault {name}.")
+      )
+    }
+    :reopen => @call.reopen()
     :next | :odds => {}
+  }
+}
+
+// With no value, the test is skipped.
+fn Dialogue.record(edit self, tested: Test, value: Str?) {
+  if @call.repaired_fault(@known) is some(fault) {
+    @call.record_check(fault, tested, value)
+  } else if value is some(given) {
+    @call.record(tested, given)
+  } else {
+    @call.skip(tested)
   }
 }
 
@@ -54,7 +72,15 @@ fn Dialogue.reply_to(self, command: Command) -> Reply {
     :symptom(_, _) | :time(_) | :lift_time(_) => Reply { headline: "OK" }
     :tools(names) => wording.tools_noted(@known, names)
     :odds => report.odds_list(odds.weigh(@known, @call.evidence))
-    :reading(_, _) | :skip(_) | :power_off | :power_on | :pump_up | :pump_down | :next => @prompt()
+    :reading(_, _)
+      | :skip(_)
+      | :power_off
+      | :power_on
+      | :pump_up
+      | :pump_down
+      | :repaired(_)
+      | :reopen
+      | :next => @prompt()
   }
 }
 
@@ -63,9 +89,10 @@ fn Dialogue.prompt(self) -> Reply {
     :list_tools => wording.list_tools(@known)
     :isolate => wording.isolate()
     :energize(wanted) => wording.energize(wanted)
-    :measure(wanted) => wording.measure(wanted)
+    :measure(wanted) => wording.measure(wanted, is_check: @call.repair is not none)
     :lift => report.lift(@known, @call)
     :conclude => report.conclusion(@known, @call)
+    :judge_repair(fault, check) => report.repair(@known, @call, fault, check)
   }
 }
 

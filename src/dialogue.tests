@@ -69,6 +69,7 @@ test "the dialogue ends with a cause and the readings that support it" {
       AGAINST hums no: 10% with this fault, 89% without
       UNLISTED 11%: A fault that isn't in the table
       FIX: Replace the capacitor
+      Then send REPAIRED capacitor, for a check of the repair.
     """
 }
 
@@ -88,6 +89,7 @@ test "with no time or tool for a test, the best guess is marked as unsure" {
       LACKING megger: A worthwhile test needs this tool.
       SHORT: A worthwhile test needs more TIME.
       FIX: Reset the breaker
+      Then send REPAIRED supply, for a check of the repair.
     """
 }
 
@@ -146,4 +148,48 @@ test "the pump stays down if there's no time to lift it" {
   )
   _ = dialogue.say("TIME 180")
   expect dialogue.ask("NEXT") == "LIFT 180"
+}
+
+fn repaired_capacitor() -> Dialogue {
+  small_after(["TOOLS meter megger", "TIME 0", "SYMPTOM hums", "POWER OFF", "REPAIRED capacitor"])
+}
+
+test "a repair is checked, after the power has been confirmed again" {
+  var dialogue = repaired_capacitor()
+  expect dialogue.ask("NEXT") == "ISOLATE"
+  expect dialogue.ask("POWER OFF") == "CHECK capacitor"
+  expect dialogue.ask("READ insulation good") == "ERR order"
+  expect dialogue.say("READ capacitor good") == """
+    FIXED capacitor: Bad capacitor
+      FOR hums yes: 90% with this fault, 11% without
+      PASSED capacitor good
+      Send CLOSE to end the call.
+    """
+}
+
+test "a failed check clears the fault only once he says that the repair is sound" {
+  var dialogue = repaired_capacitor()
+  expect dialogue.ask("READ capacitor bad") == "NOTFIXED capacitor"
+  expect dialogue.say("ODDS").contains("FAULT capacitor")
+  expect dialogue.ask("REOPEN") == "UNSURE supply"
+  expect not dialogue.say("ODDS").contains("FAULT capacitor")
+  _ = dialogue.say("READ volts 240")
+  expect dialogue.say("READ insulation good").contains("NOT capacitor: Repairing it didn't help")
+}
+
+test "a check that's skipped, or that he has no tool for, is neither a pass nor evidence" {
+  var dialogue = repaired_capacitor()
+  before = dialogue.say("ODDS")
+  _ = dialogue.say(each("SKIP capacitor", "TOOLS megger"))
+  expect dialogue.ask("POWER OFF") == "UNCHECKED capacitor"
+  _ = dialogue.say("REOPEN")
+  expect dialogue.say("ODDS") == before
+}
+
+test "a reading from before the repair doesn't pass its check, and nor does a lifted pump" {
+  var dialogue = small_after(["TOOLS meter", "READ volts 240", "PUMP UP"])
+  expect dialogue.ask("REPAIRED supply") == "ERR order"
+  _ = dialogue.say("PUMP DOWN")
+  expect dialogue.ask("REPAIRED supply") == "ENERGIZE volts"
+  expect dialogue.ask("PUMP UP") == "ISOLATE"
 }

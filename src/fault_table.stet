@@ -61,6 +61,10 @@ pub fn FaultTable.find_test(self, name: Str) -> read Test? {
   @tests.first_where(it => it.name == name)
 }
 
+pub fn FaultTable.find_fault(self, name: Str) -> read Fault? {
+  @faults.first_where(it => it.name == name)
+}
+
 pub fn FaultTable.has_symptom(self, name: Str) -> Bool { @symptoms.any(it => it.name == name) }
 
 // How a symptom or a test comes out under a fault.

@@ -16,6 +16,7 @@ pub data Reading { outcome: Text, measured: Text? = none }
 // All that the odds depend on.
 pub data Evidence {
   readings: Map<Text, Reading> = Map(),  // By the name of the symptom or test.
+  cleared: Set<Text> = Set(),            // The faults that were repaired to no effect.
 }
 
 pub data Suspect { fault: Fault, share: F64 }
@@ -34,7 +35,8 @@ pub fn rules_out(known: FaultTable, fault: Fault, name: Str, reading: Reading) -
 }
 
 fn fits(known: FaultTable, evidence: Evidence, fault: Fault) -> Bool {
-  not evidence.readings.any((name, reading) => rules_out(known, fault, name, reading))
+  not evidence.cleared.has(fault.name)
+    and not evidence.readings.any((name, reading) => rules_out(known, fault, name, reading))
 }
 
 pub fn weigh(known: FaultTable, evidence: Evidence) -> Odds {

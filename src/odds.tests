@@ -34,7 +34,7 @@ test "hundreds of unlikely readings still leave odds that add up" {
     evidence.readings["t{i}"] = Reading { outcome: "b" }
   }
 
-  known = table_reader.read(text + "fault f 1 down: F\nfix: X\ncheck t0 a")
+  known = table_reader.read(text + "fault f 1 down: F\nreads t0 a 98 b 2\nfix: X\ncheck t0 a")
   odds = weigh(known, evidence)
   expect odds.suspects.size == 1 and odds.unlisted == 1.0 and odds.gain(known, "t0") == 0
 }

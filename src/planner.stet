@@ -1,6 +1,6 @@
 // Chooses what the repairer is asked to do next.
-import ./call { Call }
-import ./fault_table { Condition, FaultTable, Test }
+import ./call { Call, Check }
+import ./fault_table { Condition, Fault, FaultTable, Test }
 import ./odds { Gain, Odds }
 import ./power { Power }
 
@@ -21,11 +21,22 @@ pub type Step =
   | measure(Test)
   | lift
   | conclude
+  | judge_repair(Fault, Check)
 
 data Candidate { test: Test, gain: Gain }
 
 pub fn next_step(known: FaultTable, call: Call, power: Power) -> Step {
   if call.tools is none { return :list_tools }
+  if call.repair is some(repair) and call.repaired_fault(known) is some(fault) {
+    // The check is asked for even if his time has run out, since the job isn't done without it.
+    can_check = repair.check is :awaited and call.has_tools_for(fault.check_test)
+    return if can_check {
+      request(fault.check_test, power)
+    } else {
+      :judge_repair(fault, repair.check)
+    }
+  }
+
   weighed = odds.weigh(known, call.evidence)
   if is_settled(weighed) { return :conclude }
   choose(rate_tests(known, weighed), call, power, is_likely_down(weighed))

@@ -16,6 +16,8 @@ pub type Command =
   | power_on
   | pump_up
   | pump_down
+  | repaired(fault_name: Text)
+  | reopen
   | next
   | odds
 
@@ -32,6 +34,8 @@ pub const commands: List<(Text, Text)> = [
   ("READ test value", "Give or correct a reading."),
   ("SKIP test", "Pass over a test, or withdraw its reading."),
   ("PUMP UP|DOWN", "Say that the pump is out of the well, or back in it."),
+  ("REPAIRED fault", "Say what you repaired, and ask for its check."),
+  ("REOPEN", "Go back to testing, without that fault if its check failed."),
   ("ODDS", "List the faults that still fit."),
   ("CLOSE", "End the call, and have the server forget it."),
   ("HELP", "List the commands."),
@@ -70,6 +74,8 @@ fn parse_command(words: [Str]) -> Command {
     ["power", ..] => fail not_a_command()  // That cancels a confirmation.
     ["pump", "up"] => :pump_up
     ["pump", "down"] => :pump_down
+    ["repaired", name] => :repaired(name)
+    ["reopen"] => :reopen
     ["next"] => :next
     ["odds"] => :odds
     else => fail misuse(words[0])

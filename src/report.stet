@@ -1,5 +1,5 @@
 // Puts what the server has found into words.
-import ./call { Call }
+import ./call { Call, Check }
 import ./fault_table { Fault, FaultTable }
 import ./finding
 import ./odds { Evidence, Odds, Reading, Suspect }
@@ -28,7 +28,10 @@ pub fn conclusion(known: FaultTable, call: Call) -> Reply {
 
 // The repair of a fault down the well would mean lifting the pump, and only the planner says when.
 fn advice_lines(call: Call, weighed: Odds, fault: Fault) -> List<Text> {
-  if fault.place is :surface or call.is_lifted { return ["FIX: {fault.fix}"] }
+  if fault.place is :surface or call.is_lifted {
+    return ["FIX: {fault.fix}", "Then send REPAIRED {fault.name}, for a check of the repair."]
+  }
+
   reason: Text = if planner.is_likely_down(weighed) {
     "There isn't TIME to finish the surface checks and lift it."
   } else {
@@ -52,6 +55,32 @@ pub fn lift(known: FaultTable, call: Call) -> Reply {
   }
 }
 
+pub fn repair(known: FaultTable, call: Call, fault: Fault, check: Check) -> Reply {
+  subject = "{fault.name}: {fault.description}"
+  tested = fault.check_test
+  match check {
+    :passed(reading) => Reply {
+      headline: "FIXED {subject}",
+      details: clue_lines(known, call.evidence, fault)
+        + ["PASSED {reading_text(tested.name, reading)}", "Send CLOSE to end the call."],
+    }
+    :failed(reading) => Reply {
+      headline: "NOTFIXED {subject}",
+      details: [
+        "FAILED {reading_text(tested.name, reading)}: It should be {fault.good_outcome}.",
+        "Redo the repair and send REPAIRED {fault.name}. Or if it's sound, send REOPEN.",
+      ],
+    }
+    :awaited | :skipped => Reply {
+      headline: "UNCHECKED {subject}",
+      details: tested.tools
+          .filter(name => not call.has_tool(name))
+          .map(name => "LACKING {name}: The check needs this tool.")
+        + ["Send REPAIRED {fault.name} again when you can check the repair."],
+    }
+  }
+}
+
 fn clue_lines(known: FaultTable, evidence: Evidence, fault: Fault) -> List<Text> {
   finding.clues(known, evidence, fault).map(clue => {
     side = if clue.supports() { "FOR" } else { "AGAINST" }
@@ -70,8 +99,11 @@ fn rival_lines(weighed: Odds) -> List<Text> {
 fn misfit_lines(known: FaultTable, evidence: Evidence, weighed: Odds) -> List<Text> {
   var lines = weighed.suspects.map(suspect => "UNLIKELY {describe(suspect)}")
   for fault in known.faults {
-    name = finding.objection(known, evidence, fault) else continue
-    lines.push("NOT {fault.name}: Ruled out by {reading_text(name, evidence.readings[name])}")
+    if finding.objection(known, evidence, fault) is some(name) {
+      lines.push("NOT {fault.name}: Ruled out by {reading_text(name, evidence.readings[name])}")
+    } else if evidence.cleared.has(fault.name) {
+      lines.push("NOT {fault.name}: Repairing it didn't help")
+    }
   }
 
   lines

@@ -1,6 +1,8 @@
 // Reads a table from its text, and refuses one that's incomplete or inconsistent. README.md has the
 // format. Saved calls keep their table as text, so what has been accepted must stay readable.
-import ./fault_table { Band, Chances, Condition, Fault, FaultTable, Percent, Place, Symptom, Test }
+import ./fault_table {
+  percent_of, Band, Chances, Condition, Fault, FaultTable, Percent, Place, Symptom, Test,
+}
 import ./reply { Refusal }
 
 const max_entries = 200  // of each kind
@@ -135,7 +137,7 @@ fn add_fault(edit result: FaultTable, entry: Entry) {
   head = entry.head
   [_, name, weight, place] =
     head.words else fail head.mistake("Expected fault NAME WEIGHT PLACE: TEXT.")
-  head.check_new_name(name, is_taken: result.faults.any(fault => fault.name == name))
+  head.check_new_name(name, is_taken: result.find_fault(name) is not none)
 
   var effects = Map<Text, Chances>()
   for row in entry.rows {
@@ -160,6 +162,11 @@ fn add_fault(edit result: FaultTable, entry: Entry) {
   check_row.check_outcome(check_test, good_outcome)
   if check_test.condition is :lifted {
     fail check_row.mistake("A repair is checked with the pump back in the well.")
+  }
+
+  usual = result.usual[check_test.name]
+  if percent_of(effects.get(check_test.name) else usual, good_outcome) >= usual[good_outcome] {
+    fail check_row.mistake("The fault doesn't make {good_outcome} rarer, so this checks nothing.")
   }
 
   result.faults.push(Fault {

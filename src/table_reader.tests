@@ -48,6 +48,16 @@ test "a mistake is refused with its line" {
     ("dead 100", "dead 90", "Line 15: The percentages add up to 90, and not to 100."),
     ("volts normal", "volts fine", "Line 17: volts has no outcome fine."),
     ("volts normal", "splice dry", "Line 17: A repair is checked with the pump back in the well."),
+    (
+      "volts normal",
+      "volts dead",
+      "Line 17: The fault doesn't make dead rarer, so this checks nothing.",
+    ),
+    (
+      "volts normal",
+      "capacitor good",
+      "Line 17: The fault doesn't make good rarer, so this checks nothing.",
+    ),
     ("shows hums", "shows volts", "Line 19: There's no symptom volts."),
     ("fault motor", "fault supply", "Line 23: The name supply is used twice."),
     ("splice wet", "insulation bad", "Line 29: This fault already has a row for insulation."),

@@ -53,9 +53,9 @@ pub fn energize(wanted: Test) -> Reply {
   }
 }
 
-pub fn measure(wanted: Test) -> Reply {
+pub fn measure(wanted: Test, is_check: Bool) -> Reply {
   Reply {
-    headline: "TEST {wanted.name} {wanted.minutes} min: {wanted.instruction}",
+    headline: "{if is_check { "CHECK" } else { "TEST" }} {wanted.name} {wanted.minutes} min: {wanted.instruction}",
     details: ["Send READ {wanted.name} and {wanted.choices()}. Or send SKIP {wanted.name}."],
   }
 }
