@@ -1,0 +1,170 @@
+// Plays whole calls against the table that comes with the program, and watches only what's said.
+import random
+import ./call { Call }
+import ./dialogue { Dialogue }
+import ./fault_table { Chances, FaultTable }
+import ./protocol
+import ./table_reader
+
+const file: [u8] = embed "../tables/submersible.txt"
+const full_truck: Str = "TOOLS meter clamp megger sounder tire-gauge"
+
+fn submersible() -> FaultTable {
+  table_reader.read(file.utf8_lossy().trim().trim_prefix("TABLE").trim_suffix("END"))
+}
+
+// Returns the first two words of the reply.
+fn say(edit dialogue: Dialogue, line: Str) -> (Text, Text) {
+  reply = {
+    :command(command) = protocol.parse(line) else panic("{line} needs a connection")
+    dialogue.respond(command)
+  } catch refusal {
+    refusal.reply()
+  }
+
+  (first, rest) = reply.headline.cut(':').0.cut(' ')
+  (first, (rest else "").cut(' ').0)
+}
+
+fn likeliest(chances: Chances) -> Text {
+  chances.entry_list().max_by(entry => entry.value)?.key else panic("there's an outcome")
+}
+
+test "each fault's typical readings lead to it, with a lift only if it's down the well" {
+  known = submersible()
+  fault = known.faults[each(0..10)]
+  var dialogue = Dialogue(known, Call()), has_lifted = false
+  for symptom in known.symptoms {
+    _ = say(edit dialogue, "SYMPTOM {symptom.name} {likeliest(known.chances(fault, symptom.name))}")
+  }
+
+  _ = say(edit dialogue, full_truck)
+  var line: Text = "NEXT"
+  loop {
+    (word, name) = say(edit dialogue, line)
+    line = match word {
+      "ISOLATE" => "POWER OFF"
+      "ENERGIZE" => "POWER ON"
+      "TEST" => "READ {name} {likeliest(known.chances(fault, name))}"
+      "LIFT" => {
+        has_lifted = true
+        "PUMP UP"
+      }
+      "CAUSE" => {
+        _ = say(edit dialogue, "PUMP DOWN")
+        "REPAIRED {name}"
+      }
+      "CHECK" => "READ {name} {fault.good_outcome}"
+      else => {
+        expect word == "FIXED" and name == fault.name
+        break
+      }
+    }
+  }
+
+  expect has_lifted == (fault.place is :down)
+}
+
+// What the repairer knows from what he has said himself.
+type Notebook {
+  is_off: Bool = false,
+  is_lifted: Bool = false,
+  tools: List<Text> = [],
+  readings: Map<Text, Text> = Map(),
+  skipped: Set<Text> = Set(),
+  repaired: Text? = none,
+  check_reading: Text? = none,
+}
+
+fn Notebook.note(edit self, line: Str) {
+  words = line.words().map(word => copy word)
+  match words {
+    ["POWER", state] => @is_off = state == "OFF"
+    ["PUMP", "UP"] => {
+      @is_lifted = true
+      @repaired = none
+    }
+    ["PUMP", "DOWN"] => @is_lifted = false
+    ["TOOLS", ..] => @tools = words[1..]
+    ["READ", _, outcome] if @repaired is not none => @check_reading = outcome
+    ["SKIP", _] if @repaired is not none => @check_reading = none
+    ["READ", name, outcome] => @readings[name] = outcome
+    ["SKIP", name] => {
+      @readings.swap_remove(name)
+      @skipped.add(name)
+    }
+    ["REPAIRED", name] => {
+      @repaired = name
+      @check_reading = none
+      @is_off = false
+    }
+    ["REOPEN"] => @repaired = none
+    else => {}
+  }
+}
+
+fn Notebook.judge(self, known: FaultTable, word: Str, name: Str) {
+  if word is "TEST" | "CHECK" | "ENERGIZE" {
+    asked = known.find_test(name) else panic("no such test")
+    expect asked.tools.all(tool => @tools.has(tool))
+    if asked.condition is :isolated | :lifted { expect @is_off and word != "ENERGIZE" }
+    if asked.condition is :live { expect not @is_lifted }
+    if asked.condition is :lifted { expect @is_lifted }
+    if @repaired is none { expect not @readings.has(name) and not @skipped.has(name) }
+  } else if word == "LIFT" {
+    expect @is_off and not @is_lifted
+  } else if word is "CAUSE" | "UNSURE" {
+    fault = known.find_fault(name) else panic("no such fault")
+    for tested, outcome in @readings {
+      expect known.chances(fault, tested).get(outcome) is some(percent) and percent > 0
+    }
+  } else if word == "FIXED" {
+    expect @repaired == name and @check_reading == known.find_fault(name)?.good_outcome
+  }
+}
+
+fn pick(edit rng: random.Rng, choices: [Text]) -> Text {
+  rng.choice(choices) else panic("there's a choice")
+}
+
+test "however he wanders from what's asked, he's asked for nothing unsafe, impossible or done" (
+  seed: u64,
+) {
+  known = submersible()
+  var rng = random.new(seed), dialogue = Dialogue(known, Call()), notebook = Notebook {}
+  fault = known.faults[rng.below(known.faults.size)]
+  var word: Text = "TOOLS", name: Text = ""
+  for _ in 0..50 {
+    stray = known.tests[rng.below(known.tests.size)]
+    obedient: Text = match word {
+      "TOOLS" => full_truck
+      "ISOLATE" => "POWER OFF"
+      "ENERGIZE" => "POWER ON"
+      "TEST" => "READ {name} {likeliest(known.chances(fault, name))}"
+      "CHECK" => "READ {name} {pick(edit rng, known.usual[name].keys())}"
+      "LIFT" => "PUMP UP"
+      "CAUSE" | "UNSURE" => "REPAIRED {name}"
+      "FIXED" | "NOTFIXED" | "UNCHECKED" => "REOPEN"
+      else => "NEXT"
+    }
+
+    strays: List<Text> = [
+      "POWER ON",
+      "POWER OFF",
+      "PUMP UP",
+      "PUMP DOWN",
+      "TOOLS meter",
+      "TIME 30",
+      "TIME ANY",
+      "SKIP {stray.name}",
+      "READ {stray.name} {pick(edit rng, stray.outcomes)}",
+      "REPAIRED {fault.name}",
+    ]
+    line = if rng.below(4) == 0 { pick(edit rng, strays) } else { obedient }
+    reply = say(edit dialogue, line)
+    word = reply.0
+    name = reply.1
+    if word != "ERR" { notebook.note(line) }
+    notebook.judge(known, word, name)
+  }
+}
