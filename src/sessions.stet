@@ -11,17 +11,20 @@ import ./wording
 
 pub type Session { lease: Lease, dialogue: Dialogue }
 
-pub fn open(table_text: Str) -> Session {
+pub fn open(table_text: Str, source: u64) -> Session {
   known = table_reader.read(table_text)
   code = codec.hex(Random.bytes(16))
-  lease = database.change(rules.no_caller(), (state, _) => state.open_call(code, table_text))
+  lease = database.change(
+    rules.no_caller(),
+    (state, tx) => state.open_call(code, table_text, source, tx.now),
+  )
   Session { lease, dialogue: Dialogue(known, Call()) }
 }
 
 pub fn resume(code: Str) -> Session {
   resumed = database.change(rules.no_caller(), (state, tx) => {
     tx.allow_when_full()
-    state.resume_call(code)
+    state.resume_call(code, tx.now)
   })
 
   known = table_reader.read(resumed.table_text) catch _ { panic("a saved table can be read") }
@@ -36,7 +39,10 @@ pub fn Session.run(edit self, command: Command) -> Reply {
   before = @dialogue.call
   reply = @dialogue.respond(command)
   if @dialogue.call != before {
-    database.change(rules.no_caller(), (state, _) => state.save_call(@lease, @dialogue.call))
+    database.change(
+      rules.no_caller(),
+      (state, tx) => state.save_call(@lease, @dialogue.call, tx.now),
+    )
   }
 
   reply

@@ -4,17 +4,32 @@ import server/store
 import ./call { Call }
 import ./reply { Refusal }
 
+const max_calls = 5_000
+const max_calls_per_source = 500
+const kept_for = 24h * 30  // after a call was last changed or resumed
+
 // A call's table is large and never changes, so it's kept apart.
 data SavedTable { text: Text }
 
 data SavedCall {
   call: Call,
-  turn: Int,  // How many times it has been resumed.
+  turn: Int,    // How many times it has been resumed.
+  source: u64,  // Stands for the address that opened it.
+  used: Moment,
+}
+
+data CallIndexes { source: store.Index<u64>, used: store.Index<Moment> }
+
+CallIndexes is store.Indexes<Text, SavedCall> {
+  fn add_keys(edit self, _code: Text, saved: SavedCall) {
+    @source.add(saved.source)
+    @used.add(saved.used)
+  }
 }
 
 pub type State {
   tables: store.Table<Text, SavedTable> = store.Table(),
-  calls: store.Table<Text, SavedCall> = store.Table(),
+  calls: store.Table<Text, SavedCall, store.InMemory, CallIndexes> = store.Table(),
 }
 
 pub State is store.Tables
@@ -29,19 +44,26 @@ pub State is saved_state.Stored {
 // may have it, or one could go on offering isolated tests after the other had said POWER ON.
 pub data Lease { code: Text, turn: Int }
 
-pub fn State.open_call(edit self, code: Str, table_text: Str) -> Lease {
+pub fn State.open_call(edit self, code: Str, table_text: Str, source: u64, now: Moment) -> Lease {
+  for stale in @calls.all_by(it => it.used).before(now - kept_for).keys() { @remove(stale) }
+
+  if @calls.size() >= max_calls
+      or @calls.count_by(it => it.source, source) >= max_calls_per_source {
+    fail Refusal(:full, "Too many calls are open. CLOSE the ones that are finished.")
+  }
+
   @tables.insert(code, SavedTable { text: table_text })
-  @calls.insert(code, SavedCall { call: Call(), turn: 0 })
+  @calls.insert(code, SavedCall { call: Call(), turn: 0, source, used: now })
   Lease { code, turn: 0 }
 }
 
 pub data Resumed { lease: Lease, table_text: Text, call: Call }
 
-pub fn State.resume_call(edit self, code: Str) -> Resumed {
+pub fn State.resume_call(edit self, code: Str, now: Moment) -> Resumed {
   saved = @calls.get(code) else fail Refusal(:missing, "No open call has that code.")
   table_text = @tables.get(code)?.text else panic("every call has its table")
   lease = Lease { code, turn: saved.turn + 1 }
-  @calls.put(code, SavedCall { ..saved, turn: lease.turn })
+  @calls.put(code, SavedCall { ..saved, turn: lease.turn, used: now })
   Resumed { lease, table_text, call: saved.call }
 }
 
@@ -51,13 +73,17 @@ pub fn State.check_lease(self, lease: Lease) {
   }
 }
 
-pub fn State.save_call(edit self, lease: Lease, call: Call) {
+pub fn State.save_call(edit self, lease: Lease, call: Call, now: Moment) {
   @check_lease(lease)
-  @calls.put(lease.code, SavedCall { call, turn: lease.turn })
+  _ = @calls.update(lease.code, saved => { saved = SavedCall { ..saved, call, used: now } })
 }
 
 pub fn State.close_call(edit self, lease: Lease) {
   @check_lease(lease)
-  @calls.remove(lease.code)
-  @tables.remove(lease.code)
+  @remove(lease.code)
+}
+
+fn State.remove(edit self, code: Str) {
+  @calls.remove(code)
+  @tables.remove(code)
 }

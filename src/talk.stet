@@ -32,7 +32,7 @@ pub fn handle_connection(edit connection: listener.Connection) {
         :help => wording.help()
         :open_call => {
           session = none  // If this is refused, later commands mustn't reach the last call.
-          opened = sessions.open(read_table(edit connection))
+          opened = sessions.open(read_table(edit connection), connection.source())
           introduction = opened.introduction()
           session = opened
           introduction

@@ -1,0 +1,23 @@
+const start = Moment.epoch()
+
+test "one address can't take all the room, and closing a call frees its place" {
+  var state = State {}
+  for i in 0..500 { _ = state.open_call("a{i}", "", 1, start) }
+
+  expect state.open_call("more", "", 1, start) fails Refusal { reason: :full, .. }
+  _ = state.open_call("other", "", 2, start)
+  state.close_call(Lease { code: "a0", turn: 0 })
+  _ = state.open_call("more", "", 1, start)
+}
+
+test "a full server has room again once its calls have been left for 30 days" {
+  var state = State {}
+  for i in 0..5_000 { _ = state.open_call("a{i}", "", u64(i), start) }
+
+  expect state.open_call("more", "", 9_999, start + 720h) fails Refusal { reason: :full, .. }
+  _ = state.resume_call("a0", start + 1h)
+  state.save_call(Lease { code: "a1", turn: 0 }, Call(), start + 1h)
+  _ = state.open_call("more", "", 9_999, start + 721h)
+  expect state.calls.all().keys() == ["a0", "a1", "more"]
+  expect state.tables.all().keys() == ["a0", "a1", "more"]
+}
