@@ -1,0 +1,84 @@
+#!/usr/bin/env python3
+"""Runs the built server on real sockets: the largest table, and many calls at once."""
+import os
+import socket
+import subprocess
+import time
+from concurrent.futures import ThreadPoolExecutor
+
+PORT = int(os.environ["PORT"])
+
+
+class Client:
+    def __init__(self):
+        self.socket = socket.create_connection(("127.0.0.1", PORT), timeout=60)
+        self.lines = self.socket.makefile()
+
+    def say(self, line):
+        """Returns the words of the reply's headline."""
+        self.socket.sendall(line.encode() + b"\n")
+        headline = self.lines.readline()
+        while self.lines.readline().strip():
+            pass
+        assert headline and not headline.startswith("ERR"), (line[:40], headline)
+        return headline.replace(":", " ").split()
+
+
+def table_of(count, outcomes):
+    """Only test i shows fault i, by its outcome b. It usually gives a."""
+    rows = []
+    for i in range(count):
+        rows += [f"symptom s{i} 50: S", f"test t{i} 1 isolated: T", "outcome b 0"]
+        rows += [f"outcome a {102 - outcomes}"] + [f"outcome o{k} 1" for k in range(outcomes - 2)]
+        rows += [f"fault f{i} {10 if i < 8 else 1} surface: F", f"reads t{i} b 100", "fix: X"]
+        rows += [f"check t{i} a"]
+    return "\n".join(rows) + "\n"
+
+
+def diagnose(client, fault):
+    words = client.say("POWER OFF")
+    while words[0] == "TEST":
+        words = client.say(f"READ {words[1]} {'b' if words[1] == f't{fault}' else 'a'}")
+    assert words[:2] == ["CAUSE", f"f{fault}"], words
+    assert client.say(f"REPAIRED f{fault}")[0] == "ISOLATE"
+    assert client.say("POWER OFF")[:2] == ["CHECK", f"t{fault}"]
+    assert client.say(f"READ t{fault} a")[:2] == ["FIXED", f"f{fault}"]
+    client.say("CLOSE")
+
+
+def largest_call():
+    text = table_of(200, 20)
+    while len(text) < 128 * 1024 - 1:
+        text += "#" * min(4096, 128 * 1024 - 1 - len(text)) + "\n"
+    client = Client()
+    code = client.say(f"TABLE\n{text}END")[1]
+    client.say("TOOLS " + " ".join(f"{i:03x}" for i in range(1022)))
+    for i in range(200):
+        client.say(f"SYMPTOM s{i}")
+    for i in range(8, 200):
+        client.say(f"READ t{i} a")
+    client = Client()
+    assert client.say(f"RESUME {code}")[0] == "ISOLATE"
+    diagnose(client, 7)
+
+
+def small_call(number):
+    client = Client()
+    client.say(f"TABLE\n{table_of(8, 3)}END")
+    client.say("TOOLS")
+    diagnose(client, number % 8)
+
+
+command = [os.environ["PROGRAM"], "--listen", f"127.0.0.1:{PORT}"]
+server = subprocess.Popen(command, stdout=subprocess.PIPE)
+try:
+    assert server.stdout.readline().startswith(b"listening on")
+    started = time.monotonic()
+    largest_call()
+    print(f"the largest call took {time.monotonic() - started:.1f} s")
+    with ThreadPoolExecutor(50) as pool:
+        list(pool.map(small_call, range(200)))
+    server.terminate()
+    assert server.wait(10) == 0
+finally:
+    server.kill()
