@@ -4,7 +4,7 @@
 // The listed faults have a rival, which stands for every fault that the table leaves out. Without
 // it, the last fault standing would look certain however badly it fitted, and nothing would be
 // worth measuring to confirm it.
-import ./fault_table { percent_of, Fault, FaultTable }
+import ./fault_table { percent_of, Chances, Fault, FaultTable }
 
 const unlisted_prior = 0.05
 
@@ -109,15 +109,27 @@ pub fn Odds.down_share(self) -> F64 {
 // How much a test is expected to reduce the doubt about the fault. That's the doubt about its
 // outcome, less the doubt that would be left if the fault were known.
 pub fn Odds.gain(self, known: FaultTable, test_name: Str) -> Gain {
+  // The faults that don't affect the test are lumped together, which saves most of the work.
+  var groups = List<(F64, Chances)>(), unaffected = 0.0
+  for suspect in @suspects {
+    if suspect.fault.effects.get(test_name) is some(chances) {
+      groups.push((suspect.share, chances))
+    } else {
+      unaffected += suspect.share
+    }
+  }
+
+  groups.push((unaffected, known.usual[test_name]))
+
   var bits = 0.0
   for outcome, _ in known.usual[test_name] {
     if_unlisted = unlisted_chance(known, test_name, outcome)
     var overall = @unlisted * if_unlisted
     bits -= @unlisted * entropy_term(if_unlisted)
-    for suspect in @suspects {
-      if_suspect = chance(known, suspect.fault, test_name, outcome)
-      overall += suspect.share * if_suspect
-      bits -= suspect.share * entropy_term(if_suspect)
+    for (share, chances) in groups {
+      if_group = F64(percent_of(chances, outcome)) / 100.0
+      overall += share * if_group
+      bits -= share * entropy_term(if_group)
     }
 
     bits += entropy_term(overall)
