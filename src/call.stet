@@ -18,6 +18,7 @@ pub type Call {
   pub readonly skipped: Set<Text> = Set(),
   pub readonly repair: Repair? = none,
 }
+  claim not (@is_lifted and @repair is not none)
 
 pub Call is store.Row
 
@@ -91,6 +92,8 @@ pub fn Call.note_repair(edit self, fault: Fault) {
 
 // With no value, the check is skipped.
 pub fn Call.record_check(edit self, fault: Fault, tested: Test, value: Str?) {
+  require @repair is some(repair) and repair.fault == fault.name
+
   if tested.name != fault.check_test.name {
     fail Refusal(:order, "That isn't the repair's check. Send REOPEN to go back to testing.")
   }

@@ -16,10 +16,18 @@ pub type Dialogue {
 }
 
 pub fn Dialogue.new(take known: FaultTable, take call: Call) -> Dialogue {
+  // **Reconnecting.** Every connection begins here, whatever was confirmed before.
+  claim result.power is :unconfirmed
+
   Dialogue { known, call }
 }
 
 pub fn Dialogue.respond(edit self, command: Command) -> Reply {
+  // Only POWER OFF confirms that the power is off, and POWER ON or a repair cancels that.
+  claim if @power is :off {
+    command is :power_off or (old @power is :off and command is not :power_on | :repaired(_))
+  }
+
   @apply(command)
   @reply_to(command)
 }

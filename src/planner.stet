@@ -26,6 +26,34 @@ pub type Step =
 data Candidate { test: Test, gain: Gain }
 
 pub fn next_step(known: FaultTable, call: Call, power: Power) -> Step {
+  // **Isolation.** Nothing that needs the power off is asked for until that's confirmed.
+  claim if result is :measure(asked) and asked.condition is :isolated | :lifted { power is :off }
+  claim if result is :lift { power is :off }
+  claim if result is :energize(asked) { asked.condition is :live }
+
+  // Nor is a test that needs the power on, or one that he has no tools for.
+  claim if result is :measure(asked) and asked.condition is :live { power is :on }
+  claim if asked_for(result) is some(asked) { is_on_truck(call, asked) }
+
+  // He's never asked to power a pump that's out of the well.
+  claim if call.is_lifted and asked_for(result) is some(asked) { asked.condition is not :live }
+
+  // **Lifting.** No worthwhile surface check is left that he has the tools for, however long it is.
+  claim if result is :lift {
+    every each in known.tests {
+      if each.condition is not :lifted and is_on_truck(call, each) and is_untried(call, each) {
+        odds.weigh(known, call.evidence).gain(known, each.name) < worthwhile_gain
+      }
+    }
+  }
+
+  claim if result is :lift { odds.weigh(known, call.evidence).down_share() >= lift_share }
+
+  // A repair is judged by its own check.
+  claim if result is :judge_repair(fault, check) {
+    call.repair is some(repair) and repair.fault == fault.name and repair.check == check
+  }
+
   if call.tools is none { return :list_tools }
   if call.repair is some(repair) and call.repaired_fault(known) is some(fault) {
     // The check is asked for even if his time has run out, since the job isn't done without it.
@@ -66,9 +94,42 @@ fn rate_tests(known: FaultTable, weighed: Odds) -> List<Candidate> {
 }
 
 fn choose(candidates: [Candidate], call: Call, power: Power, is_down: Bool) -> Step {
+  // **Choice.** The test is one that he can afford, and no other that he can afford tells more per
+  // hour. While the power is off, any that needs it off beats all that don't.
+  claim if asked_for(result) is some(asked) {
+    any best in candidates {
+      identical(best.test, asked) and is_eligible(call, best) and every other in candidates {
+        if is_eligible(call, other) { not beats(other, best, power) }
+      }
+    }
+  }
+
+  // He isn't told to stop or to lift while there's such a test.
+  claim if result is :conclude | :lift {
+    not any each in candidates { is_eligible(call, each) }
+  }
+
+  // **Grouping.** The power stays off for as long as one of them needs it off.
+  claim if power is :off
+      and any each in candidates { is_eligible(call, each) and is_in_group(each, power) } {
+    result is :measure(asked) and asked.condition is :isolated | :lifted
+  }
+
   useful = candidates.filter(it => it.is_useful(call))
   affordable = useful.filter(it => call.has_time_for(it.test.minutes))
-  if best_of(affordable, power) is some(best) { return request(best.test, power) }
+  prove every each in affordable { is_eligible(call, each) }
+  prove every each in candidates {
+    if is_eligible(call, each) { is_among(affordable, each) }
+  }
+
+  if best_of(affordable, power) is some(best) {
+    prove is_among(candidates, best) and is_eligible(call, best)
+    prove every other in candidates {
+      if is_eligible(call, other) { not beats(other, best, power) }
+    }
+
+    return request(best.test, power)
+  }
 
   // A useful check that he has no time for still holds up the lift.
   should_lift =
@@ -78,6 +139,11 @@ fn choose(candidates: [Candidate], call: Call, power: Power, is_down: Bool) -> S
 
 // While the power is off, the tests that need that come first, so that it's cut only once for them.
 fn best_of(candidates: [Candidate], power: Power) -> Candidate? {
+  claim (result is none) == candidates.is_empty()
+  claim if result is some(best) {
+    is_among(candidates, best) and every other in candidates { not beats(other, best, power) }
+  }
+
   group = candidates.filter(it => power is :off and it.test.needs_power_off())
   group.max_by(it => it.gain_per_hour()) else candidates.max_by(it => it.gain_per_hour())
 }
@@ -111,3 +177,39 @@ table is_possible(condition: Condition, is_lifted: Bool) -> Bool {
 }
 
 fn Candidate.gain_per_hour(self) -> Int { @gain * 60 / @test.minutes }
+
+// ## Terms for the claims, which share no code with what they check
+
+spec fn asked_for(step: Step) -> Test? {
+  if step is :measure(asked) | :energize(asked) { asked } else { none }
+}
+
+spec fn is_on_truck(call: Call, wanted: Test) -> Bool {
+  every tool in wanted.tools { call.tools is some(truck) and truck.has(tool) }
+}
+
+spec fn is_untried(call: Call, wanted: Test) -> Bool {
+  not call.evidence.readings.has(wanted.name) and not call.skipped.has(wanted.name)
+}
+
+spec fn is_eligible(call: Call, candidate: Candidate) -> Bool {
+  wanted = candidate.test
+  candidate.gain >= worthwhile_gain
+    and is_untried(call, wanted)
+    and is_on_truck(call, wanted)
+    and (call.minutes_left is none or (call.minutes_left is some(left) and wanted.minutes <= left))
+    and wanted.condition != if call.is_lifted { Condition.live } else { Condition.lifted }
+}
+
+spec fn is_among(candidates: [Candidate], wanted: Candidate) -> Bool {
+  any each in candidates { identical(each, wanted) }
+}
+
+spec fn is_in_group(candidate: Candidate, power: Power) -> Bool {
+  power is :off and candidate.test.condition is :isolated | :lifted
+}
+
+spec fn beats(a: Candidate, b: Candidate, power: Power) -> Bool {
+  if is_in_group(a, power) != is_in_group(b, power) { return is_in_group(a, power) }
+  a.gain * 60 / a.test.minutes > b.gain * 60 / b.test.minutes
+}
