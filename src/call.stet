@@ -68,6 +68,14 @@ pub fn Call.record(edit self, tested: Test, value: Str) {
 
 // This also withdraws any reading of the test.
 pub fn Call.skip(edit self, tested: Test) {
+  // **Skipping.** The evidence has nothing of this test, and is otherwise as it was.
+  claim not @evidence.readings.has(tested.name)
+  claim every other: Text {
+    other == tested.name or @evidence.readings.get(other) == (old @evidence).readings.get(other)
+  }
+
+  claim identical(@evidence.cleared, old @evidence.cleared)
+
   @evidence.readings.swap_remove(tested.name)
   @skipped.add(tested.name)
 }
@@ -82,6 +90,8 @@ pub fn Call.lift(edit self) {
 pub fn Call.lower(edit self) { @is_lifted = false }
 
 pub fn Call.note_repair(edit self, fault: Fault) {
+  claim if succeeds { @repair == Repair { fault: fault.name, check: :awaited } }
+
   if @is_lifted {
     fail Refusal(:order, "Put the pump back in the well, and send PUMP DOWN first.")
   }
@@ -94,13 +104,22 @@ pub fn Call.note_repair(edit self, fault: Fault) {
 pub fn Call.record_check(edit self, fault: Fault, tested: Test, value: Str?) {
   require @repair is some(repair) and repair.fault == fault.name
 
+  // **Checking.** It passes exactly when he reads the fault's own check and gets the good outcome.
+  claim if succeeds {
+    (@repair is some(Repair { check: :passed(_), .. }))
+      == (value is some(given) and interpret(fault.check_test, given).outcome == fault.good_outcome)
+  }
+
+  claim if fails { identical(self, old self) }
+  claim identical(@evidence, old @evidence)
+
   if tested.name != fault.check_test.name {
     fail Refusal(:order, "That isn't the repair's check. Send REOPEN to go back to testing.")
   }
 
   var check = Check.skipped
   if value is some(given) {
-    reading = interpret(tested, given)
+    reading = interpret(fault.check_test, given)
     check = if reading.outcome == fault.good_outcome { :passed(reading) } else { :failed(reading) }
   }
 

@@ -93,6 +93,13 @@ fn Dialogue.reply_to(self, command: Command) -> Reply {
 }
 
 fn Dialogue.prompt(self) -> Reply {
+  // The planner is told the truth about the power, so what's put into words is safe too.
+  claim before wording.measure(asked, _) {
+    if asked.condition is :isolated | :lifted { @power is :off }
+  }
+
+  claim before report.lift(_, _) { @power is :off }
+
   match planner.next_step(@known, @call, @power) {
     :list_tools => wording.list_tools(@known)
     :isolate => wording.isolate()

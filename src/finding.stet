@@ -11,6 +11,12 @@ pub data Clue { name: Text, reading: Reading, with_fault: F64, without_fault: F6
 // Returns none if the readings fit no listed fault. They don't if they rule them all out, or if an
 // unlisted fault is likelier than all of them together.
 pub fn likely_cause(weighed: Odds) -> Suspect? {
+  claim if result is some(cause) {
+    any suspect in weighed.suspects { identical(suspect, cause) }
+  }
+
+  claim (result is none) == (weighed.suspects.is_empty() or weighed.unlisted > 0.5)
+
   if weighed.unlisted > 0.5 { return none }
   weighed.suspects.first()
 }

@@ -7,8 +7,15 @@ import system
 import tasks
 import server/listener
 import server/saved_state
+import ./dialogue
+import ./report
 import ./state { database }
 import ./talk
+import ./wording
+
+// No request for a test or a lift is worded anywhere but where the power is checked.
+claim never uses wording.measure except [dialogue.Dialogue.prompt]
+claim never uses report.lift except [dialogue.Dialogue.prompt]
 
 data Options is cli.Cli {
   listen: net.Address,  // where clients connect

@@ -34,12 +34,33 @@ pub fn rules_out(known: FaultTable, fault: Fault, name: Str, reading: Reading) -
   percent_of(known.chances(fault, name), reading.outcome) == 0
 }
 
+spec fn could_give(known: FaultTable, fault: Fault, evidence: Evidence) -> Bool {
+  every name, reading in evidence.readings {
+    (fault.effects.get(name) else known.usual.get(name)) is some(chances)
+      and chances.get(reading.outcome) is some(percent)
+      and percent > 0
+  }
+}
+
 fn fits(known: FaultTable, evidence: Evidence, fault: Fault) -> Bool {
   not evidence.cleared.has(fault.name)
     and not evidence.readings.any((name, reading) => rules_out(known, fault, name, reading))
 }
 
 pub fn weigh(known: FaultTable, evidence: Evidence) -> Odds {
+  // **Fitting.** Every suspect is a listed fault that could have given every reading.
+  claim every suspect in result.suspects {
+    could_give(known, suspect.fault, evidence)
+      and any fault in known.faults { identical(fault, suspect.fault) }
+  }
+
+  // No such fault is dropped, unless it was repaired to no effect.
+  claim every fault in known.faults {
+    if could_give(known, fault, evidence) and not evidence.cleared.has(fault.name) {
+      any suspect in result.suspects { identical(suspect.fault, fault) }
+    }
+  }
+
   faults = known.faults.filter(fault => fits(known, evidence, fault))
 
   // These are logarithms, since a product of hundreds of small chances would round to zero.
