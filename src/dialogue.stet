@@ -51,7 +51,10 @@ fn Dialogue.apply(edit self, command: Command) {
     :skip(name) => @record(@test_named(name), none)
     :power_off => @power = :off
     :power_on => @power = :on
-    :pump_up => @call.lift()
+    :pump_up => {
+      if @power is :on { @power = :unconfirmed }  // He must have switched off to lift it.
+      @call.lift()
+    }
     :pump_down => @call.lower()
     :repaired(name) => {
       @power = :unconfirmed  // He may well have switched on to try it.

@@ -193,3 +193,10 @@ test "a reading from before the repair doesn't pass its check, and nor does a li
   expect dialogue.ask("REPAIRED supply") == "ENERGIZE volts"
   expect dialogue.ask("PUMP UP") == "ISOLATE"
 }
+
+test "after a lift, the power isn't taken to be still on" {
+  var dialogue = small_after(["TOOLS meter"])
+  expect dialogue.ask("POWER ON") == "TEST volts"
+  _ = dialogue.say("PUMP UP")
+  expect dialogue.ask("PUMP DOWN") == "ENERGIZE volts"
+}
