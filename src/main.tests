@@ -47,7 +47,7 @@ test "a line or a table that's too long is refused" {
 
 test "a table with a mistake opens no call, and can be sent again" {
   with_server(() => {
-    expect send("ann", "TABLE\nfix it\nEND") == "ERR table Line 1: Expected symptom, test or fault."
+    expect send("ann", "TABLE\nfix it\nEND") == "ERR table Line 2: Expected symptom, test or fault."
     _ = open_call("ann")
   })
 }

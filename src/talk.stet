@@ -82,7 +82,7 @@ fn no_call() -> Refusal { Refusal(:order, "Open a call first, by TABLE or RESUME
 
 // Reads the lines between TABLE and END.
 fn read_table(edit connection: listener.Connection) -> Text {
-  var bytes = List<u8>()
+  var bytes: List<u8> = ['\n']  // This stands for TABLE, so that line numbers match his file's.
   loop {
     line = connection.read_line(max_line_size)
     if line.trim().equals_no_case_ascii("END") { break }
