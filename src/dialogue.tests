@@ -200,3 +200,12 @@ test "after a lift, the power isn't taken to be still on" {
   _ = dialogue.say("PUMP UP")
   expect dialogue.ask("PUMP DOWN") == "ENERGIZE volts"
 }
+
+test "a fault isn't named as the cause just because it's the only one listed" {
+  known = table_reader.read(samples.small.cut_text("fault capacitor").0)
+  var dialogue = Dialogue(known, Call())
+  _ = dialogue.say("TOOLS meter")
+  expect dialogue.ask("POWER ON") == "TEST volts"
+  expect dialogue.ask("SKIP volts") == "UNSURE supply"
+  expect dialogue.ask("READ volts 0") == "CAUSE supply"
+}

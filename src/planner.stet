@@ -8,8 +8,9 @@ import ./power { Power }
 // doubt of 1 in 170 tells about that much.
 const worthwhile_gain = 50_000
 
-// Once one fault at the surface is this likely, repairing it is a better test than any other.
-const settled_share = 0.95
+// Once one fault at the surface is this likely, repairing it is a better test than any other. The
+// listed faults start with 95% between them, so it takes some evidence to get here.
+const settled_share = 0.96
 
 // The trouble has to be this likely to be down the well before the pump is lifted.
 const lift_share = 0.8

@@ -17,8 +17,9 @@ pub fn conclusion(known: FaultTable, call: Call) -> Reply {
     details: misfit_lines(known, call.evidence, weighed) + lacking,
   }
 
+  is_supported = finding.clues(known, call.evidence, cause.fault).any(clue => clue.supports())
   Reply {
-    headline: "{if cause.share >= cause_share { "CAUSE" } else { "UNSURE" }} {describe(cause)}",
+    headline: "{if is_supported and cause.share >= cause_share { "CAUSE" } else { "UNSURE" }} {describe(cause)}",
     details: clue_lines(known, call.evidence, cause.fault)
       + rival_lines(weighed)
       + lacking
