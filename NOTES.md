@@ -14,3 +14,20 @@
 5. A test that I skip counts neither for nor against any fault.
 6. I'm never given a cause that my readings rule out. If they fit no listed fault, I'm told so.
 7. A repair is called good only when its check has given the expected reading.
+
+## Other rules
+- The odds assume one fault at a time, and readings that are independent once it's known.
+- A fault that isn't in the table starts at 5%. It's taken to leave a reading as usual four times in five, and otherwise to give any outcome. Once it's over 50%, the readings fit no listed fault, even if some aren't ruled out.
+- A test is worthwhile if it's expected to tell at least 0.05 bit, however long it takes. Of equal tests, the first in the table is chosen.
+- Testing stops once a fault at the surface is 96% likely.
+- A lift needs the trouble to be 80% likely to be down the well, and time for the lift. He can still lift on his own judgment, and say `PUMP UP`.
+- A cause is 80% likely and has a supporting reading. Anything less is `UNSURE`.
+- A reading is listed for or against a fault if the fault changes its chance by a factor of 1.05 or more.
+- The power may be cut a second time, if later readings make another isolated test worthwhile, or for the lift or a check.
+- A confirmation is also cancelled by `REPAIRED`, by a line that isn't a command, by a garbled `POWER`, and by a reading that couldn't have been taken with the power as confirmed.
+- A test that needs the power on is asked for only after `POWER ON`, and never while the pump is out.
+- A repair's check is asked for even if his time has run out. Until `REOPEN` or `PUMP UP`, no other test can be read or skipped.
+- Only the connection that last opened or resumed a call can use it.
+- A line that isn't a command closes a connection that has no call. So does an hour's silence on any connection, or a table that takes over two minutes to arrive.
+- A call is kept for at least 30 days after it was last changed or resumed. There's room for 5,000, and for 500 from one address.
+- A line may have 4,096 bytes, and a table 128 KiB, with 200 each of symptoms, tests and faults, and 20 outcomes to a test.
