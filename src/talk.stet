@@ -82,7 +82,7 @@ fn no_call() -> Refusal { Refusal(:order, "Open a call first, by TABLE or RESUME
 
 // Reads the lines between TABLE and END.
 fn read_table(edit connection: listener.Connection) -> Text {
-  var bytes: List<u8> = ['\n']  // This stands for TABLE, so that line numbers match his file's.
+  var bytes = List<u8>()
   loop {
     line = connection.read_line(max_line_size)
     if line.trim().equals_no_case_ascii("END") { break }
@@ -91,7 +91,8 @@ fn read_table(edit connection: listener.Connection) -> Text {
     bytes.push('\n')
   }
 
-  bytes.into_text() else fail Refusal(:table, "The table isn't UTF-8 text.")
+  text = bytes.into_text() else fail Refusal(:table, "The table isn't UTF-8 text.")
+  "\n{text}"  // The empty line stands for TABLE, so that line numbers match his file's.
 }
 
 pub fn send_goodbye(socket: net.Conn, reason: listener.EndReason) {
