@@ -38,7 +38,7 @@ The server answers with the call's code, and the table's symptoms and tools. Her
 The sample's figures are made up. The server knows only what it's told, so it can't tell that the power is really off. There's no sign-in or encryption: anyone who can reach the port can open a call, and anyone who has a call's code can take it over.
 
 ## The protocol
-A request is one line, in either case. A reply is a headline, any details indented under it, and an empty line.
+A request is one line, in upper or lower case. A reply is a headline, any details indented under it, and an empty line.
 
 | Request | Meaning |
 |-|-|
