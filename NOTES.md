@@ -22,7 +22,7 @@
 - Testing stops once a fault at the surface is 96% likely.
 - A lift needs the trouble to be 80% likely to be down the well, and time for the lift. He can still lift on his own judgment, and say `PUMP UP`.
 - A cause is 80% likely and has a supporting reading. Anything less is `UNSURE`.
-- A reading is listed for or against a fault if the fault changes its chance by a factor of 1.05 or more.
+- A reading is listed for or against a fault if the fault changes its chance by a factor of 1.05 or more. A smaller rise counts if the reading is at most half as likely under some other listed fault.
 - The power may be cut a second time, if later readings make another isolated test worthwhile, or for the lift or a check.
 - A confirmation is also cancelled by `REPAIRED`, by a line that isn't a command, by a garbled `POWER`, and by a reading that couldn't have been taken with the power as confirmed.
 - A test that needs the power on is asked for only after `POWER ON`, and never while the pump is out.

@@ -209,3 +209,17 @@ test "a fault isn't named as the cause just because it's the only one listed" {
   expect dialogue.ask("SKIP volts") == "UNSURE supply"
   expect dialogue.ask("READ volts 0") == "CAUSE supply"
 }
+
+test "a cause that's found by elimination is supported by the readings that eliminated the rest" {
+  var text = ""
+  for i in 0..40 {
+    text.add("test t{i} 1 anytime: T\noutcome good 100\noutcome bad 0\n")
+    text.add("fault f{i} 1 surface: F\nreads t{i} bad 100\nfix: X\ncheck t{i} good\n")
+  }
+
+  var dialogue = Dialogue(table_reader.read(text), Call())
+  for i in 1..40 { _ = dialogue.say("READ t{i} good") }
+  _ = dialogue.say("TOOLS")
+  expect dialogue.ask("SKIP t0") == "CAUSE f0"
+  expect dialogue.say("NEXT").count("FOR") == 39
+}
