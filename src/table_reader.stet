@@ -7,6 +7,7 @@ import ./reply { Refusal }
 
 const max_entries = 200  // of each kind
 const max_outcomes = 20
+const max_tools = 20  // for one test
 const max_name_size = 40
 
 // One line: some words, and then any free text after a colon.
@@ -80,6 +81,7 @@ fn add_test(edit result: FaultTable, entry: Entry) {
     head.words else fail head.mistake("Expected test NAME MINUTES CONDITION [TOOL...]: TEXT.")
   head.check_new_name(name, is_taken: result.usual.has(name))
   tools = head.words[4..]
+  if tools.size > max_tools { fail head.mistake("A test may need {max_tools} tools.") }
   for tool in tools {
     head.check_new_name(tool, is_taken: tools.count(it => it == tool) > 1)
   }

@@ -65,6 +65,7 @@ test "a mistake is refused with its line" {
     expect mistake_with(from, to) == advice
   }
 
+  expect mistake_with("live meter", "live" + " x".repeat(21)) == "Line 2: A test may need 20 tools."
   expect read("") fails Refusal { advice: "The table lists no faults.", .. }
   expect read("symptom a 1: A\n".repeat(201)) fails Refusal {
     advice: "Line 201: A table may have 200 symptoms.",

@@ -62,6 +62,20 @@ def largest_call():
     diagnose(client, 7)
 
 
+def largest_check():
+    """Each fault holds its check, so here they all share the largest test there can be."""
+    names = [f"{'x' * 38}{i:02}" for i in range(20)]
+    rows = [f"test t 1 anytime {' '.join(names)}: ".ljust(4096, "T")]
+    rows += [f"outcome {name} 5 from {i}" for i, name in enumerate(names)]
+    for i in range(200):
+        rows += [f"fault f{i} 1 surface: F", f"reads t {names[0]} 100", "fix: X"]
+        rows += [f"check t {names[1]}"]
+    client = Client()
+    client.say("\n".join(["TABLE"] + rows + ["END"]))
+    client.say("TOOLS " + " ".join(names))
+    assert client.say("READ t 0")[:2] == ["UNSURE", "f0"]
+
+
 def small_call(number):
     client = Client()
     client.say(f"TABLE\n{table_of(8, 3)}END")
@@ -76,6 +90,7 @@ try:
     started = time.monotonic()
     largest_call()
     print(f"the largest call took {time.monotonic() - started:.1f} s")
+    largest_check()
     with ThreadPoolExecutor(50) as pool:
         list(pool.map(small_call, range(200)))
     server.terminate()
