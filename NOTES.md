@@ -8,7 +8,7 @@
 
 ## Rules that must always hold
 1. I'm never asked to do a test that needs isolation, or to lift the pump, unless I've confirmed that the power is off.
-2. Once I've reconnected, to the server or the power, my earlier confirmation counts for nothing.
+2. Once I've reconnected, to the server or the power, or been told to switch on, my earlier confirmation counts for nothing.
 3. I'm never told to lift the pump while a worthwhile surface check is left that I have the tools for.
 4. I'm asked for the most useful test that my tools and time allow, and the tests that need the power off come together.
 5. A test that I skip counts neither for nor against any fault.
@@ -25,7 +25,7 @@
 - A reading is listed for or against a fault if the fault changes its chance by a factor of 1.05 or more. A smaller rise counts if the reading is at most half as likely under some other listed fault.
 - The power may be cut a second time, if later readings make another isolated test worthwhile, or for the lift or a check.
 - A confirmation is also cancelled by `REPAIRED`, by a line that isn't a command, by a garbled `POWER`, and by a reading that couldn't have been taken with the power as confirmed.
-- A test that needs the power on is asked for only after `POWER ON`, and never while the pump is out.
+- A test that needs the power on is asked for only after `POWER ON`, which `ISOLATE` cancels, and never while the pump is out.
 - A repair's check is asked for even if his time has run out. Until `REOPEN` or `PUMP UP`, no other test can be read or skipped.
 - Only the connection that last opened or resumed a call can use it.
 - A line that isn't a command closes a connection that has no call. So does an hour's silence on any connection, or a table that takes over two minutes to arrive.

@@ -28,6 +28,13 @@ pub fn Dialogue.respond(edit self, command: Command) -> Reply {
     command is :power_off or (old @power is :off and command is not :power_on | :repaired(_))
   }
 
+  // **Switching.** Once he's told to switch on or off, what he had confirmed counts for nothing.
+  claim if succeeds and (result.says("ENERGIZE") or result.says("ISOLATE")) {
+    @power is :unconfirmed
+  }
+
+  claim if succeeds and result.says("LIFT") { @power is :off }
+
   @apply(command)
   @reply_to(command)
 }
@@ -78,7 +85,7 @@ fn Dialogue.record(edit self, tested: Test, value: Str?) {
   }
 }
 
-fn Dialogue.reply_to(self, command: Command) -> Reply {
+fn Dialogue.reply_to(edit self, command: Command) -> Reply {
   match command {
     :symptom(_, _) | :time(_) | :lift_time(_) => Reply { headline: "OK" }
     :tools(names) => wording.tools_noted(@known, names)
@@ -95,15 +102,20 @@ fn Dialogue.reply_to(self, command: Command) -> Reply {
   }
 }
 
-fn Dialogue.prompt(self) -> Reply {
+fn Dialogue.prompt(edit self) -> Reply {
   // The planner is told the truth about the power, so what's put into words is safe too.
   claim before wording.measure(asked, _) {
-    if asked.condition is :isolated | :lifted { @power is :off }
+    if asked.condition is :isolated | :lifted { old @power is :off }
   }
 
-  claim before report.lift(_, _) { @power is :off }
+  claim before report.lift(_, _) { old @power is :off }
 
-  match planner.next_step(@known, @call, @power) {
+  step = planner.next_step(@known, @call, @power)
+
+  // Once he's told to switch the power, he may have done so, whatever he sends next.
+  if step is :isolate | :energize(_) { @power = :unconfirmed }
+
+  match step {
     :list_tools => wording.list_tools(@known)
     :isolate => wording.isolate()
     :energize(wanted) => wording.energize(wanted)

@@ -50,6 +50,28 @@ test "a reading that needed the power on cancels the confirmation, even if it's 
   expect dialogue.ask("NEXT") == "ISOLATE"
 }
 
+test "once he's told to switch on, an isolated test needs a new confirmation" {
+  var dialogue = small_after(["TOOLS meter", "SKIP capacitor"])
+  expect dialogue.ask("POWER OFF") == "ENERGIZE volts"
+  expect dialogue.ask("NEXT") == "ENERGIZE volts"
+  _ = dialogue.say("TOOLS meter megger")
+  expect dialogue.ask("SKIP volts") == "ISOLATE"
+  expect dialogue.ask("POWER OFF") == "TEST insulation"
+}
+
+test "being told to switch on for a repair's check cancels the confirmation too" {
+  var dialogue = small_after(["TOOLS meter", "READ volts 240", "REPAIRED supply"])
+  expect dialogue.ask("POWER OFF") == "ENERGIZE volts"
+  expect dialogue.ask("REOPEN") == "ISOLATE"
+}
+
+test "once he's told to switch off, a live test needs a new confirmation" {
+  var dialogue = small_after(["TOOLS megger"])
+  expect dialogue.ask("POWER ON") == "ISOLATE"
+  _ = dialogue.say("TOOLS meter")
+  expect dialogue.ask("NEXT") == "ENERGIZE volts"
+}
+
 test "a skipped test isn't asked for again, and leaves the odds as they were" {
   var dialogue = small_after(["TOOLS meter", "SYMPTOM hums no"])
   before = dialogue.say("ODDS")

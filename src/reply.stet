@@ -9,6 +9,9 @@ pub fn Reply.text(self) -> Text {
   text + "\n"
 }
 
+// Whether the headline begins with this word.
+pub spec fn Reply.says(self, word: Str) -> Bool { @headline.starts_with(word) }
+
 expect Reply { headline: "OK", details: ["a", "b"] }.text() == "OK\n  a\n  b\n\n"
 
 // A request that was turned down, and so changed nothing.

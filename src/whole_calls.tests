@@ -65,7 +65,23 @@ test "each fault's typical readings lead to it, with a lift only if it's down th
   expect has_lifted == (fault.place is :down)
 }
 
-// What the repairer knows from what he has said himself.
+test "once he's told to switch on, skipping that test doesn't lead to lifting a live pump" {
+  var dialogue = Dialogue(submersible(), Call())
+  for name in ["no-water", "trips"] { _ = say(edit dialogue, "SYMPTOM {name} yes") }
+  for name in ["weak-flow", "short-cycles", "sputters", "storm"] {
+    _ = say(edit dialogue, "SYMPTOM {name} no")
+  }
+
+  for line in [full_truck, "POWER OFF", "READ capacitor good", "READ windings shorted"] {
+    _ = say(edit dialogue, line)
+  }
+
+  expect say(edit dialogue, "READ buried-cable sound") == ("ENERGIZE", "amps")
+  expect say(edit dialogue, "SKIP amps").0 == "ISOLATE"
+  expect say(edit dialogue, "POWER OFF").0 == "LIFT"
+}
+
+// What the repairer knows from what he has said and been told.
 type Notebook {
   is_off: Bool = false,
   is_lifted: Bool = false,
@@ -157,6 +173,7 @@ test "however he wanders from what's asked, he's asked for nothing unsafe, impos
       "TIME 30",
       "TIME ANY",
       "SKIP {stray.name}",
+      "SKIP {if word is "TEST" | "CHECK" | "ENERGIZE" { name } else { stray.name }}",
       "READ {stray.name} {pick(edit rng, stray.outcomes)}",
       "REPAIRED {fault.name}",
     ]
@@ -166,5 +183,6 @@ test "however he wanders from what's asked, he's asked for nothing unsafe, impos
     name = reply.1
     if word != "ERR" { notebook.note(line) }
     notebook.judge(known, word, name)
+    if word == "ENERGIZE" { notebook.is_off = false }
   }
 }
