@@ -24,7 +24,7 @@
 - A cause is 80% likely and has a supporting reading. Anything less is `UNSURE`.
 - A reading is listed for or against a fault if the fault changes its chance by a factor of 1.05 or more. A smaller rise counts if the reading is at most half as likely under some other listed fault.
 - The power may be cut a second time, if later readings make another isolated test worthwhile, or for the lift or a check.
-- A confirmation is also cancelled by `REPAIRED`, by a line that isn't a command, by a garbled `POWER`, and by a reading that couldn't have been taken with the power as confirmed.
+- A confirmation is also cancelled by `REPAIRED`, by a line that isn't a command or doesn't have its command's form, and by a reading of a test that isn't listed or couldn't have been done with the power as confirmed.
 - A test that needs the power on is asked for only after `POWER ON`, which `ISOLATE` cancels, and never while the pump is out.
 - A repair's check is asked for even if his time has run out. Until `REOPEN` or `PUMP UP`, no other test can be read or skipped.
 - Only the connection that last opened or resumed a call can use it.

@@ -28,6 +28,11 @@ pub fn Dialogue.respond(edit self, command: Command) -> Reply {
     command is :power_off or (old @power is :off and command is not :power_on | :repaired(_))
   }
 
+  // So does a reading, even one that's refused, unless it's of a test that needs no power.
+  claim if @power is :off and command is :reading(name, _) {
+    any tested in @known.tests { tested.name == name and tested.condition is not :live }
+  }
+
   // **Switching.** Once he's told to switch on or off, what he had confirmed counts for nothing.
   claim if succeeds and (result.says("ENERGIZE") or result.says("ISOLATE")) {
     @power is :unconfirmed
@@ -40,7 +45,11 @@ pub fn Dialogue.respond(edit self, command: Command) -> Reply {
 }
 
 // A line that couldn't be understood may have said that the power is back on.
-pub fn Dialogue.cancel_confirmation(edit self) { @power = :unconfirmed }
+pub fn Dialogue.cancel_confirmation(edit self) {
+  claim @power is :unconfirmed
+
+  @power = :unconfirmed
+}
 
 fn Dialogue.apply(edit self, command: Command) {
   match command {
@@ -49,11 +58,10 @@ fn Dialogue.apply(edit self, command: Command) {
     :time(minutes) => @call.minutes_left = minutes
     :lift_time(minutes) => @call.lift_minutes = minutes
     :reading(name, value) => {
-      tested = @test_named(name)
-
-      // If he did this test properly, the power can't be as he last confirmed.
-      if not @power.allows(tested.condition) { @power = :unconfirmed }
-      @record(tested, value)
+      // The confirmation stands only if he could have taken this reading without switching.
+      is_as_confirmed = @known.find_test(name) is some(tested) and @power.allows(tested.condition)
+      if not is_as_confirmed { @power = :unconfirmed }
+      @record(@test_named(name), value)
     }
     :skip(name) => @record(@test_named(name), none)
     :power_off => @power = :off

@@ -92,6 +92,23 @@ test "a garbled line cancels the confirmation, since it may have meant POWER ON"
   })
 }
 
+test "a garbled reading or repair cancels the confirmation, since he may have switched on for it" {
+  with_server(() => {
+    _ = open_isolated_call("ann")
+    line = each("READ volts 240 V", "READ volts", "READ votls 240", "REPAIRED", "REPAIRED the fuse")
+    expect send("ann", line).starts_with("ERR")
+    expect send("ann", "NEXT").starts_with("ISOLATE")
+  })
+}
+
+test "a line that says nothing about the power leaves the confirmation" {
+  with_server(() => {
+    _ = open_isolated_call("ann")
+    _ = send("ann", each("", "HELP", "ODDS", "TIME soon", "READ capacitor 5", "SKIP nothing"))
+    expect send("ann", "NEXT").starts_with("TEST capacitor")
+  })
+}
+
 test "a confirmation doesn't carry over to the next call" {
   with_server(() => {
     _ = open_isolated_call("ann")

@@ -14,7 +14,7 @@ pub spec fn Reply.says(self, word: Str) -> Bool { @headline.starts_with(word) }
 
 expect Reply { headline: "OK", details: ["a", "b"] }.text() == "OK\n  a\n  b\n\n"
 
-// A request that was turned down, and so changed nothing.
+// A request that was turned down, and so left the call as it was.
 pub data Refusal { reason: Reason, advice: Text }
 
 pub type Reason =

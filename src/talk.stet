@@ -57,11 +57,12 @@ pub fn handle_connection(edit connection: listener.Connection) {
       match e {
         listener.EndReason(reason) => fail reason
         Refusal(refusal) => {
-          if refusal.reason is :unknown {
+          if edit session is some(open) {
+            if refusal.reason is :unknown | :usage { open.cancel_confirmation() }
+          } else if refusal.reason is :unknown {
             // Without a call, the client may be speaking another protocol, so its later lines
             // mustn't run as commands. With one, it's a slip of the repairer's thumb.
-            edit open = session else return connection.send(refusal.reply().text())
-            open.cancel_confirmation()
+            return connection.send(refusal.reply().text())
           }
 
           refusal.reply()
