@@ -245,3 +245,23 @@ test "a cause that's found by elimination is supported by the readings that elim
   expect dialogue.ask("SKIP t0") == "CAUSE f0"
   expect dialogue.say("NEXT").count("FOR") == 39
 }
+
+test "while a worthwhile test is left, he isn't told that nothing fits" {
+  known = table_reader.read("""
+    symptom hums 50: It hums
+    test volts 5 anytime: Measure the supply
+      outcome dead 0
+      outcome normal 100
+    fault supply 1 surface: No supply
+      shows hums 1
+      reads volts dead 100
+      fix: Reset the breaker
+      check volts normal
+    """)
+  var dialogue = Dialogue(known, Call())
+  for line in ["TOOLS", "SYMPTOM hums"] { _ = dialogue.say(line) }
+
+  expect dialogue.say("ODDS").contains("UNLISTED 72%")
+  expect dialogue.ask("NEXT") == "TEST volts"
+  expect dialogue.ask("SKIP volts") == "NOFIT"
+}

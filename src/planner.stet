@@ -43,12 +43,35 @@ pub fn next_step(known: FaultTable, call: Call, power: Power) -> Step {
   claim if result is :lift {
     every each in known.tests {
       if each.condition is not :lifted and is_on_truck(call, each) and is_untried(call, each) {
-        odds.weigh(known, call.evidence).gain(known, each.name) < worthwhile_gain
+        odds.weigh(known, call.evidence).gain(known, each.name) < 50_000
       }
     }
   }
 
-  claim if result is :lift { odds.weigh(known, call.evidence).down_share() >= lift_share }
+  claim if result is :lift { odds.weigh(known, call.evidence).down_share() >= 0.8 }
+
+  // **Choice.** His tools come first. Then testing goes on until the readings have settled it.
+  claim (result is :list_tools) == (call.tools is none)
+  claim if call.tools is not none and call.repair is none {
+    rated = odds.weigh(known, call.evidence)
+    if leaves_no_doubt(rated) {
+      result is :conclude
+    } else {
+      is_right_choice(result, rate_tests(known, rated), call, power, rated.down_share() >= 0.8)
+    }
+  }
+
+  // **Checking.** After a repair, its check is asked for if he can do it, and nothing else is.
+  claim if call.tools is not none and call.repair is some(repair) {
+    any fault in known.faults {
+      fault.name == repair.fault
+        and if repair.check is :awaited and is_on_truck(call, fault.check_test) {
+          leads_to(result, fault.check_test, power)
+        } else {
+          result is :judge_repair(judged, _) and identical(judged, fault)
+        }
+    }
+  }
 
   // A repair is judged by its own check.
   claim if result is :judge_repair(fault, check) {
@@ -71,6 +94,15 @@ pub fn next_step(known: FaultTable, call: Call, power: Power) -> Step {
   choose(rate_tests(known, weighed), call, power, is_likely_down(weighed))
 }
 
+// He's never sent to cut the power for nothing: once it's off, there's work that needed that.
+pub proof fn isolating_is_needed(known: FaultTable, call: Call, power: Power) {
+  claim if next_step(known, call, power) is :isolate {
+    then = next_step(known, call, :off)
+    power is not :off
+      and (then is :lift or (then is :measure(asked) and asked.condition is :isolated | :lifted))
+  }
+}
+
 pub fn is_likely_down(weighed: Odds) -> Bool { weighed.down_share() >= lift_share }
 
 // What would let him do more tests that are worth doing.
@@ -91,11 +123,19 @@ fn is_settled(weighed: Odds) -> Bool {
 }
 
 fn rate_tests(known: FaultTable, weighed: Odds) -> List<Candidate> {
+  // Every test in the table is a candidate, with its own gain.
+  claim result.size == known.tests.size
+  claim every i, each in known.tests {
+    identical(result[i].test, each) and result[i].gain == weighed.gain(known, each.name)
+  }
+
   known.tests.map(it => Candidate { test: it, gain: weighed.gain(known, it.name) })
 }
 
 fn choose(candidates: [Candidate], call: Call, power: Power, is_down: Bool) -> Step {
-  // **Choice.** The test is one that he can afford, and no other that he can afford tells more per
+  claim is_right_choice(result, candidates, call, power, is_down)
+
+  // The test is one that he can afford, and no other that he can afford tells more per
   // hour. While the power is off, any that needs it off beats all that don't.
   claim if asked_for(result) is some(asked) {
     any best in candidates {
@@ -117,6 +157,8 @@ fn choose(candidates: [Candidate], call: Call, power: Power, is_down: Bool) -> S
   }
 
   useful = candidates.filter(it => it.is_useful(call))
+  prove every each in useful { is_among(candidates, each) and is_outstanding(call, each) }
+  prove if not useful.is_empty() { is_outstanding(call, useful[0]) }
   affordable = useful.filter(it => call.has_time_for(it.test.minutes))
   prove every each in affordable { is_eligible(call, each) }
   prove every each in candidates {
@@ -179,7 +221,53 @@ table is_possible(condition: Condition, is_lifted: Bool) -> Bool {
 
 fn Candidate.gain_per_hour(self) -> Int { @gain * 60 / @test.minutes }
 
-// ## Terms for the claims, which share no code with what they check
+// ## Terms for the claims, which share no code or constants with what they check
+
+spec fn leaves_no_doubt(weighed: Odds) -> Bool {
+  any suspect in weighed.suspects { suspect.fault.place is :surface and suspect.share >= 0.96 }
+}
+
+// The best test that he can do. Failing that, the lift if it's due, and otherwise the conclusion.
+spec fn is_right_choice(
+  step: Step,
+  candidates: [Candidate],
+  call: Call,
+  power: Power,
+  is_down: Bool,
+) -> Bool {
+  if any each in candidates { is_eligible(call, each) } {
+    any best in candidates {
+      is_best(best, candidates, call, power) and leads_to(step, best.test, power)
+    }
+  } else if is_down and is_ready_to_lift(candidates, call) {
+    if power is :off { step is :lift } else { step is :isolate }
+  } else {
+    step is :conclude
+  }
+}
+
+spec fn is_best(best: Candidate, candidates: [Candidate], call: Call, power: Power) -> Bool {
+  is_eligible(call, best) and every other in candidates {
+    if is_eligible(call, other) { not beats(other, best, power) }
+  }
+}
+
+// The step is the test itself, or else the switching that it needs first.
+spec fn leads_to(step: Step, wanted: Test, power: Power) -> Bool {
+  if wanted.condition is :isolated | :lifted and power is not :off {
+    step is :isolate
+  } else if wanted.condition is :live and power is not :on {
+    step is :energize(asked) and identical(asked, wanted)
+  } else {
+    step is :measure(asked) and identical(asked, wanted)
+  }
+}
+
+spec fn is_ready_to_lift(candidates: [Candidate], call: Call) -> Bool {
+  not call.is_lifted
+    and is_in_time(call, call.lift_minutes)
+    and every each in candidates { not is_outstanding(call, each) }
+}
 
 spec fn asked_for(step: Step) -> Test? {
   if step is :measure(asked) | :energize(asked) { asked } else { none }
@@ -193,13 +281,21 @@ spec fn is_untried(call: Call, wanted: Test) -> Bool {
   not call.evidence.readings.has(wanted.name) and not call.skipped.has(wanted.name)
 }
 
-spec fn is_eligible(call: Call, candidate: Candidate) -> Bool {
+spec fn is_in_time(call: Call, minutes: Int) -> Bool {
+  if call.minutes_left is some(left) { minutes <= left } else { true }
+}
+
+// It's worth doing, and only time could keep him from it.
+spec fn is_outstanding(call: Call, candidate: Candidate) -> Bool {
   wanted = candidate.test
-  candidate.gain >= worthwhile_gain
+  candidate.gain >= 50_000
     and is_untried(call, wanted)
     and is_on_truck(call, wanted)
-    and (call.minutes_left is none or (call.minutes_left is some(left) and wanted.minutes <= left))
     and wanted.condition != if call.is_lifted { Condition.live } else { Condition.lifted }
+}
+
+spec fn is_eligible(call: Call, candidate: Candidate) -> Bool {
+  is_outstanding(call, candidate) and is_in_time(call, candidate.test.minutes)
 }
 
 spec fn is_among(candidates: [Candidate], wanted: Candidate) -> Bool {
