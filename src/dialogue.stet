@@ -2,7 +2,7 @@
 import ./call { Call }
 import ./fault_table { FaultTable, Test }
 import ./odds
-import ./planner
+import ./planner { Step }
 import ./power { Power }
 import ./protocol { Command }
 import ./reply { Refusal, Reply }
@@ -40,8 +40,26 @@ pub fn Dialogue.respond(edit self, command: Command) -> Reply {
 
   claim if succeeds and result.says("LIFT") { @power is :off }
 
+  // **Fitting.** The cause that he's given fits his readings. If none does, he's told so.
+  claim if succeeds and (result.says("CAUSE") or result.says("UNSURE")) {
+    report.names_the_likeliest(result, @known, @call.evidence, odds.weigh(@known, @call.evidence))
+  }
+
+  claim if succeeds
+      and gets_a_step(command)
+      and @call.tools is not none
+      and @call.repair is none
+      and odds.none_fits(@known, @call.evidence) {
+    result.says("NOFIT")
+  }
+
   @apply(command)
-  @reply_to(command)
+  reply = @reply_to(command)
+  prove if reply.says("CAUSE") or reply.says("UNSURE") {
+    identical(reply, report.conclusion(@known, @call))
+  }
+
+  reply
 }
 
 // A line that couldn't be understood may have said that the power is back on.
@@ -118,6 +136,9 @@ fn Dialogue.prompt(edit self) -> Reply {
 
   claim before report.lift(_, _) { old @power is :off }
 
+  // What he's told is the planner's step, and no other.
+  claim is_worded_as(planner.next_step(@known, @call, old @power), result, @call)
+
   step = planner.next_step(@known, @call, @power)
 
   // Once he's told to switch the power, he may have done so, whatever he sends next.
@@ -136,4 +157,22 @@ fn Dialogue.prompt(edit self) -> Reply {
 
 fn Dialogue.test_named(self, name: Str) -> Test {
   @known.find_test(name) else fail Refusal(:missing, "The table has no test {name}.")
+}
+
+// ## Terms for the claims
+
+spec fn gets_a_step(command: Command) -> Bool {
+  command is not :symptom(_, _) | :tools(_) | :time(_) | :lift_time(_) | :odds
+}
+
+spec fn is_worded_as(step: Step, reply: Reply, call: Call) -> Bool {
+  match step {
+    :list_tools => reply.says("TOOLS")
+    :isolate => reply.says("ISOLATE")
+    :energize(wanted) => reply.says("ENERGIZE " + wanted.name + ":")
+    :measure(wanted) => reply.names(if call.repair is none { "TEST" } else { "CHECK" }, wanted.name)
+    :lift => reply.says("LIFT")
+    :conclude => reply.says("CAUSE") or reply.says("UNSURE") or reply.says("NOFIT")
+    :judge_repair(_, _) => reply.says("FIXED") or reply.says("NOTFIXED") or reply.says("UNCHECKED")
+  }
 }

@@ -127,6 +127,11 @@ test "readings that rule out every fault fit none, until one is corrected" {
   expect dialogue.ask("READ volts 24") == "CAUSE supply"
 }
 
+test "once every fault is ruled out he's told so, though tests are left" {
+  var dialogue = small_after(["TOOLS meter megger", "POWER OFF", "READ capacitor bad"])
+  expect dialogue.ask("READ volts 0") == "NOFIT"
+}
+
 test "the last fault standing isn't blamed if it fits badly" {
   known = table_reader.read(samples.small.replace("capacitor bad 100", "capacitor bad 99 good 1"))
   var dialogue = Dialogue(known, Call())

@@ -16,10 +16,7 @@ pub data Clue {
 // Returns none if the readings fit no listed fault. They don't if they rule them all out, or if an
 // unlisted fault is likelier than all of them together.
 pub fn likely_cause(weighed: Odds) -> Suspect? {
-  claim if result is some(cause) {
-    any suspect in weighed.suspects { identical(suspect, cause) }
-  }
-
+  claim if result is some(cause) { identical(cause, weighed.suspects[0]) }
   claim (result is none) == (weighed.suspects.is_empty() or weighed.unlisted > 0.5)
 
   if weighed.unlisted > 0.5 { return none }

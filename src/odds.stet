@@ -34,12 +34,23 @@ pub fn rules_out(known: FaultTable, fault: Fault, name: Str, reading: Reading) -
   percent_of(known.chances(fault, name), reading.outcome) == 0
 }
 
-spec fn could_give(known: FaultTable, fault: Fault, evidence: Evidence) -> Bool {
+pub spec fn could_give(known: FaultTable, fault: Fault, evidence: Evidence) -> Bool {
   every name, reading in evidence.readings {
     (fault.effects.get(name) else known.usual.get(name)) is some(chances)
       and chances.get(reading.outcome) is some(percent)
       and percent > 0
   }
+}
+
+// Whether every listed fault is ruled out, by a reading or by a repair that didn't help.
+pub spec fn none_fits(known: FaultTable, evidence: Evidence) -> Bool {
+  every fault in known.faults {
+    not could_give(known, fault, evidence) or evidence.cleared.has(fault.name)
+  }
+}
+
+pub spec fn Odds.is_likeliest(self, suspect: Suspect) -> Bool {
+  every other in @suspects { not (other.share > suspect.share) }
 }
 
 fn fits(known: FaultTable, evidence: Evidence, fault: Fault) -> Bool {
@@ -51,6 +62,7 @@ pub fn weigh(known: FaultTable, evidence: Evidence) -> Odds {
   // **Fitting.** Every suspect is a listed fault that could have given every reading.
   claim every suspect in result.suspects {
     could_give(known, suspect.fault, evidence)
+      and not evidence.cleared.has(suspect.fault.name)
       and any fault in known.faults { identical(fault, suspect.fault) }
   }
 
@@ -60,6 +72,9 @@ pub fn weigh(known: FaultTable, evidence: Evidence) -> Odds {
       any suspect in result.suspects { identical(suspect.fault, fault) }
     }
   }
+
+  claim result.suspects.is_empty() == none_fits(known, evidence)
+  claim if result.suspects.first() is some(first) { result.is_likeliest(first) }
 
   faults = known.faults.filter(fault => fits(known, evidence, fault))
 

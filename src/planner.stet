@@ -118,8 +118,10 @@ pub fn shortfall(known: FaultTable, call: Call, weighed: Odds) -> Shortfall {
   }
 }
 
+// If every listed fault is ruled out, no test has anything to tell either.
 fn is_settled(weighed: Odds) -> Bool {
-  weighed.suspects.any(it => it.fault.place is :surface and it.share >= settled_share)
+  weighed.suspects.is_empty()
+    or weighed.suspects.any(it => it.fault.place is :surface and it.share >= settled_share)
 }
 
 fn rate_tests(known: FaultTable, weighed: Odds) -> List<Candidate> {
@@ -224,7 +226,8 @@ fn Candidate.gain_per_hour(self) -> Int { @gain * 60 / @test.minutes }
 // ## Terms for the claims, which share no code or constants with what they check
 
 spec fn leaves_no_doubt(weighed: Odds) -> Bool {
-  any suspect in weighed.suspects { suspect.fault.place is :surface and suspect.share >= 0.96 }
+  weighed.suspects.is_empty()
+    or any suspect in weighed.suspects { suspect.fault.place is :surface and suspect.share >= 0.96 }
 }
 
 // The best test that he can do. Failing that, the lift if it's due, and otherwise the conclusion.

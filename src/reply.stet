@@ -10,7 +10,12 @@ pub fn Reply.text(self) -> Text {
 }
 
 // Whether the headline begins with this word.
-pub spec fn Reply.says(self, word: Str) -> Bool { @headline.starts_with(word) }
+pub spec fn Reply.says(self, word: [u8]) -> Bool { @headline.starts_with(word) }
+
+// Whether the headline is this word and name, and then more.
+pub spec fn Reply.names(self, word: Str, name: Str) -> Bool {
+  @headline.starts_with(word + " " + name + " ")
+}
 
 expect Reply { headline: "OK", details: ["a", "b"] }.text() == "OK\n  a\n  b\n\n"
 

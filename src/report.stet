@@ -10,6 +10,25 @@ const cause_share = 0.8   // A fault that's less likely than this is only a best
 const rival_share = 0.05  // A fault that's at least this likely is named beside the cause.
 
 pub fn conclusion(known: FaultTable, call: Call) -> Reply {
+  spec rated = odds.weigh(known, call.evidence)
+  claim result.says("NOFIT") == (odds.none_fits(known, call.evidence) or rated.unlisted > 0.5)
+  claim if not result.says("NOFIT") { names_the_likeliest(result, known, call.evidence, rated) }
+
+  // It's the cause, and not just a guess, if it's 80% likely and some reading supports it.
+  claim if not result.says("NOFIT") and rated.suspects.first() is some(first) {
+    result.says("CAUSE")
+      == (first.share >= 0.8
+        and finding.clues(known, call.evidence, first.fault).any(clue => clue.supports()))
+  }
+
+  // He's told to hold, and not how to fix it, if that would mean lifting the pump.
+  claim if not result.says("NOFIT")
+      and rated.suspects.first() is some(first)
+      and first.fault.place is :down
+      and not call.is_lifted {
+    every line in result.details { not line.starts_with("FIX") }
+  }
+
   weighed = odds.weigh(known, call.evidence)
   lacking = shortfall_lines(planner.shortfall(known, call, weighed))
   cause = finding.likely_cause(weighed) else return Reply {
@@ -25,6 +44,22 @@ pub fn conclusion(known: FaultTable, call: Call) -> Reply {
       + lacking
       + advice_lines(call, weighed, cause.fault),
   }
+}
+
+// The fault in the headline is a listed one that could have given every reading, and none is
+// likelier.
+pub spec fn names_the_likeliest(
+  reply: Reply,
+  known: FaultTable,
+  evidence: Evidence,
+  weighed: Odds,
+) -> Bool {
+  weighed.suspects.first() is some(named)
+    and (reply.names("CAUSE", named.fault.name) or reply.names("UNSURE", named.fault.name))
+    and odds.could_give(known, named.fault, evidence)
+    and not evidence.cleared.has(named.fault.name)
+    and weighed.is_likeliest(named)
+    and any fault in known.faults { identical(fault, named.fault) }
 }
 
 // The repair of a fault down the well would mean lifting the pump, and only the planner says when.
