@@ -70,11 +70,7 @@ pub fn Call.record(edit self, tested: Test, value: Str) {
 pub fn Call.skip(edit self, tested: Test) {
   // **Skipping.** The evidence has nothing of this test, and is otherwise as it was.
   claim not @evidence.readings.has(tested.name)
-  claim every other: Text {
-    other == tested.name or @evidence.readings.get(other) == (old @evidence).readings.get(other)
-  }
-
-  claim identical(@evidence.cleared, old @evidence.cleared)
+  claim @evidence.differs_only_in(tested.name, old @evidence)
 
   @evidence.readings.swap_remove(tested.name)
   @skipped.add(tested.name)
@@ -139,6 +135,11 @@ fn Call.spend(edit self, minutes: Minutes) {
 
 // The value is an outcome's name, or a measurement that falls in an outcome's band.
 fn interpret(tested: Test, value: Str) -> Reading {
+  claim if succeeds { means(tested, value, result.outcome) }
+  claim fails
+    == not (tested.outcomes.has(value)
+      or (value.to_float() is some(number) and any band in tested.bands { band.from <= number }))
+
   if tested.outcomes.has(value) { return Reading { outcome: value } }
   if value.to_float() is some(number)
       and tested.bands.last_where(it => it.from <= number) is some(band) {
@@ -146,4 +147,14 @@ fn interpret(tested: Test, value: Str) -> Reading {
   }
 
   fail Refusal(:value, "{tested.name} takes {tested.choices()}.")
+}
+
+// Whether a value names this outcome, or is a number whose last band to be reached has it.
+pub spec fn means(tested: Test, value: Str, outcome: Str) -> Bool {
+  if tested.outcomes.has(value) { return outcome == value }
+  value.to_float() is some(number) and any i, band in tested.bands {
+    band.outcome == outcome
+      and band.from <= number
+      and every later in i + 1..tested.bands.size { not (tested.bands[later].from <= number) }
+  }
 }

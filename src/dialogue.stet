@@ -53,6 +53,32 @@ pub fn Dialogue.respond(edit self, command: Command) -> Reply {
     result.says("NOFIT")
   }
 
+  // **Skipping.** SKIP leaves no reading of the test, and nothing else in the evidence changes.
+  claim if command is :skip(name) and (old @call).repair is none {
+    succeeds == any each in @known.tests { each.name == name }
+      and if succeeds {
+        @call.skipped.has(name) and not @call.evidence.readings.has(name)
+      }
+  }
+
+  // What he reads or sees is taken down as he gave it.
+  claim if succeeds and command is :reading(name, value) and (old @call).repair is none {
+    @known.find_test(name) is some(tested)
+      and @call.evidence.readings.get(name) is some(reading)
+      and call.means(tested, value, reading.outcome)
+  }
+
+  claim if succeeds and command is :symptom(name, is_present) {
+    match is_present {
+      some(answer) => @call.evidence.readings.get(name) is some(reading)
+        and reading.outcome == if answer { "yes" } else { "no" }
+      none => not @call.evidence.readings.has(name)
+    }
+  }
+
+  claim if succeeds { may_change_evidence(command, old @call, @call) }
+  claim if fails { identical(@call, old @call) }
+
   @apply(command)
   reply = @reply_to(command)
   prove if reply.says("CAUSE") or reply.says("UNSURE") {
@@ -174,5 +200,25 @@ spec fn is_worded_as(step: Step, reply: Reply, call: Call) -> Bool {
     :lift => reply.says("LIFT")
     :conclude => reply.says("CAUSE") or reply.says("UNSURE") or reply.says("NOFIT")
     :judge_repair(_, _) => reply.says("FIXED") or reply.says("NOTFIXED") or reply.says("UNCHECKED")
+  }
+}
+
+// How each command may change the evidence. Only a check that failed counts against a fault, and
+// only until he repairs that fault again.
+spec fn may_change_evidence(command: Command, before: Call, after: Call) -> Bool {
+  (was, now) = (before.evidence, after.evidence)
+  match command {
+    :symptom(name, _) => now.differs_only_in(name, was)
+    :reading(name, _) | :skip(name) if before.repair is none => now.differs_only_in(name, was)
+    :repaired(name) => identical(now.readings, was.readings) and every fault: Text {
+      now.cleared.has(fault) == (was.cleared.has(fault) and fault != name)
+    }
+    :reopen if before.repair is some(repair) and repair.check is :failed(_) => identical(
+      now.readings, was.readings,
+    )
+      and every fault: Text {
+        now.cleared.has(fault) == (was.cleared.has(fault) or fault == repair.fault)
+      }
+    else => identical(now, was)
   }
 }

@@ -80,6 +80,16 @@ test "a skipped test isn't asked for again, and leaves the odds as they were" {
   expect dialogue.say("ODDS") == before
 }
 
+test "a symptom that he withdraws is no evidence, and a test can't be given as a symptom" {
+  var dialogue = small_after([])
+  before = dialogue.say("ODDS")
+  _ = dialogue.say(each("SYMPTOM hums yes", "SYMPTOM hums no"))
+  expect dialogue.say("ODDS") != before
+  expect dialogue.ask("SYMPTOM hums unknown") == "OK"
+  expect dialogue.ask("SYMPTOM volts yes") == "ERR missing"
+  expect dialogue.say("ODDS") == before
+}
+
 // A clue's second figure is its chance under the other faults. For the capacitor's reading, only an
 // unlisted fault gives it, so that's .05 × .1 / .715.
 test "the dialogue ends with a cause and the readings that support it" {
@@ -202,6 +212,18 @@ test "a failed check clears the fault only once he says that the repair is sound
   expect not dialogue.say("ODDS").contains("FAULT capacitor")
   _ = dialogue.say("READ volts 240")
   expect dialogue.say("READ insulation good").contains("NOT capacitor: Repairing it didn't help")
+}
+
+test "a fault that was cleared is a suspect again once he has redone its repair" {
+  var dialogue = repaired_capacitor()
+  before = dialogue.say("ODDS")
+  for line in ["READ capacitor bad", "REOPEN"] { _ = dialogue.say(line) }
+
+  expect dialogue.ask("REPAIRED nothing") == "ERR missing"
+  expect not dialogue.say("ODDS").contains("FAULT capacitor")
+  _ = dialogue.say("REPAIRED capacitor")
+  expect dialogue.say("ODDS") == before
+  expect dialogue.ask("REOPEN") == "UNSURE capacitor"
 }
 
 test "a check that's skipped, or that he has no tool for, is neither a pass nor evidence" {

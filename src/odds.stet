@@ -19,6 +19,13 @@ pub data Evidence {
   cleared: Set<Text> = Set(),            // The faults that were repaired to no effect.
 }
 
+// Whether two sets of evidence have the same readings, except perhaps under this name.
+pub spec fn Evidence.differs_only_in(self, name: Str, before: Evidence) -> Bool {
+  identical(@cleared, before.cleared) and every other: Text {
+    other == name or @readings.get(other) == before.readings.get(other)
+  }
+}
+
 pub data Suspect { fault: Fault, share: F64 }
 
 // The shares add up to 1.
