@@ -40,11 +40,10 @@ pub fn Dialogue.respond(edit self, command: Command) -> Reply {
 
   claim if succeeds and result.says("LIFT") { @power is :off }
 
-  // **Fitting.** The cause that he's given fits his readings. If none does, he's told so.
-  claim if succeeds and (result.says("CAUSE") or result.says("UNSURE")) {
-    report.names_the_likeliest(result, @known, @call.evidence, odds.weigh(@known, @call.evidence))
-  }
+  // **Verdicts.** A cause fits his readings, and a repair that's called good has passed its check.
+  claim if succeeds { is_sound_verdict(result, @known, @call) }
 
+  // If no fault fits, he's told so.
   claim if succeeds
       and gets_a_step(command)
       and @call.tools is not none
@@ -79,13 +78,33 @@ pub fn Dialogue.respond(edit self, command: Command) -> Reply {
   claim if succeeds { may_change_evidence(command, old @call, @call) }
   claim if fails { identical(@call, old @call) }
 
-  @apply(command)
-  reply = @reply_to(command)
-  prove if reply.says("CAUSE") or reply.says("UNSURE") {
-    identical(reply, report.conclusion(@known, @call))
+  // **Checking.** If the check has passed, he's told so.
+  claim if succeeds and gets_a_step(command) and @call.tools is not none and has_passed(@call) {
+    result.says("FIXED")
   }
 
-  reply
+  // A pass comes only from a good reading of the check, given after the latest REPAIRED. A later
+  // reading or a skip replaces it.
+  claim if succeeds and has_passed(@call) {
+    (old @call).repair is some(before) and @call.repair?.fault == before.fault and match command {
+      :reading(name, value) => is_good_check(@known, before.fault, name, value)
+      :skip(_) | :repaired(_) | :pump_up | :reopen => false
+      else => before.check is :passed(_)
+    }
+  }
+
+  claim if command is :reading(name, value)
+      and (old @call).repair is some(repair)
+      and is_good_check(@known, repair.fault, name, value) {
+    if succeeds { has_passed(@call) }
+  }
+
+  claim if succeeds and command is :repaired(name) {
+    @call.repair is some(repair) and repair.fault == name and repair.check is :awaited
+  }
+
+  @apply(command)
+  @reply_to(command)
 }
 
 // A line that couldn't be understood may have said that the power is back on.
@@ -165,6 +184,8 @@ fn Dialogue.prompt(edit self) -> Reply {
   // What he's told is the planner's step, and no other.
   claim is_worded_as(planner.next_step(@known, @call, old @power), result, @call)
 
+  claim is_sound_verdict(result, @known, @call)
+
   step = planner.next_step(@known, @call, @power)
 
   // Once he's told to switch the power, he may have done so, whatever he sends next.
@@ -220,5 +241,27 @@ spec fn may_change_evidence(command: Command, before: Call, after: Call) -> Bool
         now.cleared.has(fault) == (was.cleared.has(fault) or fault == repair.fault)
       }
     else => identical(now, was)
+  }
+}
+
+spec fn has_passed(call: Call) -> Bool {
+  call.repair is some(repair) and repair.check is :passed(_)
+}
+
+spec fn is_good_check(known: FaultTable, fault_name: Str, test_name: Str, value: Str) -> Bool {
+  known.find_fault(fault_name) is some(fault)
+    and fault.check_test.name == test_name
+    and call.means(fault.check_test, value, fault.good_outcome)
+}
+
+spec fn is_sound_verdict(reply: Reply, known: FaultTable, call: Call) -> Bool {
+  if reply.says("CAUSE") or reply.says("UNSURE") {
+    report.names_the_likeliest(reply, known, call.evidence, odds.weigh(known, call.evidence))
+  } else if reply.says("FIXED") {
+    call.repair is some(repair)
+      and repair.check is :passed(_)
+      and reply.says("FIXED " + repair.fault + ":")
+  } else {
+    true
   }
 }

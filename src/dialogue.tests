@@ -214,6 +214,18 @@ test "a failed check clears the fault only once he says that the repair is sound
   expect dialogue.say("READ insulation good").contains("NOT capacitor: Repairing it didn't help")
 }
 
+test "a pass is lost if its reading is corrected or withdrawn, or the repair is redone" {
+  var dialogue = repaired_capacitor()
+  expect dialogue.ask("READ capacitor good") == "FIXED capacitor"
+  (line, verdict) = each(
+    ("READ capacitor bad", "NOTFIXED capacitor"),
+    ("SKIP capacitor", "UNCHECKED capacitor"),
+    ("REPAIRED capacitor", "ISOLATE"),
+    ("REPAIRED motor", "ISOLATE"),
+  )
+  expect dialogue.ask(line) == verdict
+}
+
 test "a fault that was cleared is a suspect again once he has redone its repair" {
   var dialogue = repaired_capacitor()
   before = dialogue.say("ODDS")

@@ -19,6 +19,10 @@ claim never uses wording.isolate except [dialogue.Dialogue.prompt]
 claim never uses wording.measure except [dialogue.Dialogue.prompt]
 claim never uses report.lift except [dialogue.Dialogue.prompt]
 
+// Nor is a verdict given anywhere but where the planner has called for it.
+claim never uses report.conclusion except [dialogue.Dialogue.prompt]
+claim never uses report.repair except [dialogue.Dialogue.prompt]
+
 data Options is cli.Cli {
   listen: net.Address,  // where clients connect
   data: cli.File?,      // the folder that holds the open calls (data by default)

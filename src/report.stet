@@ -92,6 +92,10 @@ pub fn lift(known: FaultTable, call: Call) -> Reply {
 }
 
 pub fn repair(known: FaultTable, call: Call, fault: Fault, check: Check) -> Reply {
+  claim if check is :passed(_) { result.says("FIXED " + fault.name + ":") }
+  claim result.says("FIXED") == (check is :passed(_))
+  claim result.says("NOTFIXED") == (check is :failed(_))
+
   subject = "{fault.name}: {fault.description}"
   tested = fault.check_test
   match check {
