@@ -12,7 +12,7 @@ import ./wording
 pub type Dialogue {
   pub readonly known: FaultTable,
   pub readonly call: Call,
-  power: Power = :unconfirmed,
+  pub readonly power: Power = :unconfirmed,
 }
 
 pub fn Dialogue.new(take known: FaultTable, take call: Call) -> Dialogue {

@@ -9,6 +9,7 @@ import server/listener
 import server/saved_state
 import ./dialogue
 import ./report
+import ./sessions
 import ./state { database }
 import ./talk
 import ./wording
@@ -22,6 +23,9 @@ claim never uses report.lift except [dialogue.Dialogue.prompt]
 // Nor is a verdict given anywhere but where the planner has called for it.
 claim never uses report.conclusion except [dialogue.Dialogue.prompt]
 claim never uses report.repair except [dialogue.Dialogue.prompt]
+
+// Every command goes by way of the check that its connection still has the call.
+claim never uses dialogue.Dialogue.respond except [sessions.Session.run]
 
 data Options is cli.Cli {
   listen: net.Address,  // where clients connect

@@ -3,7 +3,10 @@ import tasks
 import server/scenarios {
   close, power_loss, send_sigterm, set_disk_fault, start, wait, write_bytes,
 }
+import ./call { Call }
+import ./protocol
 import ./samples
+import ./table_reader
 
 with scenarios
 
@@ -138,6 +141,49 @@ test "reconnecting keeps the readings and cancels the confirmation, however it c
     expect send("ann", "RESUME {code}").starts_with("ISOLATE")
     expect send("ann", "ODDS") == odds
     expect send("ann", "POWER OFF").starts_with("TEST capacitor")
+  })
+}
+
+fn answer_of(edit twin: dialogue.Dialogue, line: Str) -> Text {
+  :command(command) = protocol.parse(line) else panic("{line} needs a connection")
+  twin.respond(command).text().trim_end()
+}
+
+test "a restart after any command loses nothing of the call but the confirmation" {
+  lines: List<Text> = [
+    "TOOLS meter megger",
+    "TIME 4",
+    "TIME 200",
+    "LIFT 120",
+    "SYMPTOM hums no",
+    "READ volts 240",
+    "SKIP capacitor",
+    "READ insulation bad",
+    "PUMP UP",
+    "READ splice wet",
+    "PUMP DOWN",
+    "REPAIRED splice",
+    "READ insulation bad",
+    "REOPEN",
+    "REPAIRED motor",
+    "READ insulation good",
+  ]
+  with_server(() => {
+    code = open_call("ann")
+    var twin = dialogue.Dialogue(table_reader.read(samples.small), Call())  // It's never saved.
+    for line in lines {
+      for each_line in ["POWER OFF", line, "POWER OFF", "ODDS"] {
+        expect send("ann", each_line) == answer_of(edit twin, each_line)
+      }
+
+      power_loss()
+      start([])
+      close("ann")
+      twin.cancel_confirmation()
+      expect send("ann", "RESUME {code}") == answer_of(edit twin, "NEXT")
+    }
+
+    expect send("ann", "NEXT").starts_with("FIXED motor")
   })
 }
 

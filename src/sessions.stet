@@ -12,6 +12,8 @@ import ./wording
 pub type Session { lease: Lease, dialogue: Dialogue }
 
 pub fn open(table_text: Str, source: u64) -> Session {
+  claim if succeeds { result.dialogue.power is :unconfirmed }
+
   known = table_reader.read(table_text)
   code = codec.hex(Random.bytes(16))
   lease = database.change(
@@ -22,6 +24,8 @@ pub fn open(table_text: Str, source: u64) -> Session {
 }
 
 pub fn resume(code: Str) -> Session {
+  claim if succeeds { result.dialogue.power is :unconfirmed }
+
   resumed = database.change(rules.no_caller(), (state, tx) => {
     tx.allow_when_full()
     state.resume_call(code, tx.now)
@@ -35,6 +39,9 @@ pub fn Session.introduction(self) -> Reply { wording.call_opened(@lease.code, @d
 
 // If this fails to save, the session is ahead of the disk, and has to be dropped.
 pub fn Session.run(edit self, command: Command) -> Reply {
+  // No command is run for a connection that has lost the call.
+  claim before Dialogue.respond(_, _) { state.State.check_lease(_, old @lease) returned _ }
+
   database.state().check_lease(@lease)
   before = @dialogue.call
   reply = @dialogue.respond(command)

@@ -37,14 +37,28 @@ pub State is store.Tables
 pub const database = saved_state.Database<State>.new()
 
 pub State is saved_state.Stored {
-  fn rules(_before: State, _after: State, edit _tx: saved_state.Tx) {}
+  fn rules(before: State, after: State, edit tx: saved_state.Tx) {
+    // Or else a connection that had lost a call could have it again, with its old confirmation.
+    turns_advance = after.calls.all_changes(before.calls, (_, was, now) => {
+      if was is some(earlier) and now is some(later) { later.turn >= earlier.turn } else { true }
+    })
+
+    kept_turns_advance = tx.keeps_rule("a call's turn never goes back", turns_advance)
+    proved require kept_turns_advance
+  }
 }
 
 // One connection's right to a call, which lasts until the call is next resumed. Only one connection
 // may have it, or one could go on offering isolated tests after the other had said POWER ON.
 pub data Lease { code: Text, turn: Int }
 
+spec fn State.is_current(self, lease: Lease) -> Bool {
+  @calls.get(lease.code) is some(saved) and saved.turn == lease.turn
+}
+
 pub fn State.open_call(edit self, code: Str, table_text: Str, source: u64, now: Moment) -> Lease {
+  require not @calls.has(code)  // A code is 128 random bits.
+
   for stale in @calls.all_by(it => it.used).before(now - kept_for).keys() { @remove(stale) }
 
   if @calls.size() >= max_calls
@@ -60,6 +74,15 @@ pub fn State.open_call(edit self, code: Str, table_text: Str, source: u64, now: 
 pub data Resumed { lease: Lease, table_text: Text, call: Call }
 
 pub fn State.resume_call(edit self, code: Str, now: Moment) -> Resumed {
+  // Its code gets him the call as it was saved, on a turn that no earlier lease had.
+  claim succeeds == (old @calls).has(code)
+  claim if succeeds and (old @calls).get(code) is some(was) {
+    identical(result.call, was.call)
+      and result.lease.code == code
+      and result.lease.turn > was.turn
+      and @is_current(result.lease)
+  }
+
   saved = @calls.get(code) else fail Refusal(:missing, "No open call has that code.")
   table_text = @tables.get(code)?.text else panic("every call has its table")
   lease = Lease { code, turn: saved.turn + 1 }
@@ -68,17 +91,40 @@ pub fn State.resume_call(edit self, code: Str, now: Moment) -> Resumed {
 }
 
 pub fn State.check_lease(self, lease: Lease) {
+  claim succeeds == @is_current(lease)
+
   if @calls.get(lease.code)?.turn != lease.turn {
     fail Refusal(:taken, "This call has been resumed elsewhere, or has ended.")
   }
 }
 
 pub fn State.save_call(edit self, lease: Lease, call: Call, now: Moment) {
+  claim succeeds == (old self).is_current(lease)
+  claim if succeeds {
+    @is_current(lease) and @calls.get(lease.code) is some(saved) and identical(saved.call, call)
+  }
+
+  claim if fails { identical(self, old self) }
+  claim every other: Text {
+    other == lease.code or identical(@calls.get(other), (old @calls).get(other))
+  }
+
   @check_lease(lease)
   _ = @calls.update(lease.code, saved => { saved = SavedCall { ..saved, call, used: now } })
 }
 
 pub fn State.close_call(edit self, lease: Lease) {
+  claim succeeds == (old self).is_current(lease)
+  claim if succeeds {
+    not @calls.has(lease.code) and not @tables.has(lease.code)
+  } else {
+    identical(self, old self)
+  }
+
+  claim every other: Text {
+    other == lease.code or identical(@calls.get(other), (old @calls).get(other))
+  }
+
   @check_lease(lease)
   @remove(lease.code)
 }

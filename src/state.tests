@@ -21,3 +21,18 @@ test "a full server has room again once its calls have been left for 30 days" {
   expect state.calls.all().keys() == ["a0", "a1", "more"]
   expect state.tables.all().keys() == ["a0", "a1", "more"]
 }
+
+test "only the latest lease can save or close a call" {
+  var state = State {}
+  first = state.open_call("a", "", 1, start)
+  second = state.resume_call("a", start).lease
+  latest = state.resume_call("a", start).lease
+  for stale in [first, second] {
+    expect state.save_call(stale, Call(), start) fails Refusal { reason: :taken, .. }
+    expect state.close_call(stale) fails Refusal { reason: :taken, .. }
+  }
+
+  state.save_call(latest, Call(), start)
+  state.close_call(latest)
+  expect state.save_call(latest, Call(), start) fails Refusal { reason: :taken, .. }
+}
