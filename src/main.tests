@@ -258,3 +258,37 @@ test "a closed call can't be resumed" {
     expect send("ann", "RESUME {code}") == "ERR missing No open call has that code."
   })
 }
+
+test "someone without a call's code is told the same whether or not it exists" {
+  with_server(() => {
+    code: Text = if each(true, false) { open_isolated_call("ann") } else { "0".repeat(32) }
+    near_miss = code[..31] + if code.ends_with("0") { "1" } else { "0" }
+    for guess in [near_miss, code[..31], code[..1], code + "0"] {
+      expect send("eve", "RESUME {guess}") == "ERR missing No open call has that code."
+    }
+
+    for line in ["NEXT", "ODDS", "POWER OFF", "CLOSE"] {
+      expect send("eve", line) == "ERR order Open a call first, by TABLE or RESUME."
+    }
+
+    own_code = open_call("eve")
+    expect send("eve", "ODDS") == """
+      ODDS
+        FAULT supply 38% surface: No supply
+        FAULT capacitor 28% surface: Bad capacitor
+        FAULT motor 19% down: Burnt motor
+        FAULT splice 10% down: Wet splice
+        UNLISTED 5%: A fault that isn't in the table
+      """
+    expect send("eve's phone", "RESUME {own_code}").starts_with("TOOLS")
+    expect send("eve", "NEXT") == "ERR taken This call has been resumed elsewhere, or has ended."
+  })
+}
+
+test "after a TABLE or a RESUME that's refused, commands don't reach the last call" {
+  with_server(() => {
+    _ = open_isolated_call("ann")
+    expect send("ann", each("TABLE\nEND", "RESUME nothing")).starts_with("ERR")
+    expect send("ann", "NEXT").starts_with("ERR order")
+  })
+}

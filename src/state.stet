@@ -133,3 +133,43 @@ fn State.remove(edit self, code: Str) {
   @calls.remove(code)
   @tables.remove(code)
 }
+
+// ## A call is private to whoever has its code
+
+type Answer = resumed(Resumed) | refused(Refusal)
+
+fn answer_to_resume(take state: State, code: Str, now: Moment) -> Answer {
+  // allow(lost-edit): this is a dry run, and only its answer matters
+  :resumed(state.resume_call(code, now) catch refusal { return :refused(refusal) })
+}
+
+fn answer_to_check(state: State, lease: Lease) -> Refusal? {
+  state.check_lease(lease) catch refusal { return refusal }
+  none
+}
+
+// Whether someone else has a call, and what it holds, makes no difference to what a code or a lease
+// gets. Nothing calls this, and it's here to be proved.
+pub fn keeps_calls_apart(
+  state: State,
+  lease: Lease,
+  other: Resumed,
+  source: u64,
+  now: Moment,
+) -> ProofOnly<Bool> fails nothing {
+  claim result
+
+  if other.lease.code == lease.code { return proof_only(true) }
+  var changed = copy state
+  changed.calls.put(other.lease.code, SavedCall {
+    call: other.call,
+    turn: other.lease.turn,
+    source,
+    used: now,
+  })
+
+  changed.tables.put(other.lease.code, SavedTable { text: other.table_text })
+  before = (answer_to_check(state, lease), answer_to_resume(copy state, lease.code, now))
+  after = (answer_to_check(changed, lease), answer_to_resume(changed, lease.code, now))
+  proof_only(identical(before, after))
+}

@@ -4,7 +4,11 @@ test "one address can't take all the room, and closing a call frees its place" {
   var state = State {}
   for i in 0..500 { _ = state.open_call("a{i}", "", 1, start) }
 
-  expect state.open_call("more", "", 1, start) fails Refusal { reason: :full, .. }
+  expect state.open_call("more", "", 1, start) fails Refusal {
+    reason: :full,
+    advice: "Too many calls are open. CLOSE the ones that are finished.",
+  }
+
   _ = state.open_call("other", "", 2, start)
   state.close_call(Lease { code: "a0", turn: 0 })
   _ = state.open_call("more", "", 1, start)
