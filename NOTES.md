@@ -22,6 +22,7 @@
 - Testing stops once a fault at the surface is 96% likely.
 - A lift needs the trouble to be 80% likely to be down the well, and time for the lift. He can still lift on his own judgment, and say `PUMP UP`.
 - A cause is 80% likely and has a supporting reading. Anything less is `UNSURE`.
+- A rival that's at least 5% likely is named beside the cause.
 - A reading is listed for or against a fault if the fault changes its chance by a factor of 1.05 or more. A smaller rise counts if the reading is at most half as likely under some other listed fault.
 - The power may be cut a second time, if later readings make another isolated test worthwhile, or for the lift or a check.
 - A confirmation is also cancelled by `REPAIRED`, by a line that isn't a command or doesn't have its command's form, and by a reading of a test that isn't listed or couldn't have been done with the power as confirmed.
