@@ -48,6 +48,51 @@ test "a line or a table that's too long is refused" {
   })
 }
 
+test "a line may have 4,096 bytes, and no more" {
+  with_server(() => {
+    expect send("ann", "HELP".pad_end(4_096)).starts_with("OK\n  TABLE")
+    expect send("ann", "HELP".pad_end(4_097)).starts_with("ERR long")
+  })
+}
+
+test "a table may have 128 KiB, and no more" {
+  with_server(() => {
+    (size, expected) = each((131_072, "CALL"), (131_073, "ERR long"))
+    padded = ("#".repeat(1_023) + "\n").repeat(127) + samples.small + "\n"
+    filler = "#".repeat(size - padded.size - 1) + "\n"
+    expect send("ann", "TABLE\n{padded}{filler}END").starts_with(expected)
+  })
+}
+
+test "a table that isn't UTF-8 is refused, and such a line isn't a command" {
+  with_server(() => {
+    reply = write_bytes("ann", concat(["TABLE\n", [0xff], "\nEND\n", [0xff], "\n"]), 1s)
+    expect reply.bytes()
+      .utf8_lossy()
+      .starts_with("ERR table The table isn't UTF-8 text.\n\nERR unknown")
+  })
+}
+
+test "a connection is closed after an hour's silence, and not before" {
+  with_server(() => {
+    _ = open_call("ann")
+    wait(59m + 50s)
+    expect not write_bytes("ann", "", 1s).is_closed()
+    wait(20s)
+    expect write_bytes("ann", "", 1s).is_closed()
+  })
+}
+
+test "a table has two minutes to arrive, however steadily it comes" {
+  with_server(() => {
+    (seconds, is_opened) = each((115, true), (125, false))
+    _ = write_bytes("ann", "TABLE\n", 5s)
+    for _ in 1..seconds / 5 { _ = write_bytes("ann", "# more\n", 5s) }
+
+    expect send("ann", "{samples.small}\nEND").starts_with("CALL") == is_opened
+  })
+}
+
 test "a table with a mistake opens no call, and can be sent again" {
   with_server(() => {
     expect send("ann", "TABLE\nfix it\nEND") == "ERR table Line 2: Expected symptom, test or fault."

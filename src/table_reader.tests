@@ -1,10 +1,12 @@
 import ./samples
 
-// What's wrong with the small table once `from` is replaced by `to`.
-fn mistake_with(from: Str, to: Str) -> Text {
-  _ = read(samples.small.replace(from, to)) catch refusal { return refusal.advice }
+fn mistake_in(text: Str) -> Text {
+  _ = read(text) catch refusal { return refusal.advice }
   "accepted"
 }
+
+// What's wrong with the small table once `from` is replaced by `to`.
+fn mistake_with(from: Str, to: Str) -> Text { mistake_in(samples.small.replace(from, to)) }
 
 test "a table is read with its chances, bands and checks" {
   small = read(samples.small)
@@ -71,6 +73,32 @@ test "a mistake is refused with its line" {
     advice: "Line 201: A table may have 200 symptoms.",
     ..,
   }
+}
+
+// The small table, with this many more of an entry. Each gets its number in place of the #.
+fn with_more(count: Size, entry: Str) -> Text {
+  samples.small + List.filled_by(count, i => "\n" + entry.replace("#", "{i}")).join("")
+}
+
+test "a table may have 200 each of symptoms, tests and faults, and no more" {
+  (kind, room, entry) = each(
+    ("symptoms", 199, "symptom s# 5: S"),
+    ("tests", 196, "test t# 5 live: T\noutcome a 50\noutcome b 50"),
+    ("faults", 196, "fault f# 1 down: F\nreads volts dead 100\nfix: X\ncheck volts normal"),
+  )
+  expect read(with_more(room, entry)) succeeds
+  expect mistake_in(with_more(room + 1, entry)).ends_with("A table may have 200 {kind}.")
+}
+
+test "a test may have 20 outcomes and 20 tools, and no more" {
+  outcomes = List.filled_by(19, i => "\noutcome o{i} 0")
+  expect mistake_with("wet 0", "wet 0" + outcomes[..18].join("")) == "accepted"
+  expect mistake_with("wet 0", "wet 0" + outcomes.join(""))
+    == "Line 11: A test has from 2 to 20 outcomes."
+
+  tools = List.filled_by(21, i => " tool{i}")
+  expect mistake_with("live meter", "live" + tools[..20].join("")) == "accepted"
+  expect mistake_with("live meter", "live" + tools.join("")) == "Line 2: A test may need 20 tools."
 }
 
 test "a table with any one word missing or changed is read or refused, and never panics" {
