@@ -1,3 +1,4 @@
+import random
 import ./samples
 import ./table_reader
 
@@ -70,4 +71,93 @@ test "a gain is the expected fall in doubt about the fault" {
   }
 
   expect (F64(before.gain(known, name)) - (doubt(before) - doubt_after) * 1e6).abs() <= 1.0
+}
+
+// ## A plain version, from NOTES.md, with no logarithms and no lumping
+
+// The faults are numbered as in the table, and the unlisted one comes last.
+fn plain_chance(known: FaultTable, at: Int, name: Str, outcome: Str) -> F64 {
+  usual = known.usual[name]
+  fault = known.faults.get(at) else return 0.8 * F64(usual[outcome]) / 100.0 + 0.2 / F64(usual.size)
+  F64((fault.effects.get(name) else usual).get(outcome) else 0) / 100.0
+}
+
+// For each fault, the chance that it's the trouble and gives this evidence.
+fn plain_joints(known: FaultTable, evidence: Evidence) -> List<F64> {
+  all_weights = known.faults.sum(fault => F64(fault.weight))
+  var joints = known.faults.map(fault => if evidence.cleared.has(fault.name) {
+    0.0
+  } else {
+    0.95 * F64(fault.weight) / all_weights
+  })
+
+  joints.push(0.05)
+  for at in 0..joints.size {
+    for name, reading in evidence.readings {
+      joints[at] *= plain_chance(known, at, name, reading.outcome)
+    }
+  }
+
+  joints
+}
+
+fn plain_doubt(joints: [F64]) -> F64 {
+  -joints.filter(p => p > 0.0).map(p => p / joints.sum()).sum(p => p * p.log2())
+}
+
+fn plain_gain(known: FaultTable, evidence: Evidence, name: Str) -> F64 {
+  before = plain_joints(known, evidence)
+  var gain = plain_doubt(before)
+  for outcome, _ in known.usual[name] {
+    after = List.filled_by(before.size, at => before[at] * plain_chance(known, at, name, outcome))
+    gain -= after.sum() / before.sum() * plain_doubt(after)
+  }
+
+  gain
+}
+
+fn is_near(a: F64, b: F64) -> Bool { (a - b).abs() <= 1e-9 * b }
+
+test "on any small table, the odds and the gains agree with the plain version" (seed: u64) {
+  var rng = random.new(seed), evidence = Evidence {}
+  known = table_reader.read(samples.random_table(edit rng))
+  for name, usual in known.usual {
+    if rng.below(3) == 0 {
+      evidence.readings[name] = Reading { outcome: usual.keys()[rng.below(usual.size)] }
+    }
+  }
+
+  if rng.below(4) == 0 { evidence.cleared.add("f0") }
+  weighed = weigh(known, evidence)
+  joints = plain_joints(known, evidence)
+  var down = 0.0
+  for at, fault in known.faults {
+    share = weighed.suspects.first_where(it => it.fault.name == fault.name)?.share else 0.0
+    expect is_near(share, joints[at] / joints.sum())
+    if fault.place is :down { down += joints[at] / joints.sum() }
+  }
+
+  expect is_near(weighed.unlisted, joints[known.faults.size] / joints.sum())
+  expect is_near(weighed.down_share(), down)
+  for each in known.tests {
+    expected = plain_gain(known, evidence, each.name) * 1e6
+    expect (F64(weighed.gain(known, each.name)) - expected).abs() <= 0.501
+  }
+}
+
+test "on any small table, a reading's chance without a fault agrees with the plain version" (
+  seed: u64,
+) {
+  var rng = random.new(seed)
+  known = table_reader.read(samples.random_table(edit rng))
+  fault = known.faults[rng.below(known.faults.size)]
+  others = Evidence { cleared: Set.of([fault.name]) }
+  for name, usual in known.usual {
+    for outcome, _ in usual {
+      readings = evidence_of([(name, outcome)]).readings
+      expected = plain_joints(known, Evidence { ..others, readings }).sum()
+        / plain_joints(known, others).sum()
+      expect is_near(chance_without(known, fault, name, outcome), expected)
+    }
+  }
 }

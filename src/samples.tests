@@ -1,4 +1,5 @@
 // Tables for the tests.
+import random
 
 // This is small enough to work out by hand.
 pub const small: Str = """
@@ -34,3 +35,38 @@ pub const small: Str = """
     fix: Remake the splice
     check insulation good
   """
+
+// A small table whose figures are often at their extremes, or tie.
+pub fn random_table(edit rng: random.Rng) -> Text {
+  percents = [0, 1, 30, 50, 90, 100]
+  var text = "symptom hums {percents[rng.below(6)]}: S\n"
+  for i in 0..4 {
+    // Every repair is checked by t0, so that isn't lifted, and usually gives a.
+    condition = ["anytime", "live", "isolated", "lifted"][rng.below(if i == 0 { 3 } else { 4 })]
+    tool = ["", "meter", "megger"][rng.below(3)]
+    (a, b, c) = if i == 0 { (95, 5, 0) } else { random_chances(edit rng) }
+    text.add("test t{i} {[1, 5, 40][rng.below(3)]} {condition} {tool}: T\n")
+    text.add("outcome a {a}\noutcome b {b}\noutcome c {c}\n")
+  }
+
+  for i in 0..1 + rng.below(4) {
+    text.add(
+      "fault f{i} {[1, 10, 1_000_000][rng.below(3)]} {["surface", "down"][rng.below(2)]}: F\n"
+    )
+    if rng.below(2) == 0 { text.add("shows hums {percents[rng.below(6)]}\n") }
+    good = percents[rng.below(5)]
+    text.add("reads t0 a {good} b {100 - good}\nfix: X\ncheck t0 a\n")
+    for j in 1..4 {
+      (a, b, c) = random_chances(edit rng)
+      if rng.below(2) == 0 { text.add("reads t{j} a {a} b {b} c {c}\n") }
+    }
+  }
+
+  text
+}
+
+fn random_chances(edit rng: random.Rng) -> (Int, Int, Int) {
+  a = [0, 1, 50, 98, 100][rng.below(5)]
+  b = (100 - a) * rng.below(3) / 2
+  (a, b, 100 - a - b)
+}

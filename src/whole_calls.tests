@@ -1,9 +1,11 @@
-// Plays whole calls against the table that comes with the program, and watches only what's said.
+// Plays whole calls, mostly against the table that comes with the program, and watches only what's
+// said.
 import random
 import ./call { Call }
 import ./dialogue { Dialogue }
 import ./fault_table { Chances, FaultTable }
 import ./protocol
+import ./samples
 import ./table_reader
 
 const file: [u8] = embed "../tables/submersible.txt"
@@ -146,8 +148,18 @@ fn pick(edit rng: random.Rng, choices: [Text]) -> Text {
 test "however he wanders from what's asked, he's asked for nothing unsafe, impossible or done" (
   seed: u64,
 ) {
-  known = submersible()
-  var rng = random.new(seed), dialogue = Dialogue(known, Call()), notebook = Notebook {}
+  var rng = random.new(seed)
+  wander(submersible(), edit rng)
+}
+
+test "nor is he on any small table" (seed: u64) {
+  var rng = random.new(seed)
+  known = table_reader.read(samples.random_table(edit rng))
+  wander(known, edit rng)
+}
+
+fn wander(known: FaultTable, edit rng: random.Rng) {
+  var dialogue = Dialogue(known, Call()), notebook = Notebook {}
   fault = known.faults[rng.below(known.faults.size)]
   var word: Text = "TOOLS", name: Text = ""
   for _ in 0..50 {
