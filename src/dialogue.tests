@@ -285,22 +285,53 @@ test "a cause that's found by elimination is supported by the readings that elim
   expect dialogue.say("NEXT").count("FOR") == 39
 }
 
+// A hum makes the only listed fault unlikely, and doesn't rule it out.
+const hardly_hums: Str = """
+  symptom hums 50: It hums
+  test volts 5 anytime: Measure the supply
+    outcome dead 0
+    outcome normal 100
+  fault supply 1 surface: No supply
+    shows hums 1
+    reads volts dead 100
+    fix: Reset the breaker
+    check volts normal
+  """
+
 test "while a worthwhile test is left, he isn't told that nothing fits" {
-  known = table_reader.read("""
-    symptom hums 50: It hums
-    test volts 5 anytime: Measure the supply
-      outcome dead 0
-      outcome normal 100
-    fault supply 1 surface: No supply
-      shows hums 1
-      reads volts dead 100
-      fix: Reset the breaker
-      check volts normal
-    """)
-  var dialogue = Dialogue(known, Call())
+  var dialogue = Dialogue(table_reader.read(hardly_hums), Call())
   for line in ["TOOLS", "SYMPTOM hums"] { _ = dialogue.say(line) }
 
   expect dialogue.say("ODDS").contains("UNLISTED 72%")
   expect dialogue.ask("NEXT") == "TEST volts"
   expect dialogue.ask("SKIP volts") == "NOFIT"
+}
+
+// What the reply says that he's short of, such as "LACKING meter".
+fn Dialogue.wants(edit self, line: Str) -> List<Text> {
+  heads = @say(line).lines().map(detail => copy detail.cut(':').0.trim())
+  heads.filter(head => head.starts_with("LACKING") or head == "SHORT")
+}
+
+test "he's told once of each tool that a worthwhile test needs, and of no other" {
+  var dialogue = small_after(["TOOLS"])
+  expect dialogue.wants("NEXT") == ["LACKING meter", "LACKING megger"]
+  expect dialogue.wants("SKIP insulation") == ["LACKING meter"]
+}
+
+test "a lift, a misfit and an unchecked repair each name the tool that he lacks" {
+  var lifting = Dialogue(table_reader.read(samples.small.replace("motor 20", "motor 900")), Call())
+  _ = lifting.say("TOOLS megger")
+  expect lifting.ask("SKIP insulation") == "ISOLATE"
+  expect lifting.ask("POWER OFF") == "LIFT 180"
+  expect lifting.wants("NEXT") == ["LACKING meter"]
+
+  var misfit = Dialogue(table_reader.read(hardly_hums.replace("anytime", "anytime meter")), Call())
+  for line in ["TOOLS", "SYMPTOM hums"] { _ = misfit.say(line) }
+
+  expect misfit.ask("NEXT") == "NOFIT"
+  expect misfit.wants("NEXT") == ["LACKING meter"]
+
+  var repaired = small_after(["TOOLS megger"])
+  expect repaired.wants("REPAIRED supply") == ["LACKING meter"]
 }

@@ -101,3 +101,16 @@ test "a rival is named if it's 5% likely" {
   verdict = reply_to(two_faults(1_000_000 - rival_weight, "surface", 50, 50), ["SKIP probe"])
   expect verdict.contains("ALSO b") == is_named
 }
+
+// An unlisted fault has .025, and the listed ones .95(.51w + .49(1 - w)), so it's 5% when w = .5.
+test "so is an unlisted fault" {
+  (weight, is_named) = each((499_999, true), (500_001, false))
+  verdict = reply_to(two_faults(weight, "surface", 51, 49), ["SYMPTOM hums", "SKIP probe"])
+  expect verdict.contains("UNLISTED") == is_named
+}
+
+test "once testing has stopped, he isn't told that it needs more time" {
+  (weight, is_short) = each((971_659, true), (971_660, false))
+  verdict = reply_to(two_faults(weight, "surface", 100, 50), ["SYMPTOM hums", "TIME 4", "NEXT"])
+  expect verdict.contains("SHORT") == is_short
+}

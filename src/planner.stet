@@ -109,11 +109,34 @@ pub fn is_likely_down(weighed: Odds) -> Bool { weighed.down_share() >= lift_shar
 pub data Shortfall { tools: List<Text> = [], is_short_of_time: Bool = false }
 
 pub fn shortfall(known: FaultTable, call: Call, weighed: Odds) -> Shortfall {
+  // Every tool that he lacks for a worthwhile test is named.
+  claim if not leaves_no_doubt(weighed) {
+    every each in rate_tests(known, weighed) {
+      if is_worthwhile(call, each) {
+        every tool in each.test.tools {
+          (call.tools is some(truck) and truck.has(tool)) or result.tools.has(tool)
+        }
+      }
+    }
+  }
+
   if is_settled(weighed) { return Shortfall {} }
   wanted = rate_tests(known, weighed).filter(it => it.is_worth_doing(call))
-  tools = wanted.flat_map(it => it.test.tools).filter(name => not call.has_tool(name))
+  prove every each in rate_tests(known, weighed) {
+    if is_worthwhile(call, each) { is_among(wanted, each) }
+  }
+
+  needed = wanted.flat_map(it => it.test.tools)
+  prove every each in wanted {
+    every tool in each.test.tools { needed.has(tool) }
+  }
+
+  tools = needed.filter(name => not call.has_tool(name))
+  named = Set.of(tools).keys()
+  prove every tool in tools { named.has(tool) }
+  prove every tool in needed { call.has_tool(tool) or named.has(tool) }
   Shortfall {
-    tools: Set.of(tools).keys(),
+    tools: named,
     is_short_of_time: wanted.any(it => not call.has_time_for(it.test.minutes)),
   }
 }
@@ -288,13 +311,16 @@ spec fn is_in_time(call: Call, minutes: Int) -> Bool {
   if call.minutes_left is some(left) { minutes <= left } else { true }
 }
 
-// It's worth doing, and only time could keep him from it.
-spec fn is_outstanding(call: Call, candidate: Candidate) -> Bool {
+spec fn is_worthwhile(call: Call, candidate: Candidate) -> Bool {
   wanted = candidate.test
   candidate.gain >= 50_000
     and is_untried(call, wanted)
-    and is_on_truck(call, wanted)
     and wanted.condition != if call.is_lifted { Condition.live } else { Condition.lifted }
+}
+
+// Only time could keep him from it.
+spec fn is_outstanding(call: Call, candidate: Candidate) -> Bool {
+  is_worthwhile(call, candidate) and is_on_truck(call, candidate.test)
 }
 
 spec fn is_eligible(call: Call, candidate: Candidate) -> Bool {

@@ -26,7 +26,7 @@ pub fn conclusion(known: FaultTable, call: Call) -> Reply {
       and rated.suspects.first() is some(first)
       and first.fault.place is :down
       and not call.is_lifted {
-    every line in result.details { not line.starts_with("FIX") }
+    gives_no_fix(result.details)
   }
 
   weighed = odds.weigh(known, call.evidence)
@@ -60,6 +60,10 @@ pub spec fn names_the_likeliest(
     and not evidence.cleared.has(named.fault.name)
     and weighed.is_likeliest(named)
     and any fault in known.faults { identical(fault, named.fault) }
+}
+
+spec fn gives_no_fix(lines: [Text]) -> Bool {
+  every line in lines { not line.starts_with("FIX") }
 }
 
 // The repair of a fault down the well would mean lifting the pump, and only the planner says when.
@@ -122,6 +126,8 @@ pub fn repair(known: FaultTable, call: Call, fault: Fault, check: Check) -> Repl
 }
 
 fn clue_lines(known: FaultTable, evidence: Evidence, fault: Fault) -> List<Text> {
+  claim gives_no_fix(result)
+
   finding.clues(known, evidence, fault).map(clue => {
     side = if clue.supports() { "FOR" } else { "AGAINST" }
     chances = "{percent(clue.with_fault)} with this fault, {percent(clue.without_fault)} without"
@@ -130,6 +136,8 @@ fn clue_lines(known: FaultTable, evidence: Evidence, fault: Fault) -> List<Text>
 }
 
 fn rival_lines(weighed: Odds) -> List<Text> {
+  claim gives_no_fix(result)
+
   rivals = weighed.suspects[1..].filter(it => it.share >= rival_share)
   var lines = rivals.map(rival => "ALSO {describe(rival)}")
   if weighed.unlisted >= rival_share { lines.push(unlisted_line(weighed)) }
@@ -150,6 +158,8 @@ fn misfit_lines(known: FaultTable, evidence: Evidence, weighed: Odds) -> List<Te
 }
 
 fn shortfall_lines(shortfall: Shortfall) -> List<Text> {
+  claim gives_no_fix(result)
+
   var lines = shortfall.tools.map(name => "LACKING {name}: A worthwhile test needs this tool.")
   if shortfall.is_short_of_time { lines.push("SHORT: A worthwhile test needs more TIME.") }
   lines
