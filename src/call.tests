@@ -31,6 +31,15 @@ test "a corrected reading replaces the first, and takes no more time" {
   expect call.minutes_left == 0
 }
 
+test "a test that was skipped takes its time when it's done, and may need the pump out" {
+  var call = Call { minutes_left: 12 }
+  for name in ["volts", "splice"] { call.skip(sample_test(name)) }
+
+  expect call.record(sample_test("splice"), "wet") fails Refusal { reason: :order, .. }
+  call.record(sample_test("volts"), "240")
+  expect call.minutes_left == 7 and call.skipped.keys() == ["splice"]
+}
+
 test "a skipped test leaves no evidence, even if it had been read" {
   var call = Call()
   if each(false, true) { call.record(sample_test("volts"), "dead") }

@@ -33,6 +33,16 @@ pub fn Dialogue.respond(edit self, command: Command) -> Reply {
     any tested in @known.tests { tested.name == name and tested.condition is not :live }
   }
 
+  // Likewise, only POWER ON confirms that it's on, and work that needs it off cancels that.
+  claim if @power is :on {
+    command is :power_on
+      or (old @power is :on and command is not :power_off | :pump_up | :repaired(_))
+  }
+
+  claim if @power is :on and command is :reading(name, _) {
+    any tested in @known.tests { tested.name == name and tested.condition is :anytime | :live }
+  }
+
   // **Switching.** Once he's told to switch on or off, what he had confirmed counts for nothing.
   claim if succeeds and (result.says("ENERGIZE") or result.says("ISOLATE")) {
     @power is :unconfirmed
@@ -76,6 +86,8 @@ pub fn Dialogue.respond(edit self, command: Command) -> Reply {
   }
 
   claim if succeeds { may_change_evidence(command, old @call, @call) }
+  claim if succeeds { may_change_job(command, old @call, @call) }
+  claim identical(@known, old @known)
   claim if fails { identical(@call, old @call) }
 
   // **Checking.** If the check has passed, he's told so.
@@ -242,6 +254,30 @@ spec fn may_change_evidence(command: Command, before: Call, after: Call) -> Bool
       }
     else => identical(now, was)
   }
+}
+
+// What the planner takes for his truck, his time, the pump's place and his skips is what he said.
+spec fn may_change_job(command: Command, before: Call, after: Call) -> Bool {
+  has_his_tools = if command is :tools(names) {
+    after.tools is some(truck) and every tool: Text { truck.has(tool) == names.has(tool) }
+  } else {
+    identical(after.tools, before.tools)
+  }
+
+  has_his_time = match command {
+    :time(minutes) => after.minutes_left == minutes
+    :reading(_, _) | :pump_up => true  // These use some up.
+    else => after.minutes_left == before.minutes_left
+  }
+
+  has_his_tools
+    and has_his_time
+    and after.lift_minutes
+      == (if command is :lift_time(minutes) { minutes } else { before.lift_minutes })
+    and after.is_lifted == (command is :pump_up or (before.is_lifted and command is not :pump_down))
+    and every name in after.skipped {
+      before.skipped.has(name) or (command is :skip(given) and given == name)
+    }
 }
 
 spec fn has_passed(call: Call) -> Bool {

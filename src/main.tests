@@ -30,6 +30,10 @@ test "each table opens a call with a code of its own" {
   with_server(() => {
     code = open_call("ann")
     expect code.size == 32 and code != open_call("bo")
+
+    // No part of a code tells anything of the rest, or of another's.
+    codes = code + List.filled_by(7, _ => open_call("bo")).join("")
+    expect Set.of(List.filled_by(32, i => copy codes[i * 8..i * 8 + 8])).size == 32
   })
 }
 

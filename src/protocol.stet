@@ -59,6 +59,10 @@ pub fn parse(line: [u8]) -> Request {
 }
 
 fn parse_command(words: [Str]) -> Command {
+  // Nothing but these very words is taken for a confirmation.
+  claim (succeeds and result is :power_off) == (words is ["power", "off"])
+  claim (succeeds and result is :power_on) == (words is ["power", "on"])
+
   match words {
     ["symptom", name] | ["symptom", name, "yes"] => :symptom(name, true)
     ["symptom", name, "no"] => :symptom(name, false)
