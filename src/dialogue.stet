@@ -1,5 +1,5 @@
 // One connection's side of a call: what each command changes, and how it's answered.
-import ./call { Call }
+import ./call { Call, Repair }
 import ./fault_table { FaultTable, Test }
 import ./odds
 import ./planner { Step }
@@ -50,6 +50,12 @@ pub fn Dialogue.respond(edit self, command: Command) -> Reply {
 
   claim if succeeds and result.says("LIFT") { @power is :off }
 
+  // **Steps.** The reply is the planner's step for the call and the power as they now stand. So
+  // asking again gets the same step, even once a confirmation has been cancelled by it.
+  claim if succeeds and gets_a_step(command) {
+    is_worded_as(planner.next_step(@known, @call, @power), result, @call)
+  }
+
   // **Verdicts.** A cause fits his readings, and a repair that's called good has passed its check.
   claim if succeeds { is_sound_verdict(result, @known, @call) }
 
@@ -70,6 +76,11 @@ pub fn Dialogue.respond(edit self, command: Command) -> Reply {
       }
   }
 
+  // Nor does skipping a repair's check fail it. Only a reading does.
+  claim if succeeds and @call.repair is some(Repair { check: :failed(_), .. }) {
+    command is :reading(_, _) or (command is not :skip(_) and @call.repair == (old @call).repair)
+  }
+
   // What he reads or sees is taken down as he gave it.
   claim if succeeds and command is :reading(name, value) and (old @call).repair is none {
     @known.find_test(name) is some(tested)
@@ -85,6 +96,7 @@ pub fn Dialogue.respond(edit self, command: Command) -> Reply {
     }
   }
 
+  // A command changes only what it's about, and one that's refused leaves the call as it was.
   claim if succeeds { may_change_evidence(command, old @call, @call) }
   claim if succeeds { may_change_job(command, old @call, @call) }
   claim identical(@known, old @known)
@@ -195,7 +207,6 @@ fn Dialogue.prompt(edit self) -> Reply {
 
   // What he's told is the planner's step, and no other.
   claim is_worded_as(planner.next_step(@known, @call, old @power), result, @call)
-
   claim is_sound_verdict(result, @known, @call)
 
   step = planner.next_step(@known, @call, @power)
@@ -243,15 +254,16 @@ spec fn may_change_evidence(command: Command, before: Call, after: Call) -> Bool
   match command {
     :symptom(name, _) => now.differs_only_in(name, was)
     :reading(name, _) | :skip(name) if before.repair is none => now.differs_only_in(name, was)
-    :repaired(name) => identical(now.readings, was.readings) and every fault: Text {
-      now.cleared.has(fault) == (was.cleared.has(fault) and fault != name)
-    }
-    :reopen if before.repair is some(repair) and repair.check is :failed(_) => identical(
-      now.readings, was.readings,
-    )
-      and every fault: Text {
-        now.cleared.has(fault) == (was.cleared.has(fault) or fault == repair.fault)
+    :repaired(name) => {
+      identical(now.readings, was.readings) and every fault: Text {
+        now.cleared.has(fault) == (was.cleared.has(fault) and fault != name)
       }
+    }
+    :reopen if before.repair is some(Repair { fault: name, check: :failed(_) }) => {
+      identical(now.readings, was.readings) and every fault: Text {
+        now.cleared.has(fault) == (was.cleared.has(fault) or fault == name)
+      }
+    }
     else => identical(now, was)
   }
 }
