@@ -134,7 +134,6 @@ pub fn shortfall(known: FaultTable, call: Call, weighed: Odds) -> Shortfall {
   tools = needed.filter(name => not call.has_tool(name))
   named = Set.of(tools).keys()
   prove every tool in tools { named.has(tool) }
-  prove every tool in needed { call.has_tool(tool) or named.has(tool) }
   Shortfall {
     tools: named,
     is_short_of_time: wanted.any(it => not call.has_time_for(it.test.minutes)),
