@@ -61,7 +61,7 @@ A request is one line, in upper or lower case. A reply is a headline, any detail
 | Step | Meaning |
 |-|-|
 | `TOOLS` | List your tools. |
-| `ISOLATE`, `ENERGIZE` | Switch the power off or on, and confirm it. |
+| `ISOLATE`, `ENERGIZE` | Switch the power off or on, and confirm it. Any earlier confirmation is cancelled. |
 | `TEST`, `CHECK` | Take this reading, to find the fault or to check its repair. |
 | `LIFT` | Lift the pump. The details give the reasons. |
 | `CAUSE`, `UNSURE` | The likely cause, or only the best guess, with the readings `FOR` and `AGAINST` it. Then comes its `FIX`, or `HOLD` if the pump should stay down for now. |
@@ -95,14 +95,42 @@ A request that's refused gets `ERR`, a word from src/reply.stet, and advice. Aft
 - `check` names a test that the fault affects, and the outcome that shows it's repaired.
 
 ## What's proved and what's tested
-These are proved:
-- A test that needs isolation, a repair's check included, is asked for only while the power is confirmed off, and so is a lift.
-- A dialogue starts with the power unconfirmed. Only `POWER OFF` confirms that it's off, and `POWER ON` or `REPAIRED` cancels that. That each connection gets a new dialogue, and that `RESUME` shuts out the old one, are only tested.
-- A lift is asked for only if the trouble is rated at least 80% likely to be down the well, and no surface check that's rated worthwhile is left, unless it was skipped or needs a tool that he lacks.
-- No test is asked for that needs a tool he lacks, or that would power a lifted pump.
-- Given the tests' ratings, the one chosen to find the fault is worthwhile, untried and within his time, and no other such test tells more per hour. But while the power is off, those that need it off come first.
-- Skipping a test leaves no reading of it in the evidence, and the rest of the evidence as it was.
-- The cause is picked from the listed faults that could have given every reading. If there are none, no cause is picked.
-- A repair's check is recorded as passed exactly when its reading has the outcome that the table calls good.
+The proofs run from a parsed command to its reply's headline, for any table. They say nothing of a command that panics, which ends its connection with no reply. The numbers in brackets are the rules in NOTES.md.
 
-The rest is only tested. That includes the arithmetic of the odds and ratings, which is compared with hand calculations and a plain version, as well as reading tables, commands and measurements, passing each command to the right rule, the replies' wording, and that answered readings survive a crash. test/largest.py runs the built server with the largest table, and with 50 calls at once.
+**The power (1, 2).**
+- A test that needs isolation, a repair's check included, is asked for only while the power is confirmed off, and so is a lift. One that needs the power on is asked for only while that's confirmed, and never of a lifted pump.
+- A call that's opened or resumed starts with the power unconfirmed, and only `POWER OFF` confirms that it's off. `POWER ON` and `REPAIRED` cancel that, as does a reading of a live or an unknown test, and so does being told `ENERGIZE`.
+- `RESUME` starts a new turn, a call's turn never goes back, and a command is run only after a check that its connection has the current turn.
+- Only tested: that a garbled line cancels a confirmation, that a connection takes up the dialogue that `TABLE` or `RESUME` made, and what happens when connections race.
+
+**The next step (3, 4).** These take the faults' odds and the tests' ratings as given.
+- Once he has listed his tools, he's asked for a test whenever one is worthwhile, untried, possible with the pump where it is, and within his tools and time. That stops only if a surface fault is 96% likely or every fault is ruled out, or while a repair is being checked.
+- No other such test tells more per hour, to a millionth of a bit. But while the power is off, those that need it off come first.
+- `ISOLATE` is said only if the power isn't confirmed off, and confirming it would lead straight to a test that needs that, or to the lift.
+- Failing such a test, the lift is called for exactly when the pump is down, the trouble is 80% likely to be down the well, he has time to lift it, and no worthwhile surface check is left, unless he skipped it or lacks a tool for it. A conclusion gives no `FIX` for a fault down the well while the pump is still there.
+- The tools, the pump's place and the skips that it goes by are the ones he gave.
+- Only tested: the time that work uses up, that the first of equal tests is chosen, and the `LACKING` and `SHORT` lines.
+
+**Skipping (5).**
+- `SKIP` leaves no reading of that test, and the rest of the evidence as it was. Skipping a repair's check neither passes nor fails it, and changes no evidence.
+- `READ` and `SYMPTOM` record the outcome that he gave, and change no other. A command that's refused leaves the call as it was.
+
+**The cause (6).**
+- `CAUSE` and `UNSURE` name a listed fault that could have given every reading, and that no failed repair has ruled out. No other listed fault is rated likelier.
+- It's `CAUSE` exactly when that fault is rated 80% likely and has a supporting reading. Finding the supporting readings is only tested.
+- If every fault is ruled out, the step is `NOFIT`, once he has listed his tools and unless a repair is being checked. Any other conclusion is `NOFIT` exactly when an unlisted fault is rated over 50%.
+
+**The repair (7).**
+- `FIXED` names the fault that he repaired, and is said only if the latest reading of its own check, given since the latest `REPAIRED` and not withdrawn, has the good outcome. If such a reading is accepted and he has listed his tools, it's said.
+- A repair rules its fault out only by `REOPEN` after a failed check, and `REPAIRED` brings that fault back.
+
+**Privacy.** Another call's existence and contents make no difference to what the saved state gives for a code, or to whether a connection still has its call. The replies that a stranger gets, and that codes are random, are only tested. `ERR full` does tell that many calls are open.
+
+The proofs about saved calls assume that Stet's store works as it says. That a turn never goes back is also checked at every save.
+
+The rest is only tested:
+- The arithmetic of the odds and ratings, against hand calculations, and against a plain version on generated tables.
+- Reading tables, commands and numbers, and the replies' details and wording.
+- The thresholds and limits in NOTES.md, each on both sides of its edge.
+- That all that was answered survives a crash.
+- The built server, which test/largest.py runs with the largest table, and with 50 calls at once.
