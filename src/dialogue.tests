@@ -255,6 +255,15 @@ test "a reading from before the repair doesn't pass its check, and nor does a li
   expect dialogue.ask("PUMP UP") == "ISOLATE"
 }
 
+test "once he has repaired a lifted pump, he's told to lower it and check it, and not to lift it" {
+  var dialogue = small_after(["TOOLS megger", "READ insulation bad", "POWER OFF", "PUMP UP"])
+  expect dialogue.say("READ splice wet").contains("Then send REPAIRED splice")
+  expect dialogue.ask("REPAIRED splice") == "ISOLATE"
+  expect dialogue.ask("POWER OFF") == "LOWER"
+  expect dialogue.ask("PUMP DOWN") == "CHECK insulation"
+  expect dialogue.ask("READ insulation good") == "FIXED splice"
+}
+
 test "after a lift, the power isn't taken to be still on" {
   var dialogue = small_after(["TOOLS meter"])
   expect dialogue.ask("POWER ON") == "TEST volts"
