@@ -123,9 +123,20 @@ pub fn Dialogue.respond(edit self, command: Command) -> Reply {
     if succeeds { has_passed(@call) }
   }
 
-  claim if succeeds and command is :repaired(name) {
-    @call.repair is some(repair) and repair.fault == name and repair.check is :awaited
+  // **Repairing.** A repair of any listed fault is taken down, wherever the pump is.
+  claim if command is :repaired(name) {
+    succeeds == any fault in @known.faults { fault.name == name }
+      and if succeeds {
+        @call.repair is some(repair) and repair.fault == name and repair.check is :awaited
+      }
   }
+
+  // It stands until he says otherwise, and until then he isn't told to lift the pump.
+  claim if succeeds and command is not :repaired(_) | :reopen | :pump_up {
+    @call.repair?.fault == (old @call).repair?.fault
+  }
+
+  claim if succeeds and result.says("LIFT") { @call.repair is none }
 
   @apply(command)
   @reply_to(command)

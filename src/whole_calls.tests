@@ -3,7 +3,7 @@
 import random
 import ./call { Call }
 import ./dialogue { Dialogue }
-import ./fault_table { Chances, FaultTable }
+import ./fault_table { Chances, Fault, FaultTable }
 import ./protocol
 import ./samples
 import ./table_reader
@@ -32,39 +32,48 @@ fn likeliest(chances: Chances) -> Text {
   chances.entry_list().max_by(entry => entry.value)?.key else panic("there's an outcome")
 }
 
-test "each fault's typical readings lead to it, with a lift only if it's down the well" {
-  known = submersible()
-  fault = known.faults[each(0..10)]
-  var dialogue = Dialogue(known, Call()), has_lifted = false
+// Plays a repairer who sends only what the last reply asked for, and gets this fault's typical
+// readings. Returns the first two words of each reply.
+fn obey(known: FaultTable, fault: Fault) -> List<(Text, Text)> {
+  var dialogue = Dialogue(known, Call()), replies = List<(Text, Text)>()
   for symptom in known.symptoms {
     _ = say(edit dialogue, "SYMPTOM {symptom.name} {likeliest(known.chances(fault, symptom.name))}")
   }
 
   _ = say(edit dialogue, full_truck)
   var line: Text = "NEXT"
-  loop {
+  for _ in 0..50 {
     (word, name) = say(edit dialogue, line)
+    replies.push((word, name))
     line = match word {
       "ISOLATE" => "POWER OFF"
       "ENERGIZE" => "POWER ON"
       "TEST" => "READ {name} {likeliest(known.chances(fault, name))}"
-      "LIFT" => {
-        has_lifted = true
-        "PUMP UP"
-      }
-      "CAUSE" => {
-        _ = say(edit dialogue, "PUMP DOWN")
-        "REPAIRED {name}"
-      }
+      "LIFT" => "PUMP UP"
+      "LOWER" => "PUMP DOWN"
+      "CAUSE" | "UNSURE" => "REPAIRED {name}"
       "CHECK" => "READ {name} {fault.good_outcome}"
-      else => {
-        expect word == "FIXED" and name == fault.name
-        break
-      }
+      else => break
     }
   }
 
-  expect has_lifted == (fault.place is :down)
+  replies
+}
+
+test "each fault's typical readings lead to it, with a lift only if it's down the well" {
+  known = submersible()
+  fault = known.faults[each(0..10)]
+  replies = obey(known, fault)
+  expect replies.has(("CAUSE", fault.name)) and replies.last() == ("FIXED", fault.name)
+  expect replies.count(it => it.0 == "LIFT") == if fault.place is :down { 1 } else { 0 }
+}
+
+test "on any small table, doing as he's told ends the call, with one lift at most" (seed: u64) {
+  var rng = random.new(seed)
+  known = table_reader.read(samples.random_table(edit rng))
+  words = obey(known, known.faults[rng.below(known.faults.size)]).map(it => it.0)
+  expect words.last() is some("FIXED" | "NOFIT")
+  expect words.count(word => word == "LIFT") <= 1
 }
 
 test "once he's told to switch on, skipping that test doesn't lead to lifting a live pump" {
