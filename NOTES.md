@@ -7,7 +7,7 @@
 - **May he report a reading that wasn't asked for?** Yes, even of a test that needs isolation. Refusing it would tempt him to confirm that the power is off when it no longer is.
 
 ## Rules that must always hold
-1. I'm never asked to do a test that needs isolation, or to lift the pump, unless I've confirmed that the power is off.
+1. I'm never asked to do a test that needs isolation, or to lift or lower the pump, unless I've confirmed that the power is off.
 2. Once I've reconnected, to the server or the power, or been told to switch on, my earlier confirmation counts for nothing.
 3. I'm never told to lift the pump while a worthwhile surface check is left that I have the tools for.
 4. I'm asked for the most useful test that my tools and time allow, and the tests that need the power off come together.
@@ -27,6 +27,7 @@
 - The power may be cut a second time, if later readings make another isolated test worthwhile, or for the lift or a check.
 - A confirmation is also cancelled by `REPAIRED`, by a line that isn't a command or doesn't have its command's form, and by a reading of a test that isn't listed or couldn't have been done with the power as confirmed.
 - A test that needs the power on is asked for only after `POWER ON`, which `ISOLATE` cancels, and never while the pump is out.
+- A repair's check can't be read or skipped while the pump is out. A pump that's put back with no `REPAIRED` counts as unrepaired, so its lift may be called for again.
 - A repair's check is asked for even if his time has run out. Until `REOPEN` or `PUMP UP`, no other test can be read or skipped.
 - A fault that a failed check has ruled out is a suspect again once he says `REPAIRED` of it.
 - Only the connection that last opened or resumed a call can use it.

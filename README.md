@@ -53,7 +53,7 @@ A request is one line, in upper or lower case. A reply is a headline, any detail
 | `READ test value` | Give or correct a reading, as a number or an outcome's name. |
 | `SKIP test` | Pass over a test, or withdraw its reading. |
 | `PUMP UP\|DOWN` | The pump is out of the well, or back in it. |
-| `REPAIRED fault` | Ask for the check of a repair. |
+| `REPAIRED fault` | Ask for the check of a repair. If the pump is out, send this before `PUMP DOWN`. |
 | `REOPEN` | Go back to testing. If the check failed, that fault is ruled out. |
 | `ODDS`, `HELP` | List the faults that still fit, or the commands. |
 | `CLOSE`, `QUIT` | End the call and forget it, or hang up and leave it open. |
@@ -64,6 +64,7 @@ A request is one line, in upper or lower case. A reply is a headline, any detail
 | `ISOLATE`, `ENERGIZE` | Switch the power off or on, and confirm it. Any earlier confirmation is cancelled. |
 | `TEST`, `CHECK` | Take this reading, to find the fault or to check its repair. |
 | `LIFT` | Lift the pump. The details give the reasons. |
+| `LOWER` | Put the pump back, so that its repair can be checked. |
 | `CAUSE`, `UNSURE` | The likely cause, or only the best guess, with the readings `FOR` and `AGAINST` it. Then comes its `FIX`, or `HOLD` if the pump should stay down for now. |
 | `NOFIT` | The readings fit no listed fault. |
 | `FIXED`, `NOTFIXED`, `UNCHECKED` | The repair's check passed, failed or wasn't done. |
@@ -98,7 +99,7 @@ A request that's refused gets `ERR`, a word from src/reply.stet, and advice. Aft
 The proofs run from a parsed command to its reply's headline, for any table. They say nothing of a command that panics, which ends its connection with no reply. The numbers in brackets are the rules in NOTES.md.
 
 **The power (1, 2).**
-- A test that needs isolation, a repair's check included, is asked for only while the power is confirmed off, and so is a lift. One that needs the power on is asked for only while that's confirmed, and never of a lifted pump.
+- A test that needs isolation, a repair's check included, is asked for only while the power is confirmed off, and so is lifting or lowering the pump. One that needs the power on is asked for only while that's confirmed, and never of a lifted pump.
 - A call that's opened or resumed starts with the power unconfirmed, and only `POWER OFF` confirms that it's off. `POWER ON` and `REPAIRED` cancel that, as does a reading of a live or an unknown test, and so does being told `ENERGIZE`.
 - `RESUME` starts a new turn, a call's turn never goes back, and a command is run only after a check that its connection has the current turn.
 - Only tested: that a garbled line cancels a confirmation, that a connection takes up the dialogue that `TABLE` or `RESUME` made, and what happens when connections race.
@@ -106,7 +107,7 @@ The proofs run from a parsed command to its reply's headline, for any table. The
 **The next step (3, 4).** These take the faults' odds and the tests' ratings as given.
 - Once he has listed his tools, he's asked for a test whenever one is worthwhile, untried, possible with the pump where it is, and within his tools and time. That stops only if a surface fault is 96% likely or every fault is ruled out, or while a repair is being checked.
 - No other such test tells more per hour, to a millionth of a bit. But while the power is off, those that need it off come first.
-- `ISOLATE` is said only if the power isn't confirmed off, and confirming it would lead straight to a test that needs that, or to the lift.
+- `ISOLATE` is said only if the power isn't confirmed off, and confirming it would lead straight to a test that needs that, or to lifting or lowering the pump.
 - Failing such a test, the lift is called for exactly when the pump is down, the trouble is 80% likely to be down the well, he has time to lift it, and no worthwhile surface check is left, unless he skipped it or lacks a tool for it. A conclusion gives no `FIX` for a fault down the well while the pump is still there.
 - The tools, the pump's place and the skips that it goes by are the ones he gave.
 - Only tested: the time that work uses up, that the first of equal tests is chosen, and the `LACKING` and `SHORT` lines.
@@ -121,6 +122,7 @@ The proofs run from a parsed command to its reply's headline, for any table. The
 - If every fault is ruled out, the step is `NOFIT`, once he has listed his tools and unless a repair is being checked. Any other conclusion is `NOFIT` exactly when an unlisted fault is rated over 50%.
 
 **The repair (7).**
+- `REPAIRED` is accepted of any listed fault. He then isn't told to lift the pump until he has sent `REOPEN` or `PUMP UP`.
 - `FIXED` names the fault that he repaired, and is said only if the latest reading of its own check, given since the latest `REPAIRED` and not withdrawn, has the good outcome. If such a reading is accepted and he has listed his tools, it's said.
 - A repair rules its fault out only by `REOPEN` after a failed check, and `REPAIRED` brings that fault back.
 

@@ -18,7 +18,7 @@ pub type Call {
   pub readonly skipped: Set<Text> = Set(),
   pub readonly repair: Repair? = none,
 }
-  claim not (@is_lifted and @repair is not none)
+  claim if @is_lifted and @repair is some(repair) { repair.check is :awaited }
 
 pub Call is store.Row
 
@@ -86,11 +86,7 @@ pub fn Call.lift(edit self) {
 pub fn Call.lower(edit self) { @is_lifted = false }
 
 pub fn Call.note_repair(edit self, fault: Fault) {
-  claim if succeeds { @repair == Repair { fault: fault.name, check: :awaited } }
-
-  if @is_lifted {
-    fail Refusal(:order, "Put the pump back in the well, and send PUMP DOWN first.")
-  }
+  claim @repair == Repair { fault: fault.name, check: :awaited }
 
   @evidence.cleared.swap_remove(fault.name)
   @repair = Repair { fault: fault.name }
@@ -111,6 +107,10 @@ pub fn Call.record_check(edit self, fault: Fault, tested: Test, value: Str?) {
 
   if tested.name != fault.check_test.name {
     fail Refusal(:order, "That isn't the repair's check. Send REOPEN to go back to testing.")
+  }
+
+  if @is_lifted {
+    fail Refusal(:order, "Put the pump back in the well, and send PUMP DOWN first.")
   }
 
   var check = Check.skipped

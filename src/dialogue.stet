@@ -48,7 +48,7 @@ pub fn Dialogue.respond(edit self, command: Command) -> Reply {
     @power is :unconfirmed
   }
 
-  claim if succeeds and result.says("LIFT") { @power is :off }
+  claim if succeeds and (result.says("LIFT") or result.says("LOWER")) { @power is :off }
 
   // **Steps.** The reply is the planner's step for the call and the power as they now stand. So
   // asking again gets the same step, even once a confirmation has been cancelled by it.
@@ -231,6 +231,7 @@ fn Dialogue.prompt(edit self) -> Reply {
     :energize(wanted) => wording.energize(wanted)
     :measure(wanted) => wording.measure(wanted, is_check: @call.repair is not none)
     :lift => report.lift(@known, @call)
+    :lower => wording.lower()
     :conclude => report.conclusion(@known, @call)
     :judge_repair(fault, check) => report.repair(@known, @call, fault, check)
   }
@@ -253,6 +254,7 @@ spec fn is_worded_as(step: Step, reply: Reply, call: Call) -> Bool {
     :energize(wanted) => reply.says("ENERGIZE " + wanted.name + ":")
     :measure(wanted) => reply.names(if call.repair is none { "TEST" } else { "CHECK" }, wanted.name)
     :lift => reply.says("LIFT")
+    :lower => reply.says("LOWER")
     :conclude => reply.says("CAUSE") or reply.says("UNSURE") or reply.says("NOFIT")
     :judge_repair(_, _) => reply.says("FIXED") or reply.says("NOTFIXED") or reply.says("UNCHECKED")
   }

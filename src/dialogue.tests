@@ -249,9 +249,9 @@ test "a check that's skipped, or that he has no tool for, is neither a pass nor 
 
 test "a reading from before the repair doesn't pass its check, and nor does a lifted pump" {
   var dialogue = small_after(["TOOLS meter", "READ volts 240", "PUMP UP"])
-  expect dialogue.ask("REPAIRED supply") == "ERR order"
-  _ = dialogue.say("PUMP DOWN")
-  expect dialogue.ask("REPAIRED supply") == "ENERGIZE volts"
+  expect dialogue.ask("REPAIRED supply") == "ISOLATE"
+  expect dialogue.ask(each("READ volts 240", "SKIP volts")) == "ERR order"
+  expect dialogue.ask("PUMP DOWN") == "ENERGIZE volts"
   expect dialogue.ask("PUMP UP") == "ISOLATE"
 }
 

@@ -17,6 +17,7 @@ import ./wording
 // No request for a test, a lift or a switch is worded anywhere but where the power is kept.
 claim never uses wording.energize except [dialogue.Dialogue.prompt]
 claim never uses wording.isolate except [dialogue.Dialogue.prompt]
+claim never uses wording.lower except [dialogue.Dialogue.prompt]
 claim never uses wording.measure except [dialogue.Dialogue.prompt]
 claim never uses report.lift except [dialogue.Dialogue.prompt]
 

@@ -210,8 +210,8 @@ test "a restart after any command loses nothing of the call but the confirmation
     "READ insulation bad",
     "PUMP UP",
     "READ splice wet",
-    "PUMP DOWN",
     "REPAIRED splice",
+    "PUMP DOWN",
     "READ insulation bad",
     "REOPEN",
     "REPAIRED motor",

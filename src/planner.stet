@@ -21,6 +21,7 @@ pub type Step =
   | energize(Test)
   | measure(Test)
   | lift
+  | lower  // A repair is checked with the pump back in the well.
   | conclude
   | judge_repair(Fault, Check)
 
@@ -29,7 +30,7 @@ data Candidate { test: Test, gain: Gain }
 pub fn next_step(known: FaultTable, call: Call, power: Power) -> Step {
   // **Isolation.** Nothing that needs the power off is asked for until that's confirmed.
   claim if result is :measure(asked) and asked.condition is :isolated | :lifted { power is :off }
-  claim if result is :lift { power is :off }
+  claim if result is :lift | :lower { power is :off }
   claim if result is :energize(asked) { asked.condition is :live }
 
   // Nor is a test that needs the power on, or one that he has no tools for.
@@ -61,8 +62,13 @@ pub fn next_step(known: FaultTable, call: Call, power: Power) -> Step {
     }
   }
 
-  // **Checking.** After a repair, its check is asked for if he can do it, and nothing else is.
-  claim if call.tools is not none and call.repair is some(repair) {
+  // **Checking.** After a repair, the pump goes back if it's out.
+  claim if call.tools is not none and call.repair is not none and call.is_lifted {
+    if power is :off { result is :lower } else { result is :isolate }
+  }
+
+  // Then the check is asked for if he can do it, and nothing else is.
+  claim if call.tools is not none and call.repair is some(repair) and not call.is_lifted {
     any fault in known.faults {
       fault.name == repair.fault
         and if repair.check is :awaited and is_on_truck(call, fault.check_test) {
@@ -80,6 +86,10 @@ pub fn next_step(known: FaultTable, call: Call, power: Power) -> Step {
 
   if call.tools is none { return :list_tools }
   if call.repair is some(repair) and call.repaired_fault(known) is some(fault) {
+    if call.is_lifted {
+      return if power is :off { :lower } else { :isolate }
+    }
+
     // The check is asked for even if his time has run out, since the job isn't done without it.
     can_check = repair.check is :awaited and call.has_tools_for(fault.check_test)
     return if can_check {
@@ -99,7 +109,8 @@ pub proof fn isolating_is_needed(known: FaultTable, call: Call, power: Power) {
   claim if next_step(known, call, power) is :isolate {
     then = next_step(known, call, :off)
     power is not :off
-      and (then is :lift or (then is :measure(asked) and asked.condition is :isolated | :lifted))
+      and (then is :lift | :lower
+        or (then is :measure(asked) and asked.condition is :isolated | :lifted))
   }
 }
 

@@ -139,7 +139,9 @@ fn Notebook.judge(self, known: FaultTable, word: Str, name: Str) {
     if asked.condition is :lifted { expect @is_lifted }
     if @repaired is none { expect not @readings.has(name) and not @skipped.has(name) }
   } else if word == "LIFT" {
-    expect @is_off and not @is_lifted
+    expect @is_off and not @is_lifted and @repaired is none
+  } else if word == "LOWER" {
+    expect @is_off and @is_lifted and @repaired is not none
   } else if word is "CAUSE" | "UNSURE" {
     fault = known.find_fault(name) else panic("no such fault")
     for tested, outcome in @readings {
@@ -180,6 +182,7 @@ fn wander(known: FaultTable, edit rng: random.Rng) {
       "TEST" => "READ {name} {likeliest(known.chances(fault, name))}"
       "CHECK" => "READ {name} {pick(edit rng, known.usual[name].keys())}"
       "LIFT" => "PUMP UP"
+      "LOWER" => "PUMP DOWN"
       "CAUSE" | "UNSURE" => "REPAIRED {name}"
       "FIXED" | "NOTFIXED" | "UNCHECKED" => "REOPEN"
       else => "NEXT"

@@ -53,6 +53,13 @@ pub fn energize(wanted: Test) -> Reply {
   }
 }
 
+pub fn lower() -> Reply {
+  Reply {
+    headline: "LOWER: Put the pump back in the well, for the check of the repair.",
+    details: ["Then send PUMP DOWN."],
+  }
+}
+
 pub fn measure(wanted: Test, is_check: Bool) -> Reply {
   Reply {
     headline: "{if is_check { "CHECK" } else { "TEST" }} {wanted.name} {wanted.minutes} min: {wanted.instruction}",
