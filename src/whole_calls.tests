@@ -92,6 +92,20 @@ test "once he's told to switch on, skipping that test doesn't lead to lifting a 
   expect say(edit dialogue, "POWER OFF").0 == "LIFT"
 }
 
+test "a check that found the supply dead isn't forgotten, and doesn't lead to a lift" {
+  var dialogue = Dialogue(submersible(), Call())
+  for name in ["no-water", "trips", "storm"] { _ = say(edit dialogue, "SYMPTOM {name} yes") }
+  for line in [full_truck, "READ capacitor good", "READ windings open", "READ buried-cable sound"] {
+    _ = say(edit dialogue, line)
+  }
+
+  for line in ["SKIP amps", "REPAIRED no-supply", "POWER ON"] { _ = say(edit dialogue, line) }
+
+  expect say(edit dialogue, "READ supply-volts 0") == ("NOTFIXED", "no-supply")
+  expect say(edit dialogue, "REOPEN").0 == "NOFIT"
+  expect say(edit dialogue, "POWER OFF").0 == "NOFIT"
+}
+
 // What the repairer knows from what he has said and been told.
 type Notebook {
   is_off: Bool = false,
