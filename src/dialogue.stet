@@ -88,6 +88,22 @@ pub fn Dialogue.respond(edit self, command: Command) -> Reply {
       and call.means(tested, value, reading.outcome)
   }
 
+  // So is a check that fails. If he then stands by his repair, the trouble gave that reading.
+  claim if succeeds
+      and command is :reading(name, value)
+      and @call.repair is some(Repair { fault: repaired, check: :failed(reading) }) {
+    @known.find_fault(repaired) is some(fault)
+      and fault.check_test.name == name
+      and call.means(fault.check_test, value, reading.outcome)
+  }
+
+  claim if succeeds
+      and command is :reopen
+      and (old @call).repair is some(Repair { fault: repaired, check: :failed(reading) }) {
+    @known.find_fault(repaired) is some(fault)
+      and @call.evidence.readings.get(fault.check_test.name) == reading
+  }
+
   claim if succeeds and command is :symptom(name, is_present) {
     match is_present {
       some(answer) => @call.evidence.readings.get(name) is some(reading)

@@ -117,7 +117,7 @@ type Notebook {
   check_reading: Text? = none,
 }
 
-fn Notebook.note(edit self, line: Str) {
+fn Notebook.note(edit self, known: FaultTable, line: Str) {
   words = line.words().map(word => copy word)
   match words {
     ["POWER", state] => @is_off = state == "OFF"
@@ -139,7 +139,14 @@ fn Notebook.note(edit self, line: Str) {
       @check_reading = none
       @is_off = false
     }
-    ["REOPEN"] => @repaired = none
+    ["REOPEN"] => {
+      if @repaired.take() is some(name)
+          and known.find_fault(name) is some(fault)
+          and @check_reading is some(outcome)
+          and outcome != fault.good_outcome {
+        @readings[fault.check_test.name] = outcome
+      }
+    }
     else => {}
   }
 }
@@ -219,7 +226,7 @@ fn wander(known: FaultTable, edit rng: random.Rng) {
     reply = say(edit dialogue, line)
     word = reply.0
     name = reply.1
-    if word != "ERR" { notebook.note(line) }
+    if word != "ERR" { notebook.note(known, line) }
     notebook.judge(known, word, name)
     if word == "ENERGIZE" { notebook.is_off = false }
   }
