@@ -29,7 +29,8 @@
 - A test that needs the power on is asked for only after `POWER ON`, which `ISOLATE` cancels, and never while the pump is out.
 - A repair's check can't be read or skipped while the pump is out. A pump that's put back with no `REPAIRED` counts as unrepaired, so its lift may be called for again.
 - A repair's check is asked for even if his time has run out. Until `REOPEN` or `PUMP UP`, no other test can be read or skipped.
-- A fault that a failed check has ruled out is a suspect again once he says `REPAIRED` of it.
+- At `REOPEN`, a failed check's reading replaces any earlier reading of that test. After `REPAIRED` or `PUMP UP` it's dropped, since the repair may have been at fault.
+- A fault that a failed check has ruled out is a suspect again once he says `REPAIRED` of it, unless a reading rules it out.
 - Only the connection that last opened or resumed a call can use it.
 - A line that isn't a command closes a connection that has no call. So does an hour's silence on any connection, or a table that takes over two minutes to arrive.
 - A call is kept for at least 30 days after it was last changed or resumed. There's room for 5,000, and for 500 from one address.

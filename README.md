@@ -54,7 +54,7 @@ A request is one line, in upper or lower case. A reply is a headline, any detail
 | `SKIP test` | Pass over a test, or withdraw its reading. |
 | `PUMP UP\|DOWN` | The pump is out of the well, or back in it. |
 | `REPAIRED fault` | Ask for the check of a repair. If the pump is out, send this before `PUMP DOWN`. |
-| `REOPEN` | Go back to testing. If the check failed, that fault is ruled out. |
+| `REOPEN` | Go back to testing. If the check failed, that fault is ruled out, and the check's reading counts like any other. |
 | `ODDS`, `HELP` | List the faults that still fit, or the commands. |
 | `CLOSE`, `QUIT` | End the call and forget it, or hang up and leave it open. |
 
@@ -124,7 +124,7 @@ The proofs run from a parsed command to its reply's headline, for any table. The
 **The repair (7).**
 - `REPAIRED` is accepted of any listed fault. He then isn't told to lift the pump until he has sent `REOPEN` or `PUMP UP`.
 - `FIXED` names the fault that he repaired, and is said only if the latest reading of its own check, given since the latest `REPAIRED` and not withdrawn, has the good outcome. If such a reading is accepted and he has listed his tools, it's said.
-- A repair rules its fault out only by `REOPEN` after a failed check, and `REPAIRED` brings that fault back.
+- A repair rules its fault out only by `REOPEN` after a failed check, and `REPAIRED` undoes that. Such a `REOPEN` adds the check's reading to the evidence, as he gave it.
 
 **Privacy.** Another call's existence and contents make no difference to what the saved state gives for a code, or to whether a connection still has its call. The replies that a stranger gets, and that codes are random, are only tested. `ERR full` does tell that many calls are open.
 

@@ -4,7 +4,7 @@ import ./fault_table { Fault, FaultTable, Minutes, Test }
 import ./odds { Evidence, Reading }
 import ./reply { Refusal }
 
-// The check's reading is kept apart from the evidence, which is about the well before the repair.
+// The check's reading is kept apart from the evidence, which is about the well with its trouble.
 pub data Repair { fault: Text, check: Check = :awaited }
 
 pub type Check = awaited | skipped | passed(Reading) | failed(Reading)
@@ -62,6 +62,10 @@ pub fn Call.record(edit self, tested: Test, value: Str) {
     @spend(tested.minutes)
   }
 
+  @note_reading(tested, reading)
+}
+
+fn Call.note_reading(edit self, tested: Test, take reading: Reading) {
   @evidence.readings[tested.name] = reading
   @skipped.swap_remove(tested.name)
 }
@@ -123,8 +127,14 @@ pub fn Call.record_check(edit self, fault: Fault, tested: Test, value: Str?) {
 }
 
 // Goes back to testing. Only a check that failed counts against the fault that was repaired.
-pub fn Call.reopen(edit self) {
-  if @repair is some(Repair { fault, check: :failed(_) }) { @evidence.cleared.add(fault) }
+// The repair then changed nothing, so whatever is wrong gave the check's reading.
+pub fn Call.reopen(edit self, known: FaultTable) {
+  if @repair is some(Repair { check: :failed(reading), .. })
+      and @repaired_fault(known) is some(fault) {
+    @evidence.cleared.add(fault.name)
+    @note_reading(fault.check_test, reading)
+  }
+
   @repair = none
 }
 

@@ -113,7 +113,7 @@ pub fn Dialogue.respond(edit self, command: Command) -> Reply {
   }
 
   // A command changes only what it's about, and one that's refused leaves the call as it was.
-  claim if succeeds { may_change_evidence(command, old @call, @call) }
+  claim if succeeds { may_change_evidence(command, @known, old @call, @call) }
   claim if succeeds { may_change_job(command, old @call, @call) }
   claim identical(@known, old @known)
   claim if fails { identical(@call, old @call) }
@@ -191,7 +191,7 @@ fn Dialogue.apply(edit self, command: Command) {
         @known.find_fault(name) else fail Refusal(:missing, "The table has no fault {name}.")
       )
     }
-    :reopen => @call.reopen()
+    :reopen => @call.reopen(@known)
     :next | :odds => {}
   }
 }
@@ -278,7 +278,12 @@ spec fn is_worded_as(step: Step, reply: Reply, call: Call) -> Bool {
 
 // How each command may change the evidence. Only a check that failed counts against a fault, and
 // only until he repairs that fault again.
-spec fn may_change_evidence(command: Command, before: Call, after: Call) -> Bool {
+spec fn may_change_evidence(
+  command: Command,
+  known: FaultTable,
+  before: Call,
+  after: Call,
+) -> Bool {
   (was, now) = (before.evidence, after.evidence)
   match command {
     :symptom(name, _) => now.differs_only_in(name, was)
@@ -289,7 +294,11 @@ spec fn may_change_evidence(command: Command, before: Call, after: Call) -> Bool
       }
     }
     :reopen if before.repair is some(Repair { fault: name, check: :failed(_) }) => {
-      identical(now.readings, was.readings) and every fault: Text {
+      keeps_other_readings = known.find_fault(name) is some(repaired) and every other: Text {
+        other == repaired.check_test.name or now.readings.get(other) == was.readings.get(other)
+      }
+
+      keeps_other_readings and every fault: Text {
         now.cleared.has(fault) == (was.cleared.has(fault) or fault == name)
       }
     }

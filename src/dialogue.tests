@@ -208,10 +208,23 @@ test "a failed check clears the fault only once he says that the repair is sound
   var dialogue = repaired_capacitor()
   expect dialogue.ask("READ capacitor bad") == "NOTFIXED capacitor"
   expect dialogue.say("ODDS").contains("FAULT capacitor")
-  expect dialogue.ask("REOPEN") == "UNSURE supply"
+  expect dialogue.say("REOPEN") == """
+    NOFIT: The readings fit no listed fault.
+      NOT supply: Ruled out by capacitor bad
+      NOT capacitor: Repairing it didn't help
+      NOT motor: Ruled out by capacitor bad
+      NOT splice: Ruled out by capacitor bad
+    """
+  expect dialogue.ask("SKIP capacitor") == "UNSURE supply"
   expect not dialogue.say("ODDS").contains("FAULT capacitor")
-  _ = dialogue.say("READ volts 240")
-  expect dialogue.say("READ insulation good").contains("NOT capacitor: Repairing it didn't help")
+}
+
+test "a failed check's reading replaces an earlier reading or skip of its test" {
+  var dialogue = small_after(["TOOLS meter", each("READ volts 240", "SKIP volts")])
+  for line in ["REPAIRED supply", "READ volts 3"] { _ = dialogue.say(line) }
+
+  expect dialogue.say("REOPEN").contains("NOT motor: Ruled out by volts dead (3)")
+  expect dialogue.call.skipped.is_empty()
 }
 
 test "a pass is lost if its reading is corrected or withdrawn, or the repair is redone" {
@@ -229,7 +242,7 @@ test "a pass is lost if its reading is corrected or withdrawn, or the repair is 
 test "a fault that was cleared is a suspect again once he has redone its repair" {
   var dialogue = repaired_capacitor()
   before = dialogue.say("ODDS")
-  for line in ["READ capacitor bad", "REOPEN"] { _ = dialogue.say(line) }
+  for line in ["READ capacitor bad", "REOPEN", "SKIP capacitor"] { _ = dialogue.say(line) }
 
   expect dialogue.ask("REPAIRED nothing") == "ERR missing"
   expect not dialogue.say("ODDS").contains("FAULT capacitor")
