@@ -193,6 +193,23 @@ test "reconnecting keeps the readings and cancels the confirmation, however it c
   })
 }
 
+test "a dropped connection or a garbled line doesn't split the tests that need the power off" {
+  with_server(() => {
+    code = open_call("ann")
+    _ = send("ann", "TOOLS meter megger")
+    expect send("ann", "POWER OFF").starts_with("TEST capacitor")
+    if each(true, false) {
+      close("ann")
+      expect send("ann", "RESUME {code}").starts_with("ISOLATE")
+    } else {
+      expect send("ann", "RAED capacitor good").starts_with("ERR unknown")
+      expect send("ann", "NEXT").starts_with("ISOLATE")
+    }
+
+    expect send("ann", "POWER OFF").starts_with("TEST capacitor")
+  })
+}
+
 fn answer_of(edit twin: dialogue.Dialogue, line: Str) -> Text {
   :command(command) = protocol.parse(line) else panic("{line} needs a connection")
   twin.respond(command).text().trim_end()
