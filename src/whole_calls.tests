@@ -229,5 +229,11 @@ fn wander(known: FaultTable, edit rng: random.Rng) {
     if word != "ERR" { notebook.note(known, line) }
     notebook.judge(known, word, name)
     if word == "ENERGIZE" { notebook.is_off = false }
+    if word is "TEST" | "CHECK" and known.find_test(name)?.condition is some(:isolated | :lifted) {
+      // If he reconnected now, he'd only have to confirm again to be back at this test.
+      var resumed = Dialogue(known, dialogue.call)
+      expect say(edit resumed, "NEXT").0 == "ISOLATE"
+      expect say(edit resumed, "POWER OFF") == (word, name)
+    }
   }
 }
