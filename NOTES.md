@@ -24,7 +24,7 @@
 - A cause is 80% likely and has a supporting reading. Anything less is `UNSURE`.
 - A rival that's at least 5% likely is named beside the cause.
 - A reading is listed for or against a fault if the fault changes its chance by a factor of 1.05 or more. A smaller rise counts if the reading is at most half as likely under some other listed fault.
-- The power may be cut a second time, if later readings make another isolated test worthwhile, or for the lift or a check.
+- The power may be cut a second time, if later readings make another isolated test worthwhile, or for the lift or a check. Reconnecting or a garbled line doesn't end a group of isolated tests: he's asked to confirm again, and may answer `POWER ON`.
 - A confirmation is also cancelled by `REPAIRED`, by a line that isn't a command or doesn't have its command's form, and by a reading of a test that isn't listed or couldn't have been done with the power as confirmed.
 - A test that needs the power on is asked for only after `POWER ON`, which `ISOLATE` cancels, and never while the pump is out.
 - A repair's check can't be read or skipped while the pump is out. A pump that's put back with no `REPAIRED` counts as unrepaired, so its lift may be called for again.

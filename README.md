@@ -106,7 +106,7 @@ The proofs run from a parsed command to its reply's headline, for any table. The
 
 **The next step (3, 4).** These take the faults' odds and the tests' ratings as given.
 - Once he has listed his tools, he's asked for a test whenever one is worthwhile, untried, possible with the pump where it is, and within his tools and time. That stops only if a surface fault is 96% likely or every fault is ruled out, or while a repair is being checked.
-- No other such test tells more per hour, to a millionth of a bit. But while the power is off, those that need it off come first.
+- No other such test tells more per hour, to a millionth of a bit. But from `POWER OFF` until `POWER ON`, a live reading or `REPAIRED`, those that need the power off come first, even if the confirmation has been cancelled.
 - `ISOLATE` is said only if the power isn't confirmed off, and confirming it would lead straight to a test that needs that, or to lifting or lowering the pump.
 - Failing such a test, the lift is called for exactly when the pump is down, the trouble is 80% likely to be down the well, he has time to lift it, and no worthwhile surface check is left, unless he skipped it or lacks a tool for it. A conclusion gives no `FIX` for a fault down the well while the pump is still there.
 - The tools, the pump's place and the skips that it goes by are the ones he gave.

@@ -17,6 +17,10 @@ pub type Call {
   pub readonly evidence: Evidence = Evidence {},
   pub readonly skipped: Set<Text> = Set(),
   pub readonly repair: Repair? = none,
+
+  // Whether he has switched off, and isn't known to have switched on since. This only orders the
+  // tests. It's no confirmation, and never permits one.
+  pub is_power_cut: Bool = false,
 }
   claim if @is_lifted and @repair is some(repair) { repair.check is :awaited }
 

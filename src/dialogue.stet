@@ -14,6 +14,7 @@ pub type Dialogue {
   pub readonly call: Call,
   pub readonly power: Power = :unconfirmed,
 }
+  claim if @power is :off { @call.is_power_cut }
 
 pub fn Dialogue.new(take known: FaultTable, take call: Call) -> Dialogue {
   // **Reconnecting.** Every connection begins here, whatever was confirmed before.
@@ -49,6 +50,17 @@ pub fn Dialogue.respond(edit self, command: Command) -> Reply {
   }
 
   claim if succeeds and (result.says("LIFT") or result.says("LOWER")) { @power is :off }
+
+  // **Grouping.** The power counts as cut from POWER OFF until POWER ON, a live reading or a
+  // repair.
+  claim if succeeds {
+    @call.is_power_cut == match command {
+      :power_off => true
+      :power_on | :repaired(_) => false
+      :reading(name, _) if @known.find_test(name)?.condition is some(:live) => false
+      else => (old @call).is_power_cut
+    }
+  }
 
   // **Steps.** The reply is the planner's step for the call and the power as they now stand. So
   // asking again gets the same step, even once a confirmation has been cancelled by it.
@@ -176,10 +188,17 @@ fn Dialogue.apply(edit self, command: Command) {
       is_as_confirmed = @known.find_test(name) is some(tested) and @power.allows(tested.condition)
       if not is_as_confirmed { @power = :unconfirmed }
       @record(@test_named(name), value)
+      if @test_named(name).condition is :live { @call.is_power_cut = false }
     }
     :skip(name) => @record(@test_named(name), none)
-    :power_off => @power = :off
-    :power_on => @power = :on
+    :power_off => {
+      @power = :off
+      @call.is_power_cut = true
+    }
+    :power_on => {
+      @power = :on
+      @call.is_power_cut = false
+    }
     :pump_up => {
       if @power is :on { @power = :unconfirmed }  // He must have switched off to lift it.
       @call.lift()
@@ -190,6 +209,7 @@ fn Dialogue.apply(edit self, command: Command) {
       @call.note_repair(
         @known.find_fault(name) else fail Refusal(:missing, "The table has no fault {name}.")
       )
+      @call.is_power_cut = false
     }
     :reopen => @call.reopen(@known)
     :next | :odds => {}

@@ -72,6 +72,15 @@ test "once he's told to switch off, a live test needs a new confirmation" {
   expect dialogue.ask("NEXT") == "ENERGIZE volts"
 }
 
+test "once he has switched on again, the tests that need the power off no longer come first" {
+  var dialogue = small_after(["TOOLS meter"])
+  expect dialogue.ask("POWER OFF") == "TEST capacitor"
+  expect dialogue.ask("POWER ON") == "TEST volts"
+  expect dialogue.ask("POWER OFF") == "TEST capacitor"
+  _ = dialogue.say("REPAIRED capacitor")
+  expect dialogue.ask("REOPEN") == "ENERGIZE volts"
+}
+
 test "a skipped test isn't asked for again, and leaves the odds as they were" {
   var dialogue = small_after(["TOOLS meter", "SYMPTOM hums no"])
   before = dialogue.say("ODDS")

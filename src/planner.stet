@@ -107,7 +107,7 @@ pub fn next_step(known: FaultTable, call: Call, power: Power) -> Step {
 // He's never sent to cut the power for nothing: once it's off, there's work that needed that.
 pub proof fn isolating_is_needed(known: FaultTable, call: Call, power: Power) {
   claim if next_step(known, call, power) is :isolate {
-    then = next_step(known, call, :off)
+    then = next_step(known, with_power_cut(call), :off)
     power is not :off
       and (then is :lift | :lower
         or (then is :measure(asked) and asked.condition is :isolated | :lifted))
@@ -171,11 +171,11 @@ fn choose(candidates: [Candidate], call: Call, power: Power, is_down: Bool) -> S
   claim is_right_choice(result, candidates, call, power, is_down)
 
   // The test is one that he can afford, and no other that he can afford tells more per
-  // hour. While the power is off, any that needs it off beats all that don't.
+  // hour. While the power is cut, any that needs it off beats all that don't.
   claim if asked_for(result) is some(asked) {
     any best in candidates {
       identical(best.test, asked) and is_eligible(call, best) and every other in candidates {
-        if is_eligible(call, other) { not beats(other, best, power) }
+        if is_eligible(call, other) { not beats(other, best, call) }
       }
     }
   }
@@ -186,9 +186,12 @@ fn choose(candidates: [Candidate], call: Call, power: Power, is_down: Bool) -> S
   }
 
   // **Grouping.** The power stays off for as long as one of them needs it off.
-  claim if power is :off
-      and any each in candidates { is_eligible(call, each) and is_in_group(each, power) } {
-    result is :measure(asked) and asked.condition is :isolated | :lifted
+  claim if any each in candidates { is_eligible(call, each) and is_in_group(each, call) } {
+    if power is :off {
+      result is :measure(asked) and asked.condition is :isolated | :lifted
+    } else {
+      result is :isolate
+    }
   }
 
   useful = candidates.filter(it => it.is_useful(call))
@@ -200,10 +203,10 @@ fn choose(candidates: [Candidate], call: Call, power: Power, is_down: Bool) -> S
     if is_eligible(call, each) { is_among(affordable, each) }
   }
 
-  if best_of(affordable, power) is some(best) {
+  if best_of(affordable, call) is some(best) {
     prove is_among(candidates, best) and is_eligible(call, best)
     prove every other in candidates {
-      if is_eligible(call, other) { not beats(other, best, power) }
+      if is_eligible(call, other) { not beats(other, best, call) }
     }
 
     return request(best.test, power)
@@ -215,14 +218,14 @@ fn choose(candidates: [Candidate], call: Call, power: Power, is_down: Bool) -> S
   if not should_lift { :conclude } else if power is :off { :lift } else { :isolate }
 }
 
-// While the power is off, the tests that need that come first, so that it's cut only once for them.
-fn best_of(candidates: [Candidate], power: Power) -> Candidate? {
+// While the power is cut, the tests that need it off come first, so it's cut only once for them.
+fn best_of(candidates: [Candidate], call: Call) -> Candidate? {
   claim (result is none) == candidates.is_empty()
   claim if result is some(best) {
-    is_among(candidates, best) and every other in candidates { not beats(other, best, power) }
+    is_among(candidates, best) and every other in candidates { not beats(other, best, call) }
   }
 
-  group = candidates.filter(it => power is :off and it.test.needs_power_off())
+  group = candidates.filter(it => call.is_power_cut and it.test.needs_power_off())
   group.max_by(it => it.gain_per_hour()) else candidates.max_by(it => it.gain_per_hour())
 }
 
@@ -258,6 +261,12 @@ fn Candidate.gain_per_hour(self) -> Int { @gain * 60 / @test.minutes }
 
 // ## Terms for the claims, which share no code or constants with what they check
 
+spec fn with_power_cut(call: Call) -> Call {
+  var cut = copy call
+  cut.is_power_cut = true
+  cut
+}
+
 spec fn leaves_no_doubt(weighed: Odds) -> Bool {
   weighed.suspects.is_empty()
     or any suspect in weighed.suspects { suspect.fault.place is :surface and suspect.share >= 0.96 }
@@ -273,7 +282,7 @@ spec fn is_right_choice(
 ) -> Bool {
   if any each in candidates { is_eligible(call, each) } {
     any best in candidates {
-      is_best(best, candidates, call, power) and leads_to(step, best.test, power)
+      is_best(best, candidates, call) and leads_to(step, best.test, power)
     }
   } else if is_down and is_ready_to_lift(candidates, call) {
     if power is :off { step is :lift } else { step is :isolate }
@@ -282,9 +291,9 @@ spec fn is_right_choice(
   }
 }
 
-spec fn is_best(best: Candidate, candidates: [Candidate], call: Call, power: Power) -> Bool {
+spec fn is_best(best: Candidate, candidates: [Candidate], call: Call) -> Bool {
   is_eligible(call, best) and every other in candidates {
-    if is_eligible(call, other) { not beats(other, best, power) }
+    if is_eligible(call, other) { not beats(other, best, call) }
   }
 }
 
@@ -341,11 +350,11 @@ spec fn is_among(candidates: [Candidate], wanted: Candidate) -> Bool {
   any each in candidates { identical(each, wanted) }
 }
 
-spec fn is_in_group(candidate: Candidate, power: Power) -> Bool {
-  power is :off and candidate.test.condition is :isolated | :lifted
+spec fn is_in_group(candidate: Candidate, call: Call) -> Bool {
+  call.is_power_cut and candidate.test.condition is :isolated | :lifted
 }
 
-spec fn beats(a: Candidate, b: Candidate, power: Power) -> Bool {
-  if is_in_group(a, power) != is_in_group(b, power) { return is_in_group(a, power) }
+spec fn beats(a: Candidate, b: Candidate, call: Call) -> Bool {
+  if is_in_group(a, call) != is_in_group(b, call) { return is_in_group(a, call) }
   a.gain * 60 / a.test.minutes > b.gain * 60 / b.test.minutes
 }

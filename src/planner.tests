@@ -74,7 +74,9 @@ test "while the power is off, the tests that need it come before a better one th
   var call = call_with([])
   call.skip(candidates[0].test)
   expect chosen(candidates, call, :on) == "amps"
+  call.is_power_cut = true
   expect chosen(candidates, call, :off) == "second"
+  expect chosen(candidates, call, :unconfirmed) == "isolate"
   call.skip(candidates[2].test)
   expect chosen(candidates, call, :off) == "energize for amps"
 }
