@@ -20,6 +20,15 @@ test "a measurement gets the outcome of its band, which includes its lower edge"
   expect interpret(sample_test("capacitor"), "5") fails Refusal { reason: :value, .. }
 }
 
+test "a measurement may have 40 characters, and no more" {
+  volts = sample_test("volts")
+  expect interpret(volts, "240".pad_start(40, '0')).outcome == "normal"
+  expect interpret(volts, "240".pad_start(each(41, 4_000), '0')) fails Refusal {
+    reason: :value,
+    ..,
+  }
+}
+
 test "a corrected reading replaces the first, and takes no more time" {
   var call = Call { minutes_left: 12 }
   call.record(sample_test("volts"), "24")
