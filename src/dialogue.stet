@@ -124,6 +124,13 @@ pub fn Dialogue.respond(edit self, command: Command) -> Reply {
     }
   }
 
+  // **Size.** Every reading is saved, so it's one of the table's names or a short number.
+  claim if succeeds and command is :reading(name, value) {
+    value.size <= 40
+      or (@known.find_test(name) is some(tested) and tested.outcomes.has(value))
+      or (@call.repaired_fault(@known) is some(fault) and fault.check_test.outcomes.has(value))
+  }
+
   // A command changes only what it's about, and one that's refused leaves the call as it was.
   claim if succeeds { may_change_evidence(command, @known, old @call, @call) }
   claim if succeeds { may_change_job(command, old @call, @call) }
