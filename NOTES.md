@@ -34,4 +34,4 @@
 - Only the connection that last opened or resumed a call can use it.
 - A line that isn't a command closes a connection that has no call. So does an hour's silence on any connection, or a table that takes over two minutes to arrive.
 - A call is kept for at least 30 days after it was last changed or resumed. There's room for 5,000, and for 500 from one address.
-- A line may have 4,096 bytes, and a table 128 KiB, with 200 each of symptoms, tests and faults, and 20 outcomes and 20 tools to a test.
+- A measurement may have 40 characters, a line 4,096 bytes, and a table 128 KiB, with 200 each of symptoms, tests and faults, and 20 outcomes and 20 tools to a test.

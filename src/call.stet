@@ -4,6 +4,8 @@ import ./fault_table { Fault, FaultTable, Minutes, Test }
 import ./odds { Evidence, Reading }
 import ./reply { Refusal }
 
+const max_number_size = 40  // A measurement is saved as he typed it.
+
 // The check's reading is kept apart from the evidence, which is about the well with its trouble.
 pub data Repair { fault: Text, check: Check = :awaited }
 
@@ -152,10 +154,13 @@ fn interpret(tested: Test, value: Str) -> Reading {
   claim if succeeds { means(tested, value, result.outcome) }
   claim fails
     == not (tested.outcomes.has(value)
-      or (value.to_float() is some(number) and any band in tested.bands { band.from <= number }))
+      or (value.size <= 40
+        and value.to_float() is some(number)
+        and any band in tested.bands { band.from <= number }))
 
   if tested.outcomes.has(value) { return Reading { outcome: value } }
-  if value.to_float() is some(number)
+  if value.size <= max_number_size
+      and value.to_float() is some(number)
       and tested.bands.last_where(it => it.from <= number) is some(band) {
     return Reading { outcome: band.outcome, measured: value }
   }
