@@ -180,6 +180,24 @@ test "the pump is lifted with the power off, and then tested" {
   expect dialogue.say("NEXT").contains("FIX: Remake the splice")
 }
 
+test "the case for a lift is a fault down the well, even if one at the surface leads" {
+  var text = "test t 5 anytime: T\noutcome good 100\noutcome bad 0\n"
+  for head in ["fuse 12 surface", "d0 11 down"] + List.filled_by(7, i => "d{i + 1} 10 down") {
+    text.add("fault {head}: F\nreads t bad 100\nfix: X\ncheck t good\n")
+  }
+
+  var dialogue = Dialogue(table_reader.read(text), Call())
+  for line in ["TOOLS", "READ t bad"] { _ = dialogue.say(line) }
+
+  expect dialogue.say("POWER OFF").starts_with("""
+    LIFT 180 min: The trouble is 87% likely to be down the well.
+      FAULT d0 12% down: F
+      FOR t bad: >99% with this fault, 95% without
+      ALSO fuse 13% surface: F
+      ALSO d1 11% down: F
+    """)
+}
+
 test "the pump stays down if the trouble may well be at the surface" {
   var dialogue = Dialogue(table_reader.read(samples.small.replace("motor 20", "motor 100")), Call())
   _ = dialogue.say("TOOLS")
