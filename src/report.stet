@@ -83,6 +83,12 @@ fn advice_lines(call: Call, weighed: Odds, fault: Fault) -> List<Text> {
 
 // This gives the case for lifting, since that takes hours.
 pub fn lift(known: FaultTable, call: Call) -> Reply {
+  // The fault that it's made from is a suspect, and is down the well.
+  claim result.details.first() is some(line)
+    and any suspect in odds.weigh(known, call.evidence).suspects {
+      suspect.fault.place is :down and line.starts_with("FAULT " + suspect.fault.name + " ")
+    }
+
   weighed = odds.weigh(known, call.evidence)
   leader = weighed.suspects.first() else panic("a listed fault is likely to be down the well")
   Reply {
