@@ -63,7 +63,7 @@ A request is one line, in upper or lower case. A reply is a headline, any detail
 | `TOOLS` | List your tools. |
 | `ISOLATE`, `ENERGIZE` | Switch the power off or on, and confirm it. Any earlier confirmation is cancelled. |
 | `TEST`, `CHECK` | Take this reading, to find the fault or to check its repair. |
-| `LIFT` | Lift the pump. The details give the reasons. |
+| `LIFT` | Lift the pump. The details give the likeliest fault down the well, and the readings that bear on it. |
 | `LOWER` | Put the pump back, so that its repair can be checked. |
 | `CAUSE`, `UNSURE` | The likely cause, or only the best guess, with the readings `FOR` and `AGAINST` it. Then comes its `FIX`, or `HOLD` if the pump should stay down for now. |
 | `NOFIT` | The readings fit no listed fault. |

@@ -40,7 +40,7 @@ pub fn conclusion(known: FaultTable, call: Call) -> Reply {
   Reply {
     headline: "{if is_supported and cause.share >= cause_share { "CAUSE" } else { "UNSURE" }} {describe(cause)}",
     details: clue_lines(known, call.evidence, cause.fault)
-      + rival_lines(weighed)
+      + rival_lines(weighed, cause.fault)
       + lacking
       + advice_lines(call, weighed, cause.fault),
   }
@@ -90,12 +90,13 @@ pub fn lift(known: FaultTable, call: Call) -> Reply {
     }
 
   weighed = odds.weigh(known, call.evidence)
-  leader = weighed.suspects.first() else panic("a listed fault is likely to be down the well")
+  leader = weighed.suspects.first_where(it => it.fault.place is :down)
+    else panic("a listed fault is likely to be down the well")
   Reply {
     headline: "LIFT {call.lift_minutes} min: The trouble is {percent(weighed.down_share())} likely to be down the well.",
     details: ["FAULT {describe(leader)}"]
       + clue_lines(known, call.evidence, leader.fault)
-      + rival_lines(weighed)
+      + rival_lines(weighed, leader.fault)
       + shortfall_lines(planner.shortfall(known, call, weighed))
       + ["Lift the pump, and then send PUMP UP."],
   }
@@ -141,10 +142,10 @@ fn clue_lines(known: FaultTable, evidence: Evidence, fault: Fault) -> List<Text>
   })
 }
 
-fn rival_lines(weighed: Odds) -> List<Text> {
+fn rival_lines(weighed: Odds, named: Fault) -> List<Text> {
   claim gives_no_fix(result)
 
-  rivals = weighed.suspects[1..].filter(it => it.share >= rival_share)
+  rivals = weighed.suspects.filter(it => it.fault.name != named.name and it.share >= rival_share)
   var lines = rivals.map(rival => "ALSO {describe(rival)}")
   if weighed.unlisted >= rival_share { lines.push(unlisted_line(weighed)) }
   lines
