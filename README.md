@@ -135,4 +135,4 @@ The rest is only tested:
 - Reading tables, commands and numbers, and the replies' details and wording.
 - The thresholds and limits in NOTES.md, each on both sides of its edge.
 - That all that was answered survives a crash.
-- The built server, which test/largest.py runs with the largest table, and with 50 calls at once.
+- The built server, which test/largest.py runs with the largest table, with 50 calls at once, and with its memory full.

@@ -1,10 +1,12 @@
 #!/usr/bin/env python3
-"""Runs the built server on real sockets: the largest table, and many calls at once."""
+"""Runs the built server on real sockets: the largest table, many calls at once, and no memory."""
 import os
 import socket
 import subprocess
+import tempfile
 import time
 from concurrent.futures import ThreadPoolExecutor
+from contextlib import contextmanager
 
 PORT = int(os.environ["PORT"])
 
@@ -14,12 +16,17 @@ class Client:
         self.socket = socket.create_connection(("127.0.0.1", PORT), timeout=60)
         self.lines = self.socket.makefile()
 
-    def say(self, line):
-        """Returns the words of the reply's headline."""
+    def ask(self, line):
+        """Returns the reply's headline, even if it's a refusal."""
         self.socket.sendall(line.encode() + b"\n")
         headline = self.lines.readline()
         while self.lines.readline().strip():
             pass
+        return headline
+
+    def say(self, line):
+        """Returns the words of the reply's headline."""
+        headline = self.ask(line)
         assert headline and not headline.startswith("ERR"), (line[:40], headline)
         return headline.replace(":", " ").split()
 
@@ -83,17 +90,40 @@ def small_call(number):
     diagnose(client, number % 8)
 
 
-command = [os.environ["PROGRAM"], "--listen", f"127.0.0.1:{PORT}"]
-server = subprocess.Popen(command, stdout=subprocess.PIPE)
-try:
-    assert server.stdout.readline().startswith(b"listening on")
+def full_server():
+    """With no room for another call, one that's open can still be resumed and closed."""
+    client = Client()
+    code = client.say(f"TABLE\n{table_of(8, 3)}END")[1]
+    padded = f"TABLE\n{table_of(8, 3)}" + ("#" * 1023 + "\n") * 120 + "END"
+    while (headline := client.ask(padded)).startswith("CALL"):
+        pass
+    assert headline.startswith("ERR down"), headline
+    client = Client()
+    assert client.say(f"RESUME {code}")[0] == "TOOLS"
+    client.say("CLOSE")
+
+
+@contextmanager
+def running_server(**settings):
+    with tempfile.TemporaryDirectory() as folder:
+        command = [os.environ["PROGRAM"], "--listen", f"127.0.0.1:{PORT}", "--data", f"{folder}/data"]
+        server = subprocess.Popen(command, stdout=subprocess.PIPE, env={**os.environ, **settings})
+        try:
+            assert server.stdout.readline().startswith(b"listening on")
+            yield
+            server.terminate()
+            assert server.wait(10) == 0
+        finally:
+            server.kill()
+
+
+with running_server():
     started = time.monotonic()
     largest_call()
     print(f"the largest call took {time.monotonic() - started:.1f} s")
     largest_check()
     with ThreadPoolExecutor(50) as pool:
         list(pool.map(small_call, range(200)))
-    server.terminate()
-    assert server.wait(10) == 0
-finally:
-    server.kill()
+
+with running_server(STET_MEMORY="64M"):
+    full_server()
