@@ -3,8 +3,13 @@
 ## Open questions about the spec
 - **"Reconnecting" may mean the TCP connection or the pump's power.** Both cancel the confirmation that the power is off.
 - **"Most informative" or "by cost and usefulness"?** Tests are ranked by the information that they're expected to give per minute. Cost is time alone, and not money.
-- **Is a surface check that he can't afford exhausted?** One that needs a tool he lacks is, and he's told which tool. One that he has no time for isn't, so it holds up the lift.
+- **Is a surface check that he can't afford exhausted?** One that needs a tool he lacks is, and he's told which tool. One that he has no time for isn't, so it holds up the lift. So with an empty truck he can be told `LIFT`, with `LACKING meter` among the details. The alternative is `HOLD` until he skips that check.
 - **May he report a reading that wasn't asked for?** Yes, even of a test that needs isolation. Refusing it would tempt him to confirm that the power is off when it no longer is.
+- **Should a repair need the power off too?** Only tests and moving the pump do. `FIX: Replace the switch` can come straight after a live test, with no word about the power. The alternative is `ISOLATE` before every `FIX`.
+- **What should `REOPEN` do after a check has passed?** It takes the repair back and keeps the old readings, so it names the same fault, and may call for another lift. A second fault needs a new call. The alternative is to refuse it, or to clear the readings.
+- **Is a repair good if its fault was never there?** It's `FIXED` whenever its check passes. Recharging the tank of a well with a dead supply gets `FIXED`, with the supply's reading under `AGAINST`. The alternative is a verdict of its own.
+- **Can readings that are typical of a rare fault fit no listed fault?** Yes. If its weight is under about 1 in 200, a single reading that only it gives still leaves an unlisted fault likelier. He's told `NOFIT`, with that fault under `UNLIKELY`. The alternative is `UNSURE` unless every fault is ruled out.
+- **Who may open a call?** Anyone, so ten addresses can take all 5,000 places for 30 days. The alternative is a sign-in.
 
 ## Rules that must always hold
 1. I'm never asked to do a test that needs isolation, or to lift or lower the pump, unless I've confirmed that the power is off.
@@ -32,6 +37,7 @@
 - At `REOPEN`, a failed check's reading replaces any earlier reading of that test. After `REPAIRED` or `PUMP UP` it's dropped, since the repair may have been at fault.
 - A fault that a failed check has ruled out is a suspect again once he says `REPAIRED` of it, unless a reading rules it out.
 - Only the connection that last opened or resumed a call can use it.
+- A refused `TABLE` or `RESUME` leaves the connection with no call. But after a line in the wrong form, such as `TABLE smith`, it still has the call that it had.
 - A line that isn't a command closes a connection that has no call. So does an hour's silence on any connection, or a table that takes over two minutes to arrive.
 - A call is kept for at least 30 days after it was last changed or resumed. There's room for 5,000, and for 500 from one address.
 - A measurement may have 40 characters, a line 4,096 bytes, and a table 128 KiB, with 200 each of symptoms, tests and faults, and 20 outcomes and 20 tools to a test.

@@ -37,6 +37,8 @@ The server answers with the call's code, and the table's symptoms and tools. Her
 
 The sample's figures are made up. The server knows only what it's told, so it can't tell that the power is really off. There's no sign-in or encryption: anyone who can reach the port can open a call, and anyone who has a call's code can take it over.
 
+Open calls are held in memory, at up to about 350 KB each, so 5,000 of the largest need a server with about 2.5 GB. Once memory is short, a request that adds data gets `ERR down`.
+
 ## The protocol
 A request is one line, in upper or lower case. A reply is a headline, any details indented under it, and an empty line.
 
@@ -107,17 +109,17 @@ The proofs run from a parsed command to its reply's headline, for any table. The
 **The next step (3, 4).** These take the faults' odds and the tests' ratings as given.
 - Once he has listed his tools, he's asked for a test whenever one is worthwhile, untried, possible with the pump where it is, and within his tools and time. That stops only if a surface fault is 96% likely or every fault is ruled out, or while a repair is being checked.
 - No other such test tells more per hour, to a millionth of a bit. But from `POWER OFF` until `POWER ON`, a live reading or `REPAIRED`, those that need the power off come first, even if the confirmation has been cancelled.
-- `ISOLATE` is said only if the power isn't confirmed off, and confirming it would lead straight to a test that needs that, or to lifting or lowering the pump.
 - Failing such a test, the lift is called for exactly when the pump is down, the trouble is 80% likely to be down the well, he has time to lift it, and no worthwhile surface check is left, unless he skipped it or lacks a tool for it. A conclusion gives no `FIX` for a fault down the well while the pump is still there.
+- `ISOLATE` is said only if the power isn't confirmed off, and confirming it would lead straight to a test that needs that, or to lifting or lowering the pump.
 - The tools, the pump's place and the skips that it goes by are the ones he gave.
 - Only tested: the time that work uses up, that the first of equal tests is chosen, and the `LACKING` and `SHORT` lines.
 
 **Skipping (5).**
 - `SKIP` leaves no reading of that test, and the rest of the evidence as it was. Skipping a repair's check neither passes nor fails it, and changes no evidence.
-- `READ` and `SYMPTOM` record the outcome that he gave, and change no other. A command that's refused leaves the call as it was.
+- A `READ` or `SYMPTOM` that's accepted records the outcome that he gave, and changes no other. That a valid one is accepted is only tested. A command that's refused leaves the call as it was.
 
 **The cause (6).**
-- `CAUSE` and `UNSURE` name a listed fault that could have given every reading, and that no failed repair has ruled out. No other listed fault is rated likelier.
+- `CAUSE` and `UNSURE` name a listed fault that could have given every reading, and that no failed repair has ruled out. No other listed fault is rated likelier. Only a test's latest reading counts, and a check's counts only from `REOPEN` after it has failed.
 - It's `CAUSE` exactly when that fault is rated 80% likely and has a supporting reading. Finding the supporting readings is only tested.
 - If every fault is ruled out, the step is `NOFIT`, once he has listed his tools and unless a repair is being checked. Any other conclusion is `NOFIT` exactly when an unlisted fault is rated over 50%.
 
