@@ -72,6 +72,30 @@ test "once he's told to switch off, a live test needs a new confirmation" {
   expect dialogue.ask("NEXT") == "ENERGIZE volts"
 }
 
+test "once a verdict has told him to switch off, a live test needs a new confirmation too" {
+  var guessed = small_after(["TOOLS"])
+  expect guessed.ask("POWER ON") == "UNSURE supply"
+  _ = guessed.say("TOOLS meter")
+  expect guessed.ask("NEXT") == "ENERGIZE volts"
+
+  var failed = small_after(["TOOLS meter", "REPAIRED capacitor", "READ capacitor bad"])
+  expect failed.ask("POWER ON") == "NOTFIXED capacitor"
+  _ = failed.say("SKIP capacitor")
+  expect failed.ask("REOPEN") == "ENERGIZE volts"
+}
+
+test "a verdict that calls for no repair cancels nothing" {
+  (lines, verdict) = each(
+    (["TOOLS megger", "READ insulation bad", "TIME 0"], "UNSURE motor"),
+    (["TOOLS", "READ volts 0", "READ capacitor bad"], "NOFIT"),
+    (["TOOLS meter", "REPAIRED supply", "READ volts 240"], "FIXED supply"),
+    (["TOOLS meter", "REPAIRED supply", "SKIP volts"], "UNCHECKED supply"),
+  )
+  var dialogue = small_after(lines)
+  expect dialogue.ask("POWER ON") == verdict
+  expect dialogue.power is :on and not dialogue.say("NEXT").contains("ISOLATE")
+}
+
 test "once he has switched on again, the tests that need the power off no longer come first" {
   var dialogue = small_after(["TOOLS meter"])
   expect dialogue.ask("POWER OFF") == "TEST capacitor"

@@ -193,6 +193,25 @@ test "reconnecting keeps the readings and cancels the confirmation, however it c
   })
 }
 
+test "after a reconnect or a garbled line, he has to confirm again to be told the fix" {
+  with_server(() => {
+    code = open_isolated_call("ann")
+    with_fix = send("ann", "READ capacitor bad")
+    expect with_fix.contains("FIX: Replace the capacitor")
+    verdict = if each(true, false) {
+      close("ann")
+      send("ann", "RESUME {code}")
+    } else {
+      _ = send("ann", "POWR ON")
+      send("ann", "NEXT")
+    }
+
+    expect verdict.starts_with("CAUSE capacitor") and not verdict.contains("FIX")
+    expect verdict.ends_with("Then send POWER OFF, for the repair.")
+    expect send("ann", "POWER OFF") == with_fix
+  })
+}
+
 test "a dropped connection or a garbled line doesn't split the tests that need the power off" {
   with_server(() => {
     code = open_call("ann")

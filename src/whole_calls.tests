@@ -5,6 +5,7 @@ import ./call { Call }
 import ./dialogue { Dialogue }
 import ./fault_table { Chances, Fault, FaultTable }
 import ./protocol
+import ./reply { Reply }
 import ./samples
 import ./table_reader
 
@@ -15,17 +16,28 @@ fn submersible() -> FaultTable {
   table_reader.read(file.utf8_lossy().trim().trim_prefix("TABLE").trim_suffix("END"))
 }
 
-// Returns the first two words of the reply.
-fn say(edit dialogue: Dialogue, line: Str) -> (Text, Text) {
-  reply = {
-    :command(command) = protocol.parse(line) else panic("{line} needs a connection")
-    dialogue.respond(command)
-  } catch refusal {
-    refusal.reply()
-  }
+fn answer(edit dialogue: Dialogue, line: Str) -> Reply {
+  :command(command) = protocol.parse(line) catch refusal { return refusal.reply() }
+    else panic("{line} needs a connection")
+  dialogue.respond(command) catch refusal { refusal.reply() }
+}
 
-  (first, rest) = reply.headline.cut(':').0.cut(' ')
+// A headline or a detail, up to its colon.
+fn head(line: Str) -> Text { line.cut(':').0 }
+
+fn first_two_words(line: Str) -> (Text, Text) {
+  (first, rest) = line.cut(':').0.cut(' ')
   (first, (rest else "").cut(' ').0)
+}
+
+fn say(edit dialogue: Dialogue, line: Str) -> (Text, Text) {
+  first_two_words(answer(edit dialogue, line).headline)
+}
+
+fn submersible_after(lines: [Str]) -> Dialogue {
+  var dialogue = Dialogue(submersible(), Call())
+  for line in lines { expect say(edit dialogue, line).0 != "ERR" }
+  dialogue
 }
 
 fn likeliest(chances: Chances) -> Text {
@@ -105,6 +117,63 @@ test "a check that found the supply dead isn't forgotten, and doesn't lead to a 
   expect say(edit dialogue, "REOPEN").0 == "NOFIT"
   expect say(edit dialogue, "POWER OFF").0 == "NOFIT"
 }
+
+// ## Repairs and the power
+
+const isolate: Str = "ISOLATE: Switch the pump's power off, lock it out and prove it dead."
+
+fn testing_a_live_switch() -> Dialogue {
+  submersible_after([
+    "SYMPTOM no-water yes",
+    "TOOLS meter clamp",
+    "POWER ON",
+    "READ switch-volts 0",
+    "READ supply-volts 240",
+  ])
+}
+
+test "he's told to isolate a live switch, and only then to replace it" {
+  var dialogue = testing_a_live_switch()
+  live = answer(edit dialogue, "READ amps 0")
+  expect head(live.headline) == "CAUSE pressure-switch >99% surface"
+  expect live.details[..4].all(line => line.starts_with("FOR "))
+  expect live.details[4..] == [isolate, "Then send POWER OFF, for the repair."]
+
+  dead = answer(edit dialogue, "POWER OFF")
+  expect dead.headline == live.headline and dead.details[..4] == live.details[..4]
+  expect dead.details[4..] == [
+    "FIX: Replace the switch, and clear its nipple",
+    "Then send REPAIRED pressure-switch, for a check of the repair.",
+  ]
+
+  var resumed = Dialogue(submersible(), dialogue.call)
+  expect answer(edit resumed, "NEXT") == live
+}
+
+test "a best guess waits for the power to be off too, and so does redoing a repair" {
+  var dialogue = testing_a_live_switch()
+  _ = say(edit dialogue, "READ amps 0")
+  guess = answer(edit dialogue, "SKIP supply-volts")
+  expect head(guess.headline) == "UNSURE pressure-switch 60% surface"
+  expect guess.details.has(isolate) and not guess.details.any(line => line.starts_with("FIX"))
+  expect say(edit dialogue, "REPAIRED pressure-switch") == ("ENERGIZE", "switch-volts")
+
+  _ = say(edit dialogue, "POWER ON")
+  failed = "FAILED switch-volts dead (0): It should be present."
+  live = answer(edit dialogue, "READ switch-volts 0")
+  expect head(live.headline) == "NOTFIXED pressure-switch"
+  expect live.details
+    == [failed, isolate, "Then send POWER OFF, to redo the repair. Or if it's sound, send REOPEN."]
+  expect answer(edit dialogue, "POWER OFF") == Reply {
+    headline: live.headline,
+    details: [
+      failed,
+      "Redo the repair and send REPAIRED pressure-switch. Or if it's sound, send REOPEN.",
+    ],
+  }
+}
+
+// ## Wandering calls
 
 // What the repairer knows from what he has said and been told.
 type Notebook {
