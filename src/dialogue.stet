@@ -45,11 +45,15 @@ pub fn Dialogue.respond(edit self, command: Command) -> Reply {
   }
 
   // **Switching.** Once he's told to switch on or off, what he had confirmed counts for nothing.
-  claim if succeeds and (result.says("ENERGIZE") or result.says("ISOLATE")) {
+  claim if succeeds
+      and (result.says("ENERGIZE") or result.says("ISOLATE") or result.adds("ISOLATE")) {
     @power is :unconfirmed
   }
 
   claim if succeeds and (result.says("LIFT") or result.says("LOWER")) { @power is :off }
+
+  // **Live work.** No reply tells him to make or redo a repair unless the power is confirmed off.
+  claim if succeeds and (result.adds("FIX") or result.adds("Redo")) { @power is :off }
 
   // **Grouping.** The power counts as cut from POWER OFF until POWER ON, a live reading or a
   // repair.

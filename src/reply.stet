@@ -17,6 +17,11 @@ pub spec fn Reply.names(self, word: Str, name: Str) -> Bool {
   @headline.starts_with(word + " " + name + " ")
 }
 
+// Whether some detail begins with this word.
+pub spec fn Reply.adds(self, word: [u8]) -> Bool {
+  any line in @details { line.starts_with(word) }
+}
+
 expect Reply { headline: "OK", details: ["a", "b"] }.text() == "OK\n  a\n  b\n\n"
 
 // A request that was turned down, and so left the call as it was.

@@ -242,6 +242,10 @@ fn Notebook.judge(self, known: FaultTable, word: Str, name: Str) {
   }
 }
 
+fn calls_for_a_repair(reply: Reply) -> Bool {
+  reply.details.any(line => line.starts_with("FIX") or line.starts_with("Redo"))
+}
+
 fn pick(edit rng: random.Rng, choices: [Text]) -> Text {
   rng.choice(choices) else panic("there's a choice")
 }
@@ -292,12 +296,20 @@ fn wander(known: FaultTable, edit rng: random.Rng) {
       "REPAIRED {fault.name}",
     ]
     line = if rng.below(4) == 0 { pick(edit rng, strays) } else { obedient }
-    reply = say(edit dialogue, line)
-    word = reply.0
-    name = reply.1
+    reply = answer(edit dialogue, line)
+    word = first_two_words(reply.headline).0
+    name = first_two_words(reply.headline).1
     if word != "ERR" { notebook.note(known, line) }
     notebook.judge(known, word, name)
+    if calls_for_a_repair(reply) { expect notebook.is_off }
     if word == "ENERGIZE" { notebook.is_off = false }
+    if reply.details.has(isolate) {
+      // If he did so now, he'd get the same verdict, with its advice.
+      var isolated = copy dialogue
+      advised = answer(edit isolated, "POWER OFF")
+      expect advised.headline == reply.headline and calls_for_a_repair(advised)
+    }
+
     if word is "TEST" | "CHECK" and known.find_test(name)?.condition is some(:isolated | :lifted) {
       // If he reconnected now, he'd only have to confirm again to be back at this test.
       var resumed = Dialogue(known, dialogue.call)
