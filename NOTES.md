@@ -5,7 +5,6 @@
 - **"Most informative" or "by cost and usefulness"?** Tests are ranked by the information that they're expected to give per minute. Cost is time alone, and not money.
 - **Is a surface check that he can't afford exhausted?** One that needs a tool he lacks is, and he's told which tool. One that he has no time for isn't, so it holds up the lift. So with an empty truck he can be told `LIFT`, with `LACKING meter` among the details. The alternative is `HOLD` until he skips that check.
 - **May he report a reading that wasn't asked for?** Yes, even of a test that needs isolation. Refusing it would tempt him to confirm that the power is off when it no longer is.
-- **Should a repair need the power off too?** Only tests and moving the pump do. `FIX: Replace the switch` can come straight after a live test, with no word about the power. The alternative is `ISOLATE` before every `FIX`.
 - **What should `REOPEN` do after a check has passed?** It takes the repair back and keeps the old readings, so it names the same fault, and may call for another lift. A second fault needs a new call. The alternative is to refuse it, or to clear the readings.
 - **Is a repair good if its fault was never there?** It's `FIXED` whenever its check passes. Recharging the tank of a well with a dead supply gets `FIXED`, with the supply's reading under `AGAINST`. The alternative is a verdict of its own.
 - **Can readings that are typical of a rare fault fit no listed fault?** Yes. If its weight is under about 1 in 200, a single reading that only it gives still leaves an unlisted fault likelier. He's told `NOFIT`, with that fault under `UNLIKELY`. The alternative is `UNSURE` unless every fault is ruled out.
@@ -19,6 +18,7 @@
 5. A test that I skip counts neither for nor against any fault.
 6. I'm never given a cause that my readings rule out. If they fit no listed fault, I'm told so.
 7. A repair is called good only when its check has given the expected reading.
+8. I'm never told to make or redo a repair unless I've confirmed that the power is off.
 
 ## Other rules
 - The odds assume one fault at a time, and readings that are independent once it's known.
@@ -31,7 +31,7 @@
 - A reading is listed for or against a fault if the fault changes its chance by a factor of 1.05 or more. A smaller rise counts if the reading is at most half as likely under some other listed fault.
 - The power may be cut a second time, if later readings make another isolated test worthwhile, or for the lift or a check. Reconnecting or a garbled line doesn't end a group of isolated tests: he's asked to confirm again, and may answer `POWER ON`.
 - A confirmation is also cancelled by `REPAIRED`, by a line that isn't a command or doesn't have its command's form, and by a reading of a test that isn't listed or couldn't have been done with the power as confirmed.
-- A test that needs the power on is asked for only after `POWER ON`, which `ISOLATE` cancels, and never while the pump is out.
+- A test that needs the power on is asked for only after `POWER ON`, which `ISOLATE` cancels, as a step or in a verdict, and never while the pump is out.
 - A repair's check can't be read or skipped while the pump is out. A pump that's put back with no `REPAIRED` counts as unrepaired, so its lift may be called for again.
 - A repair's check is asked for even if his time has run out. Until `REOPEN` or `PUMP UP`, no other test can be read or skipped.
 - At `REOPEN`, a failed check's reading replaces any earlier reading of that test. After `REPAIRED` or `PUMP UP` it's dropped, since the repair may have been at fault.

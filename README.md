@@ -71,6 +71,8 @@ A request is one line, in upper or lower case. A reply is a headline, any detail
 | `NOFIT` | The readings fit no listed fault. |
 | `FIXED`, `NOTFIXED`, `UNCHECKED` | The repair's check passed, failed or wasn't done. |
 
+A `FIX`, and `NOTFIXED`'s advice to redo the repair, are given only while the power is confirmed off. Otherwise the verdict has an `ISOLATE` line in their place, which cancels `POWER ON`, and `POWER OFF` gets the same verdict with its advice. `REPAIRED` is accepted whatever the power.
+
 A request that's refused gets `ERR`, a word from src/reply.stet, and advice. After `ERR down` or no reply, reconnect, `RESUME` and send it again. A repeated reading isn't counted twice.
 
 ## The table
@@ -98,19 +100,20 @@ A request that's refused gets `ERR`, a word from src/reply.stet, and advice. Aft
 - `check` names a test that the fault affects, and the outcome that shows it's repaired.
 
 ## What's proved and what's tested
-The proofs run from a parsed command to its reply's headline, for any table. They say nothing of a command that panics, which ends its connection with no reply. The numbers in brackets are the rules in NOTES.md.
+The proofs run from a parsed command to its reply's headline, and the few details that are named here, for any table. They say nothing of a command that panics, which ends its connection with no reply. The numbers in brackets are the rules in NOTES.md.
 
-**The power (1, 2).**
+**The power (1, 2, 8).**
 - A test that needs isolation, a repair's check included, is asked for only while the power is confirmed off, and so is lifting or lowering the pump. One that needs the power on is asked for only while that's confirmed, and never of a lifted pump.
+- No reply has a `FIX` line, or the line about redoing a repair, unless the power is confirmed off. After `ISOLATE`, as a step or in a verdict, the power is unconfirmed.
 - A call that's opened or resumed starts with the power unconfirmed, and only `POWER OFF` confirms that it's off. `POWER ON` and `REPAIRED` cancel that, as does a reading of a live or an unknown test, and so does being told `ENERGIZE`.
 - `RESUME` starts a new turn, a call's turn never goes back, and a command is run only after a check that its connection has the current turn.
-- Only tested: that a garbled line cancels a confirmation, that a connection takes up the dialogue that `TABLE` or `RESUME` made, and what happens when connections race.
+- Only tested: that a verdict has its `ISOLATE` line, that `POWER OFF` then gets the same verdict with its advice, that a garbled line cancels a confirmation, that a connection takes up the dialogue that `TABLE` or `RESUME` made, and what happens when connections race.
 
 **The next step (3, 4).** These take the faults' odds and the tests' ratings as given.
 - Once he has listed his tools, he's asked for a test whenever one is worthwhile, untried, possible with the pump where it is, and within his tools and time. That stops only if a surface fault is 96% likely or every fault is ruled out, or while a repair is being checked.
 - No other such test tells more per hour, to a millionth of a bit. But from `POWER OFF` until `POWER ON`, a live reading or `REPAIRED`, those that need the power off come first, even if the confirmation has been cancelled.
 - Failing such a test, the lift is called for exactly when the pump is down, the trouble is 80% likely to be down the well, he has time to lift it, and no worthwhile surface check is left, unless he skipped it or lacks a tool for it. A conclusion gives no `FIX` for a fault down the well while the pump is still there.
-- `ISOLATE` is said only if the power isn't confirmed off, and confirming it would lead straight to a test that needs that, or to lifting or lowering the pump.
+- The step is `ISOLATE` only if the power isn't confirmed off, and confirming it would lead straight to a test that needs that, or to lifting or lowering the pump.
 - The tools, the pump's place and the skips that it goes by are the ones he gave.
 - Only tested: the time that work uses up, that the first of equal tests is chosen, and the `LACKING` and `SHORT` lines.
 
@@ -134,7 +137,7 @@ The proofs about saved calls assume that Stet's store works as it says. That a t
 
 The rest is only tested:
 - The arithmetic of the odds and ratings, against hand calculations, and against a plain version on generated tables.
-- Reading tables, commands and numbers, and the replies' details and wording.
+- Reading tables, commands and numbers, and the replies' other details and wording.
 - The thresholds and limits in NOTES.md, each on both sides of its edge.
 - That all that was answered survives a crash.
 - The built server, which test/largest.py runs with the largest table, with 50 calls at once, and with its memory full.

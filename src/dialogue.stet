@@ -266,22 +266,27 @@ fn Dialogue.prompt(edit self) -> Reply {
   // What he's told is the planner's step, and no other.
   claim is_worded_as(planner.next_step(@known, @call, old @power), result, @call)
   claim is_sound_verdict(result, @known, @call)
+  claim if result.adds("FIX") or result.adds("Redo") { @power is :off }
+  claim if result.adds("ISOLATE") { @power is :unconfirmed }
 
   step = planner.next_step(@known, @call, @power)
-
-  // Once he's told to switch the power, he may have done so, whatever he sends next.
-  if step is :isolate | :energize(_) { @power = :unconfirmed }
-
-  match step {
+  reply = match step {
     :list_tools => wording.list_tools(@known)
     :isolate => wording.isolate()
     :energize(wanted) => wording.energize(wanted)
     :measure(wanted) => wording.measure(wanted, is_check: @call.repair is not none)
     :lift => report.lift(@known, @call)
     :lower => wording.lower()
-    :conclude => report.conclusion(@known, @call)
-    :judge_repair(fault, check) => report.repair(@known, @call, fault, check)
+    :conclude => report.conclusion(@known, @call, @power)
+    :judge_repair(fault, check) => report.repair(@known, @call, @power, fault, check)
   }
+
+  // Once he's told to switch the power, he may have done so, whatever he sends next.
+  if step is :isolate | :energize(_) or reply.details.has(wording.isolate_line) {
+    @power = :unconfirmed
+  }
+
+  reply
 }
 
 fn Dialogue.test_named(self, name: Str) -> Test {

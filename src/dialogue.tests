@@ -127,6 +127,7 @@ test "a symptom that he withdraws is no evidence, and a test can't be given as a
 // unlisted fault gives it, so that's .05 × .1 / .715.
 test "the dialogue ends with a cause and the readings that support it" {
   var dialogue = small_after(["TOOLS meter", "SYMPTOM hums no", "READ volts 238.5", "SKIP splice"])
+  _ = dialogue.say("POWER OFF")
   expect dialogue.say("READ capacitor bad") == """
     CAUSE capacitor 89% surface: Bad capacitor
       FOR capacitor bad: >99% with this fault, <1% without
@@ -145,7 +146,7 @@ test "once a fault at the surface is nearly certain, no more tests are asked for
 
 test "with no time or tool for a test, the best guess is marked as unsure" {
   var dialogue = small_after(["TOOLS meter", "TIME 4"])
-  expect dialogue.say("NEXT") == """
+  expect dialogue.say("POWER OFF") == """
     UNSURE supply 38% surface: No supply
       ALSO capacitor 28% surface: Bad capacitor
       ALSO motor 19% down: Burnt motor
@@ -201,7 +202,7 @@ test "the pump is lifted with the power off, and then tested" {
   expect dialogue.call.minutes_left == 10
   expect dialogue.ask("POWER ON") == "ISOLATE"
   expect dialogue.ask("READ splice wet") == "CAUSE splice"
-  expect dialogue.say("NEXT").contains("FIX: Remake the splice")
+  expect dialogue.say("POWER OFF").contains("FIX: Remake the splice")
 }
 
 test "the case for a lift is a fault down the well, even if one at the surface leads" {

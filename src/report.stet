@@ -4,12 +4,14 @@ import ./fault_table { Fault, FaultTable }
 import ./finding
 import ./odds { Evidence, Odds, Reading, Suspect }
 import ./planner { Shortfall }
+import ./power { Power }
 import ./reply { Reply }
+import ./wording
 
 const cause_share = 0.8   // A fault that's less likely than this is only a best guess.
 const rival_share = 0.05  // A fault that's at least this likely is named beside the cause.
 
-pub fn conclusion(known: FaultTable, call: Call) -> Reply {
+pub fn conclusion(known: FaultTable, call: Call, power: Power) -> Reply {
   spec rated = odds.weigh(known, call.evidence)
   claim result.says("NOFIT") == (odds.none_fits(known, call.evidence) or rated.unlisted > 0.5)
   claim if not result.says("NOFIT") { names_the_likeliest(result, known, call.evidence, rated) }
@@ -26,8 +28,10 @@ pub fn conclusion(known: FaultTable, call: Call) -> Reply {
       and rated.suspects.first() is some(first)
       and first.fault.place is :down
       and not call.is_lifted {
-    gives_no_fix(result.details)
+    gives_no_orders(result.details)
   }
+
+  claim suits_the_power(result.details, power)
 
   weighed = odds.weigh(known, call.evidence)
   lacking = shortfall_lines(planner.shortfall(known, call, weighed))
@@ -42,7 +46,7 @@ pub fn conclusion(known: FaultTable, call: Call) -> Reply {
     details: clue_lines(known, call.evidence, cause.fault)
       + rival_lines(weighed, cause.fault)
       + lacking
-      + advice_lines(call, weighed, cause.fault),
+      + advice_lines(call, power, weighed, cause.fault),
   }
 }
 
@@ -62,13 +66,35 @@ pub spec fn names_the_likeliest(
     and any fault in known.faults { identical(fault, named.fault) }
 }
 
-spec fn gives_no_fix(lines: [Text]) -> Bool {
-  every line in lines { not line.starts_with("FIX") }
+spec fn gives_no_orders(lines: [Text]) -> Bool {
+  every line in lines {
+    not line.starts_with("FIX") and not line.starts_with("Redo") and not line.starts_with("ISOLATE")
+  }
+}
+
+// He's told to repair only while the power is confirmed off, and to isolate only while it isn't.
+spec fn suits_the_power(lines: [Text], power: Power) -> Bool {
+  every line in lines {
+    if power is :off {
+      not line.starts_with("ISOLATE")
+    } else {
+      not line.starts_with("FIX")
+        and not line.starts_with("Redo")
+        and (line == wording.isolate_line or not line.starts_with("ISOLATE"))
+    }
+  }
 }
 
 // The repair of a fault down the well would mean lifting the pump, and only the planner says when.
-fn advice_lines(call: Call, weighed: Odds, fault: Fault) -> List<Text> {
+fn advice_lines(call: Call, power: Power, weighed: Odds, fault: Fault) -> List<Text> {
+  claim suits_the_power(result, power)
+  claim if fault.place is :down and not call.is_lifted { gives_no_orders(result) }
+
   if fault.place is :surface or call.is_lifted {
+    if power is not :off {
+      return [wording.isolate_line, "Then send POWER OFF, for the repair."]
+    }
+
     return ["FIX: {fault.fix}", "Then send REPAIRED {fault.name}, for a check of the repair."]
   }
 
@@ -89,6 +115,8 @@ pub fn lift(known: FaultTable, call: Call) -> Reply {
       suspect.fault.place is :down and line.starts_with("FAULT " + suspect.fault.name + " ")
     }
 
+  claim gives_no_orders(result.details)
+
   weighed = odds.weigh(known, call.evidence)
   leader = weighed.suspects.first_where(it => it.fault.place is :down)
     else panic("a listed fault is likely to be down the well")
@@ -102,10 +130,11 @@ pub fn lift(known: FaultTable, call: Call) -> Reply {
   }
 }
 
-pub fn repair(known: FaultTable, call: Call, fault: Fault, check: Check) -> Reply {
+pub fn repair(known: FaultTable, call: Call, power: Power, fault: Fault, check: Check) -> Reply {
   claim if check is :passed(_) { result.says("FIXED " + fault.name + ":") }
   claim result.says("FIXED") == (check is :passed(_))
   claim result.says("NOTFIXED") == (check is :failed(_))
+  claim suits_the_power(result.details, power)
 
   subject = "{fault.name}: {fault.description}"
   tested = fault.check_test
@@ -117,10 +146,8 @@ pub fn repair(known: FaultTable, call: Call, fault: Fault, check: Check) -> Repl
     }
     :failed(reading) => Reply {
       headline: "NOTFIXED {subject}",
-      details: [
-        "FAILED {reading_text(tested.name, reading)}: It should be {fault.good_outcome}.",
-        "Redo the repair and send REPAIRED {fault.name}. Or if it's sound, send REOPEN.",
-      ],
+      details: ["FAILED {reading_text(tested.name, reading)}: It should be {fault.good_outcome}."]
+        + redo_lines(power, fault),
     }
     :awaited | :skipped => Reply {
       headline: "UNCHECKED {subject}",
@@ -132,8 +159,17 @@ pub fn repair(known: FaultTable, call: Call, fault: Fault, check: Check) -> Repl
   }
 }
 
+fn redo_lines(power: Power, fault: Fault) -> List<Text> {
+  otherwise = "Or if it's sound, send REOPEN."
+  if power is not :off {
+    return [wording.isolate_line, "Then send POWER OFF, to redo the repair. {otherwise}"]
+  }
+
+  ["Redo the repair and send REPAIRED {fault.name}. {otherwise}"]
+}
+
 fn clue_lines(known: FaultTable, evidence: Evidence, fault: Fault) -> List<Text> {
-  claim gives_no_fix(result)
+  claim gives_no_orders(result)
 
   finding.clues(known, evidence, fault).map(clue => {
     side = if clue.supports() { "FOR" } else { "AGAINST" }
@@ -143,7 +179,7 @@ fn clue_lines(known: FaultTable, evidence: Evidence, fault: Fault) -> List<Text>
 }
 
 fn rival_lines(weighed: Odds, named: Fault) -> List<Text> {
-  claim gives_no_fix(result)
+  claim gives_no_orders(result)
 
   rivals = weighed.suspects.filter(it => it.fault.name != named.name and it.share >= rival_share)
   var lines = rivals.map(rival => "ALSO {describe(rival)}")
@@ -152,6 +188,8 @@ fn rival_lines(weighed: Odds, named: Fault) -> List<Text> {
 }
 
 fn misfit_lines(known: FaultTable, evidence: Evidence, weighed: Odds) -> List<Text> {
+  claim gives_no_orders(result)
+
   var lines = weighed.suspects.map(suspect => "UNLIKELY {describe(suspect)}")
   for fault in known.faults {
     if finding.objection(known, evidence, fault) is some(name) {
@@ -165,7 +203,7 @@ fn misfit_lines(known: FaultTable, evidence: Evidence, weighed: Odds) -> List<Te
 }
 
 fn shortfall_lines(shortfall: Shortfall) -> List<Text> {
-  claim gives_no_fix(result)
+  claim gives_no_orders(result)
 
   var lines = shortfall.tools.map(name => "LACKING {name}: A worthwhile test needs this tool.")
   if shortfall.is_short_of_time { lines.push("SHORT: A worthwhile test needs more TIME.") }
@@ -181,6 +219,8 @@ fn reading_text(name: Str, reading: Reading) -> Text {
 }
 
 pub fn odds_list(weighed: Odds) -> Reply {
+  claim result.headline == "ODDS" and gives_no_orders(result.details)
+
   listed = weighed.suspects.map(suspect => "FAULT {describe(suspect)}")
   Reply { headline: "ODDS", details: listed + [unlisted_line(weighed)] }
 }

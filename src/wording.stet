@@ -35,12 +35,12 @@ pub fn list_tools(known: FaultTable) -> Reply {
   }
 }
 
+// This is a step's headline, and also a verdict's detail when a repair has to wait for it.
+pub const isolate_line: Str = "ISOLATE: Switch the pump's power off, lock it out and prove it dead."
+
 // This names no test, so that he isn't tempted to start on one.
 pub fn isolate() -> Reply {
-  Reply {
-    headline: "ISOLATE: Switch the pump's power off, lock it out and prove it dead.",
-    details: ["Then send POWER OFF."],
-  }
+  Reply { headline: isolate_line, details: ["Then send POWER OFF."] }
 }
 
 pub fn energize(wanted: Test) -> Reply {
