@@ -173,6 +173,112 @@ test "a best guess waits for the power to be off too, and so does redoing a repa
   }
 }
 
+// ## Going on from a repair that passed its check
+
+fn with_a_new_motor() -> Dialogue {
+  var dialogue = submersible_after([
+    "SYMPTOM no-water yes",
+    "SYMPTOM trips yes",
+    "TOOLS meter clamp",
+    "POWER OFF",
+    "READ capacitor 120",
+    "READ windings 0.2",
+    "POWER ON",
+    "READ amps 40",
+    "POWER OFF",
+    "PUMP UP",
+    "READ motor-alone faulty",
+    "REPAIRED burnt-motor",
+    "POWER OFF",
+    "PUMP DOWN",
+    "POWER ON",
+  ])
+  expect say(edit dialogue, "READ amps 10") == ("FIXED", "burnt-motor")
+  dialogue
+}
+
+test "a new motor isn't lifted on the old one's readings" {
+  var dialogue = with_a_new_motor()
+  expect head(answer(edit dialogue, "REOPEN").headline) == "TEST tank-gauge 2 min"
+  expect dialogue.call.evidence.readings.keys() == ["capacitor", "amps"]
+
+  odds = answer(edit dialogue, "ODDS").details.map(line => head(line))
+  expect odds[..2] == ["FAULT waterlogged-tank 46% surface", "FAULT split-pipe 19% down"]
+  expect not odds.any(line => line.contains("burnt-motor"))
+  expect head(answer(edit dialogue, "POWER OFF").headline) == "TEST windings 12 min"
+}
+
+test "nor is it blamed if he lifts it himself" {
+  var dialogue = with_a_new_motor()
+  _ = say(edit dialogue, "PUMP UP")
+  expect head(answer(edit dialogue, "POWER OFF").headline) == "TEST drop-pipe 10 min"
+}
+
+test "after a second repair, neither fault is a suspect, and the first one's check may go too" {
+  var dialogue = with_a_new_motor()
+  for line in ["REPAIRED pressure-switch", "POWER ON"] { _ = say(edit dialogue, line) }
+
+  expect say(edit dialogue, "READ switch-volts 240") == ("FIXED", "pressure-switch")
+  expect head(answer(edit dialogue, "REOPEN").headline) == "TEST tank-gauge 2 min"
+  expect dialogue.call.evidence.readings.keys() == ["capacitor", "switch-volts"]
+
+  odds = answer(edit dialogue, "ODDS").details.map(line => head(line))
+  expect odds[..2] == ["FAULT waterlogged-tank 26% surface", "FAULT low-water 17% surface"]
+  expect not odds.any(line => line.contains("burnt-motor") or line.contains("pressure-switch"))
+}
+
+test "a reading that the repaired fault doesn't affect still counts" {
+  var dialogue = submersible_after([
+    "TOOLS meter tire-gauge",
+    "POWER ON",
+    "READ supply-volts 0",
+    "POWER OFF",
+    "REPAIRED waterlogged-tank",
+    "POWER OFF",
+  ])
+  expect say(edit dialogue, "READ tank-air 28") == ("FIXED", "waterlogged-tank")
+
+  verdict = answer(edit dialogue, "REOPEN")
+  expect head(verdict.headline) == "CAUSE no-supply 97% surface"
+  expect verdict.details.has("FIX: Trace the feed back to the breaker, and mend it")
+}
+
+test "a dropped reading takes its time again, and his skips and his time stay" {
+  var dialogue = submersible_after([
+    "TOOLS meter clamp",
+    "TIME 100",
+    "SKIP flow",
+    "SKIP amps",
+    "READ capacitor 31",
+    "REPAIRED start-capacitor",
+    "READ amps 10",
+    "REOPEN",
+  ])
+  expect dialogue.call.skipped.keys() == ["flow"] and dialogue.call.minutes_left == 90
+  for line in ["READ capacitor 120", "READ amps 11"] { _ = say(edit dialogue, line) }
+
+  expect dialogue.call.minutes_left == 80
+}
+
+test "he hasn't gone on if he repairs the same fault, or one that isn't listed" {
+  var dialogue = with_a_new_motor()
+  before = answer(edit dialogue, "ODDS")
+  expect say(edit dialogue, "REPAIRED nothing") == ("ERR", "missing")
+  expect say(edit dialogue, "NEXT") == ("FIXED", "burnt-motor")
+  expect say(edit dialogue, "REPAIRED burnt-motor") == ("ENERGIZE", "amps")
+  _ = say(edit dialogue, "REOPEN")
+  expect answer(edit dialogue, "ODDS") == before
+}
+
+test "a fault that he has gone on from is a suspect again once he has repaired it again" {
+  var dialogue = with_a_new_motor()
+  for line in ["REOPEN", "SKIP amps"] { _ = say(edit dialogue, line) }
+
+  expect not answer(edit dialogue, "ODDS").text().contains("burnt-motor")
+  _ = say(edit dialogue, "REPAIRED burnt-motor")
+  expect answer(edit dialogue, "ODDS").text().contains("burnt-motor")
+}
+
 // ## Wandering calls
 
 // What the repairer knows from what he has said and been told.
