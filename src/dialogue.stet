@@ -72,7 +72,8 @@ pub fn Dialogue.respond(edit self, command: Command) -> Reply {
     is_worded_as(planner.next_step(@known, @call, @power), result, @call)
   }
 
-  // **Verdicts.** A cause fits his readings, and a repair that's called good has passed its check.
+  // **Verdicts.** A cause fits his readings, no repair has ruled out a cause or the reason for a
+  // lift, and a repair that's called good has passed its check.
   claim if succeeds { is_sound_verdict(result, @known, @call) }
 
   // If no fault fits, he's told so.
@@ -160,6 +161,18 @@ pub fn Dialogue.respond(edit self, command: Command) -> Reply {
       and (old @call).repair is some(repair)
       and is_good_check(@known, repair.fault, name, value) {
     if succeeds { has_passed(@call) }
+  }
+
+  // **Going on.** A fault whose repair passed its check is ruled out once that repair no longer
+  // stands, whatever ended it. It stays so until he says that he has repaired it again.
+  claim if succeeds
+      and (old @call).repair is some(Repair { fault: name, check: :passed(_) })
+      and @call.repair?.fault != name {
+    @call.evidence.cleared.has(name)
+  }
+
+  claim every name in (old @call).evidence.cleared {
+    @call.evidence.cleared.has(name) or (command is :repaired(again) and again == name)
   }
 
   // **Repairing.** A repair of any listed fault is taken down, wherever the pump is.
@@ -379,6 +392,10 @@ spec fn is_good_check(known: FaultTable, fault_name: Str, test_name: Str, value:
 spec fn is_sound_verdict(reply: Reply, known: FaultTable, call: Call) -> Bool {
   if reply.says("CAUSE") or reply.says("UNSURE") {
     report.names_the_likeliest(reply, known, call.evidence, odds.weigh(known, call.evidence))
+  } else if reply.says("LIFT") {
+    reply.details.first() is some(line) and any fault in known.faults {
+      line.starts_with("FAULT " + fault.name + " ") and not call.evidence.cleared.has(fault.name)
+    }
   } else if reply.says("FIXED") {
     call.repair is some(repair)
       and repair.check is :passed(_)

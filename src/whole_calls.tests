@@ -290,6 +290,7 @@ type Notebook {
   skipped: Set<Text> = Set(),
   repaired: Text? = none,
   check_reading: Text? = none,
+  mended: Set<Text> = Set(),  // The faults whose checks had passed when he went on.
 }
 
 fn Notebook.note(edit self, known: FaultTable, line: Str) {
@@ -297,6 +298,7 @@ fn Notebook.note(edit self, known: FaultTable, line: Str) {
   match words {
     ["POWER", state] => @is_off = state == "OFF"
     ["PUMP", "UP"] => {
+      @go_on(known)
       @is_lifted = true
       @repaired = none
     }
@@ -304,29 +306,50 @@ fn Notebook.note(edit self, known: FaultTable, line: Str) {
     ["TOOLS", ..] => @tools = words[1..]
     ["READ", _, outcome] if @repaired is not none => @check_reading = outcome
     ["SKIP", _] if @repaired is not none => @check_reading = none
-    ["READ", name, outcome] => @readings[name] = outcome
+    ["READ", name, outcome] => @write_down(name, outcome)
     ["SKIP", name] => {
       @readings.swap_remove(name)
       @skipped.add(name)
     }
     ["REPAIRED", name] => {
+      if @repaired != name { @go_on(known) }
+      @mended.swap_remove(name)
       @repaired = name
       @check_reading = none
       @is_off = false
     }
     ["REOPEN"] => {
+      @go_on(known)
       if @repaired.take() is some(name)
           and known.find_fault(name) is some(fault)
           and @check_reading is some(outcome)
           and outcome != fault.good_outcome {
-        @readings[fault.check_test.name] = outcome
+        @write_down(fault.check_test.name, outcome)
       }
     }
     else => {}
   }
 }
 
-fn Notebook.judge(self, known: FaultTable, word: Str, name: Str) {
+fn Notebook.write_down(edit self, name: Str, outcome: Str) {
+  @readings[name] = outcome
+  @skipped.swap_remove(name)
+}
+
+fn Notebook.go_on(edit self, known: FaultTable) {
+  if @repaired is some(name)
+      and known.find_fault(name) is some(fault)
+      and @check_reading == fault.good_outcome {
+    @mended.add(fault.name)
+    for changed, _ in fault.effects { @readings.swap_remove(changed) }
+
+    @write_down(fault.check_test.name, fault.good_outcome)
+  }
+}
+
+fn Notebook.judge(self, known: FaultTable, reply: Reply) {
+  (word, name) = first_two_words(reply.headline)
+  if calls_for_a_repair(reply) { expect @is_off }
   if word is "TEST" | "CHECK" | "ENERGIZE" {
     asked = known.find_test(name) else panic("no such test")
     expect asked.tools.all(tool => @tools.has(tool))
@@ -336,10 +359,12 @@ fn Notebook.judge(self, known: FaultTable, word: Str, name: Str) {
     if @repaired is none { expect not @readings.has(name) and not @skipped.has(name) }
   } else if word == "LIFT" {
     expect @is_off and not @is_lifted and @repaired is none
+    expect not @mended.has(first_two_words(reply.details[0]).1)
   } else if word == "LOWER" {
     expect @is_off and @is_lifted and @repaired is not none
   } else if word is "CAUSE" | "UNSURE" {
     fault = known.find_fault(name) else panic("no such fault")
+    expect not @mended.has(name)
     for tested, outcome in @readings {
       expect known.chances(fault, tested).get(outcome) is some(percent) and percent > 0
     }
@@ -400,14 +425,14 @@ fn wander(known: FaultTable, edit rng: random.Rng) {
       "SKIP {if word is "TEST" | "CHECK" | "ENERGIZE" { name } else { stray.name }}",
       "READ {stray.name} {pick(edit rng, stray.outcomes)}",
       "REPAIRED {fault.name}",
+      "REPAIRED {known.faults[rng.below(known.faults.size)].name}",
     ]
     line = if rng.below(4) == 0 { pick(edit rng, strays) } else { obedient }
     reply = answer(edit dialogue, line)
     word = first_two_words(reply.headline).0
     name = first_two_words(reply.headline).1
     if word != "ERR" { notebook.note(known, line) }
-    notebook.judge(known, word, name)
-    if calls_for_a_repair(reply) { expect notebook.is_off }
+    notebook.judge(known, reply)
     if word == "ENERGIZE" { notebook.is_off = false }
     if reply.details.has(isolate) {
       // If he did so now, he'd get the same verdict, with its advice.
