@@ -5,7 +5,7 @@
 - **"Most informative" or "by cost and usefulness"?** Tests are ranked by the information that they're expected to give per minute. Cost is time alone, and not money.
 - **Is a surface check that he can't afford exhausted?** One that needs a tool he lacks is, and he's told which tool. One that he has no time for isn't, so it holds up the lift. So with an empty truck he can be told `LIFT`, with `LACKING meter` among the details. The alternative is `HOLD` until he skips that check.
 - **May he report a reading that wasn't asked for?** Yes, even of a test that needs isolation. Refusing it would tempt him to confirm that the power is off when it no longer is.
-- **What should `REOPEN` do after a check has passed?** It takes the repair back and keeps the old readings, so it names the same fault, and may call for another lift. A second fault needs a new call. The alternative is to refuse it, or to clear the readings.
+- **Should `NOFIT` tell a repair that passed from one that failed?** Both rule their fault out in the same way, so unless a reading rules it out too, either gets `NOT name: Repairing it didn't help`. After a pass, that can only mean that trouble remains. The alternative is a line of its own, for which a call would have to save which it was.
 - **Is a repair good if its fault was never there?** It's `FIXED` whenever its check passes. Recharging the tank of a well with a dead supply gets `FIXED`, with the supply's reading under `AGAINST`. The alternative is a verdict of its own.
 - **Can readings that are typical of a rare fault fit no listed fault?** Yes. If its weight is under about 1 in 200, a single reading that only it gives still leaves an unlisted fault likelier. He's told `NOFIT`, with that fault under `UNLIKELY`. The alternative is `UNSURE` unless every fault is ruled out.
 - **Who may open a call?** Anyone, so ten addresses can take all 5,000 places for 30 days. The alternative is a sign-in.
@@ -19,6 +19,7 @@
 6. I'm never given a cause that my readings rule out. If they fit no listed fault, I'm told so.
 7. A repair is called good only when its check has given the expected reading.
 8. I'm never told to make or redo a repair unless I've confirmed that the power is off.
+9. Once I've gone on from a repair that passed its check, its fault is never given as the cause, or as the reason to lift, unless I say that I've repaired it again.
 
 ## Other rules
 - The odds assume one fault at a time, and readings that are independent once it's known.
@@ -35,7 +36,9 @@
 - A repair's check can't be read or skipped while the pump is out. A pump that's put back with no `REPAIRED` counts as unrepaired, so its lift may be called for again.
 - A repair's check is asked for even if his time has run out. Until `REOPEN` or `PUMP UP`, no other test can be read or skipped.
 - At `REOPEN`, a failed check's reading replaces any earlier reading of that test. After `REPAIRED` or `PUMP UP` it's dropped, since the repair may have been at fault.
-- A fault that a failed check has ruled out is a suspect again once he says `REPAIRED` of it, unless a reading rules it out.
+- When he goes on from a passed check, its reading replaces any skip of that test, as any reading does. It's dropped in its turn if he goes on from a second repair whose fault affects that test.
+- Going on from a check that was skipped or is awaited changes no evidence. So a pass counts for nothing once he has withdrawn it, or said `REPAIRED` of the same fault.
+- A fault that a check has ruled out is a suspect again once he says `REPAIRED` of it, unless a reading rules it out.
 - Only the connection that last opened or resumed a call can use it.
 - A refused `TABLE` or `RESUME` leaves the connection with no call. But after a line in the wrong form, such as `TABLE smith`, it still has the call that it had.
 - A line that isn't a command closes a connection that has no call. So does an hour's silence on any connection, or a table that takes over two minutes to arrive.

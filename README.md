@@ -56,7 +56,7 @@ A request is one line, in upper or lower case. A reply is a headline, any detail
 | `SKIP test` | Pass over a test, or withdraw its reading. |
 | `PUMP UP\|DOWN` | The pump is out of the well, or back in it. |
 | `REPAIRED fault` | Ask for the check of a repair. If the pump is out, send this before `PUMP DOWN`. |
-| `REOPEN` | Go back to testing. If the check failed, that fault is ruled out, and the check's reading counts like any other. |
+| `REOPEN` | Go back to testing. If the check failed, that fault is ruled out, and the check's reading counts like any other. If it passed, see below. |
 | `ODDS`, `HELP` | List the faults that still fit, or the commands. |
 | `CLOSE`, `QUIT` | End the call and forget it, or hang up and leave it open. |
 
@@ -72,6 +72,8 @@ A request is one line, in upper or lower case. A reply is a headline, any detail
 | `FIXED`, `NOTFIXED`, `UNCHECKED` | The repair's check passed, failed or wasn't done. |
 
 A `FIX`, and `NOTFIXED`'s advice to redo the repair, are given only while the power is confirmed off. Otherwise the verdict has an `ISOLATE` line in their place, which cancels `POWER ON`, and `POWER OFF` gets the same verdict with its advice. `REPAIRED` is accepted whatever the power.
+
+After a check has passed, `REOPEN`, `PUMP UP` or `REPAIRED` of another fault goes on to look for further trouble. The repaired fault is then ruled out, until you say `REPAIRED` of it again. The symptoms and readings that its `shows` and `reads` rows name are dropped, since the repair has changed them, and the check's reading counts like any other. Those tests may be asked for again, and take their time again. **If such a symptom is still there, give it again afterwards.** Everything else that you've said stays.
 
 A request that's refused gets `ERR`, a word from src/reply.stet, and advice. After `ERR down` or no reply, reconnect, `RESUME` and send it again. A repeated reading isn't counted twice.
 
@@ -122,14 +124,15 @@ The proofs run from a parsed command to its reply's headline, and the few detail
 - A `READ` or `SYMPTOM` that's accepted records the outcome that he gave, and changes no other. That a valid one is accepted is only tested. A command that's refused leaves the call as it was.
 
 **The cause (6).**
-- `CAUSE` and `UNSURE` name a listed fault that could have given every reading, and that no failed repair has ruled out. No other listed fault is rated likelier. Only a test's latest reading counts, and a check's counts only from `REOPEN` after it has failed.
+- `CAUSE` and `UNSURE` name a listed fault that could have given every reading, and that no repair has ruled out. No other listed fault is rated likelier. Only a test's latest reading counts, and a check's counts only from `REOPEN` after it has failed, or once he has gone on from its pass.
 - It's `CAUSE` exactly when that fault is rated 80% likely and has a supporting reading. Finding the supporting readings is only tested.
 - If every fault is ruled out, the step is `NOFIT`, once he has listed his tools and unless a repair is being checked. Any other conclusion is `NOFIT` exactly when an unlisted fault is rated over 50%.
 
-**The repair (7).**
+**The repair (7, 9).**
 - `REPAIRED` is accepted of any listed fault. He then isn't told to lift the pump until he has sent `REOPEN` or `PUMP UP`.
 - `FIXED` names the fault that he repaired, and is said only if the latest reading of its own check, given since the latest `REPAIRED` and not withdrawn, has the good outcome. If such a reading is accepted and he has listed his tools, it's said.
-- A repair rules its fault out only by `REOPEN` after a failed check, and `REPAIRED` undoes that. Such a `REOPEN` adds the check's reading to the evidence, as he gave it.
+- A repair rules its fault out exactly when he sends `REOPEN` after a failed check, or goes on from a passed one. Either adds the check's reading to the evidence, as he gave it. Only `REPAIRED` of that fault makes it a suspect again, and until then it's never named by `CAUSE`, `UNSURE` or a lift's `FAULT` line.
+- Going on from a passed check drops the other symptoms and readings that the fault affects, and no more. A skip is lost only to a reading of that test.
 
 **Privacy.** Another call's existence and contents make no difference to what the saved state gives for a code, or to whether a connection still has its call. The replies that a stranger gets, and that codes are random, are only tested. `ERR full` does tell that many calls are open.
 

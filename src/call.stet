@@ -6,7 +6,8 @@ import ./reply { Refusal }
 
 const max_number_size = 40  // A measurement is saved as he typed it.
 
-// The check's reading is kept apart from the evidence, which is about the well with its trouble.
+// Until he goes on, the check's reading is kept apart from the evidence, which is about the well
+// before the repair.
 pub data Repair { fault: Text, check: Check = :awaited }
 
 pub type Check = awaited | skipped | passed(Reading) | failed(Reading)
@@ -86,8 +87,9 @@ pub fn Call.skip(edit self, tested: Test) {
   @skipped.add(tested.name)
 }
 
-// Lifting the pump undoes any repair's check.
-pub fn Call.lift(edit self) {
+// Lifting the pump ends any repair.
+pub fn Call.lift(edit self, known: FaultTable) {
+  @count_passed_check(known)
   @repair = none
   if not @is_lifted { @spend(@lift_minutes) }
   @is_lifted = true
@@ -95,9 +97,10 @@ pub fn Call.lift(edit self) {
 
 pub fn Call.lower(edit self) { @is_lifted = false }
 
-pub fn Call.note_repair(edit self, fault: Fault) {
+pub fn Call.note_repair(edit self, known: FaultTable, fault: Fault) {
   claim @repair == Repair { fault: fault.name, check: :awaited }
 
+  if @repair?.fault != fault.name { @count_passed_check(known) }
   @evidence.cleared.swap_remove(fault.name)
   @repair = Repair { fault: fault.name }
 }
@@ -132,9 +135,10 @@ pub fn Call.record_check(edit self, fault: Fault, tested: Test, value: Str?) {
   @repair = Repair { fault: fault.name, check }
 }
 
-// Goes back to testing. Only a check that failed counts against the fault that was repaired.
-// The repair then changed nothing, so whatever is wrong gave the check's reading.
+// Goes back to testing. If the check failed, the repair changed nothing, so whatever is wrong gave
+// the check's reading.
 pub fn Call.reopen(edit self, known: FaultTable) {
+  @count_passed_check(known)
   if @repair is some(Repair { check: :failed(reading), .. })
       and @repaired_fault(known) is some(fault) {
     @evidence.cleared.add(fault.name)
@@ -142,6 +146,17 @@ pub fn Call.reopen(edit self, known: FaultTable) {
   }
 
   @repair = none
+}
+
+// For when he goes on from a repair. If its check passed, the fault is gone, and what he had seen
+// of the symptoms and tests that it affects is out of date.
+fn Call.count_passed_check(edit self, known: FaultTable) {
+  if @repair is some(Repair { check: :passed(reading), .. })
+      and @repaired_fault(known) is some(fault) {
+    @evidence.cleared.add(fault.name)
+    @evidence.readings.retain((name, _) => not fault.effects.has(name))
+    @note_reading(fault.check_test, reading)
+  }
 }
 
 // Work that he does unasked may take longer than he had left.

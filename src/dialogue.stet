@@ -105,10 +105,11 @@ pub fn Dialogue.respond(edit self, command: Command) -> Reply {
       and call.means(tested, value, reading.outcome)
   }
 
-  // So is a check that fails. If he then stands by his repair, the trouble gave that reading.
+  // So is a check. If it fails and he stands by his repair, the trouble gave that reading.
   claim if succeeds
       and command is :reading(name, value)
-      and @call.repair is some(Repair { fault: repaired, check: :failed(reading) }) {
+      and @call.repair
+        is some(Repair { fault: repaired, check: :failed(reading) | :passed(reading) }) {
     @known.find_fault(repaired) is some(fault)
       and fault.check_test.name == name
       and call.means(fault.check_test, value, reading.outcome)
@@ -225,14 +226,13 @@ fn Dialogue.apply(edit self, command: Command) {
     }
     :pump_up => {
       if @power is :on { @power = :unconfirmed }  // He must have switched off to lift it.
-      @call.lift()
+      @call.lift(@known)
     }
     :pump_down => @call.lower()
     :repaired(name) => {
       @power = :unconfirmed  // He may well have switched on to try it.
-      @call.note_repair(
-        @known.find_fault(name) else fail Refusal(:missing, "The table has no fault {name}.")
-      )
+      fault = @known.find_fault(name) else fail Refusal(:missing, "The table has no fault {name}.")
+      @call.note_repair(@known, fault)
       @call.is_power_cut = false
     }
     :reopen => @call.reopen(@known)
@@ -325,7 +325,7 @@ spec fn is_worded_as(step: Step, reply: Reply, call: Call) -> Bool {
   }
 }
 
-// How each command may change the evidence. Only a check that failed counts against a fault, and
+// How each command may change the evidence. Only a check that was read counts against a fault, and
 // only until he repairs that fault again.
 spec fn may_change_evidence(
   command: Command,
@@ -334,6 +334,25 @@ spec fn may_change_evidence(
   after: Call,
 ) -> Bool {
   (was, now) = (before.evidence, after.evidence)
+  if before.repair is some(Repair { fault: name, check: :passed(reading) })
+      and goes_on_from(command, name) {
+    has_fresh_readings = known.find_fault(name) is some(repaired) and every other: Text {
+      if other == repaired.check_test.name {
+        now.readings.get(other) == reading
+      } else if repaired.effects.has(other) {
+        not now.readings.has(other)
+      } else {
+        now.readings.get(other) == was.readings.get(other)
+      }
+    }
+
+    return has_fresh_readings and every fault: Text {
+      now.cleared.has(fault)
+        == ((was.cleared.has(fault) or fault == name)
+          and not (command is :repaired(next) and next == fault))
+    }
+  }
+
   match command {
     :symptom(name, _) => now.differs_only_in(name, was)
     :reading(name, _) | :skip(name) if before.repair is none => now.differs_only_in(name, was)
@@ -353,6 +372,10 @@ spec fn may_change_evidence(
     }
     else => identical(now, was)
   }
+}
+
+spec fn goes_on_from(command: Command, fault_name: Str) -> Bool {
+  command is :reopen | :pump_up or (command is :repaired(name) and name != fault_name)
 }
 
 // What the planner takes for his truck, his time, the pump's place and his skips is what he said.
@@ -376,6 +399,9 @@ spec fn may_change_job(command: Command, before: Call, after: Call) -> Bool {
     and after.is_lifted == (command is :pump_up or (before.is_lifted and command is not :pump_down))
     and every name in after.skipped {
       before.skipped.has(name) or (command is :skip(given) and given == name)
+    }
+    and every name in before.skipped {
+      after.skipped.has(name) or after.evidence.readings.has(name)
     }
 }
 

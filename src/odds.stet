@@ -16,7 +16,7 @@ pub data Reading { outcome: Text, measured: Text? = none }
 // All that the odds depend on.
 pub data Evidence {
   readings: Map<Text, Reading> = Map(),  // By the name of the symptom or test.
-  cleared: Set<Text> = Set(),            // The faults that were repaired to no effect.
+  cleared: Set<Text> = Set(),            // The faults that a repair has ruled out.
 }
 
 // Whether two sets of evidence have the same readings, except perhaps under this name.
@@ -49,7 +49,7 @@ pub spec fn could_give(known: FaultTable, fault: Fault, evidence: Evidence) -> B
   }
 }
 
-// Whether every listed fault is ruled out, by a reading or by a repair that didn't help.
+// Whether every listed fault is ruled out, by a reading or by a repair.
 pub spec fn none_fits(known: FaultTable, evidence: Evidence) -> Bool {
   every fault in known.faults {
     not could_give(known, fault, evidence) or evidence.cleared.has(fault.name)
@@ -73,7 +73,7 @@ pub fn weigh(known: FaultTable, evidence: Evidence) -> Odds {
       and any fault in known.faults { identical(fault, suspect.fault) }
   }
 
-  // No such fault is dropped, unless it was repaired to no effect.
+  // No such fault is dropped, unless a repair has ruled it out.
   claim every fault in known.faults {
     if could_give(known, fault, evidence) and not evidence.cleared.has(fault.name) {
       any suspect in result.suspects { identical(suspect.fault, fault) }

@@ -100,7 +100,7 @@ test "the faintest worthwhile surface check comes before the best test of the li
 
 test "with the pump out of the well, he's never asked to power it" {
   var call = call_with([])
-  call.lift()
+  call.lift(FaultTable {})
   expect chosen([candidate("amps", :live, 5, 900_000)], call, each(Power.all), is_down: true)
     == "conclude"
 }

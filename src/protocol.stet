@@ -35,7 +35,7 @@ pub const commands: List<(Text, Text)> = [
   ("SKIP test", "Pass over a test, or withdraw its reading."),
   ("PUMP UP|DOWN", "Say that the pump is out of the well, or back in it."),
   ("REPAIRED fault", "Say what you repaired, and ask for its check."),
-  ("REOPEN", "Go back to testing, without that fault if its check failed."),
+  ("REOPEN", "Go back to testing, without that fault if its check passed or failed."),
   ("ODDS", "List the faults that still fit."),
   ("CLOSE", "End the call, and have the server forget it."),
   ("HELP", "List the commands."),
