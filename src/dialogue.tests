@@ -186,6 +186,71 @@ test "the last fault standing isn't blamed if it fits badly" {
     """)
 }
 
+const rare_fuse: Str = """
+  test volts 5 live: Measure the supply
+    outcome dead 0
+    outcome normal 100
+  test gauge 5 anytime: Read the gauge
+    outcome low 5
+    outcome holding 95
+  fault tank 999 surface: The tank has lost its air
+    reads gauge low 90 holding 10
+    fix: Recharge it
+    check gauge holding
+  fault fuse 1 surface: The fuse has blown
+    reads volts dead 100
+    fix: Replace it
+    check volts normal
+  """
+
+test "a reading that's typical of a rare fault fits it" {
+  var dialogue = Dialogue(table_reader.read(rare_fuse), Call())
+  _ = dialogue.say("TOOLS")
+  expect dialogue.say("READ volts dead") == """
+    UNSURE fuse 16% surface: The fuse has blown
+      FOR volts dead: >99% with this fault, <1% without
+      UNLISTED 84%: A fault that isn't in the table
+      ISOLATE: Switch the pump's power off, lock it out and prove it dead.
+      Then send POWER OFF, for the repair.
+    """
+}
+
+// An unlisted fault reads dead 10% of the time.
+test "it fits only if the fault gives it more often than an unlisted one does" {
+  (dead, verdict) = each((5, "NOFIT"), (10, "NOFIT"), (11, "UNSURE fuse"))
+  known = table_reader.read(rare_fuse.replace("dead 100", "dead {dead} normal {100 - dead}"))
+  var dialogue = Dialogue(known, Call())
+  _ = dialogue.say("TOOLS")
+  expect dialogue.ask("READ volts dead") == verdict
+}
+
+// An unlisted fault shows each symptom half the time, and .25 × 1 = .5 × .5.
+test "the readings are compared together, and exactly, however many there are" {
+  (last_percent, verdict) = each((25, "NOFIT"), (26, "UNSURE fuse"))
+  var symptoms = "", rows = ""
+  for i in 0..200 {
+    symptoms.add("symptom s{i} 50: S\n")
+    rows.add("shows s{i} {if i == 199 { last_percent } else if i < 100 { 100 } else { 25 }}\n")
+  }
+
+  fuse = rare_fuse.replace("dead 100", "dead 10 normal 90")
+  var dialogue = Dialogue(table_reader.read("{symptoms}{fuse}\n{rows}"), Call())
+  for i in 0..200 { _ = dialogue.say("SYMPTOM s{i}") }
+  _ = dialogue.say("TOOLS")
+  expect dialogue.ask("READ volts dead") == verdict
+}
+
+test "the guess is the likeliest fault, though a rarer one fits, unless a repair rules that out" {
+  rarer = "fault wire 1 surface: W\nreads volts dead 11 normal 89\nfix: X\ncheck volts normal"
+  text = rare_fuse.replace("fuse 1", "fuse 5").replace("dead 100", "dead 5 normal 95")
+  var dialogue = Dialogue(table_reader.read("{text}\n{rarer}"), Call())
+  _ = dialogue.say("TOOLS")
+  expect dialogue.ask("READ volts dead") == "UNSURE fuse"
+  for line in ["REPAIRED wire", "READ volts dead"] { _ = dialogue.say(line) }
+
+  expect dialogue.ask("REOPEN") == "NOFIT"
+}
+
 test "the pump is lifted with the power off, and then tested" {
   var dialogue = small_after(["TOOLS megger", "TIME 150", "LIFT 120", "READ insulation bad"])
   expect dialogue.ask("NEXT") == "ISOLATE"
