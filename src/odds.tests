@@ -1,4 +1,7 @@
 import random
+import ./call { Call }
+import ./dialogue { Dialogue }
+import ./protocol { Command }
 import ./samples
 import ./table_reader
 
@@ -159,5 +162,51 @@ test "on any small table, a reading's chance without a fault agrees with the pla
         / plain_joints(known, others).sum()
       expect is_near(chance_without(known, fault, name, outcome), expected)
     }
+  }
+}
+
+// How often a fault gives all the readings, whatever its weight. A small table's chances are whole
+// 3,000ths, so a tie is exact.
+fn plain_frequency(known: FaultTable, at: Int, evidence: Evidence) -> Int {
+  var frequency = 1
+  for name, reading in evidence.readings {
+    parts = (plain_chance(known, at, name, reading.outcome) * 3_000.0).round()
+    frequency *= parts.to_int() else panic("a chance is a number")
+  }
+
+  frequency
+}
+
+test "on any small table, NOFIT needs an unlisted fault to be likelier and to fit no worse" (
+  seed: u64,
+) {
+  var rng = random.new(seed)
+  known = table_reader.read(samples.random_table(edit rng))
+
+  // With no time, every step is a verdict. With the pump out, any test can be read.
+  var commands: List<Command> = [:tools([]), :time(0)]
+  if rng.below(3) == 0 { commands += [:repaired("f0"), :reading("t0", "b"), :reopen] }
+  commands += [:pump_up, :symptom("hums", rng.below(2) == 0)]
+  for _ in 0..8 {
+    name = "t{rng.below(4)}"
+    outcome = ["a", "b", "c"][rng.below(3)]
+    commands.push(if rng.below(3) == 0 { :skip(name) } else { :reading(name, outcome) })
+  }
+
+  var dialogue = Dialogue(known, Call())
+  for command in commands {
+    _ = dialogue.respond(command)
+    if dialogue.call.minutes_left is none or dialogue.call.repair is not none { continue }
+    evidence = dialogue.call.evidence
+    to_beat = plain_frequency(known, known.faults.size, evidence)
+    var is_explained = false
+    for at, fault in known.faults {
+      if not evidence.cleared.has(fault.name) and plain_frequency(known, at, evidence) > to_beat {
+        is_explained = true
+      }
+    }
+
+    expect dialogue.respond(:next).headline.starts_with("NOFIT")
+      == (weigh(known, evidence).unlisted > 0.5 and not is_explained)
   }
 }
