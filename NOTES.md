@@ -7,7 +7,6 @@
 - **May he report a reading that wasn't asked for?** Yes, even of a test that needs isolation. Refusing it would tempt him to confirm that the power is off when it no longer is.
 - **Should `NOFIT` tell a repair that passed from one that failed?** Both rule their fault out in the same way, so unless a reading rules it out too, either gets `NOT name: Repairing it didn't help`. After a pass, that can only mean that trouble remains. The alternative is a line of its own, for which a call would have to save which it was.
 - **Is a repair good if its fault was never there?** It's `FIXED` whenever its check passes. Recharging the tank of a well with a dead supply gets `FIXED`, with the supply's reading under `AGAINST`. The alternative is a verdict of its own.
-- **Can readings that are typical of a rare fault fit no listed fault?** Yes. If its weight is under about 1 in 200, a single reading that only it gives still leaves an unlisted fault likelier. He's told `NOFIT`, with that fault under `UNLIKELY`. The alternative is `UNSURE` unless every fault is ruled out.
 - **Who may open a call?** Anyone, so ten addresses can take all 5,000 places for 30 days. The alternative is a sign-in.
 
 ## Rules that must always hold
@@ -20,10 +19,12 @@
 7. A repair is called good only when its check has given the expected reading.
 8. I'm never told to make or redo a repair unless I've confirmed that the power is off.
 9. Once I've gone on from a repair that passed its check, its fault is never given as the cause, or as the reason to lift, unless I say that I've repaired it again.
+10. I'm never told that no listed fault fits while a suspect explains my readings better than an unlisted fault does.
 
 ## Other rules
 - The odds assume one fault at a time, and readings that are independent once it's known.
-- A fault that isn't in the table starts at 5%. It's taken to leave a reading as usual four times in five, and otherwise to give any outcome. Once it's over 50%, the readings fit no listed fault, even if some aren't ruled out.
+- A fault that isn't in the table starts at 5%. It's taken to leave a reading as usual four times in five, and otherwise to give any outcome.
+- The readings fit no listed fault once an unlisted one is over 50% likely, unless some suspect would give all the symptoms and readings together more often than it would. Weights play no part in that comparison, and a tie is `NOFIT`. If one would, it's `UNSURE` of the likeliest listed fault, which may be another.
 - A test is worthwhile if it's expected to tell at least 0.05 bit, however long it takes. Of equal tests, the first in the table is chosen.
 - Testing stops once a fault at the surface is 96% likely.
 - A lift needs the trouble to be 80% likely to be down the well, and time for the lift. He can still lift on his own judgment, and say `PUMP UP`.

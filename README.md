@@ -68,7 +68,7 @@ A request is one line, in upper or lower case. A reply is a headline, any detail
 | `LIFT` | Lift the pump. The details give the likeliest fault down the well, and the readings that bear on it. |
 | `LOWER` | Put the pump back, so that its repair can be checked. |
 | `CAUSE`, `UNSURE` | The likely cause, or only the best guess, with the readings `FOR` and `AGAINST` it. Then comes its `FIX`, or `HOLD` if the pump should stay down for now. |
-| `NOFIT` | The readings fit no listed fault. |
+| `NOFIT` | The readings fit no listed fault: an unlisted one is over 50% likely, and no suspect would give them more often than it would. |
 | `FIXED`, `NOTFIXED`, `UNCHECKED` | The repair's check passed, failed or wasn't done. |
 
 A `FIX`, and `NOTFIXED`'s advice to redo the repair, are given only while the power is confirmed off. Otherwise the verdict has an `ISOLATE` line in their place, which cancels `POWER ON`, and `POWER OFF` gets the same verdict with its advice. `REPAIRED` is accepted whatever the power.
@@ -123,10 +123,10 @@ The proofs run from a parsed command to its reply's headline, and the few detail
 - `SKIP` leaves no reading of that test, and the rest of the evidence as it was. Skipping a repair's check neither passes nor fails it, and changes no evidence.
 - A `READ` or `SYMPTOM` that's accepted records the outcome that he gave, and changes no other. That a valid one is accepted is only tested. A command that's refused leaves the call as it was.
 
-**The cause (6).**
+**The cause (6, 10).**
 - `CAUSE` and `UNSURE` name a listed fault that could have given every reading, and that no repair has ruled out. No other listed fault is rated likelier. Only a test's latest reading counts, and a check's counts only from `REOPEN` after it has failed, or once he has gone on from its pass.
 - It's `CAUSE` exactly when that fault is rated 80% likely and has a supporting reading. Finding the supporting readings is only tested.
-- If every fault is ruled out, the step is `NOFIT`, once he has listed his tools and unless a repair is being checked. Any other conclusion is `NOFIT` exactly when an unlisted fault is rated over 50%.
+- If every fault is ruled out, the step is `NOFIT`, once he has listed his tools and unless a repair is being checked. Any other conclusion is `NOFIT` exactly when an unlisted fault is rated over 50%, and no suspect is found to explain the readings better. That comparison's arithmetic is only tested.
 
 **The repair (7, 9).**
 - `REPAIRED` is accepted of any listed fault. He then isn't told to lift the pump until he has sent `REOPEN` or `PUMP UP`.

@@ -73,7 +73,8 @@ pub fn Dialogue.respond(edit self, command: Command) -> Reply {
   }
 
   // **Verdicts.** A cause fits his readings, no repair has ruled out a cause or the reason for a
-  // lift, and a repair that's called good has passed its check.
+  // lift, NOFIT isn't said while a suspect explains the readings better than an unlisted fault,
+  // and a repair that's called good has passed its check.
   claim if succeeds { is_sound_verdict(result, @known, @call) }
 
   // If no fault fits, he's told so.
@@ -418,6 +419,10 @@ spec fn is_good_check(known: FaultTable, fault_name: Str, test_name: Str, value:
 spec fn is_sound_verdict(reply: Reply, known: FaultTable, call: Call) -> Bool {
   if reply.says("CAUSE") or reply.says("UNSURE") {
     report.names_the_likeliest(reply, known, call.evidence, odds.weigh(known, call.evidence))
+  } else if reply.says("NOFIT") {
+    every suspect in odds.weigh(known, call.evidence).suspects {
+      not odds.explains_better(known, call.evidence, suspect.fault)
+    }
   } else if reply.says("LIFT") {
     reply.details.first() is some(line) and any fault in known.faults {
       line.starts_with("FAULT " + fault.name + " ") and not call.evidence.cleared.has(fault.name)

@@ -14,12 +14,20 @@ pub data Clue {
 }
 
 // Returns none if the readings fit no listed fault. They don't if they rule them all out, or if an
-// unlisted fault is likelier than all of them together.
-pub fn likely_cause(weighed: Odds) -> Suspect? {
+// unlisted fault is likelier than all of them together and none explains the readings better.
+pub fn likely_cause(known: FaultTable, evidence: Evidence, weighed: Odds) -> Suspect? {
   claim if result is some(cause) { identical(cause, weighed.suspects[0]) }
-  claim (result is none) == (weighed.suspects.is_empty() or weighed.unlisted > 0.5)
+  claim (result is none)
+    == (weighed.suspects.is_empty()
+      or (weighed.unlisted > 0.5 and every suspect in weighed.suspects {
+        not odds.explains_better(known, evidence, suspect.fault)
+      }))
 
-  if weighed.unlisted > 0.5 { return none }
+  if weighed.unlisted > 0.5
+      and not weighed.suspects.any(it => odds.explains_better(known, evidence, it.fault)) {
+    return none
+  }
+
   weighed.suspects.first()
 }
 

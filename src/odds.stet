@@ -4,12 +4,14 @@
 // The listed faults have a rival, which stands for every fault that the table leaves out. Without
 // it, the last fault standing would look certain however badly it fitted, and nothing would be
 // worth measuring to confirm it.
+import big
 import ./fault_table { percent_of, Chances, Fault, FaultTable }
 
 const unlisted_prior = 0.05
 
 // An unlisted fault upsets this share of the readings, which then have any outcome.
-const unlisted_upset = 0.2
+const upset_percent = 20
+const unlisted_upset = F64(upset_percent) / 100.0
 
 pub data Reading { outcome: Text, measured: Text? = none }
 
@@ -142,6 +144,23 @@ pub fn chance_without(known: FaultTable, fault: Fault, name: Str, outcome: Str) 
 fn unlisted_chance(known: FaultTable, name: Str, outcome: Str) -> F64 {
   usual = known.usual[name]
   (1.0 - unlisted_upset) * F64(usual[outcome]) / 100.0 + unlisted_upset / F64(usual.size)
+}
+
+// Whether a fault would give all the readings together more often than an unlisted one would,
+// however rare it is. This uses whole numbers, since rounding would turn some ties into wins.
+pub fn explains_better(known: FaultTable, evidence: Evidence, fault: Fault) -> Bool {
+  var listed = big.Integer.from_int(1), unlisted = big.Integer.from_int(1)
+  for name, reading in evidence.readings {
+    // These are chance() and unlisted_chance(), each times 10,000 and the number of outcomes.
+    usual = known.usual[name]
+    listed =
+      listed.mul_int(100 * usual.size * percent_of(known.chances(fault, name), reading.outcome))
+    unlisted = unlisted.mul_int(
+      (100 - upset_percent) * usual.size * usual[reading.outcome] + 100 * upset_percent
+    )
+  }
+
+  listed.compare(unlisted) > 0
 }
 
 // The chance that the trouble is down the well. An unlisted fault doesn't count toward it.

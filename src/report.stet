@@ -13,7 +13,12 @@ const rival_share = 0.05  // A fault that's at least this likely is named beside
 
 pub fn conclusion(known: FaultTable, call: Call, power: Power) -> Reply {
   spec rated = odds.weigh(known, call.evidence)
-  claim result.says("NOFIT") == (odds.none_fits(known, call.evidence) or rated.unlisted > 0.5)
+  claim result.says("NOFIT")
+    == (odds.none_fits(known, call.evidence)
+      or (rated.unlisted > 0.5 and every suspect in rated.suspects {
+        not odds.explains_better(known, call.evidence, suspect.fault)
+      }))
+
   claim if not result.says("NOFIT") { names_the_likeliest(result, known, call.evidence, rated) }
 
   // It's the cause, and not just a guess, if it's 80% likely and some reading supports it.
@@ -35,7 +40,7 @@ pub fn conclusion(known: FaultTable, call: Call, power: Power) -> Reply {
 
   weighed = odds.weigh(known, call.evidence)
   lacking = shortfall_lines(planner.shortfall(known, call, weighed))
-  cause = finding.likely_cause(weighed) else return Reply {
+  cause = finding.likely_cause(known, call.evidence, weighed) else return Reply {
     headline: "NOFIT: The readings fit no listed fault.",
     details: misfit_lines(known, call.evidence, weighed) + lacking,
   }
