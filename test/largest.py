@@ -83,6 +83,26 @@ def largest_check():
     assert client.say("READ t 0")[:2] == ["UNSURE", "f0"]
 
 
+def largest_misfit():
+    """All 200 faults stay suspects, and each is compared with an unlisted one on 400 readings."""
+    text = table_of(200, 20).replace("b 100", "b 99 o0 1")
+    text += "".join(f"shows s{i} 50\n" for i in range(200))  # These are the last fault's.
+    client = Client()
+    client.say(f"TABLE\n{text}END")
+    for i in range(200):
+        client.say(f"SYMPTOM s{i}")
+        client.say(f"READ t{i} o0")
+    client.say("TOOLS")
+    started = time.monotonic()
+    assert client.say("NEXT")[0] == "NOFIT"
+    print(f"the largest misfit took {time.monotonic() - started:.3f} s")
+
+    # Going on from the last fault's repair drops all 200 symptoms.
+    client.say("REPAIRED f199")
+    assert client.say("READ t199 a")[:2] == ["FIXED", "f199"]
+    assert client.say("REOPEN")[0] == "NOFIT"
+
+
 def small_call(number):
     client = Client()
     client.say(f"TABLE\n{table_of(8, 3)}END")
@@ -122,6 +142,7 @@ with running_server():
     largest_call()
     print(f"the largest call took {time.monotonic() - started:.1f} s")
     largest_check()
+    largest_misfit()
     with ThreadPoolExecutor(50) as pool:
         list(pool.map(small_call, range(200)))
 
