@@ -1,13 +1,7 @@
 # Notes
 
 ## Open questions about the spec
-- **"Reconnecting" may mean the TCP connection or the pump's power.** Both cancel the confirmation that the power is off.
-- **"Most informative" or "by cost and usefulness"?** Tests are ranked by the information that they're expected to give per minute. Cost is time alone, and not money.
-- **Is a surface check that he can't afford exhausted?** One that needs a tool he lacks is, and he's told which tool. One that he has no time for isn't, so it holds up the lift. So with an empty truck he can be told `LIFT`, with `LACKING meter` among the details. The alternative is `HOLD` until he skips that check.
-- **May he report a reading that wasn't asked for?** Yes, even of a test that needs isolation. Refusing it would tempt him to confirm that the power is off when it no longer is.
 - **Should `NOFIT` tell a repair that passed from one that failed?** Both rule their fault out in the same way, so unless a reading rules it out too, either gets `NOT name: Repairing it didn't help`. After a pass, that can only mean that trouble remains. The alternative is a line of its own, for which a call would have to save which it was.
-- **Is a repair good if its fault was never there?** It's `FIXED` whenever its check passes. Recharging the tank of a well with a dead supply gets `FIXED`, with the supply's reading under `AGAINST`. The alternative is a verdict of its own.
-- **Who may open a call?** Anyone, so ten addresses can take all 5,000 places for 30 days. The alternative is a sign-in.
 
 ## Rules that must always hold
 1. I'm never asked to do a test that needs isolation, or to lift or lower the pump, unless I've confirmed that the power is off.
@@ -25,21 +19,27 @@
 - The odds assume one fault at a time, and readings that are independent once it's known.
 - A fault that isn't in the table starts at 5%. It's taken to leave a reading as usual four times in five, and otherwise to give any outcome.
 - The readings fit no listed fault once an unlisted one is over 50% likely, unless some suspect would give all the symptoms and readings together more often than it would. Weights play no part in that comparison, and a tie is `NOFIT`. If one would, it's `UNSURE` of the likeliest listed fault, which may be another.
+- Tests are ranked by the information that they're expected to give per minute. Cost is time alone, and not money.
 - A test is worthwhile if it's expected to tell at least 0.05 bit, however long it takes. Of equal tests, the first in the table is chosen.
 - Testing stops once a fault at the surface is 96% likely.
 - A lift needs the trouble to be 80% likely to be down the well, and time for the lift. He can still lift on his own judgment, and say `PUMP UP`.
+- A surface check that he lacks a tool for counts as exhausted, and he's told which tool. So with an empty truck he can be told `LIFT`, with `LACKING meter` among the details. One that he has no time for holds up the lift.
+- He may report a reading that wasn't asked for, even of a test that needs isolation. Refusing it would tempt him to confirm that the power is off when it no longer is.
 - A cause is 80% likely and has a supporting reading. Anything less is `UNSURE`.
 - A rival that's at least 5% likely is named beside the cause.
 - A reading is listed for or against a fault if the fault changes its chance by a factor of 1.05 or more. A smaller rise counts if the reading is at most half as likely under some other listed fault.
 - The power may be cut a second time, if later readings make another isolated test worthwhile, or for the lift or a check. Reconnecting or a garbled line doesn't end a group of isolated tests: he's asked to confirm again, and may answer `POWER ON`.
+- Reconnecting means either the TCP connection or the pump's power. Both cancel the confirmation that the power is off.
 - A confirmation is also cancelled by `REPAIRED`, by a line that isn't a command or doesn't have its command's form, and by a reading of a test that isn't listed or couldn't have been done with the power as confirmed.
 - A test that needs the power on is asked for only after `POWER ON`, which `ISOLATE` cancels, as a step or in a verdict, and never while the pump is out.
 - A repair's check can't be read or skipped while the pump is out. A pump that's put back with no `REPAIRED` counts as unrepaired, so its lift may be called for again.
 - A repair's check is asked for even if his time has run out. Until `REOPEN` or `PUMP UP`, no other test can be read or skipped.
+- A repair is `FIXED` whenever its check passes, even if its fault was never there. Recharging the tank of a well with a dead supply gets `FIXED`, with the supply's reading under `AGAINST`.
 - At `REOPEN`, a failed check's reading replaces any earlier reading of that test. After `REPAIRED` or `PUMP UP` it's dropped, since the repair may have been at fault.
 - When he goes on from a passed check, its reading replaces any skip of that test, as any reading does. It's dropped in its turn if he goes on from a second repair whose fault affects that test.
 - Going on from a check that was skipped or is awaited changes no evidence. So a pass counts for nothing once he has withdrawn it, or said `REPAIRED` of the same fault.
 - A fault that a check has ruled out is a suspect again once he says `REPAIRED` of it, unless a reading rules it out.
+- Anyone may open a call, with no sign-in. So ten addresses can take all 5,000 places for 30 days.
 - Only the connection that last opened or resumed a call can use it.
 - A refused `TABLE` or `RESUME` leaves the connection with no call. But after a line in the wrong form, such as `TABLE smith`, it still has the call that it had.
 - A line that isn't a command closes a connection that has no call. So does an hour's silence on any connection, or a table that takes over two minutes to arrive.

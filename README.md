@@ -143,4 +143,4 @@ The rest is only tested:
 - Reading tables, commands and numbers, and the replies' other details and wording.
 - The thresholds and limits in NOTES.md, each on both sides of its edge.
 - That all that was answered survives a crash.
-- The built server, which test/largest.py runs with the largest table, with 50 calls at once, and with its memory full.
+- The built server, which test/largest.py runs with the largest table, with the most readings and suspects, with 50 calls at once, and with its memory full.
