@@ -1,19 +1,21 @@
 # Notes
 
 ## Open questions about the spec
-- **Should `NOFIT` tell a repair that passed from one that failed?** Both rule their fault out in the same way, so unless a reading rules it out too, either gets `NOT name: Repairing it didn't help`. After a pass, that can only mean that trouble remains. The alternative is a line of its own, for which a call would have to save which it was.
+- **In a trial, should a good reading count if the power wasn't confirmed on?** A `NO` is refused then, but a `READ` is taken as in ordinary testing. So a gauge that he reads unasked with the pump off can count toward `WORKING`, though it would only have been asked for with the well running. The alternative is to keep such a reading as evidence, and ask for the test again.
 
 ## Rules that must always hold
 1. I'm never asked to do a test that needs isolation, or to lift or lower the pump, unless I've confirmed that the power is off.
 2. Once I've reconnected, to the server or the power, or been told to switch on, my earlier confirmation counts for nothing.
 3. I'm never told to lift the pump while a worthwhile surface check is left that I have the tools for.
-4. I'm asked for the most useful test that my tools and time allow, and the tests that need the power off come together.
+4. While we look for the fault, I'm asked for the most useful test that my tools and time allow, and the tests that need the power off come together.
 5. A test that I skip counts neither for nor against any fault.
 6. I'm never given a cause that my readings rule out. If they fit no listed fault, I'm told so.
 7. A repair is called good only when its check has given the expected reading.
 8. I'm never told to make or redo a repair unless I've confirmed that the power is off.
 9. Once I've gone on from a repair that passed its check, its fault is never given as the cause, or as the reason to lift, unless I say that I've repaired it again.
 10. I'm never told that no listed fault fits while a suspect explains my readings better than an unlisted fault does.
+11. I'm told that the well works only if, since my latest repair, I've found every covered symptom absent with the power confirmed on, and read every covered test as good.
+12. A trial keeps every rule about the power.
 
 ## Other rules
 - The odds assume one fault at a time, and readings that are independent once it's known.
@@ -39,6 +41,14 @@
 - When he goes on from a passed check, its reading replaces any skip of that test, as any reading does. It's dropped in its turn if he goes on from a second repair whose fault affects that test.
 - Going on from a check that was skipped or is awaited changes no evidence. So a pass counts for nothing once he has withdrawn it, or said `REPAIRED` of the same fault.
 - A fault that a check has ruled out is a suspect again once he says `REPAIRED` of it, unless a reading rules it out.
+- Under `NOFIT`, such a fault gets `NOT name: Already repaired`, after a pass and a failure alike. If a reading rules it out too, that's given instead.
+- `TRIAL` needs a repair whose check stands passed, and goes on from it as `REOPEN` does. `REOPEN`, `PUMP UP` or `REPAIRED` ends the trial, so another needs another passed check.
+- A trial covers every symptom that isn't marked `history`, and every test that has read bad: as the readings stood at the first `REPAIRED`, or at any time since.
+- A call that was saved before there were trials goes by the readings that it still has, a failed check's included. If it shows no sign of a repair, its next `REPAIRED` counts as the first. It keeps its own table, so a storm that isn't marked there is asked about.
+- A trial asks for the isolated tests, then the symptoms, and then the other tests. A bad reading gets `NOTWORKING` at once, and a `YES` gets it in place of the other tests.
+- A trial's steps and verdict wait until he has listed his tools, as a check's do.
+- A retest takes time as any reading does, so it takes none if it replaces a reading that's still in the evidence.
+- A trial's verdict names each tool that he lacks for an open test, once, even if he has also skipped that test.
 - Anyone may open a call, with no sign-in. So ten addresses can take all 5,000 places for 30 days.
 - Only the connection that last opened or resumed a call can use it.
 - A refused `TABLE` or `RESUME` leaves the connection with no call. But after a line in the wrong form, such as `TABLE smith`, it still has the call that it had.
