@@ -328,7 +328,7 @@ test "a failed check clears the fault only once he says that the repair is sound
   expect dialogue.say("REOPEN") == """
     NOFIT: The readings fit no listed fault.
       NOT supply: Ruled out by capacitor bad
-      NOT capacitor: Repairing it didn't help
+      NOT capacitor: Already repaired
       NOT motor: Ruled out by capacitor bad
       NOT splice: Ruled out by capacitor bad
     """

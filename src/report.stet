@@ -200,7 +200,7 @@ fn misfit_lines(known: FaultTable, evidence: Evidence, weighed: Odds) -> List<Te
     if finding.objection(known, evidence, fault) is some(name) {
       lines.push("NOT {fault.name}: Ruled out by {reading_text(name, evidence.readings[name])}")
     } else if evidence.cleared.has(fault.name) {
-      lines.push("NOT {fault.name}: Repairing it didn't help")
+      lines.push("NOT {fault.name}: Already repaired")
     }
   }
 
