@@ -79,8 +79,9 @@ A request that's refused gets `ERR`, a word from src/reply.stet, and advice. Aft
 
 ## The table
     TABLE
-    # symptom NAME PERCENT: TEXT
+    # symptom NAME PERCENT [history]: TEXT
     symptom trips 3: The breaker trips
+    symptom storm 5 history: It began after a lightning storm
 
     # test NAME MINUTES CONDITION [TOOL...]: TEXT
     test capacitor 10 isolated meter: Measure the start capacitor, in microfarads
@@ -96,6 +97,7 @@ A request that's refused gets `ERR`, a word from src/reply.stet, and advice. Aft
     END
 
 - The percentages on a symptom and on a test's outcomes are the usual ones, under a fault that doesn't affect it. A fault's `shows` and `reads` rows replace them. A test's add up to 100, and an outcome at 0 or left out rules the fault out.
+- `history` marks a symptom that no repair can make go away. It's evidence like any other.
 - With `from`, a test takes a number, which has the last outcome whose `from` it reaches.
 - The condition is `anytime`, `live` (power on), `isolated` (power off) or `lifted` (power off and pump out).
 - The weight is how common the fault is beside the others, and the place is `surface` or `down`.

@@ -34,7 +34,11 @@ pub data Test {
   bands: List<Band>,  // In rising order. It's empty if the test doesn't give a number.
 }
 
-pub data Symptom { name: Text, description: Text }
+pub data Symptom {
+  name: Text,
+  description: Text,
+  is_history: Bool,  // It's about how the trouble began, so no repair can make it go away.
+}
 
 pub data Fault {
   name: Text,

@@ -67,12 +67,17 @@ fn entries_of_kind(entries: [Entry], kind: Str) -> List<Entry> {
 
 fn add_symptom(edit result: FaultTable, entry: Entry) {
   head = entry.head
-  [_, name, percent] = head.words else fail head.mistake("Expected symptom NAME PERCENT: TEXT.")
+  [_, name, percent] | [_, name, percent, "history"] =
+    head.words else fail head.mistake("Expected symptom NAME PERCENT [history]: TEXT.")
   if entry.rows.first() is some(row) { fail row.mistake("Expected symptom, test or fault.") }
 
   head.check_new_name(name, is_taken: result.usual.has(name))
   result.usual[name] = head.symptom_chances(percent)
-  result.symptoms.push(Symptom { name, description: head.required_text() })
+  result.symptoms.push(Symptom {
+    name,
+    description: head.required_text(),
+    is_history: head.words.size == 4,
+  })
 }
 
 fn add_test(edit result: FaultTable, entry: Entry) {

@@ -24,10 +24,19 @@ test "comments, capitals and the order of entries make no difference" {
   expect read(moved) == read(samples.small)
 }
 
+test "a symptom may be marked as history, which changes nothing else in the table" {
+  var marked = read(samples.small.replace("hums 10", each("hums 10 history", "hums 10 HISTORY")))
+  expect marked.symptoms[0].is_history
+  marked.symptoms[0].is_history = false
+  expect marked == read(samples.small)
+}
+
 test "a mistake is refused with its line" {
   for (from, to, advice) in [
     ("symptom hums 10", "sign hums 10", "Line 1: Expected symptom, test or fault."),
     ("hums 10", "hums 101", "Line 1: A percentage is from 0 to 100."),
+    ("hums 10", "hums 10 past", "Line 1: Expected symptom NAME PERCENT [history]: TEXT."),
+    ("hums 10", "hums 10 history x", "Line 1: Expected symptom NAME PERCENT [history]: TEXT."),
     ("hums 10", "9hums 10", "Line 1: A name is a letter and up to 39 letters, digits or hyphens."),
     (": The motor hums", "", "Line 1: Expected a colon and some text."),
     ("motor hums", "motor\u{1b}[2J", "Line 1: It has a control character."),

@@ -7,7 +7,7 @@ symptom weak-flow 10: Water comes, but weakly
 symptom trips 3: The breaker or the overload trips
 symptom short-cycles 2: The pump starts and stops every few seconds
 symptom sputters 2: The taps spit air
-symptom storm 5: It began after a lightning storm
+symptom storm 5 history: It began after a lightning storm
 
 test tank-gauge 2 anytime: Read the tank's gauge, in psi
   outcome below-cut-in 85 from 0
