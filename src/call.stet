@@ -24,6 +24,10 @@ pub type Call {
   // Whether he has switched off, and isn't known to have switched on since. This only orders the
   // tests. It's no confirmation, and never permits one.
   pub is_power_cut: Bool = false,
+
+  // The tests that have read bad, which a trial covers. This is none until his first repair, since
+  // a reading that he corrects or withdraws before then doesn't count.
+  pub readonly bad_tests: Set<Text>? = none,
 }
   claim if @is_lifted and @repair is some(repair) { repair.check is :awaited }
 
@@ -157,6 +161,25 @@ fn Call.count_passed_check(edit self, known: FaultTable) {
     @evidence.readings.retain((name, _) => not fault.effects.has(name))
     @note_reading(fault.check_test, reading)
   }
+}
+
+// From his first repair on, this adds each test whose reading now stands bad. In a call that was
+// saved before these were kept, a fault that's been ruled out is a sign of an earlier repair.
+pub fn Call.note_bad_tests(edit self, known: FaultTable) {
+  if @bad_tests is none and @repair is none and @evidence.cleared.is_empty() { return }
+
+  var names = @bad_tests else Set<Text>()
+  for name, reading in @evidence.readings {
+    if known.is_bad(name, reading.outcome) { names.add(name) }
+  }
+
+  if @repair is some(Repair { check: :failed(reading), .. })
+      and @repaired_fault(known) is some(fault)
+      and known.is_bad(fault.check_test.name, reading.outcome) {
+    names.add(fault.check_test.name)
+  }
+
+  @bad_tests = names
 }
 
 // Work that he does unasked may take longer than he had left.

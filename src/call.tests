@@ -1,3 +1,5 @@
+import ./dialogue { Dialogue }
+import ./protocol
 import ./samples
 import ./table_reader
 
@@ -54,4 +56,27 @@ test "a skipped test leaves no evidence, even if it had been read" {
   if each(false, true) { call.record(sample_test("volts"), "dead") }
   call.skip(sample_test("volts"))
   expect call.evidence == Evidence {}
+}
+
+fn resumed_after(take call: Call, lines: [Text]) -> Call {
+  var resumed = Dialogue(table_reader.read(samples.small), call)
+  for line in lines {
+    :command(command) = protocol.parse(line) else panic("{line} needs a connection")
+    _ = resumed.respond(command)
+  }
+
+  resumed.call
+}
+
+test "a call that was saved before bad tests were kept goes by the readings that it still has" {
+  (before, after, expected): (List<Text>, List<Text>, List<Text>) = each(
+    (["READ volts 0"], ["REPAIRED motor"], ["volts"]),
+    (["READ volts 0"], ["READ volts 240", "REPAIRED motor"], []),
+    (["READ volts 0", "REPAIRED supply", "READ volts 240"], ["REOPEN"], ["volts"]),
+    (["READ volts 0", "REPAIRED supply", "READ volts 240", "REOPEN"], [], []),
+    (["REPAIRED supply", "READ volts 0"], ["READ volts 240"], ["volts"]),
+    (["REPAIRED supply", "READ volts 0", "REOPEN"], ["SKIP volts"], ["volts"]),
+  )
+  saved = Call { ..resumed_after(Call(), before), bad_tests: none }
+  expect resumed_after(saved, after).bad_tests == Set.of(expected)
 }

@@ -20,6 +20,7 @@ pub fn Dialogue.new(take known: FaultTable, take call: Call) -> Dialogue {
   // **Reconnecting.** Every connection begins here, whatever was confirmed before.
   claim result.power is :unconfirmed
 
+  call.note_bad_tests(known)  // This only changes a call that was saved before those were kept.
   Dialogue { known, call }
 }
 
@@ -193,6 +194,7 @@ pub fn Dialogue.respond(edit self, command: Command) -> Reply {
   claim if succeeds and result.says("LIFT") { @call.repair is none }
 
   @apply(command)
+  @call.note_bad_tests(@known)
   @reply_to(command)
 }
 

@@ -474,3 +474,39 @@ test "a lift, a misfit and an unchecked repair each name the tool that he lacks"
   var repaired = small_after(["TOOLS megger"])
   expect repaired.wants("REPAIRED supply") == ["LACKING meter"]
 }
+
+// ## The tests that have read bad
+
+fn Dialogue.bad_tests(self) -> List<Text> { @call.bad_tests.map(it => it.keys().sorted()) else [] }
+
+test "a test has read bad if it stood so at the first repair, or has since" {
+  (lines, expected): (List<Text>, List<Text>) = each(
+    (["READ volts 0", "READ insulation bad", "REPAIRED motor"], ["insulation", "volts"]),
+    (["READ volts 0", "READ volts 240", "REPAIRED motor"], []),
+    (["READ volts 0", "SKIP volts", "REPAIRED motor"], []),
+    (["READ volts 0", "REPAIRED motor", "REOPEN", "READ volts 240"], ["volts"]),
+    (["READ volts 0", "REPAIRED supply", "READ volts 240", "REOPEN"], ["volts"]),
+    (["REPAIRED motor", "REOPEN", "READ volts 0", "SKIP volts", "REPAIRED motor"], ["volts"]),
+    (["REPAIRED supply", "READ volts 0", "READ volts 240"], ["volts"]),
+    (["SYMPTOM hums", "PUMP UP", "READ splice wet", "REPAIRED splice"], []),
+  )
+  expect small_after(lines).bad_tests() == expected
+}
+
+test "a repair or a reading that's refused counts for nothing" {
+  var dialogue = small_after(["READ volts 0"])
+  expect dialogue.ask("REPAIRED nothing") == "ERR missing"
+  for line in ["READ volts 240", "REPAIRED motor"] { _ = dialogue.say(line) }
+
+  expect dialogue.ask("READ capacitor bad") == "ERR order"
+  expect dialogue.bad_tests() == []
+}
+
+test "a reading that fails one check isn't bad if it would pass another" {
+  (outcome, expected): (Text, List<Text>) = each(("b", []), ("c", ["t"]))
+  var dialogue = Dialogue(table_reader.read(samples.two_checks), Call())
+  for line in ["TOOLS", "REPAIRED f"] { _ = dialogue.say(line) }
+
+  expect dialogue.ask("READ t {outcome}") == "NOTFIXED f"
+  expect dialogue.bad_tests() == expected
+}

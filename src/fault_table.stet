@@ -71,6 +71,12 @@ pub fn FaultTable.find_fault(self, name: Str) -> read Fault? {
 
 pub fn FaultTable.has_symptom(self, name: Str) -> Bool { @symptoms.any(it => it.name == name) }
 
+// An outcome is bad if some fault is checked by its test, and no check would pass with it.
+pub fn FaultTable.is_bad(self, test_name: Str, outcome: Str) -> Bool {
+  @faults.any(it => it.check_test.name == test_name)
+    and not @faults.any(it => it.check_test.name == test_name and it.good_outcome == outcome)
+}
+
 // How a symptom or a test comes out under a fault.
 pub fn FaultTable.chances(self, fault: Fault, name: Str) -> read Chances {
   if fault.effects.get(name) is some(chances) { chances } else { @usual[name] }

@@ -36,6 +36,23 @@ pub const small: Str = """
     check insulation good
   """
 
+// Either of two outcomes passes some fault's check.
+pub const two_checks: Str = """
+  symptom hums 10: The motor hums
+  test t 5 anytime: T
+    outcome a 50
+    outcome b 50
+    outcome c 0
+  fault f 1 surface: F
+    reads t c 100
+    fix: X
+    check t a
+  fault g 1 surface: G
+    reads t c 100
+    fix: X
+    check t b
+  """
+
 // A small table whose figures are often at their extremes, or tie.
 pub fn random_table(edit rng: random.Rng) -> Text {
   percents = [0, 1, 30, 50, 90, 100]
