@@ -12,6 +12,10 @@ pub data Repair { fault: Text, check: Check = :awaited }
 
 pub type Check = awaited | skipped | passed(Reading) | failed(Reading)
 
+// The symptoms and tests that he has answered or passed over in this trial. The answers themselves
+// are in the evidence.
+pub data Trial { dealt_with: Set<Text> }
+
 pub type Call {
   pub tools: Set<Text>? = none,       // This is none until he has said what's on the truck.
   pub minutes_left: Minutes? = none,  // This is none if there's no limit.
@@ -28,8 +32,10 @@ pub type Call {
   // The tests that have read bad, which a trial covers. This is none until his first repair, since
   // a reading that he corrects or withdraws before then doesn't count.
   pub readonly bad_tests: Set<Text>? = none,
+  pub readonly trial: Trial? = none,
 }
   claim if @is_lifted and @repair is some(repair) { repair.check is :awaited }
+  claim if @trial is not none { @repair is none and not @is_lifted }
 
 pub Call is store.Row
 
@@ -42,6 +48,16 @@ pub fn Call.repaired_fault(self, known: FaultTable) -> Fault? {
 
 pub fn Call.has_dealt_with(self, wanted: Test) -> Bool {
   @evidence.readings.has(wanted.name) or @skipped.has(wanted.name)
+}
+
+pub fn Call.is_due_in_trial(self, name: Str) -> Bool {
+  @trial is some(current) and not current.dealt_with.has(name)
+}
+
+// His latest answer for a symptom or a test, if he gave it in this trial and hasn't withdrawn it.
+pub fn Call.trial_answer(self, name: Str) -> Reading? {
+  current = try @trial
+  if current.dealt_with.has(name) { @evidence.readings.get(name) } else { none }
 }
 
 pub fn Call.has_tool(self, name: Str) -> Bool { @tools is some(truck) and truck.has(name) }
@@ -60,6 +76,8 @@ pub fn Call.note_symptom(edit self, known: FaultTable, name: Str, is_present: Bo
   } else {
     @evidence.readings.swap_remove(name)
   }
+
+  @note_in_trial(name)
 }
 
 // A second reading of a test corrects the first, so it takes no more time and isn't counted twice.
@@ -91,10 +109,15 @@ pub fn Call.skip(edit self, tested: Test) {
   @skipped.add(tested.name)
 }
 
-// Lifting the pump ends any repair.
+fn Call.note_in_trial(edit self, name: Str) {
+  if edit @trial is some(current) { current.dealt_with.add(name) }
+}
+
+// Lifting the pump ends any repair or trial.
 pub fn Call.lift(edit self, known: FaultTable) {
   @count_passed_check(known)
   @repair = none
+  @trial = none
   if not @is_lifted { @spend(@lift_minutes) }
   @is_lifted = true
 }
@@ -106,6 +129,7 @@ pub fn Call.note_repair(edit self, known: FaultTable, fault: Fault) {
 
   if @repair?.fault != fault.name { @count_passed_check(known) }
   @evidence.cleared.swap_remove(fault.name)
+  @trial = none
   @repair = Repair { fault: fault.name }
 }
 
@@ -150,6 +174,18 @@ pub fn Call.reopen(edit self, known: FaultTable) {
   }
 
   @repair = none
+  @trial = none
+}
+
+// The check that has just passed is the trial's first answer. During a trial, this does nothing.
+pub fn Call.start_trial(edit self, known: FaultTable) {
+  if @trial is not none { return }
+  if @repair is some(Repair { check: :passed(_), .. }) and @repaired_fault(known) is some(fault) {
+    @reopen(known)
+    @trial = Trial { dealt_with: Set.of([fault.check_test.name]) }
+  } else {
+    fail Refusal(:order, "A trial needs a repair that has passed its check.")
+  }
 }
 
 // For when he goes on from a repair. If its check passed, the fault is gone, and what he had seen

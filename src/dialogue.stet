@@ -7,6 +7,7 @@ import ./power { Power }
 import ./protocol { Command }
 import ./reply { Refusal, Reply }
 import ./report
+import ./trial
 import ./wording
 
 pub type Dialogue {
@@ -207,7 +208,15 @@ pub fn Dialogue.cancel_confirmation(edit self) {
 
 fn Dialogue.apply(edit self, command: Command) {
   match command {
-    :symptom(name, is_present) => @call.note_symptom(@known, name, is_present)
+    :symptom(name, is_present) => {
+      // A well that isn't running hides its symptoms.
+      is_covered = @call.trial is not none and trial.symptoms(@known).any(it => it.name == name)
+      if is_covered and is_present is some(false) and @power is not :on {
+        fail Refusal(:order, "The well has to be running to show that. Send NEXT for the step.")
+      }
+
+      @call.note_symptom(@known, name, is_present)
+    }
     :tools(names) => @call.tools = Set.of(names)
     :time(minutes) => @call.minutes_left = minutes
     :lift_time(minutes) => @call.lift_minutes = minutes
@@ -239,6 +248,7 @@ fn Dialogue.apply(edit self, command: Command) {
       @call.is_power_cut = false
     }
     :reopen => @call.reopen(@known)
+    :trial => @call.start_trial(@known)
     :next | :odds => {}
   }
 }
@@ -256,6 +266,7 @@ fn Dialogue.record(edit self, tested: Test, value: Str?) {
 
 fn Dialogue.reply_to(edit self, command: Command) -> Reply {
   match command {
+    :symptom(_, _) if @call.trial is not none => @prompt()
     :symptom(_, _) | :time(_) | :lift_time(_) => Reply { headline: "OK" }
     :tools(names) => wording.tools_noted(@known, names)
     :odds => report.odds_list(odds.weigh(@known, @call.evidence))
@@ -267,6 +278,7 @@ fn Dialogue.reply_to(edit self, command: Command) -> Reply {
       | :pump_down
       | :repaired(_)
       | :reopen
+      | :trial
       | :next => @prompt()
   }
 }
@@ -295,10 +307,14 @@ fn Dialogue.prompt(edit self) -> Reply {
     :lower => wording.lower()
     :conclude => report.conclusion(@known, @call, @power)
     :judge_repair(fault, check) => report.repair(@known, @call, @power, fault, check)
+    :energize_to_ask(symptom) => wording.energize_to_ask(symptom)
+    :ask(symptom) => wording.ask(symptom)
+    :judge_trial => report.trial_verdict(@known, @call)
   }
 
   // Once he's told to switch the power, he may have done so, whatever he sends next.
-  if step is :isolate | :energize(_) or reply.details.has(wording.isolate_line) {
+  if step is :isolate | :energize(_) | :energize_to_ask(_)
+      or reply.details.has(wording.isolate_line) {
     @power = :unconfirmed
   }
 
@@ -325,6 +341,9 @@ spec fn is_worded_as(step: Step, reply: Reply, call: Call) -> Bool {
     :lower => reply.says("LOWER")
     :conclude => reply.says("CAUSE") or reply.says("UNSURE") or reply.says("NOFIT")
     :judge_repair(_, _) => reply.says("FIXED") or reply.says("NOTFIXED") or reply.says("UNCHECKED")
+    :energize_to_ask(symptom) => reply.says("ENERGIZE " + symptom.name + ":")
+    :ask(symptom) => reply.says("ASK " + symptom.name + ":")
+    :judge_trial => reply.says("WORKING") or reply.says("NOTWORKING") or reply.says("UNPROVEN")
   }
 }
 

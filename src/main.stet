@@ -16,6 +16,7 @@ import ./wording
 
 // No request for a test, a lift or a switch is worded anywhere but where the power is kept.
 claim never uses wording.energize except [dialogue.Dialogue.prompt]
+claim never uses wording.energize_to_ask except [dialogue.Dialogue.prompt]
 claim never uses wording.isolate except [dialogue.Dialogue.prompt]
 claim never uses wording.lower except [dialogue.Dialogue.prompt]
 claim never uses wording.measure except [dialogue.Dialogue.prompt]
@@ -24,6 +25,7 @@ claim never uses report.lift except [dialogue.Dialogue.prompt]
 // Nor is a verdict given anywhere but where the planner has called for it.
 claim never uses report.conclusion except [dialogue.Dialogue.prompt]
 claim never uses report.repair except [dialogue.Dialogue.prompt]
+claim never uses report.trial_verdict except [dialogue.Dialogue.prompt]
 
 // Every command goes by way of the check that its connection still has the call.
 claim never uses dialogue.Dialogue.respond except [sessions.Session.run]

@@ -1,8 +1,9 @@
 // Chooses what the repairer is asked to do next.
 import ./call { Call, Check }
-import ./fault_table { Condition, Fault, FaultTable, Test }
+import ./fault_table { Condition, Fault, FaultTable, Symptom, Test }
 import ./odds { Gain, Odds }
 import ./power { Power }
+import ./trial
 
 // A test is worth doing if it's expected to tell a twentieth of a bit. A test that would settle a
 // doubt of 1 in 170 tells about that much.
@@ -24,6 +25,9 @@ pub type Step =
   | lower  // A repair is checked with the pump back in the well.
   | conclude
   | judge_repair(Fault, Check)
+  | energize_to_ask(Symptom)
+  | ask(Symptom)
+  | judge_trial
 
 data Candidate { test: Test, gain: Gain }
 
@@ -85,6 +89,7 @@ pub fn next_step(known: FaultTable, call: Call, power: Power) -> Step {
   }
 
   if call.tools is none { return :list_tools }
+  if call.trial is not none { return trial_step(known, call, power) }
   if call.repair is some(repair) and call.repaired_fault(known) is some(fault) {
     if call.is_lifted {
       return if power is :off { :lower } else { :isolate }
@@ -102,6 +107,14 @@ pub fn next_step(known: FaultTable, call: Call, power: Power) -> Step {
   weighed = odds.weigh(known, call.evidence)
   if is_settled(weighed) { return :conclude }
   choose(rate_tests(known, weighed), call, power, is_likely_down(weighed))
+}
+
+fn trial_step(known: FaultTable, call: Call, power: Power) -> Step {
+  if trial.symptoms(known).first_where(it => call.is_due_in_trial(it.name)) is some(symptom) {
+    return if power is :on { :ask(symptom) } else { :energize_to_ask(symptom) }
+  }
+
+  :judge_trial
 }
 
 // He's never sent to cut the power for nothing: once it's off, there's work that needed that.

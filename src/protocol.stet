@@ -18,6 +18,7 @@ pub type Command =
   | pump_down
   | repaired(fault_name: Text)
   | reopen
+  | trial
   | next
   | odds
 
@@ -36,6 +37,7 @@ pub const commands: List<(Text, Text)> = [
   ("PUMP UP|DOWN", "Say that the pump is out of the well, or back in it."),
   ("REPAIRED fault", "Say what you repaired, and ask for its check."),
   ("REOPEN", "Go back to testing, without that fault if its check passed or failed."),
+  ("TRIAL", "See whether the well works, once a repair has passed its check."),
   ("ODDS", "List the faults that still fit."),
   ("CLOSE", "End the call, and have the server forget it."),
   ("HELP", "List the commands."),
@@ -80,6 +82,7 @@ fn parse_command(words: [Str]) -> Command {
     ["pump", "down"] => :pump_down
     ["repaired", name] => :repaired(name)
     ["reopen"] => :reopen
+    ["trial"] => :trial
     ["next"] => :next
     ["odds"] => :odds
     else => fail misuse(words[0])

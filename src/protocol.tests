@@ -13,6 +13,7 @@ test parse_command {
   ["pump", "down"]               => :pump_down
   ["repaired", "motor"]          => :repaired("motor")
   ["reopen"]                     => :reopen
+  ["trial"]                      => :trial
 }
 
 test "a line that only looks like POWER OFF is refused" {

@@ -6,6 +6,7 @@ import ./odds { Evidence, Odds, Reading, Suspect }
 import ./planner { Shortfall }
 import ./power { Power }
 import ./reply { Reply }
+import ./trial { Item }
 import ./wording
 
 const cause_share = 0.8   // A fault that's less likely than this is only a best guess.
@@ -171,6 +172,29 @@ fn redo_lines(power: Power, fault: Fault) -> List<Text> {
   }
 
   ["Redo the repair and send REPAIRED {fault.name}. {otherwise}"]
+}
+
+pub fn trial_verdict(known: FaultTable, call: Call) -> Reply {
+  lines = trial.items(known, call).map(item => item_line(item))
+  match trial.verdict(known, call) {
+    :working => Reply {
+      headline: "WORKING: The well has passed its trial.",
+      details: lines + ["Send CLOSE to end the call."],
+    }
+    :not_working => Reply {
+      headline: "NOTWORKING: Something is still wrong with the well.",
+      details: lines + ["Send REOPEN to look for the fault."],
+    }
+    :unproven => Reply {
+      headline: "UNPROVEN: The trial found nothing wrong, but doesn't show that the well works.",
+      details: lines + ["You can still answer anything that's OPEN, or send REOPEN or CLOSE."],
+    }
+  }
+}
+
+fn item_line(item: Item) -> Text {
+  answer = item.answer else return "OPEN {item.name}"
+  "{if item.is_bad { "BAD" } else { "GOOD" }} {reading_text(item.name, answer)}"
 }
 
 fn clue_lines(known: FaultTable, evidence: Evidence, fault: Fault) -> List<Text> {

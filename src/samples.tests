@@ -1,6 +1,13 @@
 // Tables for the tests.
 import random
 
+const file: [u8] = embed "../tables/submersible.txt"
+
+// The table that comes with the program.
+pub fn submersible() -> Text {
+  file.utf8_lossy().trim().trim_prefix("TABLE").trim_suffix("END")
+}
+
 // This is small enough to work out by hand.
 pub const small: Str = """
   symptom hums 10: The motor hums

@@ -9,12 +9,9 @@ import ./reply { Reply }
 import ./samples
 import ./table_reader
 
-const file: [u8] = embed "../tables/submersible.txt"
 const full_truck: Str = "TOOLS meter clamp megger sounder tire-gauge"
 
-fn submersible() -> FaultTable {
-  table_reader.read(file.utf8_lossy().trim().trim_prefix("TABLE").trim_suffix("END"))
-}
+fn submersible() -> FaultTable { table_reader.read(samples.submersible()) }
 
 fn answer(edit dialogue: Dialogue, line: Str) -> Reply {
   :command(command) = protocol.parse(line) catch refusal { return refusal.reply() }

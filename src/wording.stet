@@ -1,5 +1,5 @@
 // Puts the server's answers and requests into words. Its findings are in report.stet.
-import ./fault_table { FaultTable, Test }
+import ./fault_table { FaultTable, Symptom, Test }
 import ./protocol
 import ./reply { Reply }
 
@@ -43,13 +43,26 @@ pub fn isolate() -> Reply {
   Reply { headline: isolate_line, details: ["Then send POWER OFF."] }
 }
 
+const switch_on_line: Str = "Remake any connections, get everyone clear and switch on."
+
 pub fn energize(wanted: Test) -> Reply {
   Reply {
     headline: "ENERGIZE {wanted.name}: This test needs the power on.",
-    details: [
-      "Remake any connections, get everyone clear and switch on.",
-      "Then send POWER ON. Or send SKIP {wanted.name}.",
-    ],
+    details: [switch_on_line, "Then send POWER ON. Or send SKIP {wanted.name}."],
+  }
+}
+
+pub fn energize_to_ask(symptom: Symptom) -> Reply {
+  Reply {
+    headline: "ENERGIZE {symptom.name}: The well has to be running, to look for this symptom.",
+    details: [switch_on_line, "Then send POWER ON. Or send SYMPTOM {symptom.name} UNKNOWN."],
+  }
+}
+
+pub fn ask(symptom: Symptom) -> Reply {
+  Reply {
+    headline: "ASK {symptom.name}: {symptom.description}",
+    details: ["Send SYMPTOM {symptom.name} and YES, NO or UNKNOWN, as the well is now."],
   }
 }
 
