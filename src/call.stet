@@ -50,6 +50,8 @@ pub fn Call.has_dealt_with(self, wanted: Test) -> Bool {
   @evidence.readings.has(wanted.name) or @skipped.has(wanted.name)
 }
 
+pub fn Call.has_read_bad(self, name: Str) -> Bool { @bad_tests is some(names) and names.has(name) }
+
 pub fn Call.is_due_in_trial(self, name: Str) -> Bool {
   @trial is some(current) and not current.dealt_with.has(name)
 }
@@ -92,6 +94,7 @@ pub fn Call.record(edit self, tested: Test, value: Str) {
   }
 
   @note_reading(tested, reading)
+  @note_in_trial(tested.name)
 }
 
 fn Call.note_reading(edit self, tested: Test, take reading: Reading) {
@@ -107,6 +110,7 @@ pub fn Call.skip(edit self, tested: Test) {
 
   @evidence.readings.swap_remove(tested.name)
   @skipped.add(tested.name)
+  @note_in_trial(tested.name)
 }
 
 fn Call.note_in_trial(edit self, name: Str) {

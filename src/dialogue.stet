@@ -302,7 +302,7 @@ fn Dialogue.prompt(edit self) -> Reply {
     :list_tools => wording.list_tools(@known)
     :isolate => wording.isolate()
     :energize(wanted) => wording.energize(wanted)
-    :measure(wanted) => wording.measure(wanted, is_check: @call.repair is not none)
+    :measure(wanted) => wording.measure(wanted, @purpose_of_tests())
     :lift => report.lift(@known, @call)
     :lower => wording.lower()
     :conclude => report.conclusion(@known, @call, @power)
@@ -319,6 +319,16 @@ fn Dialogue.prompt(edit self) -> Reply {
   }
 
   reply
+}
+
+fn Dialogue.purpose_of_tests(self) -> wording.Purpose {
+  if @call.trial is not none {
+    :retesting
+  } else if @call.repair is not none {
+    :checking
+  } else {
+    :finding
+  }
 }
 
 fn Dialogue.test_named(self, name: Str) -> Test {

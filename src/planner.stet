@@ -109,12 +109,20 @@ pub fn next_step(known: FaultTable, call: Call, power: Power) -> Step {
   choose(rate_tests(known, weighed), call, power, is_likely_down(weighed))
 }
 
+// The isolated tests come first, since all the rest needs the well running. Like a check, a retest
+// is asked for even if his time has run out.
 fn trial_step(known: FaultTable, call: Call, power: Power) -> Step {
+  if trial.test_items(known, call).any(it => it.is_bad) { return :judge_trial }
+  due = trial.tests(known, call)
+    .filter(it => call.is_due_in_trial(it.name) and call.has_tools_for(it))
+  if due.first_where(it => it.needs_power_off()) is some(wanted) { return request(wanted, power) }
   if trial.symptoms(known).first_where(it => call.is_due_in_trial(it.name)) is some(symptom) {
     return if power is :on { :ask(symptom) } else { :energize_to_ask(symptom) }
   }
 
-  :judge_trial
+  if trial.symptom_items(known, call).any(it => it.is_bad) { return :judge_trial }
+  wanted = due.first() else return :judge_trial
+  if power is :on { :measure(wanted) } else { :energize(wanted) }
 }
 
 // He's never sent to cut the power for nothing: once it's off, there's work that needed that.
@@ -242,7 +250,7 @@ fn best_of(candidates: [Candidate], call: Call) -> Candidate? {
   group.max_by(it => it.gain_per_hour()) else candidates.max_by(it => it.gain_per_hour())
 }
 
-// Every request for a test is made here.
+// Every request for a test is made here, but for a trial's tests of the running well.
 fn request(wanted: Test, power: Power) -> Step {
   if power.allows(wanted.condition) {
     :measure(wanted)

@@ -176,6 +176,7 @@ fn redo_lines(power: Power, fault: Fault) -> List<Text> {
 
 pub fn trial_verdict(known: FaultTable, call: Call) -> Reply {
   lines = trial.items(known, call).map(item => item_line(item))
+    + trial.lacking_tools(known, call).map(name => "LACKING {name}: A retest needs this tool.")
   match trial.verdict(known, call) {
     :working => Reply {
       headline: "WORKING: The well has passed its trial.",

@@ -160,3 +160,175 @@ test "only a NO of a covered symptom has to wait for the power to be confirmed o
   expect dialogue.say("SYMPTOM weak-flow yes") == "ENERGIZE trips"
   expect dialogue.say("POWER ON") == "ASK trips"
 }
+
+// ## Retests
+
+fn with_a_new_motor() -> Dialogue {
+  var dialogue = call_about(samples.submersible())
+  verdict = dialogue.go([
+    "SYMPTOM no-water yes",
+    "SYMPTOM trips yes",
+    "TOOLS meter clamp megger",
+    "READ tank-gauge 0",
+    "POWER OFF",
+    "READ windings 0.2",
+    "READ insulation 0.1",
+    "POWER ON",
+    "READ amps 40",
+    "POWER OFF",
+    "PUMP UP",
+    "READ motor-alone faulty",
+    "REPAIRED burnt-motor",
+    "POWER OFF",
+    "PUMP DOWN",
+    "POWER ON",
+    "READ amps 10",
+  ])
+  expect verdict == "FIXED burnt-motor"
+  dialogue
+}
+
+const all_open: List<Text> = symptom_names.map(name => "OPEN {name}")
+
+test "the isolated tests come first, then the symptoms and then the rest, whatever time is left" {
+  var dialogue = with_a_new_motor()
+  expect dialogue.go(["TIME 0", "TRIAL"]) == "ISOLATE"
+  expect dialogue.say("POWER OFF") == "RETEST insulation 15 min"
+  expect dialogue.say("READ insulation 50") == "ENERGIZE no-water"
+  expect dialogue.say("SYMPTOM no-water no") == "ERR order"
+  _ = dialogue.say("POWER ON")
+  expect dialogue.five_noes() == "RETEST tank-gauge 2 min"
+  expect dialogue.say("POWER OFF") == "ENERGIZE tank-gauge"
+  expect dialogue.say("POWER ON") == "RETEST tank-gauge 2 min"
+  expect dialogue.verdict("READ tank-gauge 45")
+    == ["WORKING"]
+      + all_absent
+      + ["GOOD tank-gauge holding (45)", "GOOD amps normal (10)", "GOOD insulation sound (50)"]
+}
+
+test "a bad reading ends the asking at once, until it's corrected" {
+  var dialogue = with_a_new_motor()
+  _ = dialogue.go(["TRIAL", "POWER OFF"])
+  expect dialogue.verdict("READ insulation 0.1")
+    == ["NOTWORKING"]
+      + all_open
+      + ["OPEN tank-gauge", "GOOD amps normal (10)", "BAD insulation grounded (0.1)"]
+
+  (line, step) = each(
+    ("REOPEN", "TEST buried-cable 25 min"),
+    ("READ insulation 50", "ENERGIZE no-water"),
+    ("SKIP insulation", "ENERGIZE no-water"),
+  )
+  expect dialogue.say(line) == step
+}
+
+test "a YES takes the place of the tests of the running well, but not of the isolated ones" {
+  var dialogue = with_a_new_motor()
+  expect dialogue.go(["TRIAL", "SYMPTOM no-water yes"]) == "ISOLATE"
+  _ = dialogue.go(["POWER OFF", "READ insulation 50", "POWER ON"])
+  expect dialogue.go(["SYMPTOM weak-flow no", "SYMPTOM trips no", "SYMPTOM short-cycles no"])
+    == "ASK sputters"
+  expect dialogue.say("SYMPTOM sputters no") == "NOTWORKING"
+  expect dialogue.say("SYMPTOM no-water no") == "RETEST tank-gauge 2 min"
+}
+
+test "what he doesn't know, skips or lacks a tool for stays open" {
+  var dialogue = with_a_new_motor()
+  expect dialogue.go(["TOOLS meter clamp", "TRIAL"]) == "ASK no-water"
+  expect dialogue.say("SYMPTOM no-water no") == "ASK weak-flow"
+
+  var resumed = Dialogue(dialogue.known, dialogue.call)
+  expect resumed.say("NEXT") == "ENERGIZE weak-flow"
+  _ = resumed.go([
+    "POWER ON",
+    "SYMPTOM weak-flow no",
+    "SYMPTOM trips no",
+    "SYMPTOM short-cycles no",
+  ])
+  expect resumed.say("SYMPTOM sputters unknown") == "RETEST tank-gauge 2 min"
+  expect resumed.verdict("SKIP tank-gauge")
+    == ["UNPROVEN"] + all_absent[..4] + [
+      "OPEN sputters",
+      "OPEN tank-gauge",
+      "GOOD amps normal (10)",
+      "OPEN insulation",
+      "LACKING megger",
+    ]
+  expect resumed.go(["TOOLS megger", "NEXT"]) == "ISOLATE"
+}
+
+test "a bad reading from before the trial is no answer, but one that comes unasked is" {
+  var dialogue = call_about(samples.submersible())
+  _ = dialogue.go(["TOOLS meter tire-gauge", "POWER ON", "READ supply-volts 0", "POWER OFF"])
+  expect dialogue.go(["REPAIRED waterlogged-tank", "POWER OFF", "READ tank-air 28"])
+    == "FIXED waterlogged-tank"
+  expect dialogue.say("TRIAL") == "ENERGIZE no-water"
+  _ = dialogue.say("POWER ON")
+  expect dialogue.verdict("READ supply-volts 0")
+    == ["NOTWORKING"] + all_open + ["BAD supply-volts dead (0)"]
+  expect dialogue.say("REOPEN") == "CAUSE no-supply 97% surface"
+
+  _ = dialogue.go(["POWER OFF", "REPAIRED no-supply", "POWER ON", "READ supply-volts 240", "TRIAL"])
+  expect dialogue.five_noes() == "WORKING"
+  expect dialogue.verdict("NEXT").last() == "GOOD supply-volts normal (240)"
+}
+
+test "a good reading from before the latest repair is taken again" {
+  var dialogue = call_about(samples.submersible())
+  _ = dialogue.go([
+    "TOOLS meter clamp",
+    "READ tank-gauge 0",
+    "READ tank-gauge 40",
+    "POWER ON",
+    "READ switch-volts 0",
+    "REPAIRED pressure-switch",
+    "POWER ON",
+    "READ switch-volts 240",
+    "REPAIRED start-capacitor",
+    "POWER ON",
+    "READ amps 10",
+    "TRIAL",
+  ])
+  expect dialogue.five_noes() == "RETEST switch-volts 5 min"
+  expect dialogue.verdict("READ switch-volts 240")
+    == ["WORKING"] + all_absent + ["GOOD switch-volts present (240)"]
+}
+
+test "an unasked reading adds its test only if it's bad, and takes time as any does" {
+  var dialogue = trying_a_new_capacitor()
+  _ = dialogue.five_noes()
+  expect dialogue.go(["TIME 100", "READ flow nothing", "READ supply-volts 240", "SKIP tank-air"])
+    == "WORKING"
+  expect dialogue.verdict("NEXT") == ["WORKING"] + all_absent
+  expect dialogue.say("READ drop-pipe split") == "ERR order"
+  expect dialogue.say("READ supply-volts 100") == "NOTWORKING"
+  expect dialogue.verdict("SKIP supply-volts") == ["UNPROVEN"] + all_absent + ["OPEN supply-volts"]
+  expect dialogue.call.minutes_left == 80
+}
+
+test "a retest is good with any outcome that some check asks for" {
+  var dialogue = call_about(samples.two_checks)
+  _ = dialogue.go(["TOOLS", "READ t c", "REPAIRED f", "READ t a", "TRIAL", "POWER ON", "READ t b"])
+  expect dialogue.verdict("SYMPTOM hums no") == ["WORKING", "GOOD hums no", "GOOD t b"]
+}
+
+test "a table with no symptom to look for can't show that the well works" {
+  var dialogue = call_about(
+    each("", "symptom storm 5 history: S\n") + """
+      test volts 5 live: Measure the supply
+        outcome dead 0
+        outcome normal 100
+      fault fuse 1 surface: The fuse has blown
+        reads volts dead 100
+        fix: Replace it
+        check volts normal
+      """
+  )
+  expect dialogue.go(["TOOLS", "READ volts dead", "REPAIRED fuse", "READ volts normal"])
+    == "FIXED fuse"
+  expect dialogue.verdict("TRIAL") == ["UNPROVEN", "GOOD volts normal"]
+  expect dialogue.say("REOPEN") == "NOFIT"
+
+  misfit = dialogue.answer("SKIP volts")
+  expect misfit.headline.starts_with("NOFIT") and misfit.details == ["NOT fuse: Already repaired"]
+}

@@ -73,9 +73,15 @@ pub fn lower() -> Reply {
   }
 }
 
-pub fn measure(wanted: Test, is_check: Bool) -> Reply {
+pub table Purpose | word: Str {
+  finding         | "TEST"
+  checking        | "CHECK"
+  retesting       | "RETEST"
+}
+
+pub fn measure(wanted: Test, purpose: Purpose) -> Reply {
   Reply {
-    headline: "{if is_check { "CHECK" } else { "TEST" }} {wanted.name} {wanted.minutes} min: {wanted.instruction}",
+    headline: "{purpose.word} {wanted.name} {wanted.minutes} min: {wanted.instruction}",
     details: ["Send READ {wanted.name} and {wanted.choices()}. Or send SKIP {wanted.name}."],
   }
 }
