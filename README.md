@@ -1,6 +1,6 @@
 # Before Pulling the Pump
 
-A TCP dialogue for a well repairer. He sends a table of faults, symptoms and tests, and describes the call and his truck. The server asks for the test that tells most per minute, groups the ones that need the power off, and exhausts the worthwhile surface checks before it has him lift the pump. It ends with a likely cause, the readings that support it and a check of the repair, or says that no listed fault fits.
+A TCP dialogue for a well repairer. He sends a table of faults, symptoms and tests, and describes the call and his truck. The server asks for the test that tells most per minute, groups the ones that need the power off, and exhausts the worthwhile surface checks before it has him lift the pump. It ends with a likely cause, the readings that support it, a check of the repair and a trial run of the well, or says that no listed fault fits.
 
 ## Running it
     stet build
@@ -10,7 +10,7 @@ Any client that sends lines will do. In bash, this sends the sample table and th
 
     exec 3<>/dev/tcp/127.0.0.1/7000; cat <&3 & cat tables/submersible.txt - >&3
 
-The server answers with the call's code, and the table's symptoms and tools. Here's the rest of a call, with `>` before what's typed, and with the `OK` replies, the hints and the last reply's repeated readings left out:
+The server answers with the call's code, and the table's symptoms and tools. Here's the rest of a call, with `>` before what's typed, and with the `OK` replies, the hints and the readings that `FIXED` repeats left out:
 
     > SYMPTOM no-water yes
     > SYMPTOM trips yes
@@ -33,6 +33,23 @@ The server answers with the call's code, and the table's symptoms and tools. Her
     > READ amps 10.4
     FIXED start-capacitor: The start capacitor has failed
       PASSED amps normal (10.4)
+    > TRIAL
+    ASK no-water: No water at all
+    > SYMPTOM no-water no
+    ASK weak-flow: Water comes, but weakly
+    > SYMPTOM weak-flow no
+    ASK trips: The breaker or the overload trips
+    > SYMPTOM trips no
+    ASK short-cycles: The pump starts and stops every few seconds
+    > SYMPTOM short-cycles no
+    ASK sputters: The taps spit air
+    > SYMPTOM sputters no
+    WORKING: The well has passed its trial.
+      GOOD no-water no
+      GOOD weak-flow no
+      GOOD trips no
+      GOOD short-cycles no
+      GOOD sputters no
     > CLOSE
 
 The sample's figures are made up. The server knows only what it's told, so it can't tell that the power is really off. There's no sign-in or encryption: anyone who can reach the port can open a call, and anyone who has a call's code can take it over.
@@ -50,13 +67,14 @@ A request is one line, in upper or lower case. A reply is a headline, any detail
 | `TOOLS [name...]` | All that's on the truck. This has to come before any test is asked for. |
 | `TIME minutes\|ANY` | The time that's left, which tests and lifting use up. It starts as `ANY`. |
 | `LIFT minutes` | How long this pump takes to lift. It starts as 180. |
-| `NEXT` | Ask for the next step. `RESUME` and the next six requests are answered with it too. |
+| `NEXT` | Ask for the next step. `RESUME` and the next seven requests are answered with it too, and in a trial so is `SYMPTOM`. |
 | `POWER OFF\|ON` | Confirm the state of the power. |
 | `READ test value` | Give or correct a reading, as a number or an outcome's name. |
 | `SKIP test` | Pass over a test, or withdraw its reading. |
 | `PUMP UP\|DOWN` | The pump is out of the well, or back in it. |
 | `REPAIRED fault` | Ask for the check of a repair. If the pump is out, send this before `PUMP DOWN`. |
 | `REOPEN` | Go back to testing. If the check failed, that fault is ruled out, and the check's reading counts like any other. If it passed, see below. |
+| `TRIAL` | Once a repair's check has passed, see whether the well works. During a trial, this repeats the step. |
 | `ODDS`, `HELP` | List the faults that still fit, or the commands. |
 | `CLOSE`, `QUIT` | End the call and forget it, or hang up and leave it open. |
 
@@ -64,16 +82,24 @@ A request is one line, in upper or lower case. A reply is a headline, any detail
 |-|-|
 | `TOOLS` | List your tools. |
 | `ISOLATE`, `ENERGIZE` | Switch the power off or on, and confirm it. Any earlier confirmation is cancelled. |
-| `TEST`, `CHECK` | Take this reading, to find the fault or to check its repair. |
+| `TEST`, `CHECK`, `RETEST` | Take this reading, to find the fault, to check its repair or for a trial. |
+| `ASK` | Say whether the running well has this symptom now. |
 | `LIFT` | Lift the pump. The details give the likeliest fault down the well, and the readings that bear on it. |
 | `LOWER` | Put the pump back, so that its repair can be checked. |
 | `CAUSE`, `UNSURE` | The likely cause, or only the best guess, with the readings `FOR` and `AGAINST` it. Then comes its `FIX`, or `HOLD` if the pump should stay down for now. |
 | `NOFIT` | The readings fit no listed fault: an unlisted one is over 50% likely, and no suspect would give them more often than it would. |
 | `FIXED`, `NOTFIXED`, `UNCHECKED` | The repair's check passed, failed or wasn't done. |
+| `WORKING`, `NOTWORKING`, `UNPROVEN` | The trial's verdict. The details list each item as `GOOD`, `BAD` or `OPEN`, and then any tool that you're `LACKING` for an open one. |
 
 A `FIX`, and `NOTFIXED`'s advice to redo the repair, are given only while the power is confirmed off. Otherwise the verdict has an `ISOLATE` line in their place, which cancels `POWER ON`, and `POWER OFF` gets the same verdict with its advice. `REPAIRED` is accepted whatever the power.
 
-After a check has passed, `REOPEN`, `PUMP UP` or `REPAIRED` of another fault goes on to look for further trouble. The repaired fault is then ruled out, until you say `REPAIRED` of it again. The symptoms and readings that its `shows` and `reads` rows name are dropped, since the repair has changed them, and the check's reading counts like any other. Those tests may be asked for again, and take their time again. **If such a symptom is still there, give it again afterwards.** Everything else that you've said stays.
+After a check has passed, `TRIAL`, `REOPEN`, `PUMP UP` or `REPAIRED` of another fault goes on to look for further trouble. The repaired fault is then ruled out, until you say `REPAIRED` of it again. The symptoms and readings that its `shows` and `reads` rows name are dropped, since the repair has changed them, and the check's reading counts like any other. Those tests may be asked for again, and take their time again. **If such a symptom is still there, give it again afterwards.** Everything else that you've said stays.
+
+`FIXED` rests on one reading, so a **trial** looks at the whole well. It covers every symptom that isn't history, and every test that has read bad, as the readings stood at your first `REPAIRED` or at any time since. A reading is bad if some `check` row names its test, and none names that outcome.
+- It asks for the isolated tests, then the symptoms and then the other tests, whatever time is left. The last two need the power confirmed on, and until then `NO` of a covered symptom is refused.
+- Only answers given in this trial count, and the check that has just passed is one. You can give them unasked, and the latest stands. `UNKNOWN`, `SKIP` or a missing tool leaves an item open.
+- A bad reading gets `NOTWORKING` at once, and a `YES` gets it after the symptoms. `WORKING` needs every item good, with a symptom among them. Anything else is `UNPROVEN`.
+- `REOPEN`, `PUMP UP` or `REPAIRED` ends the trial, and its answers stay as evidence.
 
 A request that's refused gets `ERR`, a word from src/reply.stet, and advice. After `ERR down` or no reply, reconnect, `RESUME` and send it again. A repeated reading isn't counted twice.
 
@@ -97,7 +123,7 @@ A request that's refused gets `ERR`, a word from src/reply.stet, and advice. Aft
     END
 
 - The percentages on a symptom and on a test's outcomes are the usual ones, under a fault that doesn't affect it. A fault's `shows` and `reads` rows replace them. A test's add up to 100, and an outcome at 0 or left out rules the fault out.
-- `history` marks a symptom that no repair can make go away. It's evidence like any other.
+- `history` marks a symptom that no repair can make go away. A trial leaves it out, but it's evidence like any other.
 - With `from`, a test takes a number, which has the last outcome whose `from` it reaches.
 - The condition is `anytime`, `live` (power on), `isolated` (power off) or `lifted` (power off and pump out).
 - The weight is how common the fault is beside the others, and the place is `surface` or `down`.

@@ -317,7 +317,7 @@ test "a repair is checked, after the power has been confirmed again" {
     FIXED capacitor: Bad capacitor
       FOR hums yes: 90% with this fault, 11% without
       PASSED capacitor good
-      Send CLOSE to end the call.
+      Send TRIAL, to see whether the well works.
     """
 }
 

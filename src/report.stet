@@ -147,8 +147,10 @@ pub fn repair(known: FaultTable, call: Call, power: Power, fault: Fault, check: 
   match check {
     :passed(reading) => Reply {
       headline: "FIXED {subject}",
-      details: clue_lines(known, call.evidence, fault)
-        + ["PASSED {reading_text(tested.name, reading)}", "Send CLOSE to end the call."],
+      details: clue_lines(known, call.evidence, fault) + [
+        "PASSED {reading_text(tested.name, reading)}",
+        "Send TRIAL, to see whether the well works.",
+      ],
     }
     :failed(reading) => Reply {
       headline: "NOTFIXED {subject}",

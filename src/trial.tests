@@ -3,6 +3,7 @@ import ./protocol
 import ./reply { Reply }
 import ./samples
 import ./table_reader
+import ./wording
 
 const symptom_names: List<Text> = ["no-water", "weak-flow", "trips", "short-cycles", "sputters"]
 const all_absent: List<Text> = symptom_names.map(name => "GOOD {name} no")
@@ -85,6 +86,14 @@ test "a trial needs a repair whose check stands passed" {
   _ = dialogue.go(lines)
   before = dialogue.call
   expect dialogue.say("TRIAL") == "ERR order" and dialogue.call == before
+}
+
+test "FIXED tells him to send TRIAL, and HELP lists it" {
+  var dialogue = checking_a_new_capacitor()
+  fixed = dialogue.answer("READ amps 10.4")
+  expect fixed.headline.starts_with("FIXED start-capacitor:")
+  expect fixed.details.last() == "Send TRIAL, to see whether the well works."
+  expect wording.help().details.any(line => line.starts_with("TRIAL "))
 }
 
 test "it goes on from the repair as REOPEN does, and during one TRIAL only repeats the step" {
