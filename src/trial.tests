@@ -1,4 +1,6 @@
+import random
 import ./dialogue { Dialogue }
+import ./power { Power }
 import ./protocol
 import ./reply { Reply }
 import ./samples
@@ -21,10 +23,11 @@ fn Dialogue.say(edit self, line: Str) -> Text {
 }
 
 // The reply's headline and details up to their colons, without the advice that ends it.
-fn Dialogue.verdict(edit self, line: Str) -> List<Text> {
-  reply = @answer(line)
+fn outline(reply: Reply) -> List<Text> {
   ([reply.headline] + reply.details[..reply.details.size - 1]).map(it => copy it.cut(':').0)
 }
+
+fn Dialogue.verdict(edit self, line: Str) -> List<Text> { outline(@answer(line)) }
 
 // Sends lines that have to be accepted, and returns what `say` does for the last.
 fn Dialogue.go(edit self, lines: [Str]) -> Text {
@@ -340,4 +343,204 @@ test "a table with no symptom to look for can't show that the well works" {
 
   misfit = dialogue.answer("SKIP volts")
   expect misfit.headline.starts_with("NOFIT") and misfit.details == ["NOT fuse: Already repaired"]
+}
+
+// ## A plain version, which goes only by what's said
+
+type Model {
+  power: Power = :unconfirmed,
+  tools: List<Text> = [],
+  has_repaired: Bool = false,
+  suspect_tests: Set<Text> = Set(),  // Those that stand bad, or that have since the first repair.
+  repaired: Text? = none,
+  passed: (Text, Text)? = none,  // The check's test and outcome, while its pass stands.
+  is_in_trial: Bool = false,
+  answers: Map<Text, Text> = Map(),  // One that he has passed over is "open".
+}
+
+fn reads_bad(known: FaultTable, name: Str, outcome: Str) -> Bool {
+  wanted = known.faults.filter(it => it.check_test.name == name).map(it => it.good_outcome)
+  not wanted.is_empty() and not wanted.has(outcome)
+}
+
+fn Model.must_refuse(self, known: FaultTable, words: [Text]) -> Bool {
+  match words {
+    ["TRIAL"] => not @is_in_trial and @passed is none
+    ["SYMPTOM", name, "no"] => @is_in_trial
+      and @power is not :on
+      and known.symptoms.any(it => it.name == name and not it.is_history)
+    else => false
+  }
+}
+
+fn Model.note(edit self, known: FaultTable, words: [Text]) {
+  match words {
+    ["POWER", state] => @power = if state == "ON" { :on } else { :off }
+    ["TOOLS", ..] => @tools = words[1..]
+    ["SYMPTOM", name, word] => @answers[name] = if word == "unknown" { "open" } else { word }
+    ["READ", name, outcome] => @note_test(known, name, outcome)
+    ["SKIP", name] => @note_test(known, name, "open")
+    ["TRIAL"] => if @passed is some((name, outcome)) {
+      @answers = Map.of_pairs([(name, outcome)])
+      @go_on()
+      @is_in_trial = true
+    }
+    ["REOPEN"] => @go_on()
+    ["PUMP", "UP"] => {
+      @go_on()
+      if @power is :on { @power = :unconfirmed }
+    }
+    ["REPAIRED", name] => {
+      @go_on()
+      @repaired = name
+      @has_repaired = true
+      @power = :unconfirmed
+    }
+    else => {}
+  }
+}
+
+fn Model.go_on(edit self) {
+  @repaired = none
+  @passed = none
+  @is_in_trial = false
+}
+
+fn Model.note_test(edit self, known: FaultTable, name: Text, outcome: Text) {
+  @answers[name] = outcome
+  if outcome != "open" and reads_bad(known, name, outcome) {
+    @suspect_tests.add(name)
+  } else if not @has_repaired {
+    @suspect_tests.swap_remove(name)
+  }
+
+  if @repaired is some(fault) {
+    @passed = if known.find_fault(fault)?.good_outcome == outcome { (name, outcome) } else { none }
+  }
+}
+
+// What `outline` should give for the next step of a trial.
+fn Model.step(self, known: FaultTable) -> List<Text> {
+  var lines = List<Text>(), lacking = List<Text>()
+  var isolated = List<Text>(), questions = List<Text>(), others = List<Text>()
+  var has_yes = false, has_bad_reading = false
+  for symptom in known.symptoms.filter(it => not it.is_history) {
+    name = symptom.name
+    outcome = @answers.get(name) else "open"
+    has_yes = has_yes or outcome == "yes"
+    lines.push(line_for(name, outcome, outcome == "yes"))
+    if not @answers.has(name) {
+      questions.push(if @power is :on { "ASK {name}" } else { "ENERGIZE {name}" })
+    }
+  }
+
+  has_a_symptom = not lines.is_empty()
+  for tested in known.tests.filter(it => @suspect_tests.has(it.name)) {
+    name = tested.name
+    outcome = @answers.get(name) else "open"
+    is_bad = outcome != "open" and reads_bad(known, name, outcome)
+    has_bad_reading = has_bad_reading or is_bad
+    lines.push(line_for(name, outcome, is_bad))
+    missing = tested.tools.filter(tool => not @tools.has(tool))
+    if outcome == "open" {
+      for tool in missing { lacking.push_unique("LACKING {tool}") }
+    }
+
+    if @answers.has(name) or not missing.is_empty() { continue }
+    retest = "RETEST {name} {tested.minutes} min"
+    if tested.condition is :isolated {
+      isolated.push(if @power is :off { retest } else { "ISOLATE" })
+    } else {
+      others.push(if @power is :on { retest } else { "ENERGIZE {name}" })
+    }
+  }
+
+  if has_yes { others.clear() }
+  if not has_bad_reading and (isolated + questions + others).first() is some(step) { return [step] }
+  if has_yes or has_bad_reading { return ["NOTWORKING"] + lines + lacking }
+  is_working = has_a_symptom and lines.all(line => line.starts_with("GOOD"))
+  [if is_working { "WORKING" } else { "UNPROVEN" }] + lines + lacking
+}
+
+fn line_for(name: Str, outcome: Str, is_bad: Bool) -> Text {
+  if outcome == "open" { return "OPEN {name}" }
+  "{if is_bad { "BAD" } else { "GOOD" }} {name} {outcome}"
+}
+
+fn pick(edit rng: random.Rng, choices: [Text]) -> Text {
+  rng.choice(choices) else panic("there's a choice")
+}
+
+// What he might send after this step. He mostly does as he's told, and his repairs mostly pass.
+fn next_line(known: FaultTable, step: Str, edit rng: random.Rng) -> Text {
+  fault = known.faults[rng.below(known.faults.size)]
+  tested = known.tests[rng.below(known.tests.size)]
+  symptom = known.symptoms[rng.below(known.symptoms.size)].name
+  any_reading = "READ {tested.name} {pick(edit rng, tested.outcomes)}"
+  if rng.below(4) == 0 {
+    return pick(edit rng, [
+      any_reading,
+      "SKIP {tested.name}",
+      "SYMPTOM {symptom} {pick(edit rng, ["yes", "no", "unknown"])}",
+      "POWER {pick(edit rng, ["ON", "OFF"])}",
+      "TOOLS {pick(edit rng, ["", "meter", "meter clamp megger sounder tire-gauge"])}",
+      pick(edit rng, [
+        "TRIAL",
+        "TIME 0",
+        "REOPEN",
+        "PUMP UP",
+        "PUMP DOWN",
+        "REPAIRED {fault.name}",
+      ]),
+    ])
+  }
+
+  match step.words().list() {
+    ["ISOLATE"] => "POWER OFF"
+    ["ENERGIZE", _] => "POWER ON"
+    ["LOWER"] => "PUMP DOWN"
+    ["FIXED", _] => "TRIAL"
+    ["ASK", name] => "SYMPTOM {name} no"
+    ["CHECK" | "RETEST", name, ..] => "READ {name} {known.faults.first_where(it => it.check_test.name == name)?.good_outcome else ""}"
+    else => pick(edit rng, [any_reading, "REPAIRED {fault.name}"])
+  }
+}
+
+test "however he wanders, a trial's steps and verdicts are those of a plain version" (seed: u64) {
+  var rng = random.new(seed)
+  var dialogue = call_about(
+    if rng.below(2) == 0 { samples.submersible() } else { samples.random_table(edit rng) }
+  )
+  known = dialogue.known
+  var model = Model { tools: ["meter", "clamp", "megger"] }
+  var step = dialogue.say("TOOLS meter clamp megger")
+  for _ in 0..80 {
+    line = next_line(known, step, edit rng)
+    words = line.words().map(word => copy word)
+    if words is ["READ", name, _]
+        and known.find_test(name) is some(tested)
+        and not model.power.allows(tested.condition) {
+      model.power = :unconfirmed
+    }
+
+    reply = dialogue.answer(line)
+    is_refused = reply.headline.starts_with("ERR")
+    if words[0] is "TRIAL" | "SYMPTOM" { expect is_refused == model.must_refuse(known, words) }
+    if is_refused { continue }
+    model.note(known, words)
+    step = reply.headline.cut(':').0
+    if model.is_in_trial and words[0] is not "TOOLS" | "TIME" {
+      expected = model.step(known)
+      expect step == expected[0]
+      expect expected.size == 1 or outline(reply) == expected
+    } else {
+      expect step.cut(' ').0 is not "ASK" | "RETEST" | "WORKING" | "NOTWORKING" | "UNPROVEN"
+    }
+
+    if step.starts_with("ENERGIZE") or reply.text().contains("ISOLATE") {
+      model.power = :unconfirmed
+    }
+
+    expect dialogue.power == model.power
+  }
 }
