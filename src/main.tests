@@ -272,6 +272,44 @@ test "a restart after any command loses nothing of the call but the confirmation
   })
 }
 
+test "a trial survives a restart, which cancels the confirmation, and can always be closed" {
+  with_server(() => {
+    code = open_isolated_call("ann")
+    for line in ["READ capacitor bad", "READ volts 0", "REPAIRED supply", "READ volts 240"] {
+      _ = send("ann", line)
+    }
+
+    for (line, step, resumed_step) in [
+      ("TRIAL", "ISOLATE", "ISOLATE"),
+      ("POWER OFF", "RETEST capacitor", "ISOLATE"),
+      ("READ capacitor good", "ENERGIZE hums", "ENERGIZE hums"),
+      ("POWER ON", "ASK hums", "ENERGIZE hums"),
+    ] {
+      expect send("ann", line).starts_with(step)
+      power_loss()
+      start([])
+      close("ann")
+      expect send("ann", "RESUME {code}").starts_with(resumed_step)
+    }
+
+    expect send("ann", "SYMPTOM hums no").starts_with("ERR order")
+    if each(true, false) {
+      _ = send("ann", "POWER ON")
+      verdict = send("ann", "SYMPTOM hums no")
+      expect verdict == """
+        WORKING: The well has passed its trial.
+          GOOD hums no
+          GOOD volts normal (240)
+          GOOD capacitor good
+          Send CLOSE to end the call.
+        """
+      expect send("ann", "RESUME {code}") == verdict
+    }
+
+    expect send("ann", "CLOSE") == "OK"
+  })
+}
+
 test "once a call is resumed, the old connection gets no tests and changes nothing" {
   with_server(() => {
     code = open_isolated_call("old")

@@ -103,6 +103,30 @@ def largest_misfit():
     assert client.say("REOPEN")[0] == "NOFIT"
 
 
+def largest_trial():
+    """The trial covers 200 symptoms and 200 tests, each of which has read bad."""
+    client = Client()
+    code = client.say(f"TABLE\n{table_of(200, 20)}END")[1]
+    for i in range(200):
+        client.say(f"READ t{i} b")
+    for line in ["TOOLS", "REPAIRED f0", "READ t0 a", "TRIAL"]:
+        client.say(line)
+    started = time.monotonic()
+    words = client.say("POWER OFF")
+    for i in range(1, 200):
+        assert words[:2] == ["RETEST", f"t{i}"], words
+        words = client.say(f"READ t{i} a")
+    client = Client()
+    assert client.say(f"RESUME {code}")[:2] == ["ENERGIZE", "s0"]
+    words = client.say("POWER ON")
+    for i in range(200):
+        assert words[:2] == ["ASK", f"s{i}"], words
+        words = client.say(f"SYMPTOM s{i} no")
+    assert words[0] == "WORKING", words
+    print(f"the largest trial took {time.monotonic() - started:.1f} s")
+    client.say("CLOSE")
+
+
 def small_call(number):
     client = Client()
     client.say(f"TABLE\n{table_of(8, 3)}END")
@@ -143,6 +167,7 @@ with running_server():
     print(f"the largest call took {time.monotonic() - started:.1f} s")
     largest_check()
     largest_misfit()
+    largest_trial()
     with ThreadPoolExecutor(50) as pool:
         list(pool.map(small_call, range(200)))
 
