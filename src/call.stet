@@ -206,10 +206,27 @@ fn Call.count_passed_check(edit self, known: FaultTable) {
 // From his first repair on, this adds each test whose reading now stands bad. In a call that was
 // saved before these were kept, a fault that's been ruled out is a sign of an earlier repair.
 pub fn Call.note_bad_tests(edit self, known: FaultTable) {
+  claim @differs_only_in_bad_tests(old self)
+  claim (@bad_tests is none)
+    == (old @bad_tests is none and @repair is none and @evidence.cleared.is_empty())
+  claim if @bad_tests is not none {
+    every name: Text {
+      @has_read_bad(name) == ((old self).has_read_bad(name) or @stands_bad(known, name))
+    }
+  }
+
   if @bad_tests is none and @repair is none and @evidence.cleared.is_empty() { return }
 
   var names = @bad_tests else Set<Text>()
   for name, reading in @evidence.readings {
+    invariant every other: Text {
+      names.has(other)
+        == (@has_read_bad(other)
+          or (not _rest.has(other)
+            and @evidence.readings.get(other) is some(seen)
+            and known.is_bad_outcome(other, seen.outcome)))
+    }
+
     if known.is_bad(name, reading.outcome) { names.add(name) }
   }
 
@@ -244,6 +261,20 @@ fn interpret(tested: Test, value: Str) -> Reading {
   }
 
   fail Refusal(:value, "{tested.name} takes {tested.choices()}.")
+}
+
+pub spec fn Call.differs_only_in_bad_tests(self, before: Call) -> Bool {
+  identical(self, Call { ..before, bad_tests: @bad_tests })
+}
+
+// Whether a test has a bad reading, in the evidence or as the check of his repair.
+pub spec fn Call.stands_bad(self, known: FaultTable, name: Str) -> Bool {
+  opaque
+  (@evidence.readings.get(name) is some(reading) and known.is_bad_outcome(name, reading.outcome))
+    or (@repair is some(Repair { fault: repaired, check: :failed(failed) })
+      and known.find_fault(repaired) is some(fault)
+      and fault.check_test.name == name
+      and known.is_bad_outcome(name, failed.outcome))
 }
 
 // Whether a value names this outcome, or is a number whose last band to be reached has it.

@@ -21,6 +21,12 @@ pub fn Dialogue.new(take known: FaultTable, take call: Call) -> Dialogue {
   // **Reconnecting.** Every connection begins here, whatever was confirmed before.
   claim result.power is :unconfirmed
 
+  // The call is as it was saved, and no test that has read bad is lost.
+  claim result.call.differs_only_in_bad_tests(old call)
+  claim every name: Text {
+    if (old call).has_read_bad(name) { result.call.has_read_bad(name) }
+  }
+
   call.note_bad_tests(known)  // This only changes a call that was saved before those were kept.
   Dialogue { known, call }
 }
@@ -70,20 +76,21 @@ pub fn Dialogue.respond(edit self, command: Command) -> Reply {
 
   // **Steps.** The reply is the planner's step for the call and the power as they now stand. So
   // asking again gets the same step, even once a confirmation has been cancelled by it.
-  claim if succeeds and gets_a_step(command) {
+  claim if succeeds and gets_a_step(command, @call) {
     is_worded_as(planner.next_step(@known, @call, @power), result, @call)
   }
 
   // **Verdicts.** A cause fits his readings, no repair has ruled out a cause or the reason for a
   // lift, NOFIT isn't said while a suspect explains the readings better than an unlisted fault,
-  // and a repair that's called good has passed its check.
+  // a repair that's called good has passed its check, and a trial's verdict follows its answers.
   claim if succeeds { is_sound_verdict(result, @known, @call) }
 
   // If no fault fits, he's told so.
   claim if succeeds
-      and gets_a_step(command)
+      and gets_a_step(command, @call)
       and @call.tools is not none
       and @call.repair is none
+      and @call.trial is none
       and odds.none_fits(@known, @call.evidence) {
     result.says("NOFIT")
   }
@@ -147,7 +154,10 @@ pub fn Dialogue.respond(edit self, command: Command) -> Reply {
   claim if fails { identical(@call, old @call) }
 
   // **Checking.** If the check has passed, he's told so.
-  claim if succeeds and gets_a_step(command) and @call.tools is not none and has_passed(@call) {
+  claim if succeeds
+      and gets_a_step(command, @call)
+      and @call.tools is not none
+      and has_passed(@call) {
     result.says("FIXED")
   }
 
@@ -156,7 +166,7 @@ pub fn Dialogue.respond(edit self, command: Command) -> Reply {
   claim if succeeds and has_passed(@call) {
     (old @call).repair is some(before) and @call.repair?.fault == before.fault and match command {
       :reading(name, value) => is_good_check(@known, before.fault, name, value)
-      :skip(_) | :repaired(_) | :pump_up | :reopen => false
+      :skip(_) | :repaired(_) | :pump_up | :reopen | :trial => false
       else => before.check is :passed(_)
     }
   }
@@ -188,11 +198,47 @@ pub fn Dialogue.respond(edit self, command: Command) -> Reply {
   }
 
   // It stands until he says otherwise, and until then he isn't told to lift the pump.
-  claim if succeeds and command is not :repaired(_) | :reopen | :pump_up {
+  claim if succeeds and command is not :repaired(_) | :reopen | :pump_up | :trial {
     @call.repair?.fault == (old @call).repair?.fault
   }
 
-  claim if succeeds and result.says("LIFT") { @call.repair is none }
+  claim if succeeds and result.says("LIFT") { @call.repair is none and @call.trial is none }
+
+  // **Trial.** One starts only from a check that stands passed, and lasts until he ends it.
+  claim if command is :trial {
+    succeeds == ((old @call).trial is not none or has_passed(old @call))
+  }
+
+  claim if succeeds {
+    (@call.trial is not none)
+      == (command is :trial
+        or ((old @call).trial is not none and command is not :reopen | :pump_up | :repaired(_)))
+  }
+
+  // Its answers are the ones that he has given in it, and he gave each NO with the power on.
+  claim if succeeds and @call.trial is not none {
+    every name: Text { is_his_answer(name, command, @known, old @call, @call) }
+  }
+
+  claim if succeeds and command is :symptom(name, some(false)) and @call.trial is not none {
+    old @power is :on or every each in @known.symptoms { each.name != name or each.is_history }
+  }
+
+  // It covers each test that stands bad at his first repair or later, and no other.
+  claim if succeeds {
+    (@call.bad_tests is none)
+      == ((old @call).bad_tests is none
+        and @call.repair is none
+        and @call.evidence.cleared.is_empty())
+  }
+
+  claim if succeeds {
+    every name: Text {
+      @call.has_read_bad(name)
+        == ((old @call).has_read_bad(name)
+          or (@call.bad_tests is not none and @call.stands_bad(@known, name)))
+    }
+  }
 
   @apply(command)
   @call.note_bad_tests(@known)
@@ -207,6 +253,13 @@ pub fn Dialogue.cancel_confirmation(edit self) {
 }
 
 fn Dialogue.apply(edit self, command: Command) {
+  // These are among respond's claims, and are much quicker to prove here.
+  claim if succeeds { may_change_evidence(command, @known, old @call, @call) }
+  claim if succeeds { may_change_job(command, old @call, @call) }
+  claim if succeeds and @call.trial is not none {
+    every name: Text { is_his_answer(name, command, @known, old @call, @call) }
+  }
+
   match command {
     :symptom(name, is_present) => {
       // A well that isn't running hides its symptoms.
@@ -265,6 +318,8 @@ fn Dialogue.record(edit self, tested: Test, value: Str?) {
 }
 
 fn Dialogue.reply_to(edit self, command: Command) -> Reply {
+  claim identical(@call, old @call) and identical(@known, old @known)
+
   match command {
     :symptom(_, _) if @call.trial is not none => @prompt()
     :symptom(_, _) | :time(_) | :lift_time(_) => Reply { headline: "OK" }
@@ -295,7 +350,15 @@ fn Dialogue.prompt(edit self) -> Reply {
   claim is_worded_as(planner.next_step(@known, @call, old @power), result, @call)
   claim is_sound_verdict(result, @known, @call)
   claim if result.adds("FIX") or result.adds("Redo") { @power is :off }
-  claim if result.adds("ISOLATE") { @power is :unconfirmed }
+  claim if result.says("ENERGIZE") or result.says("ISOLATE") or result.adds("ISOLATE") {
+    @power is :unconfirmed
+  }
+
+  claim if result.says("LIFT") or result.says("LOWER") { @power is :off }
+  claim if result.says("LIFT") { @call.repair is none and @call.trial is none }
+
+  // It's still the step if it has cancelled his confirmation.
+  claim is_worded_as(planner.next_step(@known, @call, @power), result, @call)
 
   step = planner.next_step(@known, @call, @power)
   reply = match step {
@@ -311,6 +374,16 @@ fn Dialogue.prompt(edit self) -> Reply {
     :ask(symptom) => wording.ask(symptom)
     :judge_trial => report.trial_verdict(@known, @call)
   }
+
+  // Taking each kind of step in turn keeps these proofs short.
+  prove is_worded_as(step, reply, @call) by { cases step }
+  proof headline_tells_the_step(step, reply, @call)
+  prove is_sound_verdict(reply, @known, @call) by { cases step }
+  prove step is :conclude | :judge_repair(_, _) or report.gives_no_orders(reply.details) by {
+    cases step
+  }
+
+  proof planner.cancelling_keeps_the_step(@known, @call, @power)
 
   // Once he's told to switch the power, he may have done so, whatever he sends next.
   if step is :isolate | :energize(_) | :energize_to_ask(_)
@@ -337,8 +410,9 @@ fn Dialogue.test_named(self, name: Str) -> Test {
 
 // ## Terms for the claims
 
-spec fn gets_a_step(command: Command) -> Bool {
-  command is not :symptom(_, _) | :tools(_) | :time(_) | :lift_time(_) | :odds
+spec fn gets_a_step(command: Command, call: Call) -> Bool {
+  if command is :symptom(_, _) { return call.trial is not none }
+  command is not :tools(_) | :time(_) | :lift_time(_) | :odds
 }
 
 spec fn is_worded_as(step: Step, reply: Reply, call: Call) -> Bool {
@@ -346,6 +420,7 @@ spec fn is_worded_as(step: Step, reply: Reply, call: Call) -> Bool {
     :list_tools => reply.says("TOOLS")
     :isolate => reply.says("ISOLATE")
     :energize(wanted) => reply.says("ENERGIZE " + wanted.name + ":")
+    :measure(wanted) if call.trial is not none => reply.names("RETEST", wanted.name)
     :measure(wanted) => reply.names(if call.repair is none { "TEST" } else { "CHECK" }, wanted.name)
     :lift => reply.says("LIFT")
     :lower => reply.says("LOWER")
@@ -355,6 +430,19 @@ spec fn is_worded_as(step: Step, reply: Reply, call: Call) -> Bool {
     :ask(symptom) => reply.says("ASK " + symptom.name + ":")
     :judge_trial => reply.says("WORKING") or reply.says("NOTWORKING") or reply.says("UNPROVEN")
   }
+}
+
+// No two kinds of step are worded alike.
+proof fn headline_tells_the_step(step: Step, reply: Reply, call: Call) {
+  require is_worded_as(step, reply, call)
+  claim reply.says("ISOLATE") == (step is :isolate)
+  claim reply.says("ENERGIZE") == (step is :energize(_) | :energize_to_ask(_))
+  claim reply.says("LIFT") == (step is :lift)
+  claim reply.says("LOWER") == (step is :lower)
+  claim (reply.says("CAUSE") or reply.says("UNSURE") or reply.says("NOFIT")) == (step is :conclude)
+  claim if reply.says("FIXED") { step is :judge_repair(_, _) }
+  claim (reply.says("WORKING") or reply.says("NOTWORKING") or reply.says("UNPROVEN"))
+    == (step is :judge_trial)
 }
 
 // How each command may change the evidence. Only a check that was read counts against a fault, and
@@ -407,7 +495,7 @@ spec fn may_change_evidence(
 }
 
 spec fn goes_on_from(command: Command, fault_name: Str) -> Bool {
-  command is :reopen | :pump_up or (command is :repaired(name) and name != fault_name)
+  command is :reopen | :pump_up | :trial or (command is :repaired(name) and name != fault_name)
 }
 
 // What the planner takes for his truck, his time, the pump's place and his skips is what he said.
@@ -437,6 +525,30 @@ spec fn may_change_job(command: Command, before: Call, after: Call) -> Bool {
     }
 }
 
+// A trial starts with no answer but the check. Then a symptom or a test is dealt with only by a
+// command that names it, and its answer is what that command left in the evidence.
+spec fn is_his_answer(
+  name: Str,
+  command: Command,
+  known: FaultTable,
+  before: Call,
+  after: Call,
+) -> Bool {
+  is_given = if before.trial is none {
+    before.repaired_fault(known) is some(fault) and fault.check_test.name == name
+  } else {
+    command is :symptom(given, _) | :reading(given, _) | :skip(given) and given == name
+  }
+
+  if is_given {
+    not after.is_due_in_trial(name)
+      and after.trial_answer(name) == after.evidence.readings.get(name)
+  } else {
+    after.is_due_in_trial(name) == (before.trial is none or before.is_due_in_trial(name))
+      and after.trial_answer(name) == before.trial_answer(name)
+  }
+}
+
 spec fn has_passed(call: Call) -> Bool {
   call.repair is some(repair) and repair.check is :passed(_)
 }
@@ -462,6 +574,11 @@ spec fn is_sound_verdict(reply: Reply, known: FaultTable, call: Call) -> Bool {
     call.repair is some(repair)
       and repair.check is :passed(_)
       and reply.says("FIXED " + repair.fault + ":")
+  } else if reply.says("WORKING") or reply.says("NOTWORKING") or reply.says("UNPROVEN") {
+    call.trial is not none
+      and reply.says("WORKING") == trial.is_all_good(known, call)
+      and reply.says("NOTWORKING")
+        == (trial.has_bad_reading(known, call) or trial.has_symptom_left(known, call))
   } else {
     true
   }

@@ -73,8 +73,17 @@ pub fn FaultTable.has_symptom(self, name: Str) -> Bool { @symptoms.any(it => it.
 
 // An outcome is bad if some fault is checked by its test, and no check would pass with it.
 pub fn FaultTable.is_bad(self, test_name: Str, outcome: Str) -> Bool {
+  claim result == @is_bad_outcome(test_name, outcome)
+
   @faults.any(it => it.check_test.name == test_name)
     and not @faults.any(it => it.check_test.name == test_name and it.good_outcome == outcome)
+}
+
+pub spec fn FaultTable.is_bad_outcome(self, test_name: Str, outcome: Str) -> Bool {
+  opaque
+  (any fault in @faults { fault.check_test.name == test_name }) and every fault in @faults {
+    fault.check_test.name != test_name or fault.good_outcome != outcome
+  }
 }
 
 // How a symptom or a test comes out under a fault.

@@ -35,7 +35,9 @@ pub fn next_step(known: FaultTable, call: Call, power: Power) -> Step {
   // **Isolation.** Nothing that needs the power off is asked for until that's confirmed.
   claim if result is :measure(asked) and asked.condition is :isolated | :lifted { power is :off }
   claim if result is :lift | :lower { power is :off }
-  claim if result is :energize(asked) { asked.condition is :live }
+  claim if result is :energize(asked) {
+    asked.condition is :live or (asked.condition is :anytime and call.trial is not none)
+  }
 
   // Nor is a test that needs the power on, or one that he has no tools for.
   claim if result is :measure(asked) and asked.condition is :live { power is :on }
@@ -43,6 +45,7 @@ pub fn next_step(known: FaultTable, call: Call, power: Power) -> Step {
 
   // He's never asked to power a pump that's out of the well.
   claim if call.is_lifted and asked_for(result) is some(asked) { asked.condition is not :live }
+  claim if call.is_lifted { result is not :energize(_) | :energize_to_ask(_) | :ask(_) }
 
   // **Lifting.** No worthwhile surface check is left that he has the tools for, however long it is.
   claim if result is :lift {
@@ -57,7 +60,7 @@ pub fn next_step(known: FaultTable, call: Call, power: Power) -> Step {
 
   // **Choice.** His tools come first. Then testing goes on until the readings have settled it.
   claim (result is :list_tools) == (call.tools is none)
-  claim if call.tools is not none and call.repair is none {
+  claim if call.tools is not none and call.repair is none and call.trial is none {
     rated = odds.weigh(known, call.evidence)
     if leaves_no_doubt(rated) {
       result is :conclude
@@ -88,6 +91,13 @@ pub fn next_step(known: FaultTable, call: Call, power: Power) -> Step {
     call.repair is some(repair) and repair.fault == fault.name and repair.check == check
   }
 
+  // **Trial.** It has steps of its own, and no others.
+  claim if call.tools is not none and call.trial is not none {
+    is_right_trial_step(result, known, call, power)
+  }
+
+  claim if result is :energize_to_ask(_) | :ask(_) | :judge_trial { call.trial is not none }
+
   if call.tools is none { return :list_tools }
   if call.trial is not none { return trial_step(known, call, power) }
   if call.repair is some(repair) and call.repaired_fault(known) is some(fault) {
@@ -112,9 +122,21 @@ pub fn next_step(known: FaultTable, call: Call, power: Power) -> Step {
 // The isolated tests come first, since all the rest needs the well running. Like a check, a retest
 // is asked for even if his time has run out.
 fn trial_step(known: FaultTable, call: Call, power: Power) -> Step {
+  claim is_right_trial_step(result, known, call, power)
+
   if trial.test_items(known, call).any(it => it.is_bad) { return :judge_trial }
   due = trial.tests(known, call)
     .filter(it => call.is_due_in_trial(it.name) and call.has_tools_for(it))
+  prove every each in due {
+    needs_retest(call, each) and any listed in known.tests { identical(listed, each) }
+  }
+
+  prove every each in known.tests {
+    if needs_retest(call, each) {
+      any it in due { identical(it, each) }
+    }
+  }
+
   if due.first_where(it => it.needs_power_off()) is some(wanted) { return request(wanted, power) }
   if trial.symptoms(known).first_where(it => call.is_due_in_trial(it.name)) is some(symptom) {
     return if power is :on { :ask(symptom) } else { :energize_to_ask(symptom) }
@@ -132,6 +154,17 @@ pub proof fn isolating_is_needed(known: FaultTable, call: Call, power: Power) {
     power is not :off
       and (then is :lift | :lower
         or (then is :measure(asked) and asked.condition is :isolated | :lifted))
+  }
+}
+
+// A step that may tell him to switch is the same once that has cancelled his confirmation.
+pub proof fn cancelling_keeps_the_step(known: FaultTable, call: Call, power: Power) {
+  claim if next_step(known, call, power) is :isolate
+      | :energize(_)
+      | :energize_to_ask(_)
+      | :conclude
+      | :judge_repair(_, _) {
+    identical(next_step(known, call, :unconfirmed), next_step(known, call, power))
   }
 }
 
@@ -327,6 +360,40 @@ spec fn leads_to(step: Step, wanted: Test, power: Power) -> Bool {
   } else {
     step is :measure(asked) and identical(asked, wanted)
   }
+}
+
+// The isolated tests, the symptoms and then the other tests, unless a bad answer cuts them short.
+spec fn is_right_trial_step(step: Step, known: FaultTable, call: Call, power: Power) -> Bool {
+  if trial.has_bad_reading(known, call) {
+    step is :judge_trial
+  } else if any each in known.tests {
+    needs_retest(call, each) and each.condition is :isolated | :lifted
+  } {
+    any each in known.tests {
+      needs_retest(call, each)
+        and each.condition is :isolated | :lifted
+        and leads_to(step, each, power)
+    }
+  } else if any each in known.symptoms { needs_asking(call, each) } {
+    step is :ask(asked) | :energize_to_ask(asked)
+      and (step is :ask(_)) == (power is :on)
+      and any each in known.symptoms { each == asked and needs_asking(call, each) }
+  } else if not trial.has_symptom_left(known, call)
+      and any each in known.tests { needs_retest(call, each) } {
+    step is :measure(asked) | :energize(asked)
+      and (step is :measure(_)) == (power is :on)
+      and any each in known.tests { identical(each, asked) and needs_retest(call, each) }
+  } else {
+    step is :judge_trial
+  }
+}
+
+spec fn needs_retest(call: Call, wanted: Test) -> Bool {
+  call.has_read_bad(wanted.name) and call.is_due_in_trial(wanted.name) and is_on_truck(call, wanted)
+}
+
+spec fn needs_asking(call: Call, symptom: Symptom) -> Bool {
+  not symptom.is_history and call.is_due_in_trial(symptom.name)
 }
 
 spec fn is_ready_to_lift(candidates: [Candidate], call: Call) -> Bool {

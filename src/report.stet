@@ -72,7 +72,7 @@ pub spec fn names_the_likeliest(
     and any fault in known.faults { identical(fault, named.fault) }
 }
 
-spec fn gives_no_orders(lines: [Text]) -> Bool {
+pub spec fn gives_no_orders(lines: [Text]) -> Bool {
   every line in lines {
     not line.starts_with("FIX") and not line.starts_with("Redo") and not line.starts_with("ISOLATE")
   }
@@ -177,6 +177,12 @@ fn redo_lines(power: Power, fault: Fault) -> List<Text> {
 }
 
 pub fn trial_verdict(known: FaultTable, call: Call) -> Reply {
+  claim result.says("WORKING") == trial.is_all_good(known, call)
+  claim result.says("NOTWORKING")
+    == (trial.has_bad_reading(known, call) or trial.has_symptom_left(known, call))
+  claim result.says("WORKING") or result.says("NOTWORKING") or result.says("UNPROVEN")
+  claim gives_no_orders(result.details)
+
   lines = trial.items(known, call).map(item => item_line(item))
     + trial.lacking_tools(known, call).map(name => "LACKING {name}: A retest needs this tool.")
   match trial.verdict(known, call) {
@@ -196,6 +202,8 @@ pub fn trial_verdict(known: FaultTable, call: Call) -> Reply {
 }
 
 fn item_line(item: Item) -> Text {
+  claim result.starts_with("GOOD") or result.starts_with("BAD") or result.starts_with("OPEN")
+
   answer = item.answer else return "OPEN {item.name}"
   "{if item.is_bad { "BAD" } else { "GOOD" }} {reading_text(item.name, answer)}"
 }

@@ -17,6 +17,8 @@ pub fn tests(known: FaultTable, call: Call) -> List<Test> {
 }
 
 pub fn symptom_items(known: FaultTable, call: Call) -> List<Item> {
+  claim result.any(it => it.is_bad) == has_symptom_left(known, call)
+
   symptoms(known).map(it => {
     answer = call.trial_answer(it.name)
     Item { name: it.name, answer, is_bad: answer is some(given) and given.outcome != "no" }
@@ -24,6 +26,8 @@ pub fn symptom_items(known: FaultTable, call: Call) -> List<Item> {
 }
 
 pub fn test_items(known: FaultTable, call: Call) -> List<Item> {
+  claim result.any(it => it.is_bad) == has_bad_reading(known, call)
+
   tests(known, call).map(it => {
     answer = call.trial_answer(it.name)
     is_bad = answer is some(given) and known.is_bad(it.name, given.outcome)
@@ -36,6 +40,9 @@ pub fn items(known: FaultTable, call: Call) -> List<Item> {
 }
 
 pub fn verdict(known: FaultTable, call: Call) -> Verdict {
+  claim (result is :working) == is_all_good(known, call)
+  claim (result is :not_working) == (has_bad_reading(known, call) or has_symptom_left(known, call))
+
   covered = items(known, call)
   if covered.any(it => it.is_bad) { return :not_working }
   if covered.any(it => it.answer is none) or symptoms(known).is_empty() { return :unproven }
@@ -46,4 +53,38 @@ pub fn verdict(known: FaultTable, call: Call) -> Verdict {
 pub fn lacking_tools(known: FaultTable, call: Call) -> List<Text> {
   open = tests(known, call).filter(it => call.trial_answer(it.name) is none)
   Set.of(open.flat_map(it => it.tools).filter(name => not call.has_tool(name))).keys()
+}
+
+// ## Terms for the claims
+
+pub spec fn has_bad_reading(known: FaultTable, call: Call) -> Bool {
+  opaque
+  any each in known.tests {
+    call.has_read_bad(each.name)
+      and call.trial_answer(each.name) is some(given)
+      and known.is_bad_outcome(each.name, given.outcome)
+  }
+}
+
+pub spec fn has_symptom_left(known: FaultTable, call: Call) -> Bool {
+  opaque
+  any each in known.symptoms {
+    not each.is_history and call.trial_answer(each.name) is some(given) and given.outcome != "no"
+  }
+}
+
+pub spec fn is_all_good(known: FaultTable, call: Call) -> Bool {
+  opaque
+  has_no_symptom = every each in known.symptoms {
+    each.is_history or (call.trial_answer(each.name) is some(given) and given.outcome == "no")
+  }
+
+  reads_good = every each in known.tests {
+    if call.has_read_bad(each.name) {
+      call.trial_answer(each.name) is some(given)
+        and not known.is_bad_outcome(each.name, given.outcome)
+    }
+  }
+
+  has_no_symptom and reads_good and any each in known.symptoms { not each.is_history }
 }

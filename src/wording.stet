@@ -46,6 +46,8 @@ pub fn isolate() -> Reply {
 const switch_on_line: Str = "Remake any connections, get everyone clear and switch on."
 
 pub fn energize(wanted: Test) -> Reply {
+  claim result.says("ENERGIZE " + wanted.name + ":")
+
   Reply {
     headline: "ENERGIZE {wanted.name}: This test needs the power on.",
     details: [switch_on_line, "Then send POWER ON. Or send SKIP {wanted.name}."],
@@ -53,6 +55,8 @@ pub fn energize(wanted: Test) -> Reply {
 }
 
 pub fn energize_to_ask(symptom: Symptom) -> Reply {
+  claim result.says("ENERGIZE " + symptom.name + ":")
+
   Reply {
     headline: "ENERGIZE {symptom.name}: The well has to be running, to look for this symptom.",
     details: [switch_on_line, "Then send POWER ON. Or send SYMPTOM {symptom.name} UNKNOWN."],
@@ -60,6 +64,8 @@ pub fn energize_to_ask(symptom: Symptom) -> Reply {
 }
 
 pub fn ask(symptom: Symptom) -> Reply {
+  claim result.says("ASK " + symptom.name + ":")
+
   Reply {
     headline: "ASK {symptom.name}: {symptom.description}",
     details: ["Send SYMPTOM {symptom.name} and YES, NO or UNKNOWN, as the well is now."],
@@ -80,6 +86,12 @@ pub table Purpose | word: Str {
 }
 
 pub fn measure(wanted: Test, purpose: Purpose) -> Reply {
+  claim match purpose {
+    :finding => result.names("TEST", wanted.name)
+    :checking => result.names("CHECK", wanted.name)
+    :retesting => result.names("RETEST", wanted.name)
+  }
+
   Reply {
     headline: "{purpose.word} {wanted.name} {wanted.minutes} min: {wanted.instruction}",
     details: ["Send READ {wanted.name} and {wanted.choices()}. Or send SKIP {wanted.name}."],
