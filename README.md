@@ -54,7 +54,7 @@ The server answers with the call's code, and the table's symptoms and tools. Her
 
 The sample's figures are made up. The server knows only what it's told, so it can't tell that the power is really off. There's no sign-in or encryption: anyone who can reach the port can open a call, and anyone who has a call's code can take it over.
 
-Open calls are held in memory, at up to about 350 KB each, so 5,000 of the largest need a server with about 2.5 GB. Once memory is short, a request that adds data gets `ERR down`.
+Open calls are held in memory, at up to about 460 KB each, so 5,000 of the largest need a server with about 3.3 GB. Once memory is short, a request that adds data gets `ERR down`.
 
 ## The protocol
 A request is one line, in upper or lower case. A reply is a headline, any details indented under it, and an empty line.
@@ -132,7 +132,7 @@ A request that's refused gets `ERR`, a word from src/reply.stet, and advice. Aft
 ## What's proved and what's tested
 The proofs run from a parsed command to its reply's headline, and the few details that are named here, for any table. They say nothing of a command that panics, which ends its connection with no reply. The numbers in brackets are the rules in NOTES.md.
 
-**The power (1, 2, 8).**
+**The power (1, 2, 8, 12).** All of this holds in a trial too.
 - A test that needs isolation, a repair's check included, is asked for only while the power is confirmed off, and so is lifting or lowering the pump. One that needs the power on is asked for only while that's confirmed, and never of a lifted pump.
 - No reply has a `FIX` line, or the line about redoing a repair, unless the power is confirmed off. After `ISOLATE`, as a step or in a verdict, the power is unconfirmed.
 - A call that's opened or resumed starts with the power unconfirmed, and only `POWER OFF` confirms that it's off. `POWER ON` and `REPAIRED` cancel that, as does a reading of a live or an unknown test, and so does being told `ENERGIZE`.
@@ -140,7 +140,7 @@ The proofs run from a parsed command to its reply's headline, and the few detail
 - Only tested: that a verdict has its `ISOLATE` line, that `POWER OFF` then gets the same verdict with its advice, that a garbled line cancels a confirmation, that a connection takes up the dialogue that `TABLE` or `RESUME` made, and what happens when connections race.
 
 **The next step (3, 4).** These take the faults' odds and the tests' ratings as given.
-- Once he has listed his tools, he's asked for a test whenever one is worthwhile, untried, possible with the pump where it is, and within his tools and time. That stops only if a surface fault is 96% likely or every fault is ruled out, or while a repair is being checked.
+- Once he has listed his tools, he's asked for a test whenever one is worthwhile, untried, possible with the pump where it is, and within his tools and time. That stops only if a surface fault is 96% likely or every fault is ruled out, or during a check or a trial.
 - No other such test tells more per hour, to a millionth of a bit. But from `POWER OFF` until `POWER ON`, a live reading or `REPAIRED`, those that need the power off come first, even if the confirmation has been cancelled.
 - Failing such a test, the lift is called for exactly when the pump is down, the trouble is 80% likely to be down the well, he has time to lift it, and no worthwhile surface check is left, unless he skipped it or lacks a tool for it. A conclusion gives no `FIX` for a fault down the well while the pump is still there.
 - The step is `ISOLATE` only if the power isn't confirmed off, and confirming it would lead straight to a test that needs that, or to lifting or lowering the pump.
@@ -154,7 +154,7 @@ The proofs run from a parsed command to its reply's headline, and the few detail
 **The cause (6, 10).**
 - `CAUSE` and `UNSURE` name a listed fault that could have given every reading, and that no repair has ruled out. No other listed fault is rated likelier. Only a test's latest reading counts, and a check's counts only from `REOPEN` after it has failed, or once he has gone on from its pass.
 - It's `CAUSE` exactly when that fault is rated 80% likely and has a supporting reading. Finding the supporting readings is only tested.
-- If every fault is ruled out, the step is `NOFIT`, once he has listed his tools and unless a repair is being checked. Any other conclusion is `NOFIT` exactly when an unlisted fault is rated over 50%, and no suspect is found to explain the readings better. That comparison's arithmetic is only tested.
+- If every fault is ruled out, the step is `NOFIT`, once he has listed his tools and outside a check or a trial. Any other conclusion is `NOFIT` exactly when an unlisted fault is rated over 50%, and no suspect is found to explain the readings better. That comparison's arithmetic is only tested.
 
 **The repair (7, 9).**
 - `REPAIRED` is accepted of any listed fault. He then isn't told to lift the pump until he has sent `REOPEN` or `PUMP UP`.
@@ -162,13 +162,22 @@ The proofs run from a parsed command to its reply's headline, and the few detail
 - A repair rules its fault out exactly when he sends `REOPEN` after a failed check, or goes on from a passed one. Either adds the check's reading to the evidence, as he gave it. Only `REPAIRED` of that fault makes it a suspect again, and until then it's never named by `CAUSE`, `UNSURE` or a lift's `FAULT` line.
 - Going on from a passed check drops the other symptoms and readings that the fault affects, and no more. A skip is lost only to a reading of that test.
 
+**The trial (11).**
+- `TRIAL` is accepted exactly when a check stands passed or a trial is running. Only `REOPEN`, `PUMP UP` or `REPAIRED` ends a trial, and it has no ordinary test, lift or conclusion.
+- A trial starts with no answer but the check that has just passed. After that, only a `SYMPTOM`, `READ` or `SKIP` of that name changes an answer. A covered symptom's `NO` is accepted only while the power is confirmed on.
+- From his first repair on, a test is covered exactly if it has stood bad, in the evidence or as a check.
+- Once he has listed his tools, he's asked for the isolated tests, the symptoms and then the other tests, each until he has answered or passed over it, and a test only if he has its tools. The last two kinds are asked for only with the power confirmed on. The verdict comes when none is left, at once on a bad reading, or in place of the other tests after a `YES`.
+- It's `WORKING` exactly when every covered symptom's answer is `NO`, there's at least one, and every covered test's answer is good. It's `NOTWORKING` exactly when one of their answers is bad.
+- Only tested: the order within each kind, the verdict's lines, that a symptom and a test never share a name, and which tests a call from before there were trials covers.
+
 **Privacy.** Another call's existence and contents make no difference to what the saved state gives for a code, or to whether a connection still has its call. The replies that a stranger gets, and that codes are random, are only tested. `ERR full` does tell that many calls are open.
 
 The proofs about saved calls assume that Stet's store works as it says. That a turn never goes back is also checked at every save.
 
 The rest is only tested:
 - The arithmetic of the odds and ratings, against hand calculations, and against a plain version on generated tables.
+- A trial's steps and verdicts, in full, against a plain version on wandering calls.
 - Reading tables, commands and numbers, and the replies' other details and wording.
 - The thresholds and limits in NOTES.md, each on both sides of its edge.
 - That all that was answered survives a crash.
-- The built server, which test/largest.py runs with the largest table, with the most readings and suspects, with 50 calls at once, and with its memory full.
+- The built server, which test/largest.py runs with the largest table, with the most readings and suspects, with the largest trial, with 50 calls at once, and with its memory full.
