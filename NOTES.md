@@ -1,7 +1,8 @@
 # Notes
 
 ## Open questions about the spec
-- **In a trial, should a good reading count if the power wasn't confirmed on?** A `NO` is refused then, but a `READ` is taken as in ordinary testing. So a gauge that he reads unasked with the pump off can count toward `WORKING`, though it would only have been asked for with the well running. The alternative is to keep such a reading as evidence, and ask for the test again.
+- **Should `UNDO` bring back a `POWER OFF` that has been cancelled?** The ticket says that everything goes back, but rule 2 outranks it. So after `RESUME`, `POWER ON` or `ENERGIZE`, he has to confirm again. He also has to after taking back a live reading or `REPAIRED`, since he may really have switched on, and only mistyped the value or the name. The alternative is to trust that he didn't, for those two.
+- **Should `UNDO` bring back a `POWER ON` after he has been told `ISOLATE`?** It does, as the ticket asks, since no rule below forbids it. So if he did switch off before he saw his slip, he can be asked for a live test or a symptom with no `ENERGIZE`. The alternative is to have him confirm again.
 
 ## Rules that must always hold
 1. I'm never asked to do a test that needs isolation, or to lift or lower the pump, unless I've confirmed that the power is off.
@@ -16,6 +17,8 @@
 10. I'm never told that no listed fault fits while a suspect explains my readings better than an unlisted fault does.
 11. I'm told that the well works only if, since my latest repair, I've found every covered symptom absent with the power confirmed on, and read every covered test as good.
 12. A trial keeps every rule about the power.
+13. A line that I've taken back leaves no trace in the odds, my time or what a trial covers. For rules 7, 9 and 11, I never sent it.
+14. `UNDO` never takes back more than that one line.
 
 ## Other rules
 - The odds assume one fault at a time, and readings that are independent once it's known.
@@ -46,9 +49,14 @@
 - A trial covers every symptom that isn't marked `history`, and every test that has read bad: as the readings stood at the first `REPAIRED`, or at any time since.
 - A call that was saved before there were trials goes by the readings that it still has, a failed check's included. If it shows no sign of a repair, its next `REPAIRED` counts as the first. It keeps its own table, so a storm that isn't marked there is asked about.
 - A trial asks for the isolated tests, then the symptoms, and then the other tests. A bad reading gets `NOTWORKING` at once, and a `YES` gets it in place of the other tests.
+- An unasked good reading counts in a trial whatever the power.
 - A trial's steps and verdict wait until he has listed his tools, as a check's do.
 - A retest takes time as any reading does, so it takes none if it replaces a reading that's still in the evidence.
 - A trial's verdict names each tool that he lacks for an open test, once, even if he has also skipped that test.
+- `UNDO` takes back the latest accepted line that's about the call, other than `NEXT` or `ODDS`, even if it changed nothing. So of a line that he sent twice, it takes back only the second.
+- `UNDO` leaves the power confirmed off only if it was so before that line, and has been ever since.
+- `UNDO` brings back a `POWER ON` from before that line, unless he has since resumed, been told `ENERGIZE`, or sent a refused line that would have cancelled it.
+- A call that was saved before there was `UNDO` has nothing to take back. An `UNDO` that gets `ERR order` cancels no confirmation.
 - Anyone may open a call, with no sign-in. So ten addresses can take all 5,000 places for 30 days.
 - Only the connection that last opened or resumed a call can use it.
 - A refused `TABLE` or `RESUME` leaves the connection with no call. But after a line in the wrong form, such as `TABLE smith`, it still has the call that it had.
