@@ -39,6 +39,9 @@ pub type Call {
 
 pub Call is store.Row
 
+// A line that UNDO can take back, and the call as it stood just before.
+pub data Undoable { line: Text, before: Call }
+
 pub fn Call.new() -> Call { Call {} }
 
 pub fn Call.repaired_fault(self, known: FaultTable) -> Fault? {

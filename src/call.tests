@@ -61,8 +61,8 @@ test "a skipped test leaves no evidence, even if it had been read" {
 fn resumed_after(take call: Call, lines: [Text]) -> Call {
   var resumed = Dialogue(table_reader.read(samples.small), call)
   for line in lines {
-    :command(command) = protocol.parse(line) else panic("{line} needs a connection")
-    _ = resumed.respond(command)
+    :command(command, _) = protocol.parse(line) else panic("{line} needs a connection")
+    _ = resumed.respond(command, line)
   }
 
   resumed.call

@@ -1,5 +1,5 @@
 // One connection's side of a call: what each command changes, and how it's answered.
-import ./call { Call, Repair }
+import ./call { Call, Repair, Undoable }
 import ./fault_table { FaultTable, Test }
 import ./odds
 import ./planner { Step }
@@ -13,6 +13,7 @@ import ./wording
 pub type Dialogue {
   pub readonly known: FaultTable,
   pub readonly call: Call,
+  pub readonly latest: Undoable? = none,
   pub readonly power: Power = :unconfirmed,
 }
   claim if @power is :off { @call.is_power_cut }
@@ -31,7 +32,7 @@ pub fn Dialogue.new(take known: FaultTable, take call: Call) -> Dialogue {
   Dialogue { known, call }
 }
 
-pub fn Dialogue.respond(edit self, command: Command) -> Reply {
+pub fn Dialogue.respond(edit self, command: Command, line: Str) -> Reply {
   // Only POWER OFF confirms that the power is off, and POWER ON or a repair cancels that.
   claim if @power is :off {
     command is :power_off or (old @power is :off and command is not :power_on | :repaired(_))
@@ -240,9 +241,26 @@ pub fn Dialogue.respond(edit self, command: Command) -> Reply {
     }
   }
 
+  undoable: Undoable? = if command.can_be_undone() {
+    Undoable { line, before: @call }
+  } else {
+    none
+  }
+
   @apply(command)
+  if undoable is not none { @latest = undoable }
   @call.note_bad_tests(@known)
   @reply_to(command)
+}
+
+pub fn Dialogue.undo(edit self) -> Reply {
+  undone = @latest.take() else fail Refusal(:order, "There's nothing to take back.")
+  @call = undone.before
+  @power = :unconfirmed
+
+  var reply = @prompt()
+  reply.details.push("UNDONE {undone.line}")
+  reply
 }
 
 // A line that couldn't be understood may have said that the power is back on.

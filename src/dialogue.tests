@@ -3,8 +3,8 @@ import ./table_reader
 
 fn Dialogue.say(edit self, line: Str) -> Text {
   reply = {
-    :command(command) = protocol.parse(line) else panic("{line} needs a connection")
-    @respond(command)
+    :command(command, _) = protocol.parse(line) else panic("{line} needs a connection")
+    @respond(command, line)
   } catch refusal {
     refusal.reply()
   }

@@ -8,8 +8,8 @@ import ./table_reader
 fn reply_to(table_text: Str, lines: [Str]) -> Text {
   var dialogue = Dialogue(table_reader.read(table_text), Call()), text = ""
   for line in ["TOOLS"] + lines {
-    :command(command) = protocol.parse(line) else panic("{line} needs a connection")
-    text = dialogue.respond(command).text()
+    :command(command, _) = protocol.parse(line) else panic("{line} needs a connection")
+    text = dialogue.respond(command, line).text()
   }
 
   text

@@ -29,6 +29,7 @@ claim never uses report.trial_verdict except [dialogue.Dialogue.prompt]
 
 // Every command goes by way of the check that its connection still has the call.
 claim never uses dialogue.Dialogue.respond except [sessions.Session.run]
+claim never uses dialogue.Dialogue.undo except [sessions.Session.undo]
 
 data Options is cli.Cli {
   listen: net.Address,  // where clients connect

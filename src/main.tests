@@ -230,8 +230,8 @@ test "a dropped connection or a garbled line doesn't split the tests that need t
 }
 
 fn answer_of(edit twin: dialogue.Dialogue, line: Str) -> Text {
-  :command(command) = protocol.parse(line) else panic("{line} needs a connection")
-  twin.respond(command).text().trim_end()
+  :command(command, _) = protocol.parse(line) else panic("{line} needs a connection")
+  twin.respond(command, line).text().trim_end()
 }
 
 test "a restart after any command loses nothing of the call but the confirmation" {

@@ -195,7 +195,7 @@ test "on any small table, NOFIT needs an unlisted fault to be likelier and to fi
 
   var dialogue = Dialogue(known, Call())
   for command in commands {
-    _ = dialogue.respond(command)
+    _ = dialogue.respond(command, "")
     if dialogue.call.minutes_left is none or dialogue.call.repair is not none { continue }
     evidence = dialogue.call.evidence
     to_beat = plain_frequency(known, known.faults.size, evidence)
@@ -206,7 +206,7 @@ test "on any small table, NOFIT needs an unlisted fault to be likelier and to fi
       }
     }
 
-    expect dialogue.respond(:next).headline.starts_with("NOFIT")
+    expect dialogue.respond(:next, "next").headline.starts_with("NOFIT")
       == (weigh(known, evidence).unlisted > 0.5 and not is_explained)
   }
 }

@@ -2,7 +2,15 @@
 import ./fault_table { Minutes }
 import ./reply { Refusal }
 
-pub type Request = nothing | open_call | resume(code: Text) | close | help | quit | command(Command)
+pub type Request =
+  | nothing
+  | open_call
+  | resume(code: Text)
+  | close
+  | help
+  | quit
+  | undo
+  | command(command: Command, line: Text)  // The line is in lower case, with single spaces.
 
 // These need an open call.
 pub type Command =
@@ -22,6 +30,8 @@ pub type Command =
   | next
   | odds
 
+pub fn Command.can_be_undone(self) -> Bool { self is not :next | :odds }
+
 // Each command's form, and what it does.
 pub const commands: List<(Text, Text)> = [
   ("TABLE", "Open a call. Send the table's lines next, and then END."),
@@ -38,6 +48,7 @@ pub const commands: List<(Text, Text)> = [
   ("REPAIRED fault", "Say what you repaired, and ask for its check."),
   ("REOPEN", "Go back to testing, without that fault if its check passed or failed."),
   ("TRIAL", "See whether the well works, once a repair has passed its check."),
+  ("UNDO", "Take back the last thing that you said about the call."),
   ("ODDS", "List the faults that still fit."),
   ("CLOSE", "End the call, and have the server forget it."),
   ("HELP", "List the commands."),
@@ -56,7 +67,8 @@ pub fn parse(line: [u8]) -> Request {
     ["close"] => :close
     ["help"] => :help
     ["quit"] => :quit
-    words => :command(parse_command(words))
+    ["undo"] => :undo
+    words => :command(parse_command(words), words.join(" "))
   }
 }
 
@@ -105,7 +117,7 @@ fn misuse(word: Str) -> Refusal {
 
 fn not_a_command() -> Refusal { Refusal(:unknown, "That isn't a command. HELP lists them.") }
 
-expect parse(" Read  Volts 240") == :command(:reading("volts", "240"))
+expect parse(" Read  Volts 240") == :command(:reading("volts", "240"), "read volts 240")
 expect parse("read volts") fails Refusal { advice: "Expected READ test value.", .. }
 expect parse(each("time -1", "time 100001", "time 1.5")) fails Refusal { reason: :value, .. }
 expect parse(each("hello", "skip \u{1b}[2J")) fails Refusal { reason: :unknown, .. }

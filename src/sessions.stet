@@ -38,21 +38,29 @@ pub fn resume(code: Str) -> Session {
 pub fn Session.introduction(self) -> Reply { wording.call_opened(@lease.code, @dialogue.known) }
 
 // If this fails to save, the session is ahead of the disk, and has to be dropped.
-pub fn Session.run(edit self, command: Command) -> Reply {
+pub fn Session.run(edit self, command: Command, line: Str) -> Reply {
   // No command is run for a connection that has lost the call.
-  claim before Dialogue.respond(_, _) { state.State.check_lease(_, old @lease) returned _ }
+  claim before Dialogue.respond(_, _, _) { state.State.check_lease(_, old @lease) returned _ }
 
   database.state().check_lease(@lease)
   before = @dialogue.call
-  reply = @dialogue.respond(command)
-  if @dialogue.call != before {
-    database.change(
-      rules.no_caller(),
-      (state, tx) => state.save_call(@lease, @dialogue.call, tx.now),
-    )
-  }
-
+  reply = @dialogue.respond(command, line)
+  if @dialogue.call != before { @save() }
   reply
+}
+
+// As with run, the session has to be dropped if this fails to save.
+pub fn Session.undo(edit self) -> Reply {
+  claim before Dialogue.undo(_) { state.State.check_lease(_, old @lease) returned _ }
+
+  database.state().check_lease(@lease)
+  reply = @dialogue.undo()
+  @save()
+  reply
+}
+
+fn Session.save(self) {
+  database.change(rules.no_caller(), (state, tx) => state.save_call(@lease, @dialogue.call, tx.now))
 }
 
 pub fn Session.cancel_confirmation(edit self) { @dialogue.cancel_confirmation() }

@@ -40,7 +40,7 @@ pub fn handle_connection(edit connection: listener.Connection) {
         :resume(code) => {
           session = none
           var resumed = sessions.resume(code)
-          prompt = resumed.run(:next)
+          prompt = resumed.run(:next, "next")
           session = resumed
           prompt
         }
@@ -48,9 +48,13 @@ pub fn handle_connection(edit connection: listener.Connection) {
           (session.take() else fail no_call()).close()
           Reply { headline: "OK" }
         }
-        :command(command) => {
+        :undo => {
           edit open = session else fail no_call()
-          open.run(command)
+          open.undo()
+        }
+        :command(command, text) => {
+          edit open = session else fail no_call()
+          open.run(command, text)
         }
       }
     } catch e {

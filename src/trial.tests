@@ -11,8 +11,8 @@ const symptom_names: List<Text> = ["no-water", "weak-flow", "trips", "short-cycl
 const all_absent: List<Text> = symptom_names.map(name => "GOOD {name} no")
 
 fn Dialogue.answer(edit self, line: Str) -> Reply {
-  :command(command) = protocol.parse(line) else panic("{line} needs a connection")
-  @respond(command) catch refusal { refusal.reply() }
+  :command(command, _) = protocol.parse(line) else panic("{line} needs a connection")
+  @respond(command, line) catch refusal { refusal.reply() }
 }
 
 // The reply's headline up to its colon, or a refusal's first two words.

@@ -14,9 +14,9 @@ const full_truck: Str = "TOOLS meter clamp megger sounder tire-gauge"
 fn submersible() -> FaultTable { table_reader.read(samples.submersible()) }
 
 fn answer(edit dialogue: Dialogue, line: Str) -> Reply {
-  :command(command) = protocol.parse(line) catch refusal { return refusal.reply() }
+  :command(command, _) = protocol.parse(line) catch refusal { return refusal.reply() }
     else panic("{line} needs a connection")
-  dialogue.respond(command) catch refusal { refusal.reply() }
+  dialogue.respond(command, line) catch refusal { refusal.reply() }
 }
 
 // A headline or a detail, up to its colon.
