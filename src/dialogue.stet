@@ -15,6 +15,10 @@ pub type Dialogue {
   pub readonly call: Call,
   pub readonly latest: Undoable? = none,
   pub readonly power: Power = :unconfirmed,
+
+  // What he had confirmed before that latest line, if it can still be trusted. Taking a line back
+  // can't undo what he may have done at the switch.
+  pub readonly earlier_power: Power = :unconfirmed,
 }
   claim if @power is :off { @call.is_power_cut }
 
@@ -247,8 +251,14 @@ pub fn Dialogue.respond(edit self, command: Command, line: Str) -> Reply {
     none
   }
 
+  confirmed = @power
   @apply(command)
-  if undoable is not none { @latest = undoable }
+  if undoable is not none {
+    may_have_switched_on = confirmed is :off and @power is not :off
+    @earlier_power = if may_have_switched_on { :unconfirmed } else { confirmed }
+    @latest = undoable
+  }
+
   @call.note_bad_tests(@known)
   @reply_to(command)
 }
@@ -256,18 +266,20 @@ pub fn Dialogue.respond(edit self, command: Command, line: Str) -> Reply {
 pub fn Dialogue.undo(edit self) -> Reply {
   undone = @latest.take() else fail Refusal(:order, "There's nothing to take back.")
   @call = undone.before
-  @power = :unconfirmed
+  @power = replace(edit @earlier_power, :unconfirmed)
 
   var reply = @prompt()
   reply.details.push("UNDONE {undone.line}")
   reply
 }
 
-// A line that couldn't be understood may have said that the power is back on.
+// For when the power may be back on, as after a line that couldn't be understood. Not even UNDO
+// brings the confirmation back.
 pub fn Dialogue.cancel_confirmation(edit self) {
-  claim @power is :unconfirmed
+  claim @power is :unconfirmed and @earlier_power is :unconfirmed
 
   @power = :unconfirmed
+  @earlier_power = :unconfirmed
 }
 
 fn Dialogue.apply(edit self, command: Command) {
@@ -292,9 +304,9 @@ fn Dialogue.apply(edit self, command: Command) {
     :time(minutes) => @call.minutes_left = minutes
     :lift_time(minutes) => @call.lift_minutes = minutes
     :reading(name, value) => {
-      // The confirmation stands only if he could have taken this reading without switching.
-      is_as_confirmed = @known.find_test(name) is some(tested) and @power.allows(tested.condition)
-      if not is_as_confirmed { @power = :unconfirmed }
+      // A confirmation stands only if he could have taken this reading without switching.
+      if not could_read(@known, name, @power) { @power = :unconfirmed }
+      if not could_read(@known, name, @earlier_power) { @earlier_power = :unconfirmed }
       @record(@test_named(name), value)
       if @test_named(name).condition is :live { @call.is_power_cut = false }
     }
@@ -313,7 +325,7 @@ fn Dialogue.apply(edit self, command: Command) {
     }
     :pump_down => @call.lower()
     :repaired(name) => {
-      @power = :unconfirmed  // He may well have switched on to try it.
+      @cancel_confirmation()  // He may well have switched on to try it.
       fault = @known.find_fault(name) else fail Refusal(:missing, "The table has no fault {name}.")
       @call.note_repair(@known, fault)
       @call.is_power_cut = false
@@ -322,6 +334,10 @@ fn Dialogue.apply(edit self, command: Command) {
     :trial => @call.start_trial(@known)
     :next | :odds => {}
   }
+}
+
+fn could_read(known: FaultTable, test_name: Str, power: Power) -> Bool {
+  known.find_test(test_name) is some(tested) and power.allows(tested.condition)
 }
 
 // With no value, the test is skipped.
@@ -404,8 +420,9 @@ fn Dialogue.prompt(edit self) -> Reply {
   proof planner.cancelling_keeps_the_step(@known, @call, @power)
 
   // Once he's told to switch the power, he may have done so, whatever he sends next.
-  if step is :isolate | :energize(_) | :energize_to_ask(_)
-      or reply.details.has(wording.isolate_line) {
+  if step is :energize(_) | :energize_to_ask(_) {
+    @cancel_confirmation()
+  } else if step is :isolate or reply.details.has(wording.isolate_line) {
     @power = :unconfirmed
   }
 

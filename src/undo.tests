@@ -90,3 +90,121 @@ test "it passes over questions and refused lines, which give it nothing more to 
   _ = dialogue.say(passed_over)
   expect dialogue.say("UNDO") == "ERR order" and dialogue.call == call_after(opening).call
 }
+
+// ## Carrying on from there
+
+test "a reading's time comes back, and only one line does" {
+  var dialogue = call_after(opening + ["TIME 10", "POWER OFF"])
+  expect dialogue.say("READ  Capacitor 31") == "CAUSE start-capacitor 97% surface"
+  undone = dialogue.answer("UNDO")
+  expect head(undone) == "TEST capacitor 10 min"
+  expect dialogue.say("UNDO") == "ERR order"
+
+  next = dialogue.answer("NEXT")
+  expect undone == Reply { ..next, details: next.details + ["UNDONE read capacitor 31"] }
+}
+
+test "a reading that was replaced or withdrawn comes back" {
+  var dialogue = call_after(opening + ["POWER OFF", "READ capacitor 31"])
+  for slip in ["read capacitor 130", "skip capacitor"] {
+    expect dialogue.say(slip) == "TEST windings 12 min"
+    cause = dialogue.take_back(slip)
+    expect head(cause) == "CAUSE start-capacitor 97% surface"
+    expect cause.details[0].starts_with("FOR capacitor weak (31):")
+    expect cause.details.has("FIX: Replace the start capacitor and its relay")
+  }
+}
+
+test "REOPEN in place of TRIAL doesn't cost him the check" {
+  var dialogue = call_after(repair + ["READ amps 10.4"])
+  expect dialogue.say("REOPEN") == "TEST tank-gauge 2 min"
+  expect dialogue.say("TRIAL") == "ERR order"
+  fixed = dialogue.take_back("reopen")
+  expect head(fixed) == "FIXED start-capacitor"
+  expect fixed.details[0].starts_with("FOR capacitor weak (31):")
+  expect dialogue.say("TRIAL") == "ASK no-water"
+}
+
+test "a stray PUMP UP costs no time" {
+  var dialogue = call_after(
+    opening + [
+      "READ tank-gauge 0",
+      "POWER OFF",
+      "READ windings 0.2",
+      "READ insulation 0.1",
+      "POWER ON",
+      "READ amps 40",
+      "TIME 200",
+    ]
+  )
+  expect dialogue.say("POWER OFF") == "LIFT 180 min"
+  expect dialogue.say("PUMP UP") == "TEST motor-alone 15 min"
+  expect head(dialogue.take_back("pump up")) == "LIFT 180 min"
+}
+
+test "a mistyped reading adds no retest to a trial" {
+  var dialogue = call_after(repair + ["READ amps 10.4", "TRIAL"])
+  expect dialogue.say("READ supply-volts 24") == "NOTWORKING"
+  expect head(dialogue.take_back("read supply-volts 24")) == "ASK no-water"
+
+  names = ["no-water", "weak-flow", "trips", "short-cycles", "sputters"]
+  for name in names[..4] { _ = dialogue.say("SYMPTOM {name} no") }
+
+  verdict = dialogue.answer("SYMPTOM sputters no")
+  expect head(verdict) == "WORKING"
+  expect verdict.details == names.map(name => "GOOD {name} no") + ["Send CLOSE to end the call."]
+}
+
+// ## The power
+
+test "taking back a line that may mean he switched on doesn't confirm that the power is off" {
+  slip = each("power on", "read supply-volts 24", "repaired waterlogged-tank")
+  var dialogue = call_after(opening + ["POWER OFF", slip])
+  expect head(dialogue.take_back(slip)) == "ISOLATE"
+  expect dialogue.say("POWER OFF") == "TEST capacitor 10 min"
+}
+
+test "nor does taking back a line after which he was told to switch on" {
+  var dialogue = call_after(opening + ["SKIP tank-gauge", "POWER OFF"])
+  expect dialogue.say("TOOLS clamp") == "OK"
+  expect dialogue.say("NEXT") == "ENERGIZE amps"
+  expect head(dialogue.take_back("tools clamp")) == "ISOLATE"
+}
+
+test "he isn't told to make a repair on a confirmation from before ENERGIZE" {
+  var dialogue = call_after(opening + ["POWER OFF", "READ capacitor 31"])
+  expect dialogue.say("REPAIRED start-capacitor") == "ENERGIZE amps"
+  cause = dialogue.take_back("repaired start-capacitor")
+  expect head(cause) == "CAUSE start-capacitor 97% surface"
+  expect cause.details.has(wording.isolate_line) and not cause.text().contains("FIX")
+}
+
+test "what a refused line cancelled stays cancelled" {
+  var dialogue = call_after(opening + ["POWER OFF", "TIME 100"])
+  expect dialogue.say(each("READ amps lots", "READ apms 9", "REPAIRED nothing")).starts_with("ERR")
+  expect head(dialogue.take_back("time 100")) == "ISOLATE"
+}
+
+test "a trial that a slip ended goes on, without his saying POWER ON twice" {
+  var dialogue = call_after(repair + ["READ amps 10.4", "TRIAL", "SYMPTOM no-water no"])
+  (slip, step) = each(
+    ("pump up", "TEST tank-gauge 2 min"),
+    ("repaired waterlogged-tank", "UNCHECKED waterlogged-tank"),
+    ("repaired cut-cable", "ISOLATE"),
+  )
+  expect dialogue.say(slip) == step and dialogue.power is :unconfirmed
+  expect head(dialogue.take_back(slip)) == "ASK weak-flow"
+}
+
+test "but he says it again after ENERGIZE, or a refused line that would have cancelled it" {
+  (slip, since, step) = each(
+    ("power off", "ODDS", "ENERGIZE no-water"),
+    ("pump up", "READ capacitor lots", "ENERGIZE no-water"),
+    ("pump up", "REPAIRED nothing", "ENERGIZE no-water"),
+    ("pump up", "READ amps lots", "ASK no-water"),
+    ("pump up", "NEXT", "ASK no-water"),
+  )
+  var dialogue = call_after(repair + ["READ amps 10.4", "TRIAL", slip])
+  _ = dialogue.say(since)
+  expect head(dialogue.take_back(slip)) == step
+}
