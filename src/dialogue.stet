@@ -22,9 +22,13 @@ pub type Dialogue {
 }
   claim if @power is :off { @call.is_power_cut }
 
-pub fn Dialogue.new(take known: FaultTable, take call: Call) -> Dialogue {
+pub fn Dialogue.new(
+  take known: FaultTable,
+  take call: Call,
+  take latest: Undoable? = none,
+) -> Dialogue {
   // **Reconnecting.** Every connection begins here, whatever was confirmed before.
-  claim result.power is :unconfirmed
+  claim result.power is :unconfirmed and result.earlier_power is :unconfirmed
 
   // The call is as it was saved, and no test that has read bad is lost.
   claim result.call.differs_only_in_bad_tests(old call)
@@ -33,7 +37,7 @@ pub fn Dialogue.new(take known: FaultTable, take call: Call) -> Dialogue {
   }
 
   call.note_bad_tests(known)  // This only changes a call that was saved before those were kept.
-  Dialogue { known, call }
+  Dialogue { known, call, latest }
 }
 
 pub fn Dialogue.respond(edit self, command: Command, line: Str) -> Reply {

@@ -315,7 +315,7 @@ test "once a call is resumed, the old connection gets no tests and changes nothi
     code = open_isolated_call("old")
     expect send("new", "RESUME {code}").starts_with("ISOLATE")
     odds = send("new", "ODDS")
-    for line in ["NEXT", "POWER OFF", "READ capacitor bad", "CLOSE"] {
+    for line in ["NEXT", "POWER OFF", "READ capacitor bad", "UNDO", "CLOSE"] {
       expect send("old", line).starts_with("ERR taken")
     }
 
@@ -390,7 +390,7 @@ test "someone without a call's code is told the same whether or not it exists" {
       expect send("eve", "RESUME {guess}") == "ERR missing No open call has that code."
     }
 
-    for line in ["NEXT", "ODDS", "POWER OFF", "CLOSE"] {
+    for line in ["NEXT", "ODDS", "POWER OFF", "UNDO", "CLOSE"] {
       expect send("eve", line) == "ERR order Open a call first, by TABLE or RESUME."
     }
 
@@ -413,5 +413,97 @@ test "after a TABLE or a RESUME that's refused, commands don't reach the last ca
     _ = open_isolated_call("ann")
     expect send("ann", each("TABLE\nEND", "RESUME nothing")).starts_with("ERR")
     expect send("ann", "NEXT").starts_with("ERR order")
+  })
+}
+
+// ## Taking a line back
+
+// Returns the reply to RESUME.
+fn restart_and_resume(connection: Str, code: Str) -> Text {
+  power_loss()
+  start([])
+  close(connection)
+  send(connection, "RESUME {code}")
+}
+
+test "a line can be taken back after a restart, and only once" {
+  with_server(() => {
+    code = send("ann", "TABLE\n{samples.submersible()}\nEND").lines()[0].trim_prefix("CALL ")
+    _ = send("ann", "TOOLS")
+    expect send("ann", "READ tank-gauge 45").starts_with("ENERGIZE flow:")
+    for line in ["ODDS", "NEXT", "HELP"] { _ = send("ann", line) }
+
+    expect send("ann", "READ tank-gauge high").starts_with("ERR value")
+    _ = restart_and_resume("ann", code)
+    undone = send("ann", "UNDO")
+    expect undone.starts_with("TEST tank-gauge 2 min:")
+    expect undone == restart_and_resume("ann", code) + "\n  UNDONE read tank-gauge 45"
+    expect send("ann", "UNDO").starts_with("ERR order")
+  })
+}
+
+test "after a restart, a line that changed nothing is still the one that's taken back" {
+  with_server(() => {
+    code = open_isolated_call("ann")
+    _ = send("ann", "READ capacitor bad")
+    odds = send("ann", "ODDS")
+    line = each("read capacitor bad", "power off", "time any")
+    _ = send("ann", line)
+    _ = restart_and_resume("ann", code)
+    expect send("ann", "UNDO").ends_with("UNDONE {line}")
+    expect send("ann", "ODDS") == odds
+  })
+}
+
+test "UNDO brings back no confirmation from before a reconnect or a garbled line" {
+  with_server(() => {
+    code = open_call("ann")
+    (confirmation, step) = each(("POWER OFF", "ISOLATE"), ("POWER ON", "ENERGIZE volts"))
+    for line in ["TOOLS meter", confirmation, "TIME 100"] { _ = send("ann", line) }
+
+    _ = send("ann", each("RESUME {code}", "POWR ON", "UNDO 2"))
+    undone = send("ann", "UNDO")
+    expect undone.starts_with(step) and undone.ends_with("UNDONE time 100")
+  })
+}
+
+test "UNDO doesn't reach a call that he has closed or left" {
+  with_server(() => {
+    _ = open_isolated_call("ann")
+    _ = send("ann", each("CLOSE", "TABLE\n{samples.small}\nEND", "RESUME nothing"))
+    expect send("ann", "UNDO").starts_with("ERR order")
+  })
+}
+
+test "an UNDO that races a resume takes back one line between the two connections" {
+  with_server(() => {
+    code = open_isolated_call("old")
+    odds = send("old", "ODDS")
+    _ = send("old", "READ capacitor good")
+    simulate(only: [], () => {
+      (first, _) = tasks.all(() => send("old", "UNDO"), () => send("new", "RESUME {code}"))
+      second = send("new", "UNDO")
+      if first.starts_with("ERR taken") {
+        expect second.ends_with("UNDONE read capacitor good")
+      } else {
+        expect first.ends_with("UNDONE read capacitor good") and second.starts_with("ERR order")
+      }
+
+      expect send("new", "ODDS") == odds
+    })
+  })
+}
+
+test "whatever fails, an UNDO that's sent again takes back no more" {
+  with_server(() => {
+    code = open_isolated_call("before")
+    odds = send("before", "ODDS")
+    _ = send("before", "READ capacitor good")
+    answer = simulate(() => send("before", "UNDO"))
+    _ = send("after", "RESUME {code}")
+    again = send("after", "UNDO")
+    expect again.starts_with("ERR order")
+      or (again.ends_with("UNDONE read capacitor good") and not answer.contains("UNDONE"))
+    expect send("after", "ODDS") == odds
   })
 }

@@ -32,7 +32,7 @@ pub fn resume(code: Str) -> Session {
   })
 
   known = table_reader.read(resumed.table_text) catch _ { panic("a saved table can be read") }
-  Session { lease: resumed.lease, dialogue: Dialogue(known, resumed.call) }
+  Session { lease: resumed.lease, dialogue: Dialogue(known, resumed.call, resumed.latest) }
 }
 
 pub fn Session.introduction(self) -> Reply { wording.call_opened(@lease.code, @dialogue.known) }
@@ -43,9 +43,10 @@ pub fn Session.run(edit self, command: Command, line: Str) -> Reply {
   claim before Dialogue.respond(_, _, _) { state.State.check_lease(_, old @lease) returned _ }
 
   database.state().check_lease(@lease)
-  before = @dialogue.call
   reply = @dialogue.respond(command, line)
-  if @dialogue.call != before { @save() }
+
+  // Even a line that changed nothing is saved, or a later UNDO would take back the one before it.
+  if command.can_be_undone() { @save() }
   reply
 }
 
@@ -60,7 +61,10 @@ pub fn Session.undo(edit self) -> Reply {
 }
 
 fn Session.save(self) {
-  database.change(rules.no_caller(), (state, tx) => state.save_call(@lease, @dialogue.call, tx.now))
+  database.change(
+    rules.no_caller(),
+    (state, tx) => state.save_call(@lease, @dialogue.call, @dialogue.latest, tx.now),
+  )
 }
 
 pub fn Session.cancel_confirmation(edit self) { @dialogue.cancel_confirmation() }

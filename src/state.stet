@@ -1,7 +1,7 @@
 // What's saved: each open call, under its code.
 import server/saved_state
 import server/store
-import ./call { Call }
+import ./call { Call, Undoable }
 import ./reply { Refusal }
 
 const max_calls = 5_000
@@ -16,6 +16,7 @@ data SavedCall {
   turn: Int,    // How many times it has been resumed.
   source: u64,  // Stands for the address that opened it.
   used: Moment,
+  latest: Undoable? = none,
 }
 
 data CallIndexes { source: store.Index<u64>, used: store.Index<Moment> }
@@ -71,13 +72,14 @@ pub fn State.open_call(edit self, code: Str, table_text: Str, source: u64, now: 
   Lease { code, turn: 0 }
 }
 
-pub data Resumed { lease: Lease, table_text: Text, call: Call }
+pub data Resumed { lease: Lease, table_text: Text, call: Call, latest: Undoable? }
 
 pub fn State.resume_call(edit self, code: Str, now: Moment) -> Resumed {
   // Its code gets him the call as it was saved, on a turn that no earlier lease had.
   claim succeeds == (old @calls).has(code)
   claim if succeeds and (old @calls).get(code) is some(was) {
     identical(result.call, was.call)
+      and identical(result.latest, was.latest)
       and result.lease.code == code
       and result.lease.turn > was.turn
       and @is_current(result.lease)
@@ -87,7 +89,7 @@ pub fn State.resume_call(edit self, code: Str, now: Moment) -> Resumed {
   table_text = @tables.get(code)?.text else panic("every call has its table")
   lease = Lease { code, turn: saved.turn + 1 }
   @calls.put(code, SavedCall { ..saved, turn: lease.turn, used: now })
-  Resumed { lease, table_text, call: saved.call }
+  Resumed { lease, table_text, call: saved.call, latest: saved.latest }
 }
 
 pub fn State.check_lease(self, lease: Lease) {
@@ -98,10 +100,13 @@ pub fn State.check_lease(self, lease: Lease) {
   }
 }
 
-pub fn State.save_call(edit self, lease: Lease, call: Call, now: Moment) {
+pub fn State.save_call(edit self, lease: Lease, call: Call, latest: Undoable?, now: Moment) {
   claim succeeds == (old self).is_current(lease)
   claim if succeeds {
-    @is_current(lease) and @calls.get(lease.code) is some(saved) and identical(saved.call, call)
+    @is_current(lease)
+      and @calls.get(lease.code) is some(saved)
+      and identical(saved.call, call)
+      and identical(saved.latest, latest)
   }
 
   claim if fails { identical(self, old self) }
@@ -110,7 +115,7 @@ pub fn State.save_call(edit self, lease: Lease, call: Call, now: Moment) {
   }
 
   @check_lease(lease)
-  _ = @calls.update(lease.code, saved => { saved = SavedCall { ..saved, call, used: now } })
+  _ = @calls.update(lease.code, saved => { saved = SavedCall { ..saved, call, latest, used: now } })
 }
 
 pub fn State.close_call(edit self, lease: Lease) {
@@ -166,6 +171,7 @@ pub fn keeps_calls_apart(
     turn: other.lease.turn,
     source,
     used: now,
+    latest: other.latest,
   })
 
   changed.tables.put(other.lease.code, SavedTable { text: other.table_text })

@@ -20,7 +20,7 @@ test "a full server has room again once its calls have been left for 30 days" {
 
   expect state.open_call("more", "", 9_999, start + 720h) fails Refusal { reason: :full, .. }
   _ = state.resume_call("a0", start + 1h)
-  state.save_call(Lease { code: "a1", turn: 0 }, Call(), start + 1h)
+  state.save_call(Lease { code: "a1", turn: 0 }, Call(), none, start + 1h)
   _ = state.open_call("more", "", 9_999, start + 721h)
   expect state.calls.all().keys() == ["a0", "a1", "more"]
   expect state.tables.all().keys() == ["a0", "a1", "more"]
@@ -32,11 +32,11 @@ test "only the latest lease can save or close a call" {
   second = state.resume_call("a", start).lease
   latest = state.resume_call("a", start).lease
   for stale in [first, second] {
-    expect state.save_call(stale, Call(), start) fails Refusal { reason: :taken, .. }
+    expect state.save_call(stale, Call(), none, start) fails Refusal { reason: :taken, .. }
     expect state.close_call(stale) fails Refusal { reason: :taken, .. }
   }
 
-  state.save_call(latest, Call(), start)
+  state.save_call(latest, Call(), none, start)
   state.close_call(latest)
-  expect state.save_call(latest, Call(), start) fails Refusal { reason: :taken, .. }
+  expect state.save_call(latest, Call(), none, start) fails Refusal { reason: :taken, .. }
 }
