@@ -318,6 +318,13 @@ test "an unasked reading adds its test only if it's bad, and takes time as any d
   expect dialogue.call.minutes_left == 80
 }
 
+test "an unasked good reading counts whatever the power" {
+  var dialogue = with_a_new_motor()
+  _ = dialogue.go(["TRIAL", each("POWER OFF", "NEXT"), "READ tank-gauge 45"])
+  _ = dialogue.go(["POWER OFF", "READ insulation 50", "POWER ON"])
+  expect dialogue.five_noes() == "WORKING"
+}
+
 test "a retest is good with any outcome that some check asks for" {
   var dialogue = call_about(samples.two_checks)
   _ = dialogue.go(["TOOLS", "READ t c", "REPAIRED f", "READ t a", "TRIAL", "POWER ON", "READ t b"])

@@ -1,4 +1,5 @@
-// Takes lines back, in calls about the table that comes with the program.
+// Takes lines back, mostly in calls about the table that comes with the program.
+import random
 import ./call { Call }
 import ./dialogue { Dialogue }
 import ./protocol
@@ -207,4 +208,96 @@ test "but he says it again after ENERGIZE, or a refused line that would have can
   var dialogue = call_after(repair + ["READ amps 10.4", "TRIAL", slip])
   _ = dialogue.say(since)
   expect head(dialogue.take_back(slip)) == step
+}
+
+// ## Wandering calls
+
+fn pick(edit rng: random.Rng, choices: [Text]) -> Text {
+  rng.choice(choices) else panic("there's a choice")
+}
+
+// Half of his lines lead toward a trial, and the rest are slips.
+fn Dialogue.next_line(self, edit rng: random.Rng) -> Text {
+  fault = @known.faults[rng.below(@known.faults.size)]
+  tested = @known.tests[rng.below(@known.tests.size)]
+  symptom = @known.symptoms[rng.below(@known.symptoms.size)]
+  reading = "read {tested.name} {pick(edit rng, tested.outcomes + ["lots"])}"
+  if rng.below(2) == 0 {
+    return pick(edit rng, [
+      reading,
+      "skip {tested.name}",
+      "symptom {symptom.name} {pick(edit rng, ["yes", "no", "unknown"])}",
+      "repaired {pick(edit rng, [fault.name, "nothing"])}",
+      pick(edit rng, ["power off", "power on"]),
+      pick(edit rng, ["pump up", "pump down", "reopen", "trial"]),
+      pick(edit rng, ["tools meter", "tools meter clamp megger", "time 300", "lift 20"]),
+      pick(edit rng, ["next", "odds"]),
+    ])
+  }
+
+  if @call.trial is not none {
+    return pick(edit rng, ["power on", "symptom {symptom.name} no"])
+  }
+
+  repaired = @call.repaired_fault(@known)
+    else return pick(edit rng, ["power off", reading, "repaired {fault.name}"])
+  pick(edit rng, ["pump down", "read {repaired.check_test.name} {repaired.good_outcome}", "trial"])
+}
+
+fn Dialogue.needs_power_off(self, reply: Reply) -> Bool {
+  step = head(reply)
+  match step.words().list() {
+    ["TEST" | "CHECK" | "RETEST", name, ..] =>
+      @known.find_test(name)?.condition is some(:isolated | :lifted)
+    ["LIFT" | "LOWER", ..] => true
+    else => reply.details.any(line => line.starts_with("FIX") or line.starts_with("Redo"))
+  }
+}
+
+test "however he wanders, the call is as if he'd never sent what he took back, and he's safe" (
+  seed: u64,
+) {
+  var rng = random.new(seed)
+  known = table_reader.read(
+    if rng.below(2) == 0 { samples.submersible() } else { samples.random_table(edit rng) }
+  )
+  var dialogue = Dialogue(known, Call())
+  var standing: List<Text> = ["tools meter clamp megger"], can_undo = true
+  var is_off = false   // Whether he has said so, with no word since of switching on.
+  var was_off = false  // The same, before his latest line.
+  _ = dialogue.say(standing[0])
+  for _ in 0..60 {
+    if rng.below(12) == 0 {
+      dialogue = Dialogue(known, dialogue.call, dialogue.latest)
+      is_off = false
+    }
+
+    line: Text = if rng.below(5) == 0 { "undo" } else { dialogue.next_line(edit rng) }
+    reply = dialogue.answer(line)
+    is_refused = reply.headline.starts_with("ERR")
+    if line == "undo" { expect is_refused != can_undo }
+    if is_refused { continue }
+
+    if line == "undo" {
+      can_undo = false
+      undone = standing.pop() else panic("he has sent a line")
+      is_off = is_off and was_off
+
+      var careful = Dialogue(known, Call())
+      for kept in standing { expect not careful.say(kept).starts_with("ERR") }
+
+      expect dialogue.call == careful.call
+      expect dialogue.power is :unconfirmed or dialogue.power == careful.power
+      next = dialogue.answer("next")
+      expect reply == Reply { ..next, details: next.details + ["UNDONE {undone}"] }
+    } else if line is not "next" | "odds" {
+      standing.push(line)
+      can_undo = true
+      was_off = is_off
+    }
+
+    if line == "power off" { is_off = true }
+    if line == "power on" or reply.headline.starts_with("ENERGIZE") { is_off = false }
+    if dialogue.needs_power_off(reply) { expect is_off }
+  }
 }
