@@ -17,11 +17,12 @@ class Client:
         self.lines = self.socket.makefile()
 
     def ask(self, line):
-        """Returns the reply's headline, even if it's a refusal."""
+        """Returns the reply's headline, even if it's a refusal, and keeps its details."""
         self.socket.sendall(line.encode() + b"\n")
         headline = self.lines.readline()
-        while self.lines.readline().strip():
-            pass
+        self.details = []
+        while detail := self.lines.readline().strip():
+            self.details.append(detail)
         return headline
 
     def say(self, line):
@@ -127,6 +128,31 @@ def largest_trial():
     client.say("CLOSE")
 
 
+def largest_undo():
+    """Takes back the longest line, and one that drops 200 symptoms, in a call with 400 readings."""
+    text = table_of(200, 20) + "".join(f"shows s{i} 60\n" for i in range(200))
+    client = Client()
+    code = client.say(f"TABLE\n{text}END")[1]
+    for i in range(200):
+        client.say(f"SYMPTOM s{i}")
+        client.say(f"READ t{i} {'b' if i == 199 else 'a'}")
+    tools = "TOOLS " + " ".join(f"{i:03x}" for i in range(1022))
+    client.say(tools)
+    assert client.say("UNDO")[0] == "TOOLS"
+    assert client.details[-1] == f"UNDONE {tools.lower()}"
+    for line in [tools, "REPAIRED f199", "READ t199 a"]:
+        client.say(line)
+    fixed = client.details
+    client.say("TRIAL")
+    client = Client()
+    client.say(f"RESUME {code}")
+    started = time.monotonic()
+    assert client.say("UNDO")[:2] == ["FIXED", "f199"]
+    print(f"the largest undo took {time.monotonic() - started:.3f} s")
+    assert len(fixed) > 200 and client.details == fixed + ["UNDONE trial"]
+    client.say("CLOSE")
+
+
 def small_call(number):
     client = Client()
     client.say(f"TABLE\n{table_of(8, 3)}END")
@@ -168,6 +194,7 @@ with running_server():
     largest_check()
     largest_misfit()
     largest_trial()
+    largest_undo()
     with ThreadPoolExecutor(50) as pool:
         list(pool.map(small_call, range(200)))
 
