@@ -21,6 +21,9 @@ pub type Dialogue {
   pub readonly earlier_power: Power = :unconfirmed,
 }
   claim if @power is :off { @call.is_power_cut }
+  claim if @earlier_power is :off {
+    @power is :off and @latest is some(undoable) and undoable.before.is_power_cut
+  }
 
 pub fn Dialogue.new(
   take known: FaultTable,
@@ -31,7 +34,7 @@ pub fn Dialogue.new(
   claim result.power is :unconfirmed and result.earlier_power is :unconfirmed
 
   // The call is as it was saved, and no test that has read bad is lost.
-  claim result.call.differs_only_in_bad_tests(old call)
+  claim result.call.differs_only_in_bad_tests(old call) and identical(result.latest, old latest)
   claim every name: Text {
     if (old call).has_read_bad(name) { result.call.has_read_bad(name) }
   }
@@ -249,6 +252,21 @@ pub fn Dialogue.respond(edit self, command: Command, line: Str) -> Reply {
     }
   }
 
+  // **Undoing.** UNDO goes back to just before the latest accepted line that wasn't a question.
+  claim if succeeds and command is not :next | :odds {
+    @latest is some(kept)
+      and kept.line == line
+      and identical(kept.before, old @call)
+      and (@earlier_power is :unconfirmed or @earlier_power == old @power)
+  } else {
+    identical(@latest, old @latest)
+      and @call.differs_only_in_bad_tests(old @call)
+      and (@earlier_power is :unconfirmed or @earlier_power == old @earlier_power)
+  }
+
+  // It can't bring back a confirmation from before he was told to switch on.
+  claim if succeeds and result.says("ENERGIZE") { @earlier_power is :unconfirmed }
+
   undoable: Undoable? = if command.can_be_undone() {
     Undoable { line, before: @call }
   } else {
@@ -268,6 +286,41 @@ pub fn Dialogue.respond(edit self, command: Command, line: Str) -> Reply {
 }
 
 pub fn Dialogue.undo(edit self) -> Reply {
+  // **Undoing.** The call is just as it was before that line, and nothing more can be taken back.
+  claim if old @latest is some(kept) {
+    succeeds and identical(@call, kept.before) and result.details.last() == "UNDONE " + kept.line
+  } else {
+    fails and identical(self, old self)
+  }
+
+  claim @latest is none and identical(@known, old @known)
+
+  // **Switching.** It confirms only what he had before that line, and never revives a POWER OFF.
+  claim if succeeds { @power is :unconfirmed or @power == old @earlier_power }
+  claim if @power is :off { old @power is :off }
+
+  // Its reply keeps the rules that NEXT's does.
+  claim if succeeds {
+    is_worded_as(planner.next_step(@known, @call, @power), result, @call)
+  }
+
+  claim if succeeds { is_sound_verdict(result, @known, @call) }
+  claim if succeeds
+      and (result.says("ENERGIZE") or result.says("ISOLATE") or result.adds("ISOLATE")) {
+    @power is :unconfirmed
+  }
+
+  claim if succeeds and (result.says("LIFT") or result.says("LOWER")) { @power is :off }
+  claim if succeeds and (result.adds("FIX") or result.adds("Redo")) { @power is :off }
+  claim if succeeds and @call.tools is not none and has_passed(@call) { result.says("FIXED") }
+  claim if succeeds
+      and @call.tools is not none
+      and @call.repair is none
+      and @call.trial is none
+      and odds.none_fits(@known, @call.evidence) {
+    result.says("NOFIT")
+  }
+
   undone = @latest.take() else fail Refusal(:order, "There's nothing to take back.")
   @call = undone.before
   @power = replace(edit @earlier_power, :unconfirmed)
@@ -320,6 +373,7 @@ fn Dialogue.apply(edit self, command: Command) {
       @call.is_power_cut = true
     }
     :power_on => {
+      @cancel_confirmation()
       @power = :on
       @call.is_power_cut = false
     }
