@@ -54,7 +54,7 @@ The server answers with the call's code, and the table's symptoms and tools. Her
 
 The sample's figures are made up. The server knows only what it's told, so it can't tell that the power is really off. There's no sign-in or encryption: anyone who can reach the port can open a call, and anyone who has a call's code can take it over.
 
-Open calls are held in memory, at up to about 460 KB each, so 5,000 of the largest need a server with about 3.3 GB. Once memory is short, a request that adds data gets `ERR down`.
+Open calls are held in memory, at up to about 610 KB each, so 5,000 of the largest need a server with about 4.4 GB. Once memory is short, a request that adds data gets `ERR down`. Any line that `UNDO` could take back may add some.
 
 ## The protocol
 A request is one line, in upper or lower case. A reply is a headline, any details indented under it, and an empty line.
@@ -67,7 +67,7 @@ A request is one line, in upper or lower case. A reply is a headline, any detail
 | `TOOLS [name...]` | All that's on the truck. This has to come before any test is asked for. |
 | `TIME minutes\|ANY` | The time that's left, which tests and lifting use up. It starts as `ANY`. |
 | `LIFT minutes` | How long this pump takes to lift. It starts as 180. |
-| `NEXT` | Ask for the next step. `RESUME` and the next seven requests are answered with it too, and in a trial so is `SYMPTOM`. |
+| `NEXT` | Ask for the next step. `RESUME` and the next eight requests are answered with it too, and in a trial so is `SYMPTOM`. |
 | `POWER OFF\|ON` | Confirm the state of the power. |
 | `READ test value` | Give or correct a reading, as a number or an outcome's name. |
 | `SKIP test` | Pass over a test, or withdraw its reading. |
@@ -75,6 +75,7 @@ A request is one line, in upper or lower case. A reply is a headline, any detail
 | `REPAIRED fault` | Ask for the check of a repair. If the pump is out, send this before `PUMP DOWN`. |
 | `REOPEN` | Go back to testing. If the check failed, that fault is ruled out, and the check's reading counts like any other. If it passed, see below. |
 | `TRIAL` | Once a repair's check has passed, see whether the well works. During a trial, this repeats the step. |
+| `UNDO` | Take back your latest line. The step's last detail repeats it, as in `UNDONE read capacitor 31`. |
 | `ODDS`, `HELP` | List the faults that still fit, or the commands. |
 | `CLOSE`, `QUIT` | End the call and forget it, or hang up and leave it open. |
 
@@ -101,7 +102,13 @@ After a check has passed, `TRIAL`, `REOPEN`, `PUMP UP` or `REPAIRED` of another 
 - A bad reading gets `NOTWORKING` at once, and a `YES` gets it after the symptoms. `WORKING` needs every item good, with a symptom among them. Anything else is `UNPROVEN`.
 - `REOPEN`, `PUMP UP` or `REPAIRED` ends the trial, and its answers stay as evidence.
 
-A request that's refused gets `ERR`, a word from src/reply.stet, and advice. After `ERR down` or no reply, reconnect, `RESUME` and send it again. A repeated reading isn't counted twice.
+**`UNDO`** takes back your latest accepted `SYMPTOM`, `TOOLS`, `TIME`, `LIFT`, `POWER`, `READ`, `SKIP`, `PUMP`, `REPAIRED`, `REOPEN` or `TRIAL`, even one that changed nothing. Your readings, your time, the faults that were ruled out and any trial go back to how they stood just before it.
+- It passes over `NEXT`, `ODDS`, `HELP`, `RESUME` and refused lines, and works after a restart. `CLOSE` can't be taken back.
+- It goes back one line only. With nothing to take back, it gets `ERR order`.
+- **It never brings back a `POWER OFF` that has been cancelled,** as by `RESUME`, `POWER ON`, `ENERGIZE`, a live reading or `REPAIRED`, since the power may really be on. You're asked to confirm it again.
+- It does bring back a `POWER ON`, unless you've since resumed, been told `ENERGIZE`, or sent a refused line that cancels it. So if you really have switched off, say so.
+
+A request that's refused gets `ERR`, a word from src/reply.stet, and advice. After `ERR down` or no reply, reconnect, `RESUME` and send it again. A repeated reading isn't counted twice, and a repeated `UNDO` takes back no more. But if a line arrived both times, `UNDO` takes back only the second.
 
 ## The table
     TABLE
@@ -130,7 +137,7 @@ A request that's refused gets `ERR`, a word from src/reply.stet, and advice. Aft
 - `check` names a test that the fault affects, and the outcome that shows it's repaired.
 
 ## What's proved and what's tested
-The proofs run from a parsed command to its reply's headline, and the few details that are named here, for any table. They say nothing of a command that panics, which ends its connection with no reply. The numbers in brackets are the rules in NOTES.md.
+The proofs run from a parsed command to its reply's headline, and the few details that are named here, for any table. They say nothing of a command that panics, which ends its connection with no reply. The numbers in brackets are the rules in NOTES.md. What's said here of how a call changes leaves out `UNDO`, which only puts it back as it was.
 
 **The power (1, 2, 8, 12).** All of this holds in a trial too.
 - A test that needs isolation, a repair's check included, is asked for only while the power is confirmed off, and so is lifting or lowering the pump. One that needs the power on is asked for only while that's confirmed, and never of a lifted pump.
@@ -170,6 +177,12 @@ The proofs run from a parsed command to its reply's headline, and the few detail
 - It's `WORKING` exactly when every covered symptom's answer is `NO`, there's at least one, and every covered test's answer is good. It's `NOTWORKING` exactly when one of their answers is bad.
 - Only tested: the order within each kind, the verdict's lines, that a symptom and a test never share a name, and which tests a call from before there were trials covers.
 
+**Taking a line back (13, 14).**
+- `UNDO` leaves the whole call, apart from the confirmation of the power, exactly as it was before the latest accepted command other than `NEXT` or `ODDS`. There's then nothing to take back until another is accepted, and an `UNDO` with nothing to take back is refused and changes nothing.
+- Its reply is the step from there, with `UNDONE` and that line last. What's proved above of steps and verdicts holds of it too.
+- It leaves the power unconfirmed, or as it was confirmed before that line, and off only if it was still confirmed off. It brings back no confirmation from before `RESUME` or `ENERGIZE`.
+- Only tested: that a confirmation does come back when it should, the spelling of the repeated line, and that each line is saved for `UNDO` before it's answered.
+
 **Privacy.** Another call's existence and contents make no difference to what the saved state gives for a code, or to whether a connection still has its call. The replies that a stranger gets, and that codes are random, are only tested. `ERR full` does tell that many calls are open.
 
 The proofs about saved calls assume that Stet's store works as it says. That a turn never goes back is also checked at every save.
@@ -177,7 +190,8 @@ The proofs about saved calls assume that Stet's store works as it says. That a t
 The rest is only tested:
 - The arithmetic of the odds and ratings, against hand calculations, and against a plain version on generated tables.
 - A trial's steps and verdicts, in full, against a plain version on wandering calls.
+- `UNDO`'s whole reply, against `NEXT`'s on wandering calls.
 - Reading tables, commands and numbers, and the replies' other details and wording.
 - The thresholds and limits in NOTES.md, each on both sides of its edge.
 - That all that was answered survives a crash.
-- The built server, which test/largest.py runs with the largest table, with the most readings and suspects, with the largest trial, with 50 calls at once, and with its memory full.
+- The built server, which test/largest.py runs with the largest table, with the most readings and suspects, with the largest trial and `UNDO`, with 50 calls at once, and with its memory full.
