@@ -137,26 +137,32 @@ A request that's refused gets `ERR`, a word from src/reply.stet, and advice. Aft
 - `check` names a test that the fault affects, and the outcome that shows it's repaired.
 
 ## What's proved and what's tested
-The proofs run from a parsed command to its reply's headline, and the few details that are named here, for any table. They say nothing of a command that panics, which ends its connection with no reply. The numbers in brackets are the rules in NOTES.md. What's said here of how a call changes leaves out `UNDO`, which only puts it back as it was.
+All of this is proved for any table, except where it says "only tested". "He" is the repairer, and the numbers in brackets are the rules in NOTES.md.
+- The proofs start once the table and the command have been read. They cover the reply's headline, and the few details that are named here.
+- They follow a call on one connection. That `RESUME` carries on with all that he had said, and with the line that `UNDO` would take back, is only tested.
+- They say nothing of a command that panics, which ends its connection with no reply.
+- `UNDO` has its own part. What the other parts say of how a call changes leaves it out.
 
 **The power (1, 2, 8, 12).** All of this holds in a trial too.
 - A test that needs isolation, a repair's check included, is asked for only while the power is confirmed off, and so is lifting or lowering the pump. One that needs the power on is asked for only while that's confirmed, and never of a lifted pump.
 - No reply has a `FIX` line, or the line about redoing a repair, unless the power is confirmed off. After `ISOLATE`, as a step or in a verdict, the power is unconfirmed.
 - A call that's opened or resumed starts with the power unconfirmed, and only `POWER OFF` confirms that it's off. `POWER ON` and `REPAIRED` cancel that, as does a reading of a live or an unknown test, and so does being told `ENERGIZE`.
-- `RESUME` starts a new turn, a call's turn never goes back, and a command is run only after a check that its connection has the current turn.
-- Only tested: that a verdict has its `ISOLATE` line, that `POWER OFF` then gets the same verdict with its advice, that a garbled line cancels a confirmation, that a connection takes up the dialogue that `TABLE` or `RESUME` made, and what happens when connections race.
+- `RESUME` takes the call from any earlier connection for good. A command is run only after a check that its connection still has the call.
+- Only tested: that `POWER OFF` and `POWER ON` do confirm the power, so that he gets past `ISOLATE` and `ENERGIZE`, and that a verdict has its `ISOLATE` line or its advice.
+- Also only tested: that a garbled line cancels a confirmation, that a connection drops its last call and confirmation at `TABLE` or `RESUME`, and what happens when connections race.
 
-**The next step (3, 4).** These take the faults' odds and the tests' ratings as given.
-- Once he has listed his tools, he's asked for a test whenever one is worthwhile, untried, possible with the pump where it is, and within his tools and time. That stops only if a surface fault is 96% likely or every fault is ruled out, or during a check or a trial.
+**The next step (3, 4).** These take as given the faults' odds, how much each test would tell, and the time that's left.
+- Once he has listed his tools, he's asked for a test, or to switch the power for it, whenever one is worthwhile, untried, possible with the pump where it is, and within his tools and time. That stops only if a surface fault is 96% likely or every fault is ruled out, or during a check or a trial.
 - No other such test tells more per hour, to a millionth of a bit. But from `POWER OFF` until `POWER ON`, a live reading or `REPAIRED`, those that need the power off come first, even if the confirmation has been cancelled.
 - Failing such a test, the lift is called for exactly when the pump is down, the trouble is 80% likely to be down the well, he has time to lift it, and no worthwhile surface check is left, unless he skipped it or lacks a tool for it. A conclusion gives no `FIX` for a fault down the well while the pump is still there.
 - The step is `ISOLATE` only if the power isn't confirmed off, and confirming it would lead straight to a test that needs that, or to lifting or lowering the pump.
 - The tools, the pump's place and the skips that it goes by are the ones he gave.
-- Only tested: the time that work uses up, that the first of equal tests is chosen, and the `LACKING` and `SHORT` lines.
+- Only tested: that the first of equal tests is chosen, the `LACKING` and `SHORT` lines, and the time that work uses up. At present a repair's check uses up none (see REVIEWS.md).
 
 **Skipping (5).**
 - `SKIP` leaves no reading of that test, and the rest of the evidence as it was. Skipping a repair's check neither passes nor fails it, and changes no evidence.
-- A `READ` or `SYMPTOM` that's accepted records the outcome that he gave, and changes no other. That a valid one is accepted is only tested. A command that's refused leaves the call as it was.
+- A `SYMPTOM` that's accepted records the outcome that he gave, and changes no other. So does a `READ`, outside a repair's check. That a valid one is accepted is only tested.
+- A command that's refused leaves the call as it was, though it may cancel the confirmation of the power.
 
 **The cause (6, 10).**
 - `CAUSE` and `UNSURE` name a listed fault that could have given every reading, and that no repair has ruled out. No other listed fault is rated likelier. Only a test's latest reading counts, and a check's counts only from `REOPEN` after it has failed, or once he has gone on from its pass.
@@ -164,28 +170,29 @@ The proofs run from a parsed command to its reply's headline, and the few detail
 - If every fault is ruled out, the step is `NOFIT`, once he has listed his tools and outside a check or a trial. Any other conclusion is `NOFIT` exactly when an unlisted fault is rated over 50%, and no suspect is found to explain the readings better. That comparison's arithmetic is only tested.
 
 **The repair (7, 9).**
-- `REPAIRED` is accepted of any listed fault. He then isn't told to lift the pump until he has sent `REOPEN` or `PUMP UP`.
+- `REPAIRED` is accepted of any listed fault. He then gets no `LIFT` until he has sent `REOPEN` or `PUMP UP`. `NOTFIXED` may still tell him to redo a repair that's down the well.
 - `FIXED` names the fault that he repaired, and is said only if the latest reading of its own check, given since the latest `REPAIRED` and not withdrawn, has the good outcome. If such a reading is accepted and he has listed his tools, it's said.
 - A repair rules its fault out exactly when he sends `REOPEN` after a failed check, or goes on from a passed one. Either adds the check's reading to the evidence, as he gave it. Only `REPAIRED` of that fault makes it a suspect again, and until then it's never named by `CAUSE`, `UNSURE` or a lift's `FAULT` line.
 - Going on from a passed check drops the other symptoms and readings that the fault affects, and no more. A skip is lost only to a reading of that test.
+- Only tested: that a check whose reading isn't the good one fails and gets `NOTFIXED`, and that a pass or a failure stands until he changes it or goes on.
 
 **The trial (11).**
 - `TRIAL` is accepted exactly when a check stands passed or a trial is running. Only `REOPEN`, `PUMP UP` or `REPAIRED` ends a trial, and it has no ordinary test, lift or conclusion.
 - A trial starts with no answer but the check that has just passed. After that, only a `SYMPTOM`, `READ` or `SKIP` of that name changes an answer. A covered symptom's `NO` is accepted only while the power is confirmed on.
 - From his first repair on, a test is covered exactly if it has stood bad, in the evidence or as a check.
 - Once he has listed his tools, he's asked for the isolated tests, the symptoms and then the other tests, each until he has answered or passed over it, and a test only if he has its tools. The last two kinds are asked for only with the power confirmed on. The verdict comes when none is left, at once on a bad reading, or in place of the other tests after a `YES`.
-- It's `WORKING` exactly when every covered symptom's answer is `NO`, there's at least one, and every covered test's answer is good. It's `NOTWORKING` exactly when one of their answers is bad.
+- It's `WORKING` exactly when every covered symptom's answer is `NO`, there's at least one, and every covered test's answer is good. It's `NOTWORKING` exactly when one of their answers is bad. A test that no `check` row names is never covered, whatever it reads.
 - Only tested: the order within each kind, the verdict's lines, that a symptom and a test never share a name, and which tests a call from before there were trials covers.
 
 **Taking a line back (13, 14).**
 - `UNDO` leaves the whole call, apart from the confirmation of the power, exactly as it was before the latest accepted command other than `NEXT` or `ODDS`. There's then nothing to take back until another is accepted, and an `UNDO` with nothing to take back is refused and changes nothing.
 - Its reply is the step from there, with `UNDONE` and that line last. What's proved above of steps and verdicts holds of it too.
-- It leaves the power unconfirmed, or as it was confirmed before that line, and off only if it was still confirmed off. It brings back no confirmation from before `RESUME` or `ENERGIZE`.
+- It leaves the power unconfirmed, or as it was confirmed before that line, and off only if it was still confirmed off. It brings back no confirmation from before `RESUME` or `ENERGIZE`, but can bring back a `POWER ON` from before `ISOLATE`.
 - Only tested: that a confirmation does come back when it should, the spelling of the repeated line, and that each line is saved for `UNDO` before it's answered.
 
-**Privacy.** Another call's existence and contents make no difference to what the saved state gives for a code, or to whether a connection still has its call. The replies that a stranger gets, and that codes are random, are only tested. `ERR full` does tell that many calls are open.
+**Privacy.** Another call's existence and contents make no difference to what `RESUME` finds for a code, or to whether a connection still has its call. The replies that a stranger gets, and that codes are random, are only tested. `ERR full` does tell that many calls are open.
 
-The proofs about saved calls assume that Stet's store works as it says. That a turn never goes back is also checked at every save.
+The proofs about saved calls assume that Stet's store works as it says. That an earlier connection can't get a call back is also checked at every save.
 
 The rest is only tested:
 - The arithmetic of the odds and ratings, against hand calculations, and against a plain version on generated tables.
