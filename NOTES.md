@@ -1,8 +1,7 @@
 # Notes
 
 ## Open questions about the spec
-- **Should `UNDO` bring back a `POWER OFF` that has been cancelled?** The ticket says that everything goes back, but rule 2 outranks it. So after `RESUME`, `POWER ON` or `ENERGIZE`, he has to confirm again. He also has to after taking back a live reading or `REPAIRED`, since he may really have switched on, and only mistyped the value or the name. The alternative is to trust that he didn't, for those two.
-- **Should `UNDO` bring back a `POWER ON` after he has been told `ISOLATE`?** It does, as the ticket asks, since no rule below forbids it. So if he did switch off before he saw his slip, he can be asked for a live test or a symptom with no `ENERGIZE`. The alternative is to have him confirm again.
+None.
 
 ## Rules that must always hold
 1. I'm never asked to do a test that needs isolation, or to lift or lower the pump, unless I've confirmed that the power is off.
@@ -19,6 +18,7 @@
 12. A trial keeps every rule about the power.
 13. A line that I've taken back leaves no trace in the odds, my time or what a trial covers. For rules 7, 9 and 11, I never sent it.
 14. `UNDO` never takes back more than that one line.
+15. `UNDO` never brings back a `POWER OFF` that has been cancelled.
 
 ## Other rules
 - The odds assume one fault at a time, and readings that are independent once it's known.
@@ -55,7 +55,7 @@
 - A trial's verdict names each tool that he lacks for an open test, once, even if he has also skipped that test.
 - `UNDO` takes back the latest accepted line that's about the call, other than `NEXT` or `ODDS`, even if it changed nothing. So of a line that he sent twice, it takes back only the second.
 - `UNDO` leaves the power confirmed off only if it was so before that line, and has been ever since.
-- `UNDO` brings back a `POWER ON` from before that line, unless he has since resumed, been told `ENERGIZE`, or sent a refused line that would have cancelled it.
+- `UNDO` brings back a `POWER ON` from before that line, even after `ISOLATE`, unless he has since resumed, been told `ENERGIZE`, or sent a refused line that would have cancelled it.
 - A call that was saved before there was `UNDO` has nothing to take back. An `UNDO` that gets `ERR order` cancels no confirmation.
 - Anyone may open a call, with no sign-in. So ten addresses can take all 5,000 places for 30 days.
 - Only the connection that last opened or resumed a call can use it.

@@ -184,7 +184,7 @@ All of this is proved for any table, except where it says "only tested". "He" is
 - It's `WORKING` exactly when every covered symptom's answer is `NO`, there's at least one, and every covered test's answer is good. It's `NOTWORKING` exactly when one of their answers is bad. A test that no `check` row names is never covered, whatever it reads.
 - Only tested: the order within each kind, the verdict's lines, that a symptom and a test never share a name, and which tests a call from before there were trials covers.
 
-**Taking a line back (13, 14).**
+**Taking a line back (13, 14, 15).**
 - `UNDO` leaves the whole call, apart from the confirmation of the power, exactly as it was before the latest accepted command other than `NEXT` or `ODDS`. There's then nothing to take back until another is accepted, and an `UNDO` with nothing to take back is refused and changes nothing.
 - Its reply is the step from there, with `UNDONE` and that line last. What's proved above of steps and verdicts holds of it too.
 - It leaves the power unconfirmed, or as it was confirmed before that line, and off only if it was still confirmed off. It brings back no confirmation from before `RESUME` or `ENERGIZE`, but can bring back a `POWER ON` from before `ISOLATE`.
