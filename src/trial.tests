@@ -218,6 +218,23 @@ test "the isolated tests come first, then the symptoms and then the rest, whatev
       + ["GOOD tank-gauge holding (45)", "GOOD amps normal (10)", "GOOD insulation sound (50)"]
 }
 
+test "once he has looked at the running well, an isolated retest needs a new confirmation" {
+  var dialogue = with_a_new_motor()
+  expect dialogue.go(["TRIAL", "POWER OFF"]) == "RETEST insulation 15 min"
+  expect dialogue.say("SYMPTOM no-water no") == "ERR order"
+  expect dialogue.say("NEXT") == "ISOLATE"
+  expect dialogue.say("POWER OFF") == "RETEST insulation 15 min"
+  expect dialogue.say("SYMPTOM trips yes") == "ISOLATE"
+}
+
+test "history, UNKNOWN and a symptom outside a trial cancel nothing" {
+  var dialogue = with_a_new_motor()
+  _ = dialogue.go(["POWER OFF", "SYMPTOM no-water no", "SYMPTOM trips yes"])
+  for line in ["TRIAL", "SYMPTOM storm yes", "SYMPTOM storm no", "SYMPTOM sputters unknown"] {
+    expect dialogue.say(line) == "RETEST insulation 15 min"
+  }
+}
+
 test "a bad reading ends the asking at once, until it's corrected" {
   var dialogue = with_a_new_motor()
   _ = dialogue.go(["TRIAL", "POWER OFF"])

@@ -17,6 +17,22 @@ const opening: List<Text> = [
 const repair: List<Text> =
   opening + ["POWER OFF", "READ capacitor 31", "REPAIRED start-capacitor", "POWER ON"]
 
+const new_motor: List<Text> = opening + [
+  "READ tank-gauge 0",
+  "POWER OFF",
+  "READ windings 0.2",
+  "READ insulation 0.1",
+  "POWER ON",
+  "READ amps 40",
+  "POWER OFF",
+  "PUMP UP",
+  "READ motor-alone faulty",
+  "REPAIRED burnt-motor",
+  "POWER OFF",
+  "PUMP DOWN",
+  "POWER ON",
+]
+
 fn Dialogue.answer(edit self, line: Str) -> Reply {
   {
     match protocol.parse(line) {
@@ -170,6 +186,20 @@ test "nor does taking back a line after which he was told to switch on" {
   expect dialogue.say("TOOLS clamp") == "OK"
   expect dialogue.say("NEXT") == "ENERGIZE amps"
   expect head(dialogue.take_back("tools clamp")) == "ISOLATE"
+}
+
+test "nor does taking back a trial's answer, or the line before one that was refused" {
+  var dialogue = call_after(new_motor + ["READ amps 10", "TRIAL", "POWER OFF", "TIME 100"])
+  (answer, reply, undone) = each(
+    ("SYMPTOM trips yes", "ISOLATE", "symptom trips yes"),
+    ("SYMPTOM trips no", "ERR order", "time 100"),
+  )
+  expect dialogue.say(answer) == reply
+  expect head(dialogue.take_back(undone)) == "ISOLATE"
+  expect dialogue.say("POWER OFF") == "RETEST insulation 15 min"
+  for line in ["SYMPTOM storm yes", "SYMPTOM sputters unknown"] {
+    expect dialogue.say(line) == "RETEST insulation 15 min"
+  }
 }
 
 test "he isn't told to make a repair on a confirmation from before ENERGIZE" {
