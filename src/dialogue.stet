@@ -44,14 +44,17 @@ pub fn Dialogue.new(
 }
 
 pub fn Dialogue.respond(edit self, command: Command, line: Str) -> Reply {
-  // Only POWER OFF confirms that the power is off, and POWER ON or a repair cancels that.
-  claim if @power is :off {
-    command is :power_off or (old @power is :off and command is not :power_on | :repaired(_))
-  }
+  // Only POWER OFF confirms that the power is off.
+  claim if @power is :off { command is :power_off or old @power is :off }
 
-  // So does a reading, even one that's refused, unless it's of a test that needs no power.
-  claim if @power is :off and command is :reading(name, _) {
-    any tested in @known.tests { tested.name == name and tested.condition is not :live }
+  // It outlasts only what he could have sent without switching on, even if that's refused.
+  claim if @power is :off { needs_no_power(command, @known, old @call) }
+
+  // A symptom that needs no power leaves it, unless the reply tells him to switch on.
+  claim if old @power is :off
+      and command is :symptom(_, _)
+      and needs_no_power(command, @known, old @call) {
+    @power is :off or (succeeds and result.says("ENERGIZE"))
   }
 
   // Likewise, only POWER ON confirms that it's on, and work that needs it off cancels that.
@@ -75,13 +78,14 @@ pub fn Dialogue.respond(edit self, command: Command, line: Str) -> Reply {
   // **Live work.** No reply tells him to make or redo a repair unless the power is confirmed off.
   claim if succeeds and (result.adds("FIX") or result.adds("Redo")) { @power is :off }
 
-  // **Grouping.** The power counts as cut from POWER OFF until POWER ON, a live reading or a
-  // repair.
+  // **Grouping.** The power counts as cut from POWER OFF until POWER ON, a live reading, a repair
+  // or a trial's answer about the running well.
   claim if succeeds {
     @call.is_power_cut == match command {
       :power_off => true
       :power_on | :repaired(_) => false
       :reading(name, _) if @known.find_test(name)?.condition is some(:live) => false
+      :symptom(_, _) if not needs_no_power(command, @known, old @call) => false
       else => (old @call).is_power_cut
     }
   }
@@ -506,6 +510,30 @@ fn Dialogue.test_named(self, name: Str) -> Test {
 spec fn gets_a_step(command: Command, call: Call) -> Bool {
   if command is :symptom(_, _) { return call.trial is not none }
   command is not :tools(_) | :time(_) | :lift_time(_) | :odds
+}
+
+// Whether he could know this with the power locked off. A new command has to be put on one side.
+spec fn needs_no_power(command: Command, known: FaultTable, call: Call) -> Bool {
+  match command {
+    :reading(name, _) => any tested in known.tests {
+      tested.name == name and tested.condition is not :live
+    }
+    :symptom(name, some(_)) => call.trial is none
+      or every each in known.symptoms { each.name != name or each.is_history }
+    :power_on | :repaired(_) => false
+    :symptom(_, none)
+      | :tools(_)
+      | :time(_)
+      | :lift_time(_)
+      | :skip(_)
+      | :power_off
+      | :pump_up
+      | :pump_down
+      | :reopen
+      | :trial
+      | :next
+      | :odds => true
+  }
 }
 
 spec fn is_worded_as(step: Step, reply: Reply, call: Call) -> Bool {

@@ -387,12 +387,24 @@ fn reads_bad(known: FaultTable, name: Str, outcome: Str) -> Bool {
   not wanted.is_empty() and not wanted.has(outcome)
 }
 
+fn Model.covers(self, known: FaultTable, symptom: Str) -> Bool {
+  @is_in_trial and known.symptoms.any(it => it.name == symptom and not it.is_history)
+}
+
 fn Model.must_refuse(self, known: FaultTable, words: [Text]) -> Bool {
   match words {
     ["TRIAL"] => not @is_in_trial and @passed is none
-    ["SYMPTOM", name, "no"] => @is_in_trial
-      and @power is not :on
-      and known.symptoms.any(it => it.name == name and not it.is_history)
+    ["SYMPTOM", name, "no"] => @covers(known, name) and @power is not :on
+    else => false
+  }
+}
+
+// Whether he must have switched since his confirmation, to know what this line says.
+fn Model.has_switched(self, known: FaultTable, words: [Text]) -> Bool {
+  match words {
+    ["READ", name, _] =>
+      known.find_test(name) is some(tested) and not @power.allows(tested.condition)
+    ["SYMPTOM", name, "yes" | "no"] => @covers(known, name) and @power is :off
     else => false
   }
 }
@@ -541,11 +553,7 @@ test "however he wanders, a trial's steps and verdicts are those of a plain vers
   for _ in 0..80 {
     line = next_line(known, step, edit rng)
     words = line.words().map(word => copy word)
-    if words is ["READ", name, _]
-        and known.find_test(name) is some(tested)
-        and not model.power.allows(tested.condition) {
-      model.power = :unconfirmed
-    }
+    if model.has_switched(known, words) { model.power = :unconfirmed }
 
     reply = dialogue.answer(line)
     is_refused = reply.headline.starts_with("ERR")
