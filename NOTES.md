@@ -1,7 +1,7 @@
 # Notes
 
 ## Open questions about the spec
-None.
+- **Should a misspelled symptom in a trial cancel `POWER OFF`?** A reading of a test that isn't listed does, since he may have meant a live one. `SYMPTOM nowater no` gets `ERR missing` and cancels nothing, as the ticket names only covered symptoms. So if he had switched on to look, and sends `NEXT` in place of the right name, he can get an isolated `RETEST`.
 
 ## Rules that must always hold
 1. I'm never asked to do a test that needs isolation, or to lift or lower the pump, unless I've confirmed that the power is off.
@@ -19,6 +19,7 @@ None.
 13. A line that I've taken back leaves no trace in the odds, my time or what a trial covers. For rules 7, 9 and 11, I never sent it.
 14. `UNDO` never takes back more than that one line.
 15. `UNDO` never brings back a `POWER OFF` that has been cancelled.
+16. Once I've answered a trial's question about the running well, my earlier `POWER OFF` counts for nothing.
 
 ## Other rules
 - The odds assume one fault at a time, and readings that are independent once it's known.
@@ -36,6 +37,7 @@ None.
 - The power may be cut a second time, if later readings make another isolated test worthwhile, or for the lift or a check. Reconnecting or a garbled line doesn't end a group of isolated tests: he's asked to confirm again, and may answer `POWER ON`.
 - Reconnecting means either the TCP connection or the pump's power. Both cancel the confirmation that the power is off.
 - A confirmation is also cancelled by `REPAIRED`, by a line that isn't a command or doesn't have its command's form, and by a reading of a test that isn't listed or couldn't have been done with the power as confirmed.
+- A trial's `YES` or `NO` of a covered symptom is taken as a live reading is: it cancels `POWER OFF` even if it's refused or taken back, and ends a group of isolated tests if it's accepted.
 - A test that needs the power on is asked for only after `POWER ON`, which `ISOLATE` cancels, as a step or in a verdict, and never while the pump is out.
 - A repair's check can't be read or skipped while the pump is out. A pump that's put back with no `REPAIRED` counts as unrepaired, so its lift may be called for again.
 - A repair's check is asked for even if his time has run out. Until `REOPEN` or `PUMP UP`, no other test can be read or skipped.

@@ -98,6 +98,7 @@ After a check has passed, `TRIAL`, `REOPEN`, `PUMP UP` or `REPAIRED` of another 
 
 `FIXED` rests on one reading, so a **trial** looks at the whole well. It covers every symptom that isn't history, and every test that has read bad, as the readings stood at your first `REPAIRED` or at any time since. A reading is bad if some `check` row names its test, and none names that outcome.
 - It asks for the isolated tests, then the symptoms and then the other tests, whatever time is left. The last two need the power confirmed on, and until then `NO` of a covered symptom is refused.
+- `YES` or `NO` of a covered symptom cancels `POWER OFF`, even if it's refused, since you may have switched on to look. `UNKNOWN` and a `history` symptom cancel nothing.
 - Only answers given in this trial count, and the check that has just passed is one. You can give them unasked, and the latest stands. `UNKNOWN`, `SKIP` or a missing tool leaves an item open.
 - A bad reading gets `NOTWORKING` at once, and a `YES` gets it after the symptoms. `WORKING` needs every item good, with a symptom among them. Anything else is `UNPROVEN`.
 - `REOPEN`, `PUMP UP` or `REPAIRED` ends the trial, and its answers stay as evidence.
@@ -105,7 +106,7 @@ After a check has passed, `TRIAL`, `REOPEN`, `PUMP UP` or `REPAIRED` of another 
 **`UNDO`** takes back your latest accepted `SYMPTOM`, `TOOLS`, `TIME`, `LIFT`, `POWER`, `READ`, `SKIP`, `PUMP`, `REPAIRED`, `REOPEN` or `TRIAL`, even one that changed nothing. Your readings, your time, the faults that were ruled out and any trial go back to how they stood just before it.
 - It passes over `NEXT`, `ODDS`, `HELP`, `RESUME` and refused lines, and works after a restart. `CLOSE` can't be taken back.
 - It goes back one line only. With nothing to take back, it gets `ERR order`.
-- **It never brings back a `POWER OFF` that has been cancelled,** as by `RESUME`, `POWER ON`, `ENERGIZE`, a live reading or `REPAIRED`, since the power may really be on. You're asked to confirm it again.
+- **It never brings back a `POWER OFF` that has been cancelled,** as by `RESUME`, `POWER ON`, `ENERGIZE`, a live reading, a trial's `YES` or `NO`, or `REPAIRED`, since the power may really be on. You're asked to confirm it again.
 - It does bring back a `POWER ON`, unless you've since resumed, been told `ENERGIZE`, or sent a refused line that cancels it. So if you really have switched off, say so.
 
 A request that's refused gets `ERR`, a word from src/reply.stet, and advice. After `ERR down` or no reply, reconnect, `RESUME` and send it again. A repeated reading isn't counted twice, and a repeated `UNDO` takes back no more. But if a line arrived both times, `UNDO` takes back only the second.
@@ -143,17 +144,18 @@ All of this is proved for any table, except where it says "only tested". "He" is
 - They say nothing of a command that panics, which ends its connection with no reply.
 - `UNDO` has its own part. What the other parts say of how a call changes leaves it out.
 
-**The power (1, 2, 8, 12).** All of this holds in a trial too.
+**The power (1, 2, 8, 12, 16).** All of this holds in a trial too.
 - A test that needs isolation, a repair's check included, is asked for only while the power is confirmed off, and so is lifting or lowering the pump. One that needs the power on is asked for only while that's confirmed, and never of a lifted pump.
 - No reply has a `FIX` line, or the line about redoing a repair, unless the power is confirmed off. After `ISOLATE`, as a step or in a verdict, the power is unconfirmed.
 - A call that's opened or resumed starts with the power unconfirmed, and only `POWER OFF` confirms that it's off. `POWER ON` and `REPAIRED` cancel that, as does a reading of a live or an unknown test, and so does being told `ENERGIZE`.
+- So does a trial's `YES` or `NO` of a covered symptom, even if it's refused. No other symptom does, unless its reply is `ENERGIZE`.
 - `RESUME` takes the call from any earlier connection for good. A command is run only after a check that its connection still has the call.
 - Only tested: that `POWER OFF` and `POWER ON` do confirm the power, so that he gets past `ISOLATE` and `ENERGIZE`, and that a verdict has its `ISOLATE` line or its advice.
 - Also only tested: that a garbled line cancels a confirmation, that a connection drops its last call and confirmation at `TABLE` or `RESUME`, and what happens when connections race.
 
 **The next step (3, 4).** These take as given the faults' odds, how much each test would tell, and the time that's left.
 - Once he has listed his tools, he's asked for a test, or to switch the power for it, whenever one is worthwhile, untried, possible with the pump where it is, and within his tools and time. That stops only if a surface fault is 96% likely or every fault is ruled out, or during a check or a trial.
-- No other such test tells more per hour, to a millionth of a bit. But from `POWER OFF` until `POWER ON`, a live reading or `REPAIRED`, those that need the power off come first, even if the confirmation has been cancelled.
+- No other such test tells more per hour, to a millionth of a bit. But from `POWER OFF` until `POWER ON`, a live reading, a trial's `YES` or `NO` of a covered symptom, or `REPAIRED`, those that need the power off come first, even if the confirmation has been cancelled.
 - Failing such a test, the lift is called for exactly when the pump is down, the trouble is 80% likely to be down the well, he has time to lift it, and no worthwhile surface check is left, unless he skipped it or lacks a tool for it. A conclusion gives no `FIX` for a fault down the well while the pump is still there.
 - The step is `ISOLATE` only if the power isn't confirmed off, and confirming it would lead straight to a test that needs that, or to lifting or lowering the pump.
 - The tools, the pump's place and the skips that it goes by are the ones he gave.

@@ -1,6 +1,6 @@
 // One connection's side of a call: what each command changes, and how it's answered.
 import ./call { Call, Repair, Undoable }
-import ./fault_table { FaultTable, Test }
+import ./fault_table { Condition, FaultTable, Test }
 import ./odds
 import ./planner { Step }
 import ./power { Power }
@@ -353,21 +353,27 @@ fn Dialogue.apply(edit self, command: Command) {
 
   match command {
     :symptom(name, is_present) => {
-      // A well that isn't running hides its symptoms.
-      is_covered = @call.trial is not none and trial.symptoms(@known).any(it => it.name == name)
-      if is_covered and is_present is some(false) and @power is not :on {
+      // A well that isn't running hides its symptoms, so a trial's answer is like a live reading.
+      is_live = is_present is not none
+        and @call.trial is not none
+        and trial.symptoms(@known).any(it => it.name == name)
+      if is_live { @note_work(:live) }
+      if is_live and is_present is some(false) and @power is not :on {
         fail Refusal(:order, "The well has to be running to show that. Send NEXT for the step.")
       }
 
       @call.note_symptom(@known, name, is_present)
+      if is_live { @call.is_power_cut = false }
     }
     :tools(names) => @call.tools = Set.of(names)
     :time(minutes) => @call.minutes_left = minutes
     :lift_time(minutes) => @call.lift_minutes = minutes
     :reading(name, value) => {
-      // A confirmation stands only if he could have taken this reading without switching.
-      if not could_read(@known, name, @power) { @power = :unconfirmed }
-      if not could_read(@known, name, @earlier_power) { @earlier_power = :unconfirmed }
+      match @known.find_test(name)?.condition {
+        some(condition) => @note_work(condition)
+        none => @cancel_confirmation()  // He may have meant any test.
+      }
+
       @record(@test_named(name), value)
       if @test_named(name).condition is :live { @call.is_power_cut = false }
     }
@@ -398,8 +404,10 @@ fn Dialogue.apply(edit self, command: Command) {
   }
 }
 
-fn could_read(known: FaultTable, test_name: Str, power: Power) -> Bool {
-  known.find_test(test_name) is some(tested) and power.allows(tested.condition)
+// A confirmation stands only if he could have done such work without switching.
+fn Dialogue.note_work(edit self, condition: Condition) {
+  if not @power.allows(condition) { @power = :unconfirmed }
+  if not @earlier_power.allows(condition) { @earlier_power = :unconfirmed }
 }
 
 // With no value, the test is skipped.

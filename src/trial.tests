@@ -227,6 +227,13 @@ test "once he has looked at the running well, an isolated retest needs a new con
   expect dialogue.say("SYMPTOM trips yes") == "ISOLATE"
 }
 
+test "as after a live reading, the isolated tests no longer come first once he has answered" {
+  (answer, step) = each(("unknown", "TEST insulation 15 min"), ("yes", "ENERGIZE switch-volts"))
+  var dialogue = with_a_new_motor()
+  _ = dialogue.go(["TRIAL", "POWER OFF", "SYMPTOM no-water {answer}"])
+  expect dialogue.say("REOPEN") == step
+}
+
 test "history, UNKNOWN and a symptom outside a trial cancel nothing" {
   var dialogue = with_a_new_motor()
   _ = dialogue.go(["POWER OFF", "SYMPTOM no-water no", "SYMPTOM trips yes"])
