@@ -170,6 +170,27 @@ test "a best guess waits for the power to be off too, and so does redoing a repa
   }
 }
 
+test "a mended drop pipe is checked only once the pump has had power to fill the tank" {
+  var dialogue = submersible_after([
+    "TOOLS",
+    "READ tank-gauge 0",
+    "PUMP UP",
+    "POWER OFF",
+    "READ drop-pipe split",
+    "REPAIRED split-pipe",
+  ])
+  expect say(edit dialogue, "POWER OFF").0 == "LOWER"
+  expect say(edit dialogue, "PUMP DOWN") == ("ENERGIZE", "tank-gauge")
+  expect head(answer(edit dialogue, "POWER ON").headline) == "CHECK tank-gauge 2 min"
+  expect say(edit dialogue, "READ tank-gauge 50") == ("FIXED", "split-pipe")
+}
+
+test "a check that he reads without waiting for the power still counts" {
+  var dialogue = submersible_after(["TOOLS sounder"])
+  expect say(edit dialogue, "REPAIRED low-water") == ("ENERGIZE", "water-level")
+  expect say(edit dialogue, "READ water-level 40") == ("FIXED", "low-water")
+}
+
 // ## Going on from a repair that passed its check
 
 fn with_a_new_motor() -> Dialogue {
