@@ -36,12 +36,17 @@ pub fn next_step(known: FaultTable, call: Call, power: Power) -> Step {
   claim if result is :measure(asked) and asked.condition is :isolated | :lifted { power is :off }
   claim if result is :lift | :lower { power is :off }
   claim if result is :energize(asked) {
-    asked.condition is :live or (asked.condition is :anytime and call.trial is not none)
+    asked.condition is :live or (asked.condition is :anytime and is_proving_a_repair(call))
   }
 
   // Nor is a test that needs the power on, or one that he has no tools for.
   claim if result is :measure(asked) and asked.condition is :live { power is :on }
   claim if asked_for(result) is some(asked) { is_on_truck(call, asked) }
+
+  // A repair isn't judged by a well that can't run, unless the test needs the power off.
+  claim if is_proving_a_repair(call) and result is :measure(asked) {
+    power is :on or asked.condition is :isolated | :lifted
+  }
 
   // He's never asked to power a pump that's out of the well.
   claim if call.is_lifted and asked_for(result) is some(asked) { asked.condition is not :live }
@@ -79,7 +84,7 @@ pub fn next_step(known: FaultTable, call: Call, power: Power) -> Step {
     any fault in known.faults {
       fault.name == repair.fault
         and if repair.check is :awaited and is_on_truck(call, fault.check_test) {
-          leads_to(result, fault.check_test, power)
+          leads_to_check(result, fault.check_test, power)
         } else {
           result is :judge_repair(judged, _) and identical(judged, fault)
         }
@@ -359,6 +364,19 @@ spec fn leads_to(step: Step, wanted: Test, power: Power) -> Bool {
     step is :energize(asked) and identical(asked, wanted)
   } else {
     step is :measure(asked) and identical(asked, wanted)
+  }
+}
+
+spec fn is_proving_a_repair(call: Call) -> Bool {
+  call.repair is not none or call.trial is not none
+}
+
+// Likewise, but a check that doesn't need the power off needs it on.
+spec fn leads_to_check(step: Step, wanted: Test, power: Power) -> Bool {
+  if wanted.condition is :anytime and power is not :on {
+    step is :energize(asked) and identical(asked, wanted)
+  } else {
+    leads_to(step, wanted, power)
   }
 }
 

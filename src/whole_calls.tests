@@ -42,7 +42,8 @@ fn likeliest(chances: Chances) -> Text {
 }
 
 // Plays a repairer who sends only what the last reply asked for, and gets this fault's typical
-// readings. Returns the first two words of each reply.
+// readings. His repair shows only once the power is on, unless its check needs that off. Returns
+// the first two words of each reply.
 fn obey(known: FaultTable, fault: Fault) -> List<(Text, Text)> {
   var dialogue = Dialogue(known, Call()), replies = List<(Text, Text)>()
   for symptom in known.symptoms {
@@ -50,10 +51,11 @@ fn obey(known: FaultTable, fault: Fault) -> List<(Text, Text)> {
   }
 
   _ = say(edit dialogue, full_truck)
-  var line: Text = "NEXT"
+  var line: Text = "NEXT", is_running = false
   for _ in 0..50 {
     (word, name) = say(edit dialogue, line)
     replies.push((word, name))
+    if word is "ISOLATE" | "ENERGIZE" | "CAUSE" | "UNSURE" { is_running = word == "ENERGIZE" }
     line = match word {
       "ISOLATE" => "POWER OFF"
       "ENERGIZE" => "POWER ON"
@@ -61,7 +63,9 @@ fn obey(known: FaultTable, fault: Fault) -> List<(Text, Text)> {
       "LIFT" => "PUMP UP"
       "LOWER" => "PUMP DOWN"
       "CAUSE" | "UNSURE" => "REPAIRED {name}"
-      "CHECK" => "READ {name} {fault.good_outcome}"
+      "CHECK" if is_running or known.find_test(name)?.condition is some(:isolated) =>
+        "READ {name} {fault.good_outcome}"
+      "CHECK" => "READ {name} {likeliest(known.chances(fault, name))}"
       else => break
     }
   }
