@@ -39,6 +39,7 @@
 - A confirmation is also cancelled by `REPAIRED`, by a line that isn't a command or doesn't have its command's form, and by a reading of a test that isn't listed or couldn't have been done with the power as confirmed.
 - A trial's `YES` or `NO` of a covered symptom is taken as a live reading is: it cancels `POWER OFF` even if it's refused or taken back, and ends a group of isolated tests if it's accepted.
 - A test that needs the power on is asked for only after `POWER ON`, which `ISOLATE` cancels, as a step or in a verdict, and never while the pump is out.
+- A check whose test is `anytime` is asked for only with the power confirmed on, as a retest is. A check that he reads unasked counts whatever the power.
 - A repair's check can't be read or skipped while the pump is out. A pump that's put back with no `REPAIRED` counts as unrepaired, so its lift may be called for again.
 - A repair's check is asked for even if his time has run out. Until `REOPEN` or `PUMP UP`, no other test can be read or skipped.
 - A repair is `FIXED` whenever its check passes, even if its fault was never there. Recharging the tank of a well with a dead supply gets `FIXED`, with the supply's reading under `AGAINST`.

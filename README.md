@@ -133,7 +133,7 @@ A request that's refused gets `ERR`, a word from src/reply.stet, and advice. Aft
 - The percentages on a symptom and on a test's outcomes are the usual ones, under a fault that doesn't affect it. A fault's `shows` and `reads` rows replace them. A test's add up to 100, and an outcome at 0 or left out rules the fault out.
 - `history` marks a symptom that no repair can make go away. A trial leaves it out, but it's evidence like any other.
 - With `from`, a test takes a number, which has the last outcome whose `from` it reaches.
-- The condition is `anytime`, `live` (power on), `isolated` (power off) or `lifted` (power off and pump out).
+- The condition is `anytime`, `live` (power on), `isolated` (power off) or `lifted` (power off and pump out). As a repair's check or a retest, an `anytime` test is asked for only with the power on, since the pump may have to run first.
 - The weight is how common the fault is beside the others, and the place is `surface` or `down`.
 - `check` names a test that the fault affects, and the outcome that shows it's repaired.
 
@@ -145,7 +145,7 @@ All of this is proved for any table, except where it says "only tested". "He" is
 - `UNDO` has its own part. What the other parts say of how a call changes leaves it out.
 
 **The power (1, 2, 8, 12, 16).** All of this holds in a trial too.
-- A test that needs isolation, a repair's check included, is asked for only while the power is confirmed off, and so is lifting or lowering the pump. One that needs the power on is asked for only while that's confirmed, and never of a lifted pump.
+- A test that needs isolation, a repair's check included, is asked for only while the power is confirmed off, and so is lifting or lowering the pump. One that needs the power on is asked for only while that's confirmed, and never of a lifted pump. So is a check or a retest whose test is `anytime`.
 - No reply has a `FIX` line, or the line about redoing a repair, unless the power is confirmed off. After `ISOLATE`, as a step or in a verdict, the power is unconfirmed.
 - A call that's opened or resumed starts with the power unconfirmed, and only `POWER OFF` confirms that it's off. `POWER ON` and `REPAIRED` cancel that, as does a reading of a live or an unknown test, and so does being told `ENERGIZE`.
 - So does a trial's `YES` or `NO` of a covered symptom, even if it's refused. No other symptom does, unless its reply is `ENERGIZE`.

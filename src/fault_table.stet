@@ -14,7 +14,7 @@ pub fn percent_of(chances: Chances, outcome: Str) -> Percent { chances.get(outco
 
 // What has to be true of the pump while a test is done.
 pub type Condition =
-  | anytime   // It's safe, and means the same, with the power on or off.
+  | anytime   // It's safe with the power on or off.
   | live      // The power is on.
   | isolated  // The power is off.
   | lifted    // The power is off and the pump is out of the well.

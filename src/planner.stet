@@ -113,7 +113,7 @@ pub fn next_step(known: FaultTable, call: Call, power: Power) -> Step {
     // The check is asked for even if his time has run out, since the job isn't done without it.
     can_check = repair.check is :awaited and call.has_tools_for(fault.check_test)
     return if can_check {
-      request(fault.check_test, power)
+      request_after_repair(fault.check_test, power)
     } else {
       :judge_repair(fault, repair.check)
     }
@@ -149,7 +149,7 @@ fn trial_step(known: FaultTable, call: Call, power: Power) -> Step {
 
   if trial.symptom_items(known, call).any(it => it.is_bad) { return :judge_trial }
   wanted = due.first() else return :judge_trial
-  if power is :on { :measure(wanted) } else { :energize(wanted) }
+  request_after_repair(wanted, power)
 }
 
 // He's never sent to cut the power for nothing: once it's off, there's work that needed that.
@@ -288,7 +288,6 @@ fn best_of(candidates: [Candidate], call: Call) -> Candidate? {
   group.max_by(it => it.gain_per_hour()) else candidates.max_by(it => it.gain_per_hour())
 }
 
-// Every request for a test is made here, but for a trial's tests of the running well.
 fn request(wanted: Test, power: Power) -> Step {
   if power.allows(wanted.condition) {
     :measure(wanted)
@@ -297,6 +296,12 @@ fn request(wanted: Test, power: Power) -> Step {
   } else {
     :energize(wanted)
   }
+}
+
+// A repair may not show until the pump has run, so here even an anytime test needs the power on.
+fn request_after_repair(wanted: Test, power: Power) -> Step {
+  if wanted.needs_power_off() { return request(wanted, power) }
+  if power is :on { :measure(wanted) } else { :energize(wanted) }
 }
 
 fn Candidate.is_useful(self, call: Call) -> Bool {
