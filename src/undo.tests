@@ -142,6 +142,12 @@ test "REOPEN in place of TRIAL doesn't cost him the check" {
   expect dialogue.say("TRIAL") == "ASK no-water"
 }
 
+test "what he dropped by going on from an unchecked repair comes back" {
+  var dialogue = call_after(new_motor + ["SKIP amps", "REOPEN"])
+  expect head(dialogue.take_back("reopen")) == "UNCHECKED burnt-motor"
+  expect dialogue.answer("ODDS").details[0].starts_with("FAULT burnt-motor >99%")
+}
+
 test "a stray PUMP UP costs no time" {
   var dialogue = call_after(
     opening + [

@@ -31,7 +31,7 @@ fn say(edit dialogue: Dialogue, line: Str) -> (Text, Text) {
   first_two_words(answer(edit dialogue, line).headline)
 }
 
-fn submersible_after(lines: [Str]) -> Dialogue {
+fn submersible_after(lines: [Text]) -> Dialogue {
   var dialogue = Dialogue(submersible(), Call())
   for line in lines { expect say(edit dialogue, line).0 != "ERR" }
   dialogue
@@ -299,6 +299,92 @@ test "a fault that he has gone on from is a suspect again once he has repaired i
   expect not answer(edit dialogue, "ODDS").text().contains("burnt-motor")
   _ = say(edit dialogue, "REPAIRED burnt-motor")
   expect answer(edit dialogue, "ODDS").text().contains("burnt-motor")
+}
+
+// ## Going on from a repair that wasn't checked
+
+const opening: List<Text> = [
+  "SYMPTOM no-water yes",
+  "SYMPTOM trips yes",
+  "TOOLS meter clamp megger",
+]
+
+const new_motor: List<Text> = opening + [
+  "READ tank-gauge 0",
+  "POWER OFF",
+  "READ windings 0.2",
+  "READ insulation 0.1",
+  "POWER ON",
+  "READ amps 40",
+  "POWER OFF",
+  "PUMP UP",
+  "READ motor-alone faulty",
+  "REPAIRED burnt-motor",
+  "POWER OFF",
+  "PUMP DOWN",
+  "POWER ON",
+]
+
+fn odds_of(edit dialogue: Dialogue) -> List<Text> {
+  answer(edit dialogue, "ODDS").details.map(line => head(line))
+}
+
+test "a new motor whose check he skipped isn't lifted on the old one's readings" {
+  var dialogue = submersible_after(new_motor)
+  expect say(edit dialogue, "SKIP amps") == ("UNCHECKED", "burnt-motor")
+  expect head(answer(edit dialogue, "REOPEN").headline) == "TEST amps 8 min"
+  expect dialogue.call.evidence.readings.keys() == ["tank-gauge"]
+
+  odds = odds_of(edit dialogue)
+  expect odds[0] == "FAULT start-capacitor 21% surface" and odds.has("FAULT burnt-motor 10% down")
+  expect head(answer(edit dialogue, "POWER OFF").headline) == "TEST capacitor 10 min"
+}
+
+test "however the check was left, and however he goes on, his skips and the bad tests stay" {
+  left: List<Text> = each(
+    [],
+    ["TOOLS meter"],
+    ["READ amps 10", "SKIP amps"],
+    ["READ amps 40", "SKIP amps"],
+    ["READ amps 40", "REPAIRED burnt-motor"],
+  )
+  going_on: Text = each("REOPEN", "PUMP UP", "REPAIRED waterlogged-tank")
+  dialogue = submersible_after(["SKIP flow", "SYMPTOM storm no"] + new_motor + left + [going_on])
+  expect dialogue.call.evidence.readings.keys() == ["tank-gauge"]
+  expect dialogue.call.evidence.cleared.is_empty() and dialogue.call.skipped.keys() == ["flow"]
+  expect ["tank-gauge", "amps", "insulation"].all(name => dialogue.call.has_read_bad(name))
+}
+
+test "going on from a failed check drops nothing, and nor does repairing the same fault again" {
+  lines: List<Text> = each(
+    ["READ amps 40", "REOPEN"],
+    ["READ amps 40", "PUMP UP"],
+    ["READ amps 40", "REPAIRED waterlogged-tank"],
+    ["SKIP amps", "REPAIRED burnt-motor"],
+  )
+  expect submersible_after(new_motor + lines).call.evidence.readings
+    == submersible_after(new_motor).call.evidence.readings
+}
+
+test "of two repairs in one lift, the first isn't blamed on the readings from before it" {
+  var dialogue = submersible_after(
+    opening + [
+      "POWER OFF",
+      "READ capacitor 130",
+      "READ windings 0.2",
+      "PUMP UP",
+      "READ motor-alone faulty",
+      "REPAIRED burnt-motor",
+      "REPAIRED chafed-wire",
+      "POWER OFF",
+      "PUMP DOWN",
+    ]
+  )
+  expect say(edit dialogue, "READ insulation 50") == ("FIXED", "chafed-wire")
+  _ = say(edit dialogue, "REOPEN")
+
+  odds = odds_of(edit dialogue)
+  expect odds[0] == "FAULT pressure-switch 27% surface" and odds.has("FAULT burnt-motor 3% down")
 }
 
 // ## Wandering calls
