@@ -201,6 +201,19 @@ pub fn Dialogue.respond(edit self, command: Command, line: Str) -> Reply {
     @call.evidence.cleared.has(name)
   }
 
+  // Unless its check failed, nothing that he saw of what it affects outlasts a repair, whatever
+  // ended it. Only a check that passed is kept.
+  claim if succeeds
+      and (old @call).repair is some(Repair { fault: repaired, check })
+      and check is not :failed(_)
+      and @call.repair?.fault != repaired {
+    @known.find_fault(repaired) is some(fault) and every name: Text {
+      if fault.effects.has(name) and @call.evidence.readings.get(name) is some(reading) {
+        name == fault.check_test.name and check == :passed(reading)
+      }
+    }
+  }
+
   claim every name in (old @call).evidence.cleared {
     @call.evidence.cleared.has(name) or (command is :repaired(again) and again == name)
   }
@@ -583,10 +596,11 @@ spec fn may_change_evidence(
   after: Call,
 ) -> Bool {
   (was, now) = (before.evidence, after.evidence)
-  if before.repair is some(Repair { fault: name, check: :passed(reading) })
+  if before.repair is some(Repair { fault: name, check })
+      and check is not :failed(_)
       and goes_on_from(command, name) {
     has_fresh_readings = known.find_fault(name) is some(repaired) and every other: Text {
-      if other == repaired.check_test.name {
+      if other == repaired.check_test.name and check is :passed(reading) {
         now.readings.get(other) == reading
       } else if repaired.effects.has(other) {
         not now.readings.has(other)
@@ -597,7 +611,7 @@ spec fn may_change_evidence(
 
     return has_fresh_readings and every fault: Text {
       now.cleared.has(fault)
-        == ((was.cleared.has(fault) or fault == name)
+        == ((was.cleared.has(fault) or (fault == name and check is :passed(_)))
           and not (command is :repaired(next) and next == fault))
     }
   }

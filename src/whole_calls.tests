@@ -414,7 +414,7 @@ fn Notebook.note(edit self, known: FaultTable, line: Str) {
     ["TOOLS", ..] => @tools = words[1..]
     ["READ", _, outcome] if @repaired is not none => @check_reading = outcome
     ["SKIP", _] if @repaired is not none => @check_reading = none
-    ["READ", name, outcome] => @write_down(name, outcome)
+    ["READ" | "SYMPTOM", name, outcome] => @write_down(name, outcome)
     ["SKIP", name] => {
       @readings.swap_remove(name)
       @skipped.add(name)
@@ -447,11 +447,13 @@ fn Notebook.write_down(edit self, name: Str, outcome: Str) {
 fn Notebook.go_on(edit self, known: FaultTable) {
   if @repaired is some(name)
       and known.find_fault(name) is some(fault)
-      and @check_reading == fault.good_outcome {
-    @mended.add(fault.name)
+      and (@check_reading is none or @check_reading == fault.good_outcome) {
     for changed, _ in fault.effects { @readings.swap_remove(changed) }
 
-    @write_down(fault.check_test.name, fault.good_outcome)
+    if @check_reading is some(outcome) {
+      @mended.add(fault.name)
+      @write_down(fault.check_test.name, outcome)
+    }
   }
 }
 
@@ -529,6 +531,8 @@ fn wander(known: FaultTable, edit rng: random.Rng) {
       "TOOLS meter",
       "TIME 30",
       "TIME ANY",
+      "REOPEN",
+      "SYMPTOM {known.symptoms[rng.below(known.symptoms.size)].name} {pick(edit rng, ["yes", "no"])}",
       "SKIP {stray.name}",
       "SKIP {if word is "TEST" | "CHECK" | "ENERGIZE" { name } else { stray.name }}",
       "READ {stray.name} {pick(edit rng, stray.outcomes)}",
@@ -541,6 +545,9 @@ fn wander(known: FaultTable, edit rng: random.Rng) {
     name = first_two_words(reply.headline).1
     if word != "ERR" { notebook.note(known, line) }
     notebook.judge(known, reply)
+    counted =
+      dialogue.call.evidence.readings.map((seen, reading) => (copy seen, copy reading.outcome))
+    expect Map.of_pairs(counted) == notebook.readings
     if word == "ENERGIZE" { notebook.is_off = false }
     if reply.details.has(isolate) {
       // If he did so now, he'd get the same verdict, with its advice.
