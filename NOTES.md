@@ -20,6 +20,7 @@
 14. `UNDO` never takes back more than that one line.
 15. `UNDO` never brings back a `POWER OFF` that has been cancelled.
 16. Once I've answered a trial's question about the running well, my earlier `POWER OFF` counts for nothing.
+17. Once I've gone on from a repair that I didn't check, no earlier symptom or reading that its fault affects counts in the odds.
 
 ## Other rules
 - The odds assume one fault at a time, and readings that are independent once it's known.
@@ -45,7 +46,8 @@
 - A repair is `FIXED` whenever its check passes, even if its fault was never there. Recharging the tank of a well with a dead supply gets `FIXED`, with the supply's reading under `AGAINST`.
 - At `REOPEN`, a failed check's reading replaces any earlier reading of that test. After `REPAIRED` or `PUMP UP` it's dropped, since the repair may have been at fault.
 - When he goes on from a passed check, its reading replaces any skip of that test, as any reading does. It's dropped in its turn if he goes on from a second repair whose fault affects that test.
-- Going on from a check that was skipped or is awaited changes no evidence. So a pass counts for nothing once he has withdrawn it, or said `REPAIRED` of the same fault.
+- A check that has passed or failed counts for nothing once he has withdrawn it, or said `REPAIRED` of the same fault. The repair is then unchecked.
+- Going on from a passed or an unchecked repair drops the symptoms that its fault affects even if they're `history`, or he gave them after `REPAIRED`.
 - A fault that a check has ruled out is a suspect again once he says `REPAIRED` of it, unless a reading rules it out.
 - Under `NOFIT`, such a fault gets `NOT name: Already repaired`, after a pass and a failure alike. If a reading rules it out too, that's given instead.
 - `TRIAL` needs a repair whose check stands passed, and goes on from it as `REOPEN` does. `REOPEN`, `PUMP UP` or `REPAIRED` ends the trial, so another needs another passed check.

@@ -73,7 +73,7 @@ A request is one line, in upper or lower case. A reply is a headline, any detail
 | `SKIP test` | Pass over a test, or withdraw its reading. |
 | `PUMP UP\|DOWN` | The pump is out of the well, or back in it. |
 | `REPAIRED fault` | Ask for the check of a repair. If the pump is out, send this before `PUMP DOWN`. |
-| `REOPEN` | Go back to testing. If the check failed, that fault is ruled out, and the check's reading counts like any other. If it passed, see below. |
+| `REOPEN` | Go back to testing. If the check failed, that fault is ruled out, and the check's reading counts like any other. Otherwise, see below. |
 | `TRIAL` | Once a repair's check has passed, see whether the well works. During a trial, this repeats the step. |
 | `UNDO` | Take back your latest line. The step's last detail repeats it, as in `UNDONE read capacitor 31`. |
 | `ODDS`, `HELP` | List the faults that still fit, or the commands. |
@@ -95,6 +95,8 @@ A request is one line, in upper or lower case. A reply is a headline, any detail
 A `FIX`, and `NOTFIXED`'s advice to redo the repair, are given only while the power is confirmed off. Otherwise the verdict has an `ISOLATE` line in their place, which cancels `POWER ON`, and `POWER OFF` gets the same verdict with its advice. `REPAIRED` is accepted whatever the power.
 
 After a check has passed, `TRIAL`, `REOPEN`, `PUMP UP` or `REPAIRED` of another fault goes on to look for further trouble. The repaired fault is then ruled out, until you say `REPAIRED` of it again. The symptoms and readings that its `shows` and `reads` rows name are dropped, since the repair has changed them, and the check's reading counts like any other. Those tests may be asked for again, and take their time again. **If such a symptom is still there, give it again afterwards.** Everything else that you've said stays.
+
+If the check was skipped or withdrawn, is still awaited or lacks its tool, `REOPEN`, `PUMP UP` or `REPAIRED` of another fault drops the same symptoms and readings. But the fault stays a suspect, since nothing has cleared it.
 
 `FIXED` rests on one reading, so a **trial** looks at the whole well. It covers every symptom that isn't history, and every test that has read bad, as the readings stood at your first `REPAIRED` or at any time since. A reading is bad if some `check` row names its test, and none names that outcome.
 - It asks for the isolated tests, then the symptoms and then the other tests, whatever time is left. The last two need the power confirmed on, and until then `NO` of a covered symptom is refused.
@@ -162,7 +164,7 @@ All of this is proved for any table, except where it says "only tested". "He" is
 - Only tested: that the first of equal tests is chosen, the `LACKING` and `SHORT` lines, and the time that work uses up. At present a repair's check uses up none (see REVIEWS.md).
 
 **Skipping (5).**
-- `SKIP` leaves no reading of that test, and the rest of the evidence as it was. Skipping a repair's check neither passes nor fails it, and changes no evidence.
+- `SKIP` leaves no reading of that test, and the rest of the evidence as it was. Skipping a repair's check neither passes nor fails it, and changes no evidence until he goes on.
 - A `SYMPTOM` that's accepted records the outcome that he gave, and changes no other. So does a `READ`, outside a repair's check. That a valid one is accepted is only tested.
 - A command that's refused leaves the call as it was, though it may cancel the confirmation of the power.
 
@@ -171,11 +173,11 @@ All of this is proved for any table, except where it says "only tested". "He" is
 - It's `CAUSE` exactly when that fault is rated 80% likely and has a supporting reading. Finding the supporting readings is only tested.
 - If every fault is ruled out, the step is `NOFIT`, once he has listed his tools and outside a check or a trial. Any other conclusion is `NOFIT` exactly when an unlisted fault is rated over 50%, and no suspect is found to explain the readings better. That comparison's arithmetic is only tested.
 
-**The repair (7, 9).**
+**The repair (7, 9, 17).**
 - `REPAIRED` is accepted of any listed fault. He then gets no `LIFT` until he has sent `REOPEN` or `PUMP UP`. `NOTFIXED` may still tell him to redo a repair that's down the well.
 - `FIXED` names the fault that he repaired, and is said only if the latest reading of its own check, given since the latest `REPAIRED` and not withdrawn, has the good outcome. If such a reading is accepted and he has listed his tools, it's said.
 - A repair rules its fault out exactly when he sends `REOPEN` after a failed check, or goes on from a passed one. Either adds the check's reading to the evidence, as he gave it. Only `REPAIRED` of that fault makes it a suspect again, and until then it's never named by `CAUSE`, `UNSURE` or a lift's `FAULT` line.
-- Going on from a passed check drops the other symptoms and readings that the fault affects, and no more. A skip is lost only to a reading of that test.
+- Going on from a repair whose check has passed, or has no reading, drops the symptoms and readings that the fault affects, and no more. Only the pass itself is kept. A skip is lost only to a reading of that test.
 - Only tested: that a check whose reading isn't the good one fails and gets `NOTFIXED`, and that a pass or a failure stands until he changes it or goes on.
 
 **The trial (11).**

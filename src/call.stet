@@ -122,7 +122,7 @@ fn Call.note_in_trial(edit self, name: Str) {
 
 // Lifting the pump ends any repair or trial.
 pub fn Call.lift(edit self, known: FaultTable) {
-  @count_passed_check(known)
+  @go_on_from_repair(known)
   @repair = none
   @trial = none
   if not @is_lifted { @spend(@lift_minutes) }
@@ -134,7 +134,7 @@ pub fn Call.lower(edit self) { @is_lifted = false }
 pub fn Call.note_repair(edit self, known: FaultTable, fault: Fault) {
   claim @repair == Repair { fault: fault.name, check: :awaited }
 
-  if @repair?.fault != fault.name { @count_passed_check(known) }
+  if @repair?.fault != fault.name { @go_on_from_repair(known) }
   @evidence.cleared.swap_remove(fault.name)
   @trial = none
   @repair = Repair { fault: fault.name }
@@ -173,7 +173,7 @@ pub fn Call.record_check(edit self, fault: Fault, tested: Test, value: Str?) {
 // Goes back to testing. If the check failed, the repair changed nothing, so whatever is wrong gave
 // the check's reading.
 pub fn Call.reopen(edit self, known: FaultTable) {
-  @count_passed_check(known)
+  @go_on_from_repair(known)
   if @repair is some(Repair { check: :failed(reading), .. })
       and @repaired_fault(known) is some(fault) {
     @evidence.cleared.add(fault.name)
@@ -195,14 +195,17 @@ pub fn Call.start_trial(edit self, known: FaultTable) {
   }
 }
 
-// For when he goes on from a repair. If its check passed, the fault is gone, and what he had seen
-// of the symptoms and tests that it affects is out of date.
-fn Call.count_passed_check(edit self, known: FaultTable) {
-  if @repair is some(Repair { check: :passed(reading), .. })
+// Unless the check failed, what he had seen of the symptoms and tests that the fault affects is out
+// of date. Only a pass shows that the fault is gone.
+fn Call.go_on_from_repair(edit self, known: FaultTable) {
+  if @repair is some(Repair { check, .. })
+      and check is not :failed(_)
       and @repaired_fault(known) is some(fault) {
-    @evidence.cleared.add(fault.name)
     @evidence.readings.retain((name, _) => not fault.effects.has(name))
-    @note_reading(fault.check_test, reading)
+    if check is :passed(reading) {
+      @evidence.cleared.add(fault.name)
+      @note_reading(fault.check_test, reading)
+    }
   }
 }
 

@@ -365,7 +365,8 @@ test "a fault that was cleared is a suspect again once he has redone its repair"
   expect not dialogue.say("ODDS").contains("FAULT capacitor")
   _ = dialogue.say("REPAIRED capacitor")
   expect dialogue.say("ODDS") == before
-  expect dialogue.ask("REOPEN") == "UNSURE capacitor"
+  expect dialogue.ask("REOPEN") == "UNSURE supply"  // The hum was from before the repair.
+  expect dialogue.say("ODDS") == small_after([]).say("ODDS")
 }
 
 test "a check that's skipped, or that he has no tool for, is neither a pass nor evidence" {
@@ -373,8 +374,9 @@ test "a check that's skipped, or that he has no tool for, is neither a pass nor 
   before = dialogue.say("ODDS")
   _ = dialogue.say(each("SKIP capacitor", "TOOLS megger"))
   expect dialogue.ask("POWER OFF") == "UNCHECKED capacitor"
-  _ = dialogue.say("REOPEN")
   expect dialogue.say("ODDS") == before
+  _ = dialogue.say("REOPEN")
+  expect dialogue.say("ODDS") == small_after([]).say("ODDS")
 }
 
 test "a reading from before the repair doesn't pass its check, and nor does a lifted pump" {

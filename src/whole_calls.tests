@@ -288,8 +288,12 @@ test "he hasn't gone on if he repairs the same fault, or one that isn't listed" 
   expect say(edit dialogue, "REPAIRED nothing") == ("ERR", "missing")
   expect say(edit dialogue, "NEXT") == ("FIXED", "burnt-motor")
   expect say(edit dialogue, "REPAIRED burnt-motor") == ("ENERGIZE", "amps")
-  _ = say(edit dialogue, "REOPEN")
   expect answer(edit dialogue, "ODDS") == before
+
+  // The pass counts for nothing now, so it neither clears the motor nor stays as a reading.
+  _ = say(edit dialogue, "REOPEN")
+  expect dialogue.call.evidence.cleared.is_empty()
+  expect dialogue.call.evidence.readings.keys() == ["capacitor"]
 }
 
 test "a fault that he has gone on from is a suspect again once he has repaired it again" {
