@@ -1,7 +1,7 @@
 // These tests run the real main on a simulated network, disk and clock.
 import tasks
 import server/scenarios {
-  close, power_loss, send_sigterm, set_disk_fault, start, wait, write_bytes,
+  close, move_clock, power_loss, send_sigterm, set_disk_fault, start, wait, write_bytes,
 }
 import ./call { Call }
 import ./protocol
@@ -370,6 +370,64 @@ test "a reading that can't be saved ends the connection, and isn't counted" {
     set_disk_fault(:ok)
     _ = send("after", "RESUME {code}")
     expect send("after", "POWER OFF").starts_with("TEST capacitor")
+  })
+}
+
+const day = 24h
+
+test "an address whose calls have expired has room at once, even if they expire as its table comes" {
+  set_time_limit(120s)
+  with_server(() => {
+    codes = List.filled_by(500, _ => open_call("ann"))
+    move_clock(day * 20)
+    expect send("ann", "RESUME {codes[7]}").starts_with("TOOLS")
+    expect send("ann", "TABLE\n{samples.small}\nEND").starts_with("ERR full")
+
+    _ = write_bytes("ann", "TABLE\n", 1s)
+    move_clock(day * 11)
+    expect send("ann", "{samples.small}\nEND").starts_with("CALL")
+    expect send("ann", "RESUME {codes[7]}").starts_with("TOOLS")
+    expect send("ann", "RESUME {codes[499]}").starts_with("ERR missing")
+  })
+}
+
+test "an expired call that's resumed while others open theirs is either kept whole or gone" {
+  with_server(() => {
+    codes = List.filled_by(40, _ => open_call("ann"))
+    move_clock(day * 31)
+    simulate(only: [], () => {
+      (opened, resumed) = tasks.all(
+        () => tasks.map_index(2, i => open_call("client-{i}")),
+        () => send("ann", "RESUME {codes[39]}"),
+      )
+      expect resumed.starts_with("TOOLS") or resumed.starts_with("ERR missing")
+      expect send("ann", "RESUME {codes[39]}") == resumed
+      for code in opened { expect send("bo", "RESUME {code}").starts_with("TOOLS") }
+    })
+  })
+}
+
+test "whatever fails while calls are forgotten, one that's in time is kept, and a new one opens" {
+  with_server(() => {
+    codes = List.filled_by(3, _ => open_call("ann"))
+    move_clock(day * 20)
+    _ = send("ann", "RESUME {codes[0]}")
+    move_clock(day * 11)
+    _ = simulate(() => send("ann", "TABLE\n{samples.small}\nEND"))
+    _ = open_call("bo")
+    expect send("bo", "RESUME {codes[0]}").starts_with("TOOLS")
+    expect send("bo", "RESUME {codes[2]}").starts_with("ERR missing")
+  })
+}
+
+test "a table gets ERR down while expired calls can't be forgotten, and a call once they can" {
+  with_server(() => {
+    _ = open_call("ann")
+    move_clock(day * 31)
+    set_disk_fault(:full)
+    expect send("ann", "TABLE\n{samples.small}\nEND").starts_with("ERR down")
+    set_disk_fault(:ok)
+    _ = open_call("bo")
   })
 }
 

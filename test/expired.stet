@@ -4,6 +4,7 @@ import exec
 import io
 import net
 import settings
+import tasks
 import server/rules
 import server/saved_state
 import /src/call { Call }
@@ -47,94 +48,157 @@ fn ask(request: Str) -> Text {
   reply.cut('\n').0
 }
 
-fn expect_reply(request: Str, start: Str) {
-  headline = ask(request)
-  if not headline.starts_with(start) { panic("expected {start}, and got \"{headline}\"") }
+// A table, and what he says about it.
+data Job { table_text: Text, lines: List<Text> = [] }
+
+fn ordinary_job() -> Job {
+  Job {
+    table_text: sample(),
+    lines: [
+      "SYMPTOM no-water yes",
+      "SYMPTOM trips yes",
+      "TOOLS meter clamp megger",
+      "POWER OFF",
+      "READ capacitor 31",
+      "REPAIRED start-capacitor",
+      "POWER ON",
+      "READ amps 10.4",
+      "TRIAL",
+      "SYMPTOM no-water no",
+    ],
+  }
 }
 
-fn in_a_trial() -> Dialogue {
-  var dialogue = Dialogue(table_reader.read(sample()), Call())
-  for line in [
-    "SYMPTOM no-water yes",
-    "SYMPTOM trips yes",
-    "TOOLS meter clamp megger",
-    "POWER OFF",
-    "READ capacitor 31",
-    "REPAIRED start-capacitor",
-    "POWER ON",
-    "READ amps 10.4",
-    "TRIAL",
-    "SYMPTOM no-water no",
-  ] {
+// The sample, padded to 125 KiB.
+fn large_table() -> Text { sample() + ("#".repeat(1_023) + "\n").repeat(120) }
+
+// A trial with 400 answers, the longest names and measurements, and the longest line to take back.
+fn largest_job() -> Job {
+  var table_text = "\n", before = List<Text>(), answers = List<Text>()
+  for i in 0..200 {
+    (symptom, tested) = ("s{i.zero_pad(39)}", "t{i.zero_pad(39)}")
+    table_text.add("symptom {symptom} 50: S\ntest {tested} 1 anytime: T\n")
+    table_text.add("outcome bad 1 from 0\noutcome good 99 from 1\n")
+    table_text.add("fault f{i} 1 surface: F\nreads {tested} bad 100\nfix: X\ncheck {tested} good\n")
+    before.push("READ {tested} bad")
+    answers.extend(["SYMPTOM {symptom} no", "READ {tested} {1.zero_pad(40)}"])
+  }
+
+  repair: List<Text> = ["REPAIRED f0", "READ t{0.zero_pad(39)} good", "TRIAL", "POWER ON"]
+  tools = "TOOLS " + List.filled_by(1_022, i => i.hex(3)).join(" ")
+  Job { table_text, lines: before + repair + answers + [tools, tools] }
+}
+
+// Ten addresses open this many calls between them. Returns their codes.
+fn save_calls(count: Size, job: Job) -> List<Text> {
+  var dialogue = Dialogue(table_reader.read(job.table_text), Call())
+  for line in job.lines {
     :command(command, text) = protocol.parse(line) else panic("{line} needs a connection")
     _ = dialogue.respond(command, text)
   }
 
-  dialogue
-}
-
-// Ten addresses have taken every place, and only the first call was resumed, after 20 days.
-fn save_ordinary_calls() {
-  (table_text, dialogue) = (sample(), in_a_trial())
+  codes = List.filled_by(count, i => i.hex(32))
   with saved_state.Store = database.open_in("data") {
     database.upkeep().run(() => {
-      for batch in 0..250 {
+      for batch in codes.chunks(10) {
         database.change(rules.no_caller(), (state, tx) => {
-          for i in batch * 20..batch * 20 + 20 {
-            lease = state.open_call("{i}", table_text, u64(i % 10), tx.now - day * 31)
-            state.save_call(lease, dialogue.call, dialogue.latest, tx.now - day * 31)
+          for source, code in batch {
+            lease = state.open_call(code, job.table_text, u64(source), tx.now)
+            state.save_call(lease, dialogue.call, dialogue.latest, tx.now)
           }
         })
       }
-
-      _ = database.change(
-        rules.no_caller(),
-        (state, tx) => state.resume_call("0", tx.now - day * 11),
-      )
     })
+
+    database.close()  // Or its lock may still be held when the server starts.
   }
+
+  codes
 }
 
+// It's as if 31 days had passed, and only the first call had been resumed, after 20.
 fn backdate(codes: [Text]) {
   with saved_state.Store = database.open_in("data") {
     database.upkeep().run(() => {
-      for code in codes {
-        _ = database.change(
-          rules.no_caller(),
-          (state, tx) => state.resume_call(code, tx.now - day * 31),
-        )
+      for batch in codes.chunks(10) {
+        database.change(rules.no_caller(), (state, tx) => {
+          for code in batch {
+            _ = state.resume_call(code, tx.now - day * if code == codes[0] { 11 } else { 31 })
+          }
+        })
       }
     })
+
+    database.close()  // Or its lock may still be held when the server starts.
   }
 }
 
-fn ordinary_calls() {
-  save_ordinary_calls()
-  server = start_server("64M")
-  expect_reply("TABLE{sample()}END", "CALL")
-  expect_reply("RESUME 0", "ENERGIZE weak-flow")
-  stop_server(server)
-  io.remove_tree("data")
+// The server starts with this many calls of the job, and is sent large tables until it has no room.
+data Case {
+  count: Size,
+  job: Job,
+  memory: Text,
+  refusal: Text = "ERR down",
+  later_memory: Text? = none,  // Its limit after 31 days, if that's been lowered.
+  callers: Size = 1,
+  new_table: Text,
 }
 
-fn large_tables(memory: Str) {
-  large = "TABLE{sample()}{("#".repeat(1_023) + "\n").repeat(120)}END"
-  filling = start_server(memory)
-  var codes = List<Text>()
-  while ask(large).strip_prefix("CALL ") is some(code) { codes.push(code) }
+fn check(case: Case) {
+  var codes = save_calls(case.count, case.job)
+  filling = start_server(case.memory)
+  loop {
+    headline = ask("TABLE{large_table()}END")
+    if headline.starts_with(case.refusal) { break }
+    codes.push(headline.strip_prefix("CALL ") else panic("the server is full in the wrong way"))
+  }
 
-  expect_reply(large, "ERR down")
   stop_server(filling)
 
   backdate(codes)
-  server = start_server(memory)
-  expect_reply("TABLE{sample()}END", "CALL")
+  server = start_server(case.later_memory else case.memory)
+  for headline in tasks.map_index(case.callers, _ => ask("TABLE{case.new_table}END")) {
+    if not headline.starts_with("CALL") { panic("a new call was kept out: {headline}") }
+  }
+
+  if ask("RESUME {codes[0]}").cut(' ').0 is "" | "ERR" { panic("a call that was in time is lost") }
   stop_server(server)
   io.remove_tree("data")
 }
 
 fn main() {
-  ordinary_calls()
-  large_tables("64M")
-  large_tables("128M")
+  ordinary = Case {
+    count: 5_000,
+    job: ordinary_job(),
+    memory: "64M",
+    refusal: "ERR full",
+    new_table: sample(),
+  }
+
+  large = Case {
+    count: 300,
+    job: Job { table_text: large_table() },
+    memory: "64M",
+    new_table: sample(),
+  }
+
+  largest = Case {
+    count: 50,
+    job: largest_job(),
+    memory: "64M",
+    new_table: largest_job().table_text,
+  }
+
+  for number, case in [
+    ordinary,
+    large,
+    largest,
+    Case { ..large, memory: "128M" },
+    Case { ..large, later_memory: "58M", new_table: large_table() },
+    Case { ..largest, later_memory: "58M", callers: 8, new_table: sample() },
+    Case { ..ordinary, count: 3_000, refusal: "ERR down", callers: 20 },
+  ] {
+    Console.print("case {number + 1}")
+    check(case)
+  }
 }
