@@ -21,6 +21,7 @@
 15. `UNDO` never brings back a `POWER OFF` that has been cancelled.
 16. Once I've answered a trial's question about the running well, my earlier `POWER OFF` counts for nothing.
 17. Once I've gone on from a repair that I didn't check, no earlier symptom or reading that its fault affects counts in the odds.
+18. Expired calls never keep me from opening a new one.
 
 ## Other rules
 - The odds assume one fault at a time, and readings that are independent once it's known.
@@ -66,5 +67,6 @@
 - Only the connection that last opened or resumed a call can use it.
 - A refused `TABLE` or `RESUME` leaves the connection with no call. But after a line in the wrong form, such as `TABLE smith`, it still has the call that it had.
 - A line that isn't a command closes a connection that has no call. So does an hour's silence on any connection, or a table that takes over two minutes to arrive.
-- A call is kept for at least 30 days after it was last changed or resumed. There's room for 5,000, and for 500 from one address.
+- A call expires 30 days after it was last changed or resumed. It can still be resumed until anyone next sends `TABLE`, even one that's then refused.
+- There's room for 5,000 calls, and for 500 from one address.
 - A measurement may have 40 characters, a line 4,096 bytes, and a table 128 KiB, with 200 each of symptoms, tests and faults, and 20 outcomes and 20 tools to a test.

@@ -54,7 +54,7 @@ The server answers with the call's code, and the table's symptoms and tools. Her
 
 The sample's figures are made up. The server knows only what it's told, so it can't tell that the power is really off. There's no sign-in or encryption: anyone who can reach the port can open a call, and anyone who has a call's code can take it over.
 
-Open calls are held in memory, at up to about 610 KB each, so 5,000 of the largest need a server with about 4.4 GB. Once memory is short, a request that adds data gets `ERR down`. Any line that `UNDO` could take back may add some.
+Open calls are held in memory, at up to about 610 KB each, so 5,000 of the largest need a server with about 4.4 GB. Once memory is short, a request that adds data gets `ERR down`. Any line that `UNDO` could take back may add some. A call that has been left for 30 days expires, and is forgotten at the next `TABLE`, to make room.
 
 ## The protocol
 A request is one line, in upper or lower case. A reply is a headline, any details indented under it, and an empty line.
@@ -194,6 +194,10 @@ All of this is proved for any table, except where it says "only tested". "He" is
 - It leaves the power unconfirmed, or as it was confirmed before that line, and off only if it was still confirmed off. It brings back no confirmation from before `RESUME` or `ENERGIZE`, but can bring back a `POWER ON` from before `ISOLATE`.
 - Only tested: that a confirmation does come back when it should, the spelling of the repeated line, and that each line is saved for `UNDO` before it's answered.
 
+**Expiry (18).**
+- Making room for a new call removes only calls that have been left for over 30 days, with their tables, and leaves the rest as they were. While any such call is left, the search for them finds one.
+- Only tested: that they're all removed before a new call is opened, so that it gets their memory and their places.
+
 **Privacy.** Another call's existence and contents make no difference to what `RESUME` finds for a code, or to whether a connection still has its call. The replies that a stranger gets, and that codes are random, are only tested. `ERR full` does tell that many calls are open.
 
 The proofs about saved calls assume that Stet's store works as it says. That an earlier connection can't get a call back is also checked at every save.
@@ -205,4 +209,4 @@ The rest is only tested:
 - Reading tables, commands and numbers, and the replies' other details and wording.
 - The thresholds and limits in NOTES.md, each on both sides of its edge.
 - That all that was answered survives a crash.
-- The built server, which test/largest.py runs with the largest table, with the most readings and suspects, with the largest trial and `UNDO`, with 50 calls at once, and with its memory full.
+- The built server, which test/largest.py runs with the largest table, with the most readings and suspects, with the largest trial and `UNDO`, with 50 calls at once, and with its memory full. test/expired.stet runs it with 64 MB and 128 MB, full of calls that have expired.

@@ -8,6 +8,7 @@ import tasks
 import server/listener
 import server/saved_state
 import ./dialogue
+import ./expiry
 import ./report
 import ./sessions
 import ./state { database }
@@ -44,6 +45,7 @@ fn run_listener(address: net.Address) {
     port => Console.line("listening on {address.line_with_port(port)}"),
     connection => talk.handle_connection(edit connection),
     talk.send_goodbye,
+    background: expiry.forget_on_demand,
   )
   if not has_listened { tasks.quit(1) }
 }
@@ -52,7 +54,8 @@ fn main() {
   system.private_file_modes()  // so that this machine's other users can't read the calls' codes
   options = cli.read<Options>("pump")
   data: Path = options.data?.path() else "data"
-  with saved_state.Store = database.open_in(data, saved_state.Options {}) {
+  with saved_state.Store = database.open_in(data, saved_state.Options {}),
+      expiry.RoomWanted = expiry.Demand() {
     database.upkeep().run(() => run_listener(options.listen))
   }
 }

@@ -1,8 +1,10 @@
 // Ties a connection's dialogue to the saved call. A change gets its reply only once it's on disk.
 import codec
+import error
 import server/rules
 import ./call { Call }
 import ./dialogue { Dialogue }
+import ./expiry
 import ./protocol { Command }
 import ./reply { Reply }
 import ./state { database, Lease }
@@ -14,6 +16,8 @@ pub type Session { lease: Lease, dialogue: Dialogue }
 pub fn open(table_text: Str, source: u64) -> Session {
   claim if succeeds { result.dialogue.power is :unconfirmed }
 
+  // More calls may have expired while his table was on its way.
+  if not expiry.make_room() { fail error.unavailable("expired calls are in the way") }
   known = table_reader.read(table_text)
   code = codec.hex(Random.bytes(16))
   lease = database.change(

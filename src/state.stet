@@ -57,10 +57,38 @@ spec fn State.is_current(self, lease: Lease) -> Bool {
   @calls.get(lease.code) is some(saved) and saved.turn == lease.turn
 }
 
+spec fn State.has_expired(self, code: Str, now: Moment) -> Bool {
+  @calls.get(code) is some(saved) and saved.used < now - 24h * 30
+}
+
+// Returns their codes, up to the limit.
+pub fn State.expired_calls(self, now: Moment, limit: Size) -> List<Text> {
+  claim result.size <= limit and every code in result { @has_expired(code, now) }
+  claim if result.is_empty() and limit > 0 {
+    every code: Text { not @has_expired(code, now) }
+  }
+
+  @calls.all_by(it => it.used).before(now - kept_for).limit(limit).keys()
+}
+
+pub fn State.forget_expired_calls(edit self, now: Moment, limit: Size) {
+  claim every code in (old self).expired_calls(now, limit) {
+    not @calls.has(code) and not @tables.has(code)
+  }
+
+  // A call that hasn't expired is kept, with its table.
+  claim every code: Text {
+    (old self).has_expired(code, now)
+      or (identical(@calls.get(code), (old @calls).get(code))
+        and identical(@tables.get(code), (old @tables).get(code)))
+  }
+
+  for code in @expired_calls(now, limit) { @remove(code) }
+}
+
+// allow(slow-guard): the code is looked up just once
 pub fn State.open_call(edit self, code: Str, table_text: Str, source: u64, now: Moment) -> Lease {
   require not @calls.has(code)  // A code is 128 random bits.
-
-  for stale in @calls.all_by(it => it.used).before(now - kept_for).keys() { @remove(stale) }
 
   if @calls.size() >= max_calls
       or @calls.count_by(it => it.source, source) >= max_calls_per_source {

@@ -18,9 +18,11 @@ test "a full server has room again once its calls have been left for 30 days" {
   var state = State {}
   for i in 0..5_000 { _ = state.open_call("a{i}", "", u64(i), start) }
 
+  state.forget_expired_calls(start + 720h, 5_000)
   expect state.open_call("more", "", 9_999, start + 720h) fails Refusal { reason: :full, .. }
   _ = state.resume_call("a0", start + 1h)
   state.save_call(Lease { code: "a1", turn: 0 }, Call(), none, start + 1h)
+  state.forget_expired_calls(start + 721h, 5_000)
   _ = state.open_call("more", "", 9_999, start + 721h)
   expect state.calls.all().keys() == ["a0", "a1", "more"]
   expect state.tables.all().keys() == ["a0", "a1", "more"]

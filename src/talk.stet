@@ -3,6 +3,7 @@ import error
 import net
 import tasks
 import server/listener
+import ./expiry
 import ./protocol
 import ./reply { Refusal, Reply }
 import ./sessions { Session }
@@ -31,7 +32,8 @@ pub fn handle_connection(edit connection: listener.Connection) {
         :quit => return connection.send(Reply { headline: "BYE" }.text())
         :help => wording.help()
         :open_call => {
-          session = none  // If this is refused, later commands mustn't reach the last call.
+          session = none          // If this is refused, later commands mustn't reach the last call.
+          _ = expiry.make_room()  // Or there may not be memory even to read his table.
           opened = sessions.open(read_table(edit connection), connection.source())
           introduction = opened.introduction()
           session = opened
