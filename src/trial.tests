@@ -173,6 +173,21 @@ test "only a NO of a covered symptom has to wait for the power to be confirmed o
   expect dialogue.say("POWER ON") == "ASK trips"
 }
 
+const not_running: Str = "ERR order The well has to be running to show that. If it is, send POWER ON and answer again. If not, send NEXT."
+
+test "after a dropout, he's told how to answer the symptom that's still open" {
+  var dialogue = trying_a_new_capacitor()
+  for name in symptom_names[..4] { _ = dialogue.say("SYMPTOM {name} no") }
+
+  expect dialogue.say("SYMPTOM sputters unknown") == "UNPROVEN"
+
+  var resumed = Dialogue(dialogue.known, dialogue.call)
+  expect resumed.say("NEXT") == "UNPROVEN"
+  expect resumed.answer("SYMPTOM sputters no") == Reply { headline: not_running }
+  expect resumed.say("POWER ON") == "UNPROVEN"
+  expect resumed.say("SYMPTOM sputters no") == "WORKING"
+}
+
 // ## Retests
 
 fn with_a_new_motor() -> Dialogue {
