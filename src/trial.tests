@@ -564,6 +564,23 @@ fn next_line(known: FaultTable, step: Str, edit rng: random.Rng) -> Text {
   }
 }
 
+// If the signal dropped now, a NO would be refused. Some command that the refusal names has to get
+// him a step to take, or his answer accepted, since a verdict that's only repeated gets him
+// nowhere.
+fn Dialogue.expect_no_dead_end(self, symptom: Str) {
+  var resumed = Dialogue(@known, @call)
+  refusal = resumed.answer("SYMPTOM {symptom} no")
+  leads_on = ["POWER ON", "NEXT"].any(command => {
+    var following = copy resumed
+    refusal.headline.contains(command)
+      and (following.say(command).cut(' ').0 is "ISOLATE" | "ENERGIZE" | "RETEST" | "ASK"
+        or not following.say("SYMPTOM {symptom} no").starts_with("ERR"))
+  })
+
+  expect leads_on
+  expect refusal == Reply { headline: not_running }
+}
+
 test "however he wanders, a trial's steps and verdicts are those of a plain version" (seed: u64) {
   var rng = random.new(seed)
   var dialogue = call_about(
@@ -596,5 +613,7 @@ test "however he wanders, a trial's steps and verdicts are those of a plain vers
     }
 
     expect dialogue.power == model.power
+    symptom = known.symptoms[rng.below(known.symptoms.size)].name
+    if model.covers(known, symptom) { dialogue.expect_no_dead_end(symptom) }
   }
 }
