@@ -2,6 +2,7 @@
 
 ## Open questions about the spec
 - **Should a misspelled symptom in a trial cancel `POWER OFF`?** A reading of a test that isn't listed does, since he may have meant a live one. `SYMPTOM nowater no` gets `ERR missing` and cancels nothing, as the ticket names only covered symptoms. So if he had switched on to look, and sends `NEXT` in place of the right name, he can get an isolated `RETEST`.
+- **Should a refused `NO` advise `POWER ON` while an isolated retest is still due?** It does, since the ticket wants one wording. But `POWER ON` then gets `ISOLATE`, which cancels it, so the `NO` is refused again until he has done or skipped that retest.
 
 ## Rules that must always hold
 1. I'm never asked to do a test that needs isolation, or to lift or lower the pump, unless I've confirmed that the power is off.

@@ -99,7 +99,7 @@ After a check has passed, `TRIAL`, `REOPEN`, `PUMP UP` or `REPAIRED` of another 
 If the check was skipped or withdrawn, is still awaited or lacks its tool, `REOPEN`, `PUMP UP` or `REPAIRED` of another fault drops the same symptoms and readings. But the fault stays a suspect, since nothing has cleared it.
 
 `FIXED` rests on one reading, so a **trial** looks at the whole well. It covers every symptom that isn't history, and every test that has read bad, as the readings stood at your first `REPAIRED` or at any time since. A reading is bad if some `check` row names its test, and none names that outcome.
-- It asks for the isolated tests, then the symptoms and then the other tests, whatever time is left. The last two need the power confirmed on, and until then `NO` of a covered symptom is refused.
+- It asks for the isolated tests, then the symptoms and then the other tests, whatever time is left. The last two need the power confirmed on, and until then `NO` of a covered symptom is refused. If the well is running, send `POWER ON` and answer again.
 - `YES` or `NO` of a covered symptom cancels `POWER OFF`, even if it's refused, since you may have switched on to look. `UNKNOWN` and a `history` symptom cancel nothing.
 - Only answers given in this trial count, and the check that has just passed is one. You can give them unasked, and the latest stands. `UNKNOWN`, `SKIP` or a missing tool leaves an item open.
 - A bad reading gets `NOTWORKING` at once, and a `YES` gets it after the symptoms. `WORKING` needs every item good, with a symptom among them. Anything else is `UNPROVEN`.

@@ -372,7 +372,10 @@ fn Dialogue.apply(edit self, command: Command) {
         and trial.symptoms(@known).any(it => it.name == name)
       if is_live { @note_work(:live) }
       if is_live and is_present is some(false) and @power is not :on {
-        fail Refusal(:order, "The well has to be running to show that. Send NEXT for the step.")
+        fail Refusal(
+          :order,
+          "The well has to be running to show that. If it is, send POWER ON and answer again. If not, send NEXT.",
+        )
       }
 
       @call.note_symptom(@known, name, is_present)
