@@ -100,14 +100,12 @@ fn save_calls(count: Size, job: Job) -> List<Text> {
   codes = List.filled_by(count, i => i.hex(32))
   with saved_state.Store = database.open_in("data") {
     database.upkeep().run(() => {
-      for batch in codes.chunks(10) {
+      _ = tasks.map_index(count, max_tasks: 50, i => {
         database.change(rules.no_caller(), (state, tx) => {
-          for source, code in batch {
-            lease = state.open_call(code, job.table_text, u64(source), tx.now)
-            state.save_call(lease, dialogue.call, dialogue.latest, tx.now)
-          }
+          lease = state.open_call(codes[i], job.table_text, u64(i % 10), tx.now)
+          state.save_call(lease, dialogue.call, dialogue.latest, tx.now)
         })
-      }
+      })
     })
 
     database.close()  // Or its lock may still be held when the server starts.
