@@ -196,7 +196,7 @@ All of this is proved for any table, except where it says "only tested". "He" is
 
 **Expiry (18).**
 - Making room for a new call removes only calls that have been left for over 30 days, with their tables, and leaves the rest as they were. While any such call is left, the search for them finds one.
-- Only tested: that they're all removed before a new call is opened, so that it gets their memory and their places.
+- Only tested: that this goes by the server's clock, and that they're all removed before a new call is opened, so that it gets their memory and their places.
 
 **Privacy.** Another call's existence and contents make no difference to what `RESUME` finds for a code, or to whether a connection still has its call. The replies that a stranger gets, and that codes are random, are only tested. `ERR full` does tell that many calls are open.
 
