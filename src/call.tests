@@ -1,6 +1,6 @@
 import ./dialogue { Dialogue }
-import ./protocol
-import ./samples
+import /test/helpers/conversation { Conversation }
+import /test/helpers/samples
 import ./table_reader
 
 fn sample_test(name: Str) -> Test {
@@ -59,13 +59,9 @@ test "a skipped test leaves no evidence, even if it had been read" {
 }
 
 fn resumed_after(take call: Call, lines: [Text]) -> Call {
-  var resumed = Dialogue(table_reader.read(samples.small), call)
-  for line in lines {
-    :command(command, _) = protocol.parse(line) else panic("{line} needs a connection")
-    _ = resumed.respond(command, line)
-  }
-
-  resumed.call
+  var resumed = Conversation { dialogue: Dialogue(table_reader.read(samples.small), call) }
+  resumed.tell(lines)
+  resumed.call()
 }
 
 test "a call that was saved before bad tests were kept goes by the readings that it still has" {

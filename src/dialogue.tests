@@ -1,4 +1,4 @@
-import ./samples
+import /test/helpers/samples
 import ./table_reader
 
 fn Dialogue.say(edit self, line: Str) -> Text {

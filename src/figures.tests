@@ -1,18 +1,10 @@
 // Holds each figure in NOTES.md at its edge, by a pair of tables that fall just to each side of it.
-import ./call { Call }
-import ./dialogue { Dialogue }
-import ./protocol
-import ./table_reader
+import /test/helpers/conversation { Conversation }
 
 // The last reply, once he has sent these lines.
-fn reply_to(table_text: Str, lines: [Str]) -> Text {
-  var dialogue = Dialogue(table_reader.read(table_text), Call()), text = ""
-  for line in ["TOOLS"] + lines {
-    :command(command, _) = protocol.parse(line) else panic("{line} needs a connection")
-    text = dialogue.respond(command, line).text()
-  }
-
-  text
+fn reply_to(table_text: Str, lines: [Text]) -> Text {
+  var dialogue = Conversation(table_text, ["TOOLS"] + lines[..lines.size - 1])
+  dialogue.send(lines[lines.size - 1]).text()
 }
 
 // Fault a has this weight in a million, and b has the rest. The probe tells them apart, and an

@@ -3,10 +3,8 @@ import tasks
 import server/scenarios {
   close, move_clock, power_loss, send_sigterm, set_disk_fault, start, wait, write_bytes,
 }
-import ./call { Call }
-import ./protocol
-import ./samples
-import ./table_reader
+import /test/helpers/conversation { Conversation }
+import /test/helpers/samples
 
 with scenarios
 
@@ -229,11 +227,6 @@ test "a dropped connection or a garbled line doesn't split the tests that need t
   })
 }
 
-fn answer_of(edit twin: dialogue.Dialogue, line: Str) -> Text {
-  :command(command, _) = protocol.parse(line) else panic("{line} needs a connection")
-  twin.respond(command, line).text().trim_end()
-}
-
 test "a restart after any command loses nothing of the call but the confirmation" {
   lines: List<Text> = [
     "TOOLS meter megger",
@@ -255,17 +248,17 @@ test "a restart after any command loses nothing of the call but the confirmation
   ]
   with_server(() => {
     code = open_call("ann")
-    var twin = dialogue.Dialogue(table_reader.read(samples.small), Call())  // It's never saved.
+    var twin = Conversation(samples.small)  // It's never saved.
     for line in lines {
       for each_line in ["POWER OFF", line, "POWER OFF", "ODDS"] {
-        expect send("ann", each_line) == answer_of(edit twin, each_line)
+        expect send("ann", each_line) == twin.send(each_line).text().trim_end()
       }
 
       power_loss()
       start([])
       close("ann")
-      twin.cancel_confirmation()
-      expect send("ann", "RESUME {code}") == answer_of(edit twin, "NEXT")
+      twin.dialogue.cancel_confirmation()
+      expect send("ann", "RESUME {code}") == twin.send("NEXT").text().trim_end()
     }
 
     expect send("ann", "NEXT").starts_with("FIXED motor")

@@ -2,7 +2,7 @@ import random
 import ./call { Call }
 import ./dialogue { Dialogue }
 import ./protocol { Command }
-import ./samples
+import /test/helpers/samples
 import ./table_reader
 
 fn evidence_of(readings: [(Str, Str)]) -> Evidence {

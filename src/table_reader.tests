@@ -1,4 +1,4 @@
-import ./samples
+import /test/helpers/samples
 
 fn mistake_in(text: Str) -> Text {
   _ = read(text) catch refusal { return refusal.advice }

@@ -3,7 +3,7 @@ import ./dialogue { Dialogue }
 import ./power { Power }
 import ./protocol
 import ./reply { Reply }
-import ./samples
+import /test/helpers/samples
 import ./table_reader
 import ./wording
 

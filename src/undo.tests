@@ -4,7 +4,7 @@ import ./call { Call }
 import ./dialogue { Dialogue }
 import ./protocol
 import ./reply { Reply }
-import ./samples
+import /test/helpers/samples
 import ./table_reader
 import ./wording
 

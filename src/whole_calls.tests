@@ -6,7 +6,7 @@ import ./dialogue { Dialogue }
 import ./fault_table { Chances, Fault, FaultTable }
 import ./protocol
 import ./reply { Reply }
-import ./samples
+import /test/helpers/samples
 import ./table_reader
 
 const full_truck: Str = "TOOLS meter clamp megger sounder tire-gauge"

@@ -7,18 +7,11 @@ import settings
 import tasks
 import server/rules
 import server/saved_state
-import /src/call { Call }
-import /src/dialogue { Dialogue }
-import /src/protocol
 import /src/state { database }
-import /src/table_reader
+import ./helpers/conversation { Conversation }
+import ./helpers/samples
 
-const sample_file: [u8] = embed "../tables/submersible.txt"
 const day = 24h
-
-fn sample() -> Text {
-  sample_file.utf8_lossy().trim().trim_prefix("TABLE").trim_suffix("END")
-}
 
 fn port() -> net.Port { settings.port("PORT") else panic("PORT isn't set") }
 
@@ -53,24 +46,15 @@ data Job { table_text: Text, lines: List<Text> = [] }
 
 fn ordinary_job() -> Job {
   Job {
-    table_text: sample(),
-    lines: [
-      "SYMPTOM no-water yes",
-      "SYMPTOM trips yes",
-      "TOOLS meter clamp megger",
-      "POWER OFF",
-      "READ capacitor 31",
-      "REPAIRED start-capacitor",
-      "POWER ON",
-      "READ amps 10.4",
-      "TRIAL",
-      "SYMPTOM no-water no",
-    ],
+    table_text: samples.submersible(),
+    lines: samples.new_capacitor + ["READ amps 10.4", "TRIAL", "SYMPTOM no-water no"],
   }
 }
 
 // The sample, padded to 125 KiB.
-fn large_table() -> Text { sample() + ("#".repeat(1_023) + "\n").repeat(120) }
+fn large_table() -> Text {
+  samples.submersible() + ("#".repeat(1_023) + "\n").repeat(120)
+}
 
 // A trial with 400 answers, the longest names and measurements, and the longest line to take back.
 fn largest_job() -> Job {
@@ -91,12 +75,7 @@ fn largest_job() -> Job {
 
 // Ten addresses open this many calls between them. Returns their codes.
 fn save_calls(count: Size, job: Job) -> List<Text> {
-  var dialogue = Dialogue(table_reader.read(job.table_text), Call())
-  for line in job.lines {
-    :command(command, text) = protocol.parse(line) else panic("{line} needs a connection")
-    _ = dialogue.respond(command, text)
-  }
-
+  dialogue = Conversation(job.table_text, job.lines).dialogue
   codes = List.filled_by(count, i => i.hex(32))
   with saved_state.Store = database.open_in("data") {
     database.upkeep().run(() => {
@@ -170,14 +149,14 @@ fn main() {
     job: ordinary_job(),
     memory: "64M",
     refusal: "ERR full",
-    new_table: sample(),
+    new_table: samples.submersible(),
   }
 
   large = Case {
     count: 300,
     job: Job { table_text: large_table() },
     memory: "64M",
-    new_table: sample(),
+    new_table: samples.submersible(),
   }
 
   largest = Case {
@@ -193,7 +172,7 @@ fn main() {
     largest,
     Case { ..large, memory: "128M" },
     Case { ..large, later_memory: "58M", new_table: large_table() },
-    Case { ..largest, later_memory: "58M", callers: 8, new_table: sample() },
+    Case { ..largest, later_memory: "58M", callers: 8, new_table: samples.submersible() },
     Case { ..ordinary, count: 3_000, refusal: "ERR down", callers: 20 },
   ] {
     Console.print("case {number + 1}")

@@ -1,12 +1,23 @@
-// Tables for the tests.
+// Tables and calls for the tests and scripts.
 import random
 
-const file: [u8] = embed "../tables/submersible.txt"
+const file: [u8] = embed "../../tables/submersible.txt"
 
 // The table that comes with the program.
 pub fn submersible() -> Text {
   file.utf8_lossy().trim().trim_prefix("TABLE").trim_suffix("END")
 }
+
+// Each of these calls is about that table, and goes on from the opening.
+pub const opening: List<Text> = [
+  "SYMPTOM no-water yes",
+  "SYMPTOM trips yes",
+  "TOOLS meter clamp megger",
+]
+
+// This stops where he's asked for the check, which is of the amps.
+pub const new_capacitor: List<Text> =
+  opening + ["POWER OFF", "READ capacitor 31", "REPAIRED start-capacitor", "POWER ON"]
 
 // This is small enough to work out by hand.
 pub const small: Str = """
