@@ -1,61 +1,31 @@
 import random
-import ./dialogue { Dialogue }
+import /test/helpers/conversation { head, submersible_after, Conversation }
+import /test/helpers/samples { new_motor, pick }
 import ./power { Power }
-import ./protocol
 import ./reply { Reply }
-import /test/helpers/samples
-import ./table_reader
 import ./wording
 
 const symptom_names: List<Text> = ["no-water", "weak-flow", "trips", "short-cycles", "sputters"]
 const all_absent: List<Text> = symptom_names.map(name => "GOOD {name} no")
 
-fn Dialogue.answer(edit self, line: Str) -> Reply {
-  :command(command, _) = protocol.parse(line) else panic("{line} needs a connection")
-  @respond(command, line) catch refusal { refusal.reply() }
-}
-
-// The reply's headline up to its colon, or a refusal's first two words.
-fn Dialogue.say(edit self, line: Str) -> Text {
-  headline = @answer(line).headline
-  if headline.starts_with("ERR") { return headline.words().list()[..2].join(" ") }
-  headline.cut(':').0
-}
-
 // The reply's headline and details up to their colons, without the advice that ends it.
 fn outline(reply: Reply) -> List<Text> {
-  ([reply.headline] + reply.details[..reply.details.size - 1]).map(it => copy it.cut(':').0)
-}
-
-fn Dialogue.verdict(edit self, line: Str) -> List<Text> { outline(@answer(line)) }
-
-// Sends lines that have to be accepted, and returns what `say` does for the last.
-fn Dialogue.go(edit self, lines: [Str]) -> Text {
-  var last = ""
-  for line in lines {
-    last = @say(line)
-    expect not last.starts_with("ERR")
-  }
-
-  last
+  ([reply.headline] + reply.details[..reply.details.size - 1]).map(line => head(line))
 }
 
 // Says NO to each symptom of the sample as it's asked for, and returns what `say` does at the end.
-fn Dialogue.five_noes(edit self) -> Text {
-  var step = @say("NEXT")
+fn five_noes(edit dialogue: Conversation) -> Text {
+  var step = dialogue.say("NEXT")
   for name in symptom_names {
     expect step == "ASK {name}"
-    step = @say("SYMPTOM {name} no")
+    step = dialogue.say("SYMPTOM {name} no")
   }
 
   step
 }
 
-fn call_about(text: Str) -> Dialogue { Dialogue(table_reader.read(text), Call()) }
-
-fn checking_a_new_capacitor() -> Dialogue {
-  var dialogue = call_about(samples.submersible())
-  step = dialogue.go([
+fn checking_a_new_capacitor() -> Conversation {
+  var dialogue = submersible_after([
     "SYMPTOM no-water yes",
     "SYMPTOM trips yes",
     "SYMPTOM storm yes",
@@ -63,15 +33,15 @@ fn checking_a_new_capacitor() -> Dialogue {
     "POWER OFF",
     "READ capacitor 31",
     "REPAIRED start-capacitor",
-    "POWER ON",
   ])
-  expect step == "CHECK amps 8 min"
+  expect dialogue.say("POWER ON") == "CHECK amps 8 min"
   dialogue
 }
 
-fn trying_a_new_capacitor() -> Dialogue {
+fn trying_a_new_capacitor() -> Conversation {
   var dialogue = checking_a_new_capacitor()
-  expect dialogue.go(["READ amps 10.4", "TRIAL"]) == "ASK no-water"
+  dialogue.tell(["READ amps 10.4"])
+  expect dialogue.say("TRIAL") == "ASK no-water"
   dialogue
 }
 
@@ -79,16 +49,16 @@ fn trying_a_new_capacitor() -> Dialogue {
 
 test "a trial needs a repair whose check stands passed" {
   var dialogue = checking_a_new_capacitor()
-  lines: List<Str> = each(
+  lines: List<Text> = each(
     [],
     ["READ amps 40"],
     ["READ amps 10", "SKIP amps"],
     ["READ amps 10", "REPAIRED start-capacitor"],
     ["READ amps 10", "REOPEN"],
   )
-  _ = dialogue.go(lines)
-  before = dialogue.call
-  expect dialogue.say("TRIAL") == "ERR order" and dialogue.call == before
+  dialogue.tell(lines)
+  before = copy dialogue.call()
+  expect dialogue.say("TRIAL") == "ERR order" and dialogue.call() == before
 }
 
 test "FIXED tells him to send TRIAL, and HELP lists it" {
@@ -101,8 +71,8 @@ test "FIXED tells him to send TRIAL, and HELP lists it" {
 
 test "it goes on from the repair as REOPEN does, and during one TRIAL only repeats the step" {
   var reopened = checking_a_new_capacitor(), dialogue = trying_a_new_capacitor()
-  _ = reopened.go(["READ amps 10.4", "REOPEN"])
-  expect dialogue.call.evidence == reopened.call.evidence
+  reopened.tell(["READ amps 10.4", "REOPEN"])
+  expect dialogue.call().evidence == reopened.call().evidence
   expect dialogue.say("SYMPTOM no-water no") == "ASK weak-flow"
   expect dialogue.say("TRIAL") == "ASK weak-flow"
 }
@@ -110,18 +80,19 @@ test "it goes on from the repair as REOPEN does, and during one TRIAL only repea
 test "REOPEN, PUMP UP or REPAIRED ends it, and its answers stay as evidence" {
   var dialogue = trying_a_new_capacitor()
   expect dialogue.say("REPAIRED nothing") == "ERR missing"
-  expect dialogue.go(["POWER ON", "SYMPTOM no-water yes"]) == "ASK weak-flow"
+  dialogue.tell(["POWER ON"])
+  expect dialogue.say("SYMPTOM no-water yes") == "ASK weak-flow"
   odds = dialogue.answer("ODDS")
-  _ = dialogue.go([each("REOPEN", "PUMP UP", "REPAIRED no-supply")])
+  dialogue.tell([each("REOPEN", "PUMP UP", "REPAIRED no-supply")])
   expect dialogue.answer("ODDS") == odds
   expect dialogue.say("TRIAL") == "ERR order" and dialogue.say("SYMPTOM trips no") == "OK"
 }
 
 test "the next trial starts afresh" {
   var dialogue = trying_a_new_capacitor()
-  expect dialogue.five_noes() == "WORKING"
-  _ = dialogue.go(["REPAIRED pressure-switch", "POWER ON", "READ switch-volts 240", "TRIAL"])
-  expect dialogue.five_noes() == "WORKING"
+  expect five_noes(edit dialogue) == "WORKING"
+  dialogue.tell(["REPAIRED pressure-switch", "POWER ON", "READ switch-volts 240", "TRIAL"])
+  expect five_noes(edit dialogue) == "WORKING"
 }
 
 // ## Symptoms
@@ -129,16 +100,16 @@ test "the next trial starts afresh" {
 test "the well works once every symptom but the storm is found absent" {
   var dialogue = trying_a_new_capacitor()
   expect dialogue.answer("NEXT").headline == "ASK no-water: No water at all"
-  expect dialogue.five_noes() == "WORKING"
+  expect five_noes(edit dialogue) == "WORKING"
   expect dialogue.answer("TRIAL").details == all_absent + ["Send CLOSE to end the call."]
   expect dialogue.say("TRIAL") == "WORKING"
 }
 
 test "a symptom that's still there leads on to the second fault" {
   var dialogue = trying_a_new_capacitor()
-  _ = dialogue.go(["SYMPTOM no-water no", "SYMPTOM weak-flow no", "SYMPTOM trips no"])
+  dialogue.tell(["SYMPTOM no-water no", "SYMPTOM weak-flow no", "SYMPTOM trips no"])
   expect dialogue.say("SYMPTOM short-cycles yes") == "ASK sputters"
-  expect dialogue.verdict("SYMPTOM sputters no") == [
+  expect outline(dialogue.answer("SYMPTOM sputters no")) == [
     "NOTWORKING",
     "GOOD no-water no",
     "GOOD weak-flow no",
@@ -148,23 +119,23 @@ test "a symptom that's still there leads on to the second fault" {
   ]
   expect dialogue.answer("NEXT").details.last() == "Send REOPEN to look for the fault."
 
-  cause = dialogue.verdict("REOPEN")
+  cause = outline(dialogue.answer("REOPEN"))
   expect cause[0] == "CAUSE waterlogged-tank 98% surface" and cause.has("ISOLATE")
 }
 
 test "his latest answer stands, and history has no say" {
   var dialogue = trying_a_new_capacitor()
-  _ = dialogue.five_noes()
+  _ = five_noes(edit dialogue)
   expect dialogue.say("SYMPTOM storm yes") == "WORKING"
   expect dialogue.say("SYMPTOM trips yes") == "NOTWORKING"
   expect dialogue.say("SYMPTOM trips unknown") == "UNPROVEN"
-  expect dialogue.verdict("NEXT")[3] == "OPEN trips"
+  expect outline(dialogue.answer("NEXT"))[3] == "OPEN trips"
   expect dialogue.say("SYMPTOM trips no") == "WORKING"
 }
 
 test "only a NO of a covered symptom has to wait for the power to be confirmed on" {
   var dialogue = trying_a_new_capacitor()
-  expect dialogue.say("POWER OFF") == "ENERGIZE no-water" and dialogue.power is :unconfirmed
+  expect dialogue.say("POWER OFF") == "ENERGIZE no-water" and dialogue.power() is :unconfirmed
   expect dialogue.say(each("SYMPTOM no-water no", "SYMPTOM sputters no")) == "ERR order"
   expect dialogue.say("SYMPTOM nothing no") == "ERR missing"
   expect dialogue.say("SYMPTOM storm no") == "ENERGIZE no-water"
@@ -181,7 +152,7 @@ test "after a dropout, he's told how to answer the symptom that's still open" {
 
   expect dialogue.say("SYMPTOM sputters unknown") == "UNPROVEN"
 
-  var resumed = Dialogue(dialogue.known, dialogue.call)
+  var resumed = dialogue.resumed()
   expect resumed.say("NEXT") == "UNPROVEN"
   expect resumed.answer("SYMPTOM sputters no") == Reply { headline: not_running }
   expect resumed.say("POWER ON") == "UNPROVEN"
@@ -190,28 +161,9 @@ test "after a dropout, he's told how to answer the symptom that's still open" {
 
 // ## Retests
 
-fn with_a_new_motor() -> Dialogue {
-  var dialogue = call_about(samples.submersible())
-  verdict = dialogue.go([
-    "SYMPTOM no-water yes",
-    "SYMPTOM trips yes",
-    "TOOLS meter clamp megger",
-    "READ tank-gauge 0",
-    "POWER OFF",
-    "READ windings 0.2",
-    "READ insulation 0.1",
-    "POWER ON",
-    "READ amps 40",
-    "POWER OFF",
-    "PUMP UP",
-    "READ motor-alone faulty",
-    "REPAIRED burnt-motor",
-    "POWER OFF",
-    "PUMP DOWN",
-    "POWER ON",
-    "READ amps 10",
-  ])
-  expect verdict == "FIXED burnt-motor"
+fn with_a_new_motor() -> Conversation {
+  var dialogue = submersible_after(new_motor)
+  expect dialogue.say("READ amps 10") == "FIXED burnt-motor"
   dialogue
 }
 
@@ -219,15 +171,16 @@ const all_open: List<Text> = symptom_names.map(name => "OPEN {name}")
 
 test "the isolated tests come first, then the symptoms and then the rest, whatever time is left" {
   var dialogue = with_a_new_motor()
-  expect dialogue.go(["TIME 0", "TRIAL"]) == "ISOLATE"
+  dialogue.tell(["TIME 0"])
+  expect dialogue.say("TRIAL") == "ISOLATE"
   expect dialogue.say("POWER OFF") == "RETEST insulation 15 min"
   expect dialogue.say("READ insulation 50") == "ENERGIZE no-water"
   expect dialogue.say("SYMPTOM no-water no") == "ERR order"
   _ = dialogue.say("POWER ON")
-  expect dialogue.five_noes() == "RETEST tank-gauge 2 min"
+  expect five_noes(edit dialogue) == "RETEST tank-gauge 2 min"
   expect dialogue.say("POWER OFF") == "ENERGIZE tank-gauge"
   expect dialogue.say("POWER ON") == "RETEST tank-gauge 2 min"
-  expect dialogue.verdict("READ tank-gauge 45")
+  expect outline(dialogue.answer("READ tank-gauge 45"))
     == ["WORKING"]
       + all_absent
       + ["GOOD tank-gauge holding (45)", "GOOD amps normal (10)", "GOOD insulation sound (50)"]
@@ -235,7 +188,8 @@ test "the isolated tests come first, then the symptoms and then the rest, whatev
 
 test "once he has looked at the running well, an isolated retest needs a new confirmation" {
   var dialogue = with_a_new_motor()
-  expect dialogue.go(["TRIAL", "POWER OFF"]) == "RETEST insulation 15 min"
+  dialogue.tell(["TRIAL"])
+  expect dialogue.say("POWER OFF") == "RETEST insulation 15 min"
   expect dialogue.say("SYMPTOM no-water no") == "ERR order"
   expect dialogue.say("NEXT") == "ISOLATE"
   expect dialogue.say("POWER OFF") == "RETEST insulation 15 min"
@@ -245,13 +199,13 @@ test "once he has looked at the running well, an isolated retest needs a new con
 test "as after a live reading, the isolated tests no longer come first once he has answered" {
   (answer, step) = each(("unknown", "TEST insulation 15 min"), ("yes", "ENERGIZE switch-volts"))
   var dialogue = with_a_new_motor()
-  _ = dialogue.go(["TRIAL", "POWER OFF", "SYMPTOM no-water {answer}"])
+  dialogue.tell(["TRIAL", "POWER OFF", "SYMPTOM no-water {answer}"])
   expect dialogue.say("REOPEN") == step
 }
 
 test "history, UNKNOWN and a symptom outside a trial cancel nothing" {
   var dialogue = with_a_new_motor()
-  _ = dialogue.go(["POWER OFF", "SYMPTOM no-water no", "SYMPTOM trips yes"])
+  dialogue.tell(["POWER OFF", "SYMPTOM no-water no", "SYMPTOM trips yes"])
   for line in ["TRIAL", "SYMPTOM storm yes", "SYMPTOM storm no", "SYMPTOM sputters unknown"] {
     expect dialogue.say(line) == "RETEST insulation 15 min"
   }
@@ -259,8 +213,8 @@ test "history, UNKNOWN and a symptom outside a trial cancel nothing" {
 
 test "a bad reading ends the asking at once, until it's corrected" {
   var dialogue = with_a_new_motor()
-  _ = dialogue.go(["TRIAL", "POWER OFF"])
-  expect dialogue.verdict("READ insulation 0.1")
+  dialogue.tell(["TRIAL", "POWER OFF"])
+  expect outline(dialogue.answer("READ insulation 0.1"))
     == ["NOTWORKING"]
       + all_open
       + ["OPEN tank-gauge", "GOOD amps normal (10)", "BAD insulation grounded (0.1)"]
@@ -275,29 +229,26 @@ test "a bad reading ends the asking at once, until it's corrected" {
 
 test "a YES takes the place of the tests of the running well, but not of the isolated ones" {
   var dialogue = with_a_new_motor()
-  expect dialogue.go(["TRIAL", "SYMPTOM no-water yes"]) == "ISOLATE"
-  _ = dialogue.go(["POWER OFF", "READ insulation 50", "POWER ON"])
-  expect dialogue.go(["SYMPTOM weak-flow no", "SYMPTOM trips no", "SYMPTOM short-cycles no"])
-    == "ASK sputters"
+  dialogue.tell(["TRIAL"])
+  expect dialogue.say("SYMPTOM no-water yes") == "ISOLATE"
+  dialogue.tell(["POWER OFF", "READ insulation 50", "POWER ON"])
+  dialogue.tell(["SYMPTOM weak-flow no", "SYMPTOM trips no"])
+  expect dialogue.say("SYMPTOM short-cycles no") == "ASK sputters"
   expect dialogue.say("SYMPTOM sputters no") == "NOTWORKING"
   expect dialogue.say("SYMPTOM no-water no") == "RETEST tank-gauge 2 min"
 }
 
 test "what he doesn't know, skips or lacks a tool for stays open" {
   var dialogue = with_a_new_motor()
-  expect dialogue.go(["TOOLS meter clamp", "TRIAL"]) == "ASK no-water"
+  dialogue.tell(["TOOLS meter clamp"])
+  expect dialogue.say("TRIAL") == "ASK no-water"
   expect dialogue.say("SYMPTOM no-water no") == "ASK weak-flow"
 
-  var resumed = Dialogue(dialogue.known, dialogue.call)
+  var resumed = dialogue.resumed()
   expect resumed.say("NEXT") == "ENERGIZE weak-flow"
-  _ = resumed.go([
-    "POWER ON",
-    "SYMPTOM weak-flow no",
-    "SYMPTOM trips no",
-    "SYMPTOM short-cycles no",
-  ])
+  resumed.tell(["POWER ON", "SYMPTOM weak-flow no", "SYMPTOM trips no", "SYMPTOM short-cycles no"])
   expect resumed.say("SYMPTOM sputters unknown") == "RETEST tank-gauge 2 min"
-  expect resumed.verdict("SKIP tank-gauge")
+  expect outline(resumed.answer("SKIP tank-gauge"))
     == ["UNPROVEN"] + all_absent[..4] + [
       "OPEN sputters",
       "OPEN tank-gauge",
@@ -305,28 +256,28 @@ test "what he doesn't know, skips or lacks a tool for stays open" {
       "OPEN insulation",
       "LACKING megger",
     ]
-  expect resumed.go(["TOOLS megger", "NEXT"]) == "ISOLATE"
+  resumed.tell(["TOOLS megger"])
+  expect resumed.say("NEXT") == "ISOLATE"
 }
 
 test "a bad reading from before the trial is no answer, but one that comes unasked is" {
-  var dialogue = call_about(samples.submersible())
-  _ = dialogue.go(["TOOLS meter tire-gauge", "POWER ON", "READ supply-volts 0", "POWER OFF"])
-  expect dialogue.go(["REPAIRED waterlogged-tank", "POWER OFF", "READ tank-air 28"])
-    == "FIXED waterlogged-tank"
+  var dialogue =
+    submersible_after(["TOOLS meter tire-gauge", "POWER ON", "READ supply-volts 0", "POWER OFF"])
+  dialogue.tell(["REPAIRED waterlogged-tank", "POWER OFF"])
+  expect dialogue.say("READ tank-air 28") == "FIXED waterlogged-tank"
   expect dialogue.say("TRIAL") == "ENERGIZE no-water"
   _ = dialogue.say("POWER ON")
-  expect dialogue.verdict("READ supply-volts 0")
+  expect outline(dialogue.answer("READ supply-volts 0"))
     == ["NOTWORKING"] + all_open + ["BAD supply-volts dead (0)"]
   expect dialogue.say("REOPEN") == "CAUSE no-supply 97% surface"
 
-  _ = dialogue.go(["POWER OFF", "REPAIRED no-supply", "POWER ON", "READ supply-volts 240", "TRIAL"])
-  expect dialogue.five_noes() == "WORKING"
-  expect dialogue.verdict("NEXT").last() == "GOOD supply-volts normal (240)"
+  dialogue.tell(["POWER OFF", "REPAIRED no-supply", "POWER ON", "READ supply-volts 240", "TRIAL"])
+  expect five_noes(edit dialogue) == "WORKING"
+  expect outline(dialogue.answer("NEXT")).last() == "GOOD supply-volts normal (240)"
 }
 
 test "a good reading from before the latest repair is taken again" {
-  var dialogue = call_about(samples.submersible())
-  _ = dialogue.go([
+  var dialogue = submersible_after([
     "TOOLS meter clamp",
     "READ tank-gauge 0",
     "READ tank-gauge 40",
@@ -340,38 +291,39 @@ test "a good reading from before the latest repair is taken again" {
     "READ amps 10",
     "TRIAL",
   ])
-  expect dialogue.five_noes() == "RETEST switch-volts 5 min"
-  expect dialogue.verdict("READ switch-volts 240")
+  expect five_noes(edit dialogue) == "RETEST switch-volts 5 min"
+  expect outline(dialogue.answer("READ switch-volts 240"))
     == ["WORKING"] + all_absent + ["GOOD switch-volts present (240)"]
 }
 
 test "an unasked reading adds its test only if it's bad, and takes time as any does" {
   var dialogue = trying_a_new_capacitor()
-  _ = dialogue.five_noes()
-  expect dialogue.go(["TIME 100", "READ flow nothing", "READ supply-volts 240", "SKIP tank-air"])
-    == "WORKING"
-  expect dialogue.verdict("NEXT") == ["WORKING"] + all_absent
+  _ = five_noes(edit dialogue)
+  dialogue.tell(["TIME 100", "READ flow nothing", "READ supply-volts 240"])
+  expect dialogue.say("SKIP tank-air") == "WORKING"
+  expect outline(dialogue.answer("NEXT")) == ["WORKING"] + all_absent
   expect dialogue.say("READ drop-pipe split") == "ERR order"
   expect dialogue.say("READ supply-volts 100") == "NOTWORKING"
-  expect dialogue.verdict("SKIP supply-volts") == ["UNPROVEN"] + all_absent + ["OPEN supply-volts"]
-  expect dialogue.call.minutes_left == 80
+  expect outline(dialogue.answer("SKIP supply-volts"))
+    == ["UNPROVEN"] + all_absent + ["OPEN supply-volts"]
+  expect dialogue.call().minutes_left == 80
 }
 
 test "an unasked good reading counts whatever the power" {
   var dialogue = with_a_new_motor()
-  _ = dialogue.go(["TRIAL", each("POWER OFF", "NEXT"), "READ tank-gauge 45"])
-  _ = dialogue.go(["POWER OFF", "READ insulation 50", "POWER ON"])
-  expect dialogue.five_noes() == "WORKING"
+  dialogue.tell(["TRIAL", each("POWER OFF", "NEXT"), "READ tank-gauge 45"])
+  dialogue.tell(["POWER OFF", "READ insulation 50", "POWER ON"])
+  expect five_noes(edit dialogue) == "WORKING"
 }
 
 test "a retest is good with any outcome that some check asks for" {
-  var dialogue = call_about(samples.two_checks)
-  _ = dialogue.go(["TOOLS", "READ t c", "REPAIRED f", "READ t a", "TRIAL", "POWER ON", "READ t b"])
-  expect dialogue.verdict("SYMPTOM hums no") == ["WORKING", "GOOD hums no", "GOOD t b"]
+  var dialogue = Conversation(samples.two_checks)
+  dialogue.tell(["TOOLS", "READ t c", "REPAIRED f", "READ t a", "TRIAL", "POWER ON", "READ t b"])
+  expect outline(dialogue.answer("SYMPTOM hums no")) == ["WORKING", "GOOD hums no", "GOOD t b"]
 }
 
 test "a table with no symptom to look for can't show that the well works" {
-  var dialogue = call_about(
+  var dialogue = Conversation(
     each("", "symptom storm 5 history: S\n") + """
       test volts 5 live: Measure the supply
         outcome dead 0
@@ -382,9 +334,9 @@ test "a table with no symptom to look for can't show that the well works" {
         check volts normal
       """
   )
-  expect dialogue.go(["TOOLS", "READ volts dead", "REPAIRED fuse", "READ volts normal"])
-    == "FIXED fuse"
-  expect dialogue.verdict("TRIAL") == ["UNPROVEN", "GOOD volts normal"]
+  dialogue.tell(["TOOLS", "READ volts dead", "REPAIRED fuse"])
+  expect dialogue.say("READ volts normal") == "FIXED fuse"
+  expect outline(dialogue.answer("TRIAL")) == ["UNPROVEN", "GOOD volts normal"]
   expect dialogue.say("REOPEN") == "NOFIT"
 
   misfit = dialogue.answer("SKIP volts")
@@ -525,10 +477,6 @@ fn line_for(name: Str, outcome: Str, is_bad: Bool) -> Text {
   "{if is_bad { "BAD" } else { "GOOD" }} {name} {outcome}"
 }
 
-fn pick(edit rng: random.Rng, choices: [Text]) -> Text {
-  rng.choice(choices) else panic("there's a choice")
-}
-
 // What he might send after this step. He mostly does as he's told, and his repairs mostly pass.
 fn next_line(known: FaultTable, step: Str, edit rng: random.Rng) -> Text {
   fault = known.faults[rng.below(known.faults.size)]
@@ -567,8 +515,8 @@ fn next_line(known: FaultTable, step: Str, edit rng: random.Rng) -> Text {
 // If the signal dropped now, a NO would be refused. Some command that the refusal names has to get
 // him a step to take, or his answer accepted, since a verdict that's only repeated gets him
 // nowhere.
-fn Dialogue.expect_no_dead_end(self, symptom: Str) {
-  var resumed = Dialogue(@known, @call)
+fn expect_no_dead_end(dialogue: Conversation, symptom: Str) {
+  var resumed = dialogue.resumed()
   refusal = resumed.answer("SYMPTOM {symptom} no")
   leads_on = ["POWER ON", "NEXT"].any(command => {
     var following = copy resumed
@@ -583,10 +531,10 @@ fn Dialogue.expect_no_dead_end(self, symptom: Str) {
 
 test "however he wanders, a trial's steps and verdicts are those of a plain version" (seed: u64) {
   var rng = random.new(seed)
-  var dialogue = call_about(
+  var dialogue = Conversation(
     if rng.below(2) == 0 { samples.submersible() } else { samples.random_table(edit rng) }
   )
-  known = dialogue.known
+  known = copy dialogue.known()
   var model = Model { tools: ["meter", "clamp", "megger"] }
   var step = dialogue.say("TOOLS meter clamp megger")
   for _ in 0..80 {
@@ -599,7 +547,7 @@ test "however he wanders, a trial's steps and verdicts are those of a plain vers
     if words[0] is "TRIAL" | "SYMPTOM" { expect is_refused == model.must_refuse(known, words) }
     if is_refused { continue }
     model.note(known, words)
-    step = reply.headline.cut(':').0
+    step = head(reply.headline)
     if model.is_in_trial and words[0] is not "TOOLS" | "TIME" {
       expected = model.step(known)
       expect step == expected[0]
@@ -612,8 +560,8 @@ test "however he wanders, a trial's steps and verdicts are those of a plain vers
       model.power = :unconfirmed
     }
 
-    expect dialogue.power == model.power
+    expect dialogue.power() == model.power
     symptom = known.symptoms[rng.below(known.symptoms.size)].name
-    if model.covers(known, symptom) { dialogue.expect_no_dead_end(symptom) }
+    if model.covers(known, symptom) { expect_no_dead_end(dialogue, symptom) }
   }
 }

@@ -1,88 +1,36 @@
 // Takes lines back, mostly in calls about the table that comes with the program.
 import random
+import /test/helpers/conversation { head, submersible_after, Conversation }
+import /test/helpers/samples { new_capacitor, new_motor, opening, pick }
 import ./call { Call }
-import ./dialogue { Dialogue }
-import ./protocol
+import ./fault_table { FaultTable }
 import ./reply { Reply }
-import /test/helpers/samples
-import ./table_reader
 import ./wording
 
-const opening: List<Text> = [
-  "SYMPTOM no-water yes",
-  "SYMPTOM trips yes",
-  "TOOLS meter clamp megger",
-]
-
-const repair: List<Text> =
-  opening + ["POWER OFF", "READ capacitor 31", "REPAIRED start-capacitor", "POWER ON"]
-
-const new_motor: List<Text> = opening + [
-  "READ tank-gauge 0",
-  "POWER OFF",
-  "READ windings 0.2",
-  "READ insulation 0.1",
-  "POWER ON",
-  "READ amps 40",
-  "POWER OFF",
-  "PUMP UP",
-  "READ motor-alone faulty",
-  "REPAIRED burnt-motor",
-  "POWER OFF",
-  "PUMP DOWN",
-  "POWER ON",
-]
-
-fn Dialogue.answer(edit self, line: Str) -> Reply {
-  {
-    match protocol.parse(line) {
-      :command(command, text) => @respond(command, text)
-      :undo => @undo()
-      else => panic("{line} needs a connection")
-    }
-  } catch refusal {
-    refusal.reply()
-  }
-}
-
-// The headline up to its colon, or a refusal's first two words.
-fn head(reply: Reply) -> Text {
-  if reply.headline.starts_with("ERR") { return reply.headline.words().list()[..2].join(" ") }
-  reply.headline.cut(':').0
-}
-
-fn Dialogue.say(edit self, line: Str) -> Text { head(@answer(line)) }
-
 // Sends UNDO, which has to name this line.
-fn Dialogue.take_back(edit self, line: Str) -> Reply {
-  reply = @answer("UNDO")
+fn take_back(edit dialogue: Conversation, line: Str) -> Reply {
+  reply = dialogue.answer("UNDO")
   expect reply.details.last() == "UNDONE {line}"
   reply
-}
-
-fn call_after(lines: [Text]) -> Dialogue {
-  var dialogue = Dialogue(table_reader.read(samples.submersible()), Call())
-  for line in lines { expect not dialogue.say(line).starts_with("ERR") }
-  dialogue
 }
 
 expect wording.help().details.any(line => line.starts_with("UNDO "))
 
 test "a new call has nothing to take back, and his tools or POWER OFF can be" {
-  var fresh = call_after([]), dialogue = call_after(opening)
+  var fresh = submersible_after([]), dialogue = submersible_after(opening)
   expect fresh.say("UNDO") == "ERR order"
-  expect head(dialogue.take_back("tools meter clamp megger")) == "TOOLS"
+  expect head(take_back(edit dialogue, "tools meter clamp megger").headline) == "TOOLS"
   _ = dialogue.say("TOOLS meter clamp megger")
   expect dialogue.say("POWER OFF") == "TEST capacitor 10 min"
-  expect head(dialogue.take_back("power off")) == "ISOLATE"
+  expect head(take_back(edit dialogue, "power off").headline) == "ISOLATE"
 }
 
 test "a fault that REOPEN ruled out is a suspect again" {
-  var dialogue = call_after(repair)
+  var dialogue = submersible_after(new_capacitor)
   expect dialogue.say("READ amps 20") == "NOTFIXED start-capacitor"
   _ = dialogue.say("REOPEN")
   expect not dialogue.answer("ODDS").text().contains("start-capacitor")
-  expect head(dialogue.take_back("reopen")) == "NOTFIXED start-capacitor"
+  expect head(take_back(edit dialogue, "reopen").headline) == "NOTFIXED start-capacitor"
   expect dialogue.answer("ODDS").details[0].starts_with("FAULT start-capacitor 97%")
 }
 
@@ -94,27 +42,28 @@ test "a line that changed nothing is the one taken back, and is repeated in his 
     ("PUMP DOWN", "pump down"),
     ("REOPEN", "reopen"),
   )
-  var dialogue = call_after(opening + [line])
-  _ = dialogue.take_back(repeated)
-  expect dialogue.call == call_after(opening).call
+  var dialogue = submersible_after(opening + [line])
+  _ = take_back(edit dialogue, repeated)
+  expect dialogue.call() == submersible_after(opening).call()
 }
 
 test "it passes over questions and refused lines, which give it nothing more to take back" {
-  var dialogue = call_after(opening + ["SKIP flow"])
+  var dialogue = submersible_after(opening + ["SKIP flow"])
   passed_over = each("NEXT", "ODDS", "TRIAL", "READ amps lots", "REPAIRED nothing", "UNDO 2")
   _ = dialogue.say(passed_over)
-  _ = dialogue.take_back("skip flow")
+  _ = take_back(edit dialogue, "skip flow")
   _ = dialogue.say(passed_over)
-  expect dialogue.say("UNDO") == "ERR order" and dialogue.call == call_after(opening).call
+  expect dialogue.say("UNDO") == "ERR order"
+    and dialogue.call() == submersible_after(opening).call()
 }
 
 // ## Carrying on from there
 
 test "a reading's time comes back, and only one line does" {
-  var dialogue = call_after(opening + ["TIME 10", "POWER OFF"])
+  var dialogue = submersible_after(opening + ["TIME 10", "POWER OFF"])
   expect dialogue.say("READ  Capacitor 31") == "CAUSE start-capacitor 97% surface"
   undone = dialogue.answer("UNDO")
-  expect head(undone) == "TEST capacitor 10 min"
+  expect head(undone.headline) == "TEST capacitor 10 min"
   expect dialogue.say("UNDO") == "ERR order"
 
   next = dialogue.answer("NEXT")
@@ -122,34 +71,34 @@ test "a reading's time comes back, and only one line does" {
 }
 
 test "a reading that was replaced or withdrawn comes back" {
-  var dialogue = call_after(opening + ["POWER OFF", "READ capacitor 31"])
+  var dialogue = submersible_after(opening + ["POWER OFF", "READ capacitor 31"])
   for slip in ["read capacitor 130", "skip capacitor"] {
     expect dialogue.say(slip) == "TEST windings 12 min"
-    cause = dialogue.take_back(slip)
-    expect head(cause) == "CAUSE start-capacitor 97% surface"
+    cause = take_back(edit dialogue, slip)
+    expect head(cause.headline) == "CAUSE start-capacitor 97% surface"
     expect cause.details[0].starts_with("FOR capacitor weak (31):")
     expect cause.details.has("FIX: Replace the start capacitor and its relay")
   }
 }
 
 test "REOPEN in place of TRIAL doesn't cost him the check" {
-  var dialogue = call_after(repair + ["READ amps 10.4"])
+  var dialogue = submersible_after(new_capacitor + ["READ amps 10.4"])
   expect dialogue.say("REOPEN") == "TEST tank-gauge 2 min"
   expect dialogue.say("TRIAL") == "ERR order"
-  fixed = dialogue.take_back("reopen")
-  expect head(fixed) == "FIXED start-capacitor"
+  fixed = take_back(edit dialogue, "reopen")
+  expect head(fixed.headline) == "FIXED start-capacitor"
   expect fixed.details[0].starts_with("FOR capacitor weak (31):")
   expect dialogue.say("TRIAL") == "ASK no-water"
 }
 
 test "what he dropped by going on from an unchecked repair comes back" {
-  var dialogue = call_after(new_motor + ["SKIP amps", "REOPEN"])
-  expect head(dialogue.take_back("reopen")) == "UNCHECKED burnt-motor"
+  var dialogue = submersible_after(new_motor + ["SKIP amps", "REOPEN"])
+  expect head(take_back(edit dialogue, "reopen").headline) == "UNCHECKED burnt-motor"
   expect dialogue.answer("ODDS").details[0].starts_with("FAULT burnt-motor >99%")
 }
 
 test "a stray PUMP UP costs no time" {
-  var dialogue = call_after(
+  var dialogue = submersible_after(
     opening + [
       "READ tank-gauge 0",
       "POWER OFF",
@@ -162,19 +111,19 @@ test "a stray PUMP UP costs no time" {
   )
   expect dialogue.say("POWER OFF") == "LIFT 180 min"
   expect dialogue.say("PUMP UP") == "TEST motor-alone 15 min"
-  expect head(dialogue.take_back("pump up")) == "LIFT 180 min"
+  expect head(take_back(edit dialogue, "pump up").headline) == "LIFT 180 min"
 }
 
 test "a mistyped reading adds no retest to a trial" {
-  var dialogue = call_after(repair + ["READ amps 10.4", "TRIAL"])
+  var dialogue = submersible_after(new_capacitor + ["READ amps 10.4", "TRIAL"])
   expect dialogue.say("READ supply-volts 24") == "NOTWORKING"
-  expect head(dialogue.take_back("read supply-volts 24")) == "ASK no-water"
+  expect head(take_back(edit dialogue, "read supply-volts 24").headline) == "ASK no-water"
 
   names = ["no-water", "weak-flow", "trips", "short-cycles", "sputters"]
   for name in names[..4] { _ = dialogue.say("SYMPTOM {name} no") }
 
   verdict = dialogue.answer("SYMPTOM sputters no")
-  expect head(verdict) == "WORKING"
+  expect head(verdict.headline) == "WORKING"
   expect verdict.details == names.map(name => "GOOD {name} no") + ["Send CLOSE to end the call."]
 }
 
@@ -182,26 +131,26 @@ test "a mistyped reading adds no retest to a trial" {
 
 test "taking back a line that may mean he switched on doesn't confirm that the power is off" {
   slip = each("power on", "read supply-volts 24", "repaired waterlogged-tank")
-  var dialogue = call_after(opening + ["POWER OFF", slip])
-  expect head(dialogue.take_back(slip)) == "ISOLATE"
+  var dialogue = submersible_after(opening + ["POWER OFF", slip])
+  expect head(take_back(edit dialogue, slip).headline) == "ISOLATE"
   expect dialogue.say("POWER OFF") == "TEST capacitor 10 min"
 }
 
 test "nor does taking back a line after which he was told to switch on" {
-  var dialogue = call_after(opening + ["SKIP tank-gauge", "POWER OFF"])
+  var dialogue = submersible_after(opening + ["SKIP tank-gauge", "POWER OFF"])
   expect dialogue.say("TOOLS clamp") == "OK"
   expect dialogue.say("NEXT") == "ENERGIZE amps"
-  expect head(dialogue.take_back("tools clamp")) == "ISOLATE"
+  expect head(take_back(edit dialogue, "tools clamp").headline) == "ISOLATE"
 }
 
 test "nor does taking back a trial's answer, or the line before one that was refused" {
-  var dialogue = call_after(new_motor + ["READ amps 10", "TRIAL", "POWER OFF", "TIME 100"])
+  var dialogue = submersible_after(new_motor + ["READ amps 10", "TRIAL", "POWER OFF", "TIME 100"])
   (answer, reply, undone) = each(
     ("SYMPTOM trips yes", "ISOLATE", "symptom trips yes"),
     ("SYMPTOM trips no", "ERR order", "time 100"),
   )
   expect dialogue.say(answer) == reply
-  expect head(dialogue.take_back(undone)) == "ISOLATE"
+  expect head(take_back(edit dialogue, undone).headline) == "ISOLATE"
   expect dialogue.say("POWER OFF") == "RETEST insulation 15 min"
   for line in ["SYMPTOM storm yes", "SYMPTOM sputters unknown"] {
     expect dialogue.say(line) == "RETEST insulation 15 min"
@@ -209,28 +158,29 @@ test "nor does taking back a trial's answer, or the line before one that was ref
 }
 
 test "he isn't told to make a repair on a confirmation from before ENERGIZE" {
-  var dialogue = call_after(opening + ["POWER OFF", "READ capacitor 31"])
+  var dialogue = submersible_after(opening + ["POWER OFF", "READ capacitor 31"])
   expect dialogue.say("REPAIRED start-capacitor") == "ENERGIZE amps"
-  cause = dialogue.take_back("repaired start-capacitor")
-  expect head(cause) == "CAUSE start-capacitor 97% surface"
+  cause = take_back(edit dialogue, "repaired start-capacitor")
+  expect head(cause.headline) == "CAUSE start-capacitor 97% surface"
   expect cause.details.has(wording.isolate_line) and not cause.text().contains("FIX")
 }
 
 test "what a refused line cancelled stays cancelled" {
-  var dialogue = call_after(opening + ["POWER OFF", "TIME 100"])
+  var dialogue = submersible_after(opening + ["POWER OFF", "TIME 100"])
   expect dialogue.say(each("READ amps lots", "READ apms 9", "REPAIRED nothing")).starts_with("ERR")
-  expect head(dialogue.take_back("time 100")) == "ISOLATE"
+  expect head(take_back(edit dialogue, "time 100").headline) == "ISOLATE"
 }
 
 test "a trial that a slip ended goes on, without his saying POWER ON twice" {
-  var dialogue = call_after(repair + ["READ amps 10.4", "TRIAL", "SYMPTOM no-water no"])
+  var dialogue =
+    submersible_after(new_capacitor + ["READ amps 10.4", "TRIAL", "SYMPTOM no-water no"])
   (slip, step) = each(
     ("pump up", "TEST tank-gauge 2 min"),
     ("repaired waterlogged-tank", "UNCHECKED waterlogged-tank"),
     ("repaired cut-cable", "ISOLATE"),
   )
-  expect dialogue.say(slip) == step and dialogue.power is :unconfirmed
-  expect head(dialogue.take_back(slip)) == "ASK weak-flow"
+  expect dialogue.say(slip) == step and dialogue.power() is :unconfirmed
+  expect head(take_back(edit dialogue, slip).headline) == "ASK weak-flow"
 }
 
 test "but he says it again after ENERGIZE, or a refused line that would have cancelled it" {
@@ -241,22 +191,18 @@ test "but he says it again after ENERGIZE, or a refused line that would have can
     ("pump up", "READ amps lots", "ASK no-water"),
     ("pump up", "NEXT", "ASK no-water"),
   )
-  var dialogue = call_after(repair + ["READ amps 10.4", "TRIAL", slip])
+  var dialogue = submersible_after(new_capacitor + ["READ amps 10.4", "TRIAL", slip])
   _ = dialogue.say(since)
-  expect head(dialogue.take_back(slip)) == step
+  expect head(take_back(edit dialogue, slip).headline) == step
 }
 
 // ## Wandering calls
 
-fn pick(edit rng: random.Rng, choices: [Text]) -> Text {
-  rng.choice(choices) else panic("there's a choice")
-}
-
 // Half of his lines lead toward a trial, and the rest are slips.
-fn Dialogue.next_line(self, edit rng: random.Rng) -> Text {
-  fault = @known.faults[rng.below(@known.faults.size)]
-  tested = @known.tests[rng.below(@known.tests.size)]
-  symptom = @known.symptoms[rng.below(@known.symptoms.size)]
+fn next_line(known: FaultTable, call: Call, edit rng: random.Rng) -> Text {
+  fault = known.faults[rng.below(known.faults.size)]
+  tested = known.tests[rng.below(known.tests.size)]
+  symptom = known.symptoms[rng.below(known.symptoms.size)]
   reading = "read {tested.name} {pick(edit rng, tested.outcomes + ["lots"])}"
   if rng.below(2) == 0 {
     return pick(edit rng, [
@@ -271,20 +217,20 @@ fn Dialogue.next_line(self, edit rng: random.Rng) -> Text {
     ])
   }
 
-  if @call.trial is not none {
+  if call.trial is not none {
     return pick(edit rng, ["power on", "symptom {symptom.name} no"])
   }
 
-  repaired = @call.repaired_fault(@known)
+  repaired = call.repaired_fault(known)
     else return pick(edit rng, ["power off", reading, "repaired {fault.name}"])
   pick(edit rng, ["pump down", "read {repaired.check_test.name} {repaired.good_outcome}", "trial"])
 }
 
-fn Dialogue.needs_power_off(self, reply: Reply) -> Bool {
-  step = head(reply)
+fn needs_power_off(known: FaultTable, reply: Reply) -> Bool {
+  step = head(reply.headline)
   match step.words().list() {
     ["TEST" | "CHECK" | "RETEST", name, ..] =>
-      @known.find_test(name)?.condition is some(:isolated | :lifted)
+      known.find_test(name)?.condition is some(:isolated | :lifted)
     ["LIFT" | "LOWER", ..] => true
     else => reply.details.any(line => line.starts_with("FIX") or line.starts_with("Redo"))
   }
@@ -294,21 +240,27 @@ test "however he wanders, the call is as if he'd never sent what he took back, a
   seed: u64,
 ) {
   var rng = random.new(seed)
-  known = table_reader.read(
+  fresh = Conversation(
     if rng.below(2) == 0 { samples.submersible() } else { samples.random_table(edit rng) }
   )
-  var dialogue = Dialogue(known, Call())
+  known = fresh.known()
+  var dialogue = copy fresh
   var standing: List<Text> = ["tools meter clamp megger"], can_undo = true
   var is_off = false   // Whether he has said so, with no word since of switching on.
   var was_off = false  // The same, before his latest line.
   _ = dialogue.say(standing[0])
   for _ in 0..60 {
     if rng.below(12) == 0 {
-      dialogue = Dialogue(known, dialogue.call, dialogue.latest)
+      dialogue = dialogue.resumed()
       is_off = false
     }
 
-    line: Text = if rng.below(5) == 0 { "undo" } else { dialogue.next_line(edit rng) }
+    line: Text = if rng.below(5) == 0 {
+      "undo"
+    } else {
+      next_line(known, dialogue.call(), edit rng)
+    }
+
     reply = dialogue.answer(line)
     is_refused = reply.headline.starts_with("ERR")
     if line == "undo" { expect is_refused != can_undo }
@@ -319,11 +271,10 @@ test "however he wanders, the call is as if he'd never sent what he took back, a
       undone = standing.pop() else panic("he has sent a line")
       is_off = is_off and was_off
 
-      var careful = Dialogue(known, Call())
-      for kept in standing { expect not careful.say(kept).starts_with("ERR") }
-
-      expect dialogue.call == careful.call
-      expect dialogue.power is :unconfirmed or dialogue.power == careful.power
+      var careful = copy fresh
+      careful.tell(standing)
+      expect dialogue.call() == careful.call()
+      expect dialogue.power() is :unconfirmed or dialogue.power() == careful.power()
       next = dialogue.answer("next")
       expect reply == Reply { ..next, details: next.details + ["UNDONE {undone}"] }
     } else if line is not "next" | "odds" {
@@ -334,6 +285,6 @@ test "however he wanders, the call is as if he'd never sent what he took back, a
 
     if line == "power off" { is_off = true }
     if line == "power on" or reply.headline.starts_with("ENERGIZE") { is_off = false }
-    if dialogue.needs_power_off(reply) { expect is_off }
+    if needs_power_off(known, reply) { expect is_off }
   }
 }

@@ -7,6 +7,7 @@ import /src/power { Power }
 import /src/protocol
 import /src/reply { Reply }
 import /src/table_reader
+import ./samples
 
 pub data Conversation { dialogue: Dialogue }
 
@@ -15,6 +16,10 @@ pub fn Conversation.new(table_text: Str, lines: [Text] = []) -> Conversation {
   var opened = Conversation { dialogue: Dialogue(table_reader.read(table_text), Call()) }
   opened.tell(lines)
   opened
+}
+
+pub fn submersible_after(lines: [Text]) -> Conversation {
+  Conversation(samples.submersible(), lines)
 }
 
 // The same call, as a new connection would find it.

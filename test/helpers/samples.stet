@@ -15,9 +15,24 @@ pub const opening: List<Text> = [
   "TOOLS meter clamp megger",
 ]
 
-// This stops where he's asked for the check, which is of the amps.
+// A new capacitor or a new motor stops where he's asked for its check, which is of the amps.
 pub const new_capacitor: List<Text> =
   opening + ["POWER OFF", "READ capacitor 31", "REPAIRED start-capacitor", "POWER ON"]
+
+pub const lifted_motor: List<Text> = opening + [
+  "READ tank-gauge 0",
+  "POWER OFF",
+  "READ windings 0.2",
+  "READ insulation 0.1",
+  "POWER ON",
+  "READ amps 40",
+  "POWER OFF",
+  "PUMP UP",
+  "READ motor-alone faulty",
+]
+
+pub const new_motor: List<Text> =
+  lifted_motor + ["REPAIRED burnt-motor", "POWER OFF", "PUMP DOWN", "POWER ON"]
 
 // This is small enough to work out by hand.
 pub const small: Str = """
@@ -98,6 +113,10 @@ pub fn random_table(edit rng: random.Rng) -> Text {
   }
 
   text
+}
+
+pub fn pick(edit rng: random.Rng, choices: [Text]) -> Text {
+  rng.choice(choices) else panic("there's a choice")
 }
 
 fn random_chances(edit rng: random.Rng) -> (Int, Int, Int) {
