@@ -24,6 +24,19 @@ fn open_call(connection: Str) -> Text {
   reply.lines()[0].strip_prefix("CALL ") else panic("no call was opened: {reply}")
 }
 
+// Hangs up and comes back. Returns the reply to RESUME.
+fn reconnect(connection: Str, code: Str) -> Text {
+  close(connection)
+  send(connection, "RESUME {code}")
+}
+
+// Likewise, once the server has lost its power and started again.
+fn restart_and_resume(connection: Str, code: Str) -> Text {
+  power_loss()
+  start([])
+  reconnect(connection, code)
+}
+
 test "each table opens a call with a code of its own" {
   with_server(() => {
     code = open_call("ann")
@@ -170,22 +183,25 @@ test "reconnecting keeps the readings and cancels the confirmation, however it c
   with_server(() => {
     code = open_isolated_call("ann")
     odds = send("ann", "ODDS")
-    match each("hang up", "silence", "power loss", "restart", "same connection") {
-      "silence" => wait(2h)
-      "power loss" => {
-        power_loss()
-        start([])
+    resumed = match each("hang up", "silence", "power loss", "restart", "same connection") {
+      "silence" => {
+        wait(2h)
+        reconnect("ann", code)
       }
+      "power loss" => restart_and_resume("ann", code)
       "restart" => {
         send_sigterm()
         start([])
+        reconnect("ann", code)
       }
-      "same connection" => expect send("ann", "RESUME {code}").starts_with("ISOLATE")
-      else => {}
+      "same connection" => {
+        expect send("ann", "RESUME {code}").starts_with("ISOLATE")
+        reconnect("ann", code)
+      }
+      else => reconnect("ann", code)
     }
 
-    close("ann")
-    expect send("ann", "RESUME {code}").starts_with("ISOLATE")
+    expect resumed.starts_with("ISOLATE")
     expect send("ann", "ODDS") == odds
     expect send("ann", "POWER OFF").starts_with("TEST capacitor")
   })
@@ -197,8 +213,7 @@ test "after a reconnect or a garbled line, he has to confirm again to be told th
     with_fix = send("ann", "READ capacitor bad")
     expect with_fix.contains("FIX: Replace the capacitor")
     verdict = if each(true, false) {
-      close("ann")
-      send("ann", "RESUME {code}")
+      reconnect("ann", code)
     } else {
       _ = send("ann", "POWR ON")
       send("ann", "NEXT")
@@ -216,8 +231,7 @@ test "a dropped connection or a garbled line doesn't split the tests that need t
     _ = send("ann", "TOOLS meter megger")
     expect send("ann", "POWER OFF").starts_with("TEST capacitor")
     if each(true, false) {
-      close("ann")
-      expect send("ann", "RESUME {code}").starts_with("ISOLATE")
+      expect reconnect("ann", code).starts_with("ISOLATE")
     } else {
       expect send("ann", "RAED capacitor good").starts_with("ERR unknown")
       expect send("ann", "NEXT").starts_with("ISOLATE")
@@ -254,11 +268,8 @@ test "a restart after any command loses nothing of the call but the confirmation
         expect send("ann", each_line) == twin.send(each_line).text().trim_end()
       }
 
-      power_loss()
-      start([])
-      close("ann")
       twin.dialogue.cancel_confirmation()
-      expect send("ann", "RESUME {code}") == twin.send("NEXT").text().trim_end()
+      expect restart_and_resume("ann", code) == twin.send("NEXT").text().trim_end()
     }
 
     expect send("ann", "NEXT").starts_with("FIXED motor")
@@ -279,10 +290,7 @@ test "a trial survives a restart, which cancels the confirmation, and can always
       ("POWER ON", "ASK hums", "ENERGIZE hums"),
     ] {
       expect send("ann", line).starts_with(step)
-      power_loss()
-      start([])
-      close("ann")
-      expect send("ann", "RESUME {code}").starts_with(resumed_step)
+      expect restart_and_resume("ann", code).starts_with(resumed_step)
     }
 
     expect send("ann", "SYMPTOM hums no").starts_with("ERR order")
@@ -468,14 +476,6 @@ test "after a TABLE or a RESUME that's refused, commands don't reach the last ca
 }
 
 // ## Taking a line back
-
-// Returns the reply to RESUME.
-fn restart_and_resume(connection: Str, code: Str) -> Text {
-  power_loss()
-  start([])
-  close(connection)
-  send(connection, "RESUME {code}")
-}
 
 test "a line can be taken back after a restart, and only once" {
   with_server(() => {

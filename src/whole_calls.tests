@@ -1,40 +1,16 @@
 // Plays whole calls, mostly against the table that comes with the program, and watches only what's
 // said.
 import random
-import ./call { Call }
-import ./dialogue { Dialogue }
+import /test/helpers/conversation { head, submersible_after, Conversation }
+import /test/helpers/samples { new_motor, opening, pick }
 import ./fault_table { Chances, Fault, FaultTable }
-import ./protocol
 import ./reply { Reply }
-import /test/helpers/samples
-import ./table_reader
 
 const full_truck: Str = "TOOLS meter clamp megger sounder tire-gauge"
 
-fn submersible() -> FaultTable { table_reader.read(samples.submersible()) }
-
-fn answer(edit dialogue: Dialogue, line: Str) -> Reply {
-  :command(command, _) = protocol.parse(line) catch refusal { return refusal.reply() }
-    else panic("{line} needs a connection")
-  dialogue.respond(command, line) catch refusal { refusal.reply() }
-}
-
-// A headline or a detail, up to its colon.
-fn head(line: Str) -> Text { line.cut(':').0 }
-
 fn first_two_words(line: Str) -> (Text, Text) {
-  (first, rest) = line.cut(':').0.cut(' ')
+  (first, rest) = head(line).cut(' ')
   (first, (rest else "").cut(' ').0)
-}
-
-fn say(edit dialogue: Dialogue, line: Str) -> (Text, Text) {
-  first_two_words(answer(edit dialogue, line).headline)
-}
-
-fn submersible_after(lines: [Text]) -> Dialogue {
-  var dialogue = Dialogue(submersible(), Call())
-  for line in lines { expect say(edit dialogue, line).0 != "ERR" }
-  dialogue
 }
 
 fn likeliest(chances: Chances) -> Text {
@@ -44,16 +20,17 @@ fn likeliest(chances: Chances) -> Text {
 // Plays a repairer who sends only what the last reply asked for, and gets this fault's typical
 // readings. His repair shows only once the power is on, unless its check needs that off. Returns
 // the first two words of each reply.
-fn obey(known: FaultTable, fault: Fault) -> List<(Text, Text)> {
-  var dialogue = Dialogue(known, Call()), replies = List<(Text, Text)>()
+fn obey(take dialogue: Conversation, fault: Fault) -> List<(Text, Text)> {
+  known = copy dialogue.known()
+  var replies = List<(Text, Text)>()
   for symptom in known.symptoms {
-    _ = say(edit dialogue, "SYMPTOM {symptom.name} {likeliest(known.chances(fault, symptom.name))}")
+    _ = dialogue.say("SYMPTOM {symptom.name} {likeliest(known.chances(fault, symptom.name))}")
   }
 
-  _ = say(edit dialogue, full_truck)
+  _ = dialogue.say(full_truck)
   var line: Text = "NEXT", is_running = false
   for _ in 0..50 {
-    (word, name) = say(edit dialogue, line)
+    (word, name) = first_two_words(dialogue.say(line))
     replies.push((word, name))
     if word is "ISOLATE" | "ENERGIZE" | "CAUSE" | "UNSURE" { is_running = word == "ENERGIZE" }
     line = match word {
@@ -74,56 +51,55 @@ fn obey(known: FaultTable, fault: Fault) -> List<(Text, Text)> {
 }
 
 test "each fault's typical readings lead to it, with a lift only if it's down the well" {
-  known = submersible()
-  fault = known.faults[each(0..10)]
-  replies = obey(known, fault)
+  dialogue = submersible_after([])
+  fault = dialogue.known().faults[each(0..10)]
+  replies = obey(dialogue, fault)
   expect replies.has(("CAUSE", fault.name)) and replies.last() == ("FIXED", fault.name)
   expect replies.count(it => it.0 == "LIFT") == if fault.place is :down { 1 } else { 0 }
 }
 
 test "on any small table, doing as he's told ends the call, with one lift at most" (seed: u64) {
   var rng = random.new(seed)
-  known = table_reader.read(samples.random_table(edit rng))
-  words = obey(known, known.faults[rng.below(known.faults.size)]).map(it => it.0)
+  dialogue = Conversation(samples.random_table(edit rng))
+  faults = dialogue.known().faults
+  words = obey(dialogue, faults[rng.below(faults.size)]).map(it => it.0)
   expect words.last() is some("FIXED" | "NOFIT")
   expect words.count(word => word == "LIFT") <= 1
 }
 
 test "once he's told to switch on, skipping that test doesn't lead to lifting a live pump" {
-  var dialogue = Dialogue(submersible(), Call())
-  for name in ["no-water", "trips"] { _ = say(edit dialogue, "SYMPTOM {name} yes") }
+  var dialogue = submersible_after([])
+  for name in ["no-water", "trips"] { _ = dialogue.say("SYMPTOM {name} yes") }
   for name in ["weak-flow", "short-cycles", "sputters", "storm"] {
-    _ = say(edit dialogue, "SYMPTOM {name} no")
+    _ = dialogue.say("SYMPTOM {name} no")
   }
 
-  for line in [full_truck, "POWER OFF", "READ capacitor good", "READ windings shorted"] {
-    _ = say(edit dialogue, line)
-  }
-
-  expect say(edit dialogue, "READ buried-cable sound") == ("ENERGIZE", "amps")
-  expect say(edit dialogue, "SKIP amps").0 == "ISOLATE"
-  expect say(edit dialogue, "POWER OFF").0 == "LIFT"
+  dialogue.tell([full_truck, "POWER OFF", "READ capacitor good", "READ windings shorted"])
+  expect dialogue.say("READ buried-cable sound") == "ENERGIZE amps"
+  expect dialogue.say("SKIP amps") == "ISOLATE"
+  expect dialogue.say("POWER OFF") == "LIFT 180 min"
 }
 
 test "a check that found the supply dead isn't forgotten, and doesn't lead to a lift" {
-  var dialogue = Dialogue(submersible(), Call())
-  for name in ["no-water", "trips", "storm"] { _ = say(edit dialogue, "SYMPTOM {name} yes") }
-  for line in [full_truck, "READ capacitor good", "READ windings open", "READ buried-cable sound"] {
-    _ = say(edit dialogue, line)
-  }
-
-  for line in ["SKIP amps", "REPAIRED no-supply", "POWER ON"] { _ = say(edit dialogue, line) }
-
-  expect say(edit dialogue, "READ supply-volts 0") == ("NOTFIXED", "no-supply")
-  expect say(edit dialogue, "REOPEN").0 == "NOFIT"
-  expect say(edit dialogue, "POWER OFF").0 == "NOFIT"
+  var dialogue = submersible_after([])
+  for name in ["no-water", "trips", "storm"] { _ = dialogue.say("SYMPTOM {name} yes") }
+  dialogue.tell([
+    full_truck,
+    "READ capacitor good",
+    "READ windings open",
+    "READ buried-cable sound",
+  ])
+  dialogue.tell(["SKIP amps", "REPAIRED no-supply", "POWER ON"])
+  expect dialogue.say("READ supply-volts 0") == "NOTFIXED no-supply"
+  expect dialogue.say("REOPEN") == "NOFIT"
+  expect dialogue.say("POWER OFF") == "NOFIT"
 }
 
 // ## Repairs and the power
 
 const isolate: Str = "ISOLATE: Switch the pump's power off, lock it out and prove it dead."
 
-fn testing_a_live_switch() -> Dialogue {
+fn testing_a_live_switch() -> Conversation {
   submersible_after([
     "SYMPTOM no-water yes",
     "TOOLS meter clamp",
@@ -135,37 +111,37 @@ fn testing_a_live_switch() -> Dialogue {
 
 test "he's told to isolate a live switch, and only then to replace it" {
   var dialogue = testing_a_live_switch()
-  live = answer(edit dialogue, "READ amps 0")
+  live = dialogue.answer("READ amps 0")
   expect head(live.headline) == "CAUSE pressure-switch >99% surface"
   expect live.details[..4].all(line => line.starts_with("FOR "))
   expect live.details[4..] == [isolate, "Then send POWER OFF, for the repair."]
 
-  dead = answer(edit dialogue, "POWER OFF")
+  dead = dialogue.answer("POWER OFF")
   expect dead.headline == live.headline and dead.details[..4] == live.details[..4]
   expect dead.details[4..] == [
     "FIX: Replace the switch, and clear its nipple",
     "Then send REPAIRED pressure-switch, for a check of the repair.",
   ]
 
-  var resumed = Dialogue(submersible(), dialogue.call)
-  expect answer(edit resumed, "NEXT") == live
+  var resumed = dialogue.resumed()
+  expect resumed.answer("NEXT") == live
 }
 
 test "a best guess waits for the power to be off too, and so does redoing a repair" {
   var dialogue = testing_a_live_switch()
-  _ = say(edit dialogue, "READ amps 0")
-  guess = answer(edit dialogue, "SKIP supply-volts")
+  _ = dialogue.say("READ amps 0")
+  guess = dialogue.answer("SKIP supply-volts")
   expect head(guess.headline) == "UNSURE pressure-switch 60% surface"
   expect guess.details.has(isolate) and not guess.details.any(line => line.starts_with("FIX"))
-  expect say(edit dialogue, "REPAIRED pressure-switch") == ("ENERGIZE", "switch-volts")
+  expect dialogue.say("REPAIRED pressure-switch") == "ENERGIZE switch-volts"
 
-  _ = say(edit dialogue, "POWER ON")
+  _ = dialogue.say("POWER ON")
   failed = "FAILED switch-volts dead (0): It should be present."
-  live = answer(edit dialogue, "READ switch-volts 0")
+  live = dialogue.answer("READ switch-volts 0")
   expect head(live.headline) == "NOTFIXED pressure-switch"
   expect live.details
     == [failed, isolate, "Then send POWER OFF, to redo the repair. Or if it's sound, send REOPEN."]
-  expect answer(edit dialogue, "POWER OFF") == Reply {
+  expect dialogue.answer("POWER OFF") == Reply {
     headline: live.headline,
     details: [
       failed,
@@ -183,21 +159,26 @@ test "a mended drop pipe is checked only once the pump has had power to fill the
     "READ drop-pipe split",
     "REPAIRED split-pipe",
   ])
-  expect say(edit dialogue, "POWER OFF").0 == "LOWER"
-  expect say(edit dialogue, "PUMP DOWN") == ("ENERGIZE", "tank-gauge")
-  expect head(answer(edit dialogue, "POWER ON").headline) == "CHECK tank-gauge 2 min"
-  expect say(edit dialogue, "READ tank-gauge 50") == ("FIXED", "split-pipe")
+  expect dialogue.say("POWER OFF") == "LOWER"
+  expect dialogue.say("PUMP DOWN") == "ENERGIZE tank-gauge"
+  expect dialogue.say("POWER ON") == "CHECK tank-gauge 2 min"
+  expect dialogue.say("READ tank-gauge 50") == "FIXED split-pipe"
 }
 
 test "a check that he reads without waiting for the power still counts" {
   var dialogue = submersible_after(["TOOLS sounder"])
-  expect say(edit dialogue, "REPAIRED low-water") == ("ENERGIZE", "water-level")
-  expect say(edit dialogue, "READ water-level 40") == ("FIXED", "low-water")
+  expect dialogue.say("REPAIRED low-water") == "ENERGIZE water-level"
+  expect dialogue.say("READ water-level 40") == "FIXED low-water"
 }
 
 // ## Going on from a repair that passed its check
 
-fn with_a_new_motor() -> Dialogue {
+fn odds_of(edit dialogue: Conversation) -> List<Text> {
+  dialogue.answer("ODDS").details.map(line => head(line))
+}
+
+// The capacitor's is the only reading here that the motor doesn't affect.
+fn motor_fixed_without_a_megger() -> Conversation {
   var dialogue = submersible_after([
     "SYMPTOM no-water yes",
     "SYMPTOM trips yes",
@@ -215,36 +196,35 @@ fn with_a_new_motor() -> Dialogue {
     "PUMP DOWN",
     "POWER ON",
   ])
-  expect say(edit dialogue, "READ amps 10") == ("FIXED", "burnt-motor")
+  expect dialogue.say("READ amps 10") == "FIXED burnt-motor"
   dialogue
 }
 
 test "a new motor isn't lifted on the old one's readings" {
-  var dialogue = with_a_new_motor()
-  expect head(answer(edit dialogue, "REOPEN").headline) == "TEST tank-gauge 2 min"
-  expect dialogue.call.evidence.readings.keys() == ["capacitor", "amps"]
+  var dialogue = motor_fixed_without_a_megger()
+  expect dialogue.say("REOPEN") == "TEST tank-gauge 2 min"
+  expect dialogue.call().evidence.readings.keys() == ["capacitor", "amps"]
 
-  odds = answer(edit dialogue, "ODDS").details.map(line => head(line))
+  odds = odds_of(edit dialogue)
   expect odds[..2] == ["FAULT waterlogged-tank 46% surface", "FAULT split-pipe 19% down"]
   expect not odds.any(line => line.contains("burnt-motor"))
-  expect head(answer(edit dialogue, "POWER OFF").headline) == "TEST windings 12 min"
+  expect dialogue.say("POWER OFF") == "TEST windings 12 min"
 }
 
 test "nor is it blamed if he lifts it himself" {
-  var dialogue = with_a_new_motor()
-  _ = say(edit dialogue, "PUMP UP")
-  expect head(answer(edit dialogue, "POWER OFF").headline) == "TEST drop-pipe 10 min"
+  var dialogue = motor_fixed_without_a_megger()
+  _ = dialogue.say("PUMP UP")
+  expect dialogue.say("POWER OFF") == "TEST drop-pipe 10 min"
 }
 
 test "after a second repair, neither fault is a suspect, and the first one's check may go too" {
-  var dialogue = with_a_new_motor()
-  for line in ["REPAIRED pressure-switch", "POWER ON"] { _ = say(edit dialogue, line) }
+  var dialogue = motor_fixed_without_a_megger()
+  dialogue.tell(["REPAIRED pressure-switch", "POWER ON"])
+  expect dialogue.say("READ switch-volts 240") == "FIXED pressure-switch"
+  expect dialogue.say("REOPEN") == "TEST tank-gauge 2 min"
+  expect dialogue.call().evidence.readings.keys() == ["capacitor", "switch-volts"]
 
-  expect say(edit dialogue, "READ switch-volts 240") == ("FIXED", "pressure-switch")
-  expect head(answer(edit dialogue, "REOPEN").headline) == "TEST tank-gauge 2 min"
-  expect dialogue.call.evidence.readings.keys() == ["capacitor", "switch-volts"]
-
-  odds = answer(edit dialogue, "ODDS").details.map(line => head(line))
+  odds = odds_of(edit dialogue)
   expect odds[..2] == ["FAULT waterlogged-tank 26% surface", "FAULT low-water 17% surface"]
   expect not odds.any(line => line.contains("burnt-motor") or line.contains("pressure-switch"))
 }
@@ -258,9 +238,9 @@ test "a reading that the repaired fault doesn't affect still counts" {
     "REPAIRED waterlogged-tank",
     "POWER OFF",
   ])
-  expect say(edit dialogue, "READ tank-air 28") == ("FIXED", "waterlogged-tank")
+  expect dialogue.say("READ tank-air 28") == "FIXED waterlogged-tank"
 
-  verdict = answer(edit dialogue, "REOPEN")
+  verdict = dialogue.answer("REOPEN")
   expect head(verdict.headline) == "CAUSE no-supply 97% surface"
   expect verdict.details.has("FIX: Trace the feed back to the breaker, and mend it")
 }
@@ -276,72 +256,44 @@ test "a dropped reading takes its time again, and his skips and his time stay" {
     "READ amps 10",
     "REOPEN",
   ])
-  expect dialogue.call.skipped.keys() == ["flow"] and dialogue.call.minutes_left == 90
-  for line in ["READ capacitor 120", "READ amps 11"] { _ = say(edit dialogue, line) }
-
-  expect dialogue.call.minutes_left == 80
+  expect dialogue.call().skipped.keys() == ["flow"] and dialogue.call().minutes_left == 90
+  dialogue.tell(["READ capacitor 120", "READ amps 11"])
+  expect dialogue.call().minutes_left == 80
 }
 
 test "he hasn't gone on if he repairs the same fault, or one that isn't listed" {
-  var dialogue = with_a_new_motor()
-  before = answer(edit dialogue, "ODDS")
-  expect say(edit dialogue, "REPAIRED nothing") == ("ERR", "missing")
-  expect say(edit dialogue, "NEXT") == ("FIXED", "burnt-motor")
-  expect say(edit dialogue, "REPAIRED burnt-motor") == ("ENERGIZE", "amps")
-  expect answer(edit dialogue, "ODDS") == before
+  var dialogue = motor_fixed_without_a_megger()
+  before = dialogue.answer("ODDS")
+  expect dialogue.say("REPAIRED nothing") == "ERR missing"
+  expect dialogue.say("NEXT") == "FIXED burnt-motor"
+  expect dialogue.say("REPAIRED burnt-motor") == "ENERGIZE amps"
+  expect dialogue.answer("ODDS") == before
 
   // The pass counts for nothing now, so it neither clears the motor nor stays as a reading.
-  _ = say(edit dialogue, "REOPEN")
-  expect dialogue.call.evidence.cleared.is_empty()
-  expect dialogue.call.evidence.readings.keys() == ["capacitor"]
+  _ = dialogue.say("REOPEN")
+  expect dialogue.call().evidence.cleared.is_empty()
+  expect dialogue.call().evidence.readings.keys() == ["capacitor"]
 }
 
 test "a fault that he has gone on from is a suspect again once he has repaired it again" {
-  var dialogue = with_a_new_motor()
-  for line in ["REOPEN", "SKIP amps"] { _ = say(edit dialogue, line) }
-
-  expect not answer(edit dialogue, "ODDS").text().contains("burnt-motor")
-  _ = say(edit dialogue, "REPAIRED burnt-motor")
-  expect answer(edit dialogue, "ODDS").text().contains("burnt-motor")
+  var dialogue = motor_fixed_without_a_megger()
+  dialogue.tell(["REOPEN", "SKIP amps"])
+  expect not dialogue.answer("ODDS").text().contains("burnt-motor")
+  _ = dialogue.say("REPAIRED burnt-motor")
+  expect dialogue.answer("ODDS").text().contains("burnt-motor")
 }
 
 // ## Going on from a repair that wasn't checked
 
-const opening: List<Text> = [
-  "SYMPTOM no-water yes",
-  "SYMPTOM trips yes",
-  "TOOLS meter clamp megger",
-]
-
-const new_motor: List<Text> = opening + [
-  "READ tank-gauge 0",
-  "POWER OFF",
-  "READ windings 0.2",
-  "READ insulation 0.1",
-  "POWER ON",
-  "READ amps 40",
-  "POWER OFF",
-  "PUMP UP",
-  "READ motor-alone faulty",
-  "REPAIRED burnt-motor",
-  "POWER OFF",
-  "PUMP DOWN",
-  "POWER ON",
-]
-
-fn odds_of(edit dialogue: Dialogue) -> List<Text> {
-  answer(edit dialogue, "ODDS").details.map(line => head(line))
-}
-
 test "a new motor whose check he skipped isn't lifted on the old one's readings" {
   var dialogue = submersible_after(new_motor)
-  expect say(edit dialogue, "SKIP amps") == ("UNCHECKED", "burnt-motor")
-  expect head(answer(edit dialogue, "REOPEN").headline) == "TEST amps 8 min"
-  expect dialogue.call.evidence.readings.keys() == ["tank-gauge"]
+  expect dialogue.say("SKIP amps") == "UNCHECKED burnt-motor"
+  expect dialogue.say("REOPEN") == "TEST amps 8 min"
+  expect dialogue.call().evidence.readings.keys() == ["tank-gauge"]
 
   odds = odds_of(edit dialogue)
   expect odds[0] == "FAULT start-capacitor 21% surface" and odds.has("FAULT burnt-motor 10% down")
-  expect head(answer(edit dialogue, "POWER OFF").headline) == "TEST capacitor 10 min"
+  expect dialogue.say("POWER OFF") == "TEST capacitor 10 min"
 }
 
 test "however the check was left, and however he goes on, his skips and the bad tests stay" {
@@ -354,9 +306,9 @@ test "however the check was left, and however he goes on, his skips and the bad 
   )
   going_on: Text = each("REOPEN", "PUMP UP", "REPAIRED waterlogged-tank")
   dialogue = submersible_after(["SKIP flow", "SYMPTOM storm no"] + new_motor + left + [going_on])
-  expect dialogue.call.evidence.readings.keys() == ["tank-gauge"]
-  expect dialogue.call.evidence.cleared.is_empty() and dialogue.call.skipped.keys() == ["flow"]
-  expect ["tank-gauge", "amps", "insulation"].all(name => dialogue.call.has_read_bad(name))
+  expect dialogue.call().evidence.readings.keys() == ["tank-gauge"]
+  expect dialogue.call().evidence.cleared.is_empty() and dialogue.call().skipped.keys() == ["flow"]
+  expect ["tank-gauge", "amps", "insulation"].all(name => dialogue.call().has_read_bad(name))
 }
 
 test "going on from a failed check drops nothing, and nor does repairing the same fault again" {
@@ -366,8 +318,8 @@ test "going on from a failed check drops nothing, and nor does repairing the sam
     ["READ amps 40", "REPAIRED waterlogged-tank"],
     ["SKIP amps", "REPAIRED burnt-motor"],
   )
-  expect submersible_after(new_motor + lines).call.evidence.readings
-    == submersible_after(new_motor).call.evidence.readings
+  expect submersible_after(new_motor + lines).call().evidence.readings
+    == submersible_after(new_motor).call().evidence.readings
 }
 
 test "of two repairs in one lift, the first isn't blamed on the readings from before it" {
@@ -384,8 +336,8 @@ test "of two repairs in one lift, the first isn't blamed on the readings from be
       "PUMP DOWN",
     ]
   )
-  expect say(edit dialogue, "READ insulation 50") == ("FIXED", "chafed-wire")
-  _ = say(edit dialogue, "REOPEN")
+  expect dialogue.say("READ insulation 50") == "FIXED chafed-wire"
+  _ = dialogue.say("REOPEN")
 
   odds = odds_of(edit dialogue)
   expect odds[0] == "FAULT pressure-switch 27% surface" and odds.has("FAULT burnt-motor 3% down")
@@ -491,25 +443,22 @@ fn calls_for_a_repair(reply: Reply) -> Bool {
   reply.details.any(line => line.starts_with("FIX") or line.starts_with("Redo"))
 }
 
-fn pick(edit rng: random.Rng, choices: [Text]) -> Text {
-  rng.choice(choices) else panic("there's a choice")
-}
-
 test "however he wanders from what's asked, he's asked for nothing unsafe, impossible or done" (
   seed: u64,
 ) {
   var rng = random.new(seed)
-  wander(submersible(), edit rng)
+  wander(samples.submersible(), edit rng)
 }
 
 test "nor is he on any small table" (seed: u64) {
   var rng = random.new(seed)
-  known = table_reader.read(samples.random_table(edit rng))
-  wander(known, edit rng)
+  table_text = samples.random_table(edit rng)
+  wander(table_text, edit rng)
 }
 
-fn wander(known: FaultTable, edit rng: random.Rng) {
-  var dialogue = Dialogue(known, Call()), notebook = Notebook {}
+fn wander(table_text: Str, edit rng: random.Rng) {
+  var dialogue = Conversation(table_text), notebook = Notebook {}
+  known = copy dialogue.known()
   fault = known.faults[rng.below(known.faults.size)]
   var word: Text = "TOOLS", name: Text = ""
   for _ in 0..50 {
@@ -544,27 +493,27 @@ fn wander(known: FaultTable, edit rng: random.Rng) {
       "REPAIRED {known.faults[rng.below(known.faults.size)].name}",
     ]
     line = if rng.below(4) == 0 { pick(edit rng, strays) } else { obedient }
-    reply = answer(edit dialogue, line)
+    reply = dialogue.answer(line)
     word = first_two_words(reply.headline).0
     name = first_two_words(reply.headline).1
     if word != "ERR" { notebook.note(known, line) }
     notebook.judge(known, reply)
     counted =
-      dialogue.call.evidence.readings.map((seen, reading) => (copy seen, copy reading.outcome))
+      dialogue.call().evidence.readings.map((seen, reading) => (copy seen, copy reading.outcome))
     expect Map.of_pairs(counted) == notebook.readings
     if word == "ENERGIZE" { notebook.is_off = false }
     if reply.details.has(isolate) {
       // If he did so now, he'd get the same verdict, with its advice.
       var isolated = copy dialogue
-      advised = answer(edit isolated, "POWER OFF")
+      advised = isolated.answer("POWER OFF")
       expect advised.headline == reply.headline and calls_for_a_repair(advised)
     }
 
     if word is "TEST" | "CHECK" and known.find_test(name)?.condition is some(:isolated | :lifted) {
       // If he reconnected now, he'd only have to confirm again to be back at this test.
-      var resumed = Dialogue(known, dialogue.call)
-      expect say(edit resumed, "NEXT").0 == "ISOLATE"
-      expect say(edit resumed, "POWER OFF") == (word, name)
+      var resumed = dialogue.resumed()
+      expect resumed.say("NEXT") == "ISOLATE"
+      expect resumed.say("POWER OFF") == head(reply.headline)
     }
   }
 }
