@@ -19,9 +19,17 @@ fn send(connection: Str, line: Str) -> Text {
 }
 
 // Returns the call's code.
-fn open_call(connection: Str) -> Text {
-  reply = send(connection, "TABLE\n{samples.small}\nEND")
+fn open_call(connection: Str, table_text: Str = samples.small) -> Text {
+  reply = send(connection, "TABLE\n{table_text}\nEND")
   reply.lines()[0].strip_prefix("CALL ") else panic("no call was opened: {reply}")
+}
+
+// Opens a call about the table that comes with the program, and sends lines that have to be
+// accepted. Returns the call's code.
+fn open_submersible_call(connection: Str, lines: [Text]) -> Text {
+  code = open_call(connection, samples.submersible())
+  for line in lines { expect not send(connection, line).starts_with("ERR") }
+  code
 }
 
 // Hangs up and comes back. Returns the reply to RESUME.
@@ -169,6 +177,18 @@ test "a line that says nothing about the power leaves the confirmation" {
     _ = open_isolated_call("ann")
     _ = send("ann", each("", "HELP", "ODDS", "TIME soon", "READ capacitor 5", "SKIP nothing"))
     expect send("ann", "NEXT").starts_with("TEST capacitor")
+  })
+}
+
+test "in a trial, a symptom that isn't in the table cancels nothing, but a garbled one does" {
+  with_server(() => {
+    _ = open_submersible_call("ann", samples.new_motor + ["READ amps 10", "TRIAL"])
+    retest = send("ann", "POWER OFF")
+    expect retest.starts_with("RETEST insulation 15 min:")
+    expect send("ann", "SYMPTOM nowater no").starts_with("ERR missing")
+    expect send("ann", "NEXT") == retest
+    expect send("ann", "SYMPTOM no water no").starts_with("ERR usage")
+    expect send("ann", "NEXT").starts_with("ISOLATE:")
   })
 }
 
@@ -475,12 +495,20 @@ test "after a TABLE or a RESUME that's refused, commands don't reach the last ca
   })
 }
 
+test "a TABLE in the wrong form leaves the connection its call, and cancels the confirmation" {
+  with_server(() => {
+    _ = open_submersible_call("ann", samples.opening + ["POWER OFF"])
+    expect send("ann", "TABLE smith") == "ERR usage Expected TABLE."
+    expect send("ann", "NEXT").starts_with("ISOLATE:")
+    expect send("ann", "POWER OFF").starts_with("TEST capacitor 10 min:")
+  })
+}
+
 // ## Taking a line back
 
 test "a line can be taken back after a restart, and only once" {
   with_server(() => {
-    code = send("ann", "TABLE\n{samples.submersible()}\nEND").lines()[0].trim_prefix("CALL ")
-    _ = send("ann", "TOOLS")
+    code = open_submersible_call("ann", ["TOOLS"])
     expect send("ann", "READ tank-gauge 45").starts_with("ENERGIZE flow:")
     for line in ["ODDS", "NEXT", "HELP"] { _ = send("ann", line) }
 

@@ -1,6 +1,6 @@
 import random
 import /test/helpers/conversation { head, submersible_after, Conversation }
-import /test/helpers/samples { new_motor, pick }
+import /test/helpers/samples { new_capacitor, new_motor, pick }
 import ./power { Power }
 import ./reply { Reply }
 import ./wording
@@ -133,6 +133,15 @@ test "his latest answer stands, and history has no say" {
   expect dialogue.say("SYMPTOM trips no") == "WORKING"
 }
 
+test "a symptom that's sent with no answer is a YES, which UNDO can take back" {
+  var dialogue = submersible_after(new_capacitor + ["READ amps 10.4", "TRIAL"])
+  dialogue.tell(symptom_names[..4].map(name => "SYMPTOM {name} no"))
+  expect outline(dialogue.answer("SYMPTOM sputters"))
+    == ["NOTWORKING"] + all_absent[..4] + ["BAD sputters yes"]
+  expect dialogue.say("UNDO") == "ASK sputters"
+  expect dialogue.say("SYMPTOM sputters no") == "WORKING"
+}
+
 test "only a NO of a covered symptom has to wait for the power to be confirmed on" {
   var dialogue = trying_a_new_capacitor()
   expect dialogue.say("POWER OFF") == "ENERGIZE no-water" and dialogue.power() is :unconfirmed
@@ -194,6 +203,17 @@ test "once he has looked at the running well, an isolated retest needs a new con
   expect dialogue.say("NEXT") == "ISOLATE"
   expect dialogue.say("POWER OFF") == "RETEST insulation 15 min"
   expect dialogue.say("SYMPTOM trips yes") == "ISOLATE"
+}
+
+test "while an isolated retest is due, a NO gets the same refusal, even after POWER ON" {
+  var dialogue = with_a_new_motor()
+  dialogue.tell(["TRIAL", "POWER OFF"])
+  expect dialogue.answer("SYMPTOM no-water no") == Reply { headline: not_running }
+  expect dialogue.say("POWER ON") == "ISOLATE"
+  expect dialogue.answer("SYMPTOM no-water no") == Reply { headline: not_running }
+  expect dialogue.say("SKIP insulation") == "ENERGIZE no-water"
+  expect dialogue.say("POWER ON") == "ASK no-water"
+  expect dialogue.say("SYMPTOM no-water no") == "ASK weak-flow"
 }
 
 test "as after a live reading, the isolated tests no longer come first once he has answered" {

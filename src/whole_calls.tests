@@ -2,7 +2,7 @@
 // said.
 import random
 import /test/helpers/conversation { head, submersible_after, Conversation }
-import /test/helpers/samples { new_motor, opening, pick }
+import /test/helpers/samples { lifted_motor, new_motor, opening, pick }
 import ./fault_table { Chances, Fault, FaultTable }
 import ./reply { Reply }
 
@@ -171,6 +171,12 @@ test "a check that he reads without waiting for the power still counts" {
   expect dialogue.say("READ water-level 40") == "FIXED low-water"
 }
 
+test "a pump that's put back with no REPAIRED counts as unrepaired" {
+  var dialogue = submersible_after(lifted_motor)
+  expect dialogue.say("PUMP DOWN") == "LIFT 180 min"
+  expect dialogue.say("REPAIRED burnt-motor") == "ENERGIZE amps"
+}
+
 // ## Going on from a repair that passed its check
 
 fn odds_of(edit dialogue: Conversation) -> List<Text> {
@@ -322,25 +328,34 @@ test "going on from a failed check drops nothing, and nor does repairing the sam
     == submersible_after(new_motor).call().evidence.readings
 }
 
+const two_repairs: List<Text> = opening + [
+  "POWER OFF",
+  "READ capacitor 130",
+  "READ windings 0.2",
+  "PUMP UP",
+  "READ motor-alone faulty",
+  "REPAIRED burnt-motor",
+  "REPAIRED chafed-wire",
+  "POWER OFF",
+  "PUMP DOWN",
+]
+
 test "of two repairs in one lift, the first isn't blamed on the readings from before it" {
-  var dialogue = submersible_after(
-    opening + [
-      "POWER OFF",
-      "READ capacitor 130",
-      "READ windings 0.2",
-      "PUMP UP",
-      "READ motor-alone faulty",
-      "REPAIRED burnt-motor",
-      "REPAIRED chafed-wire",
-      "POWER OFF",
-      "PUMP DOWN",
-    ]
-  )
+  var dialogue = submersible_after(two_repairs)
   expect dialogue.say("READ insulation 50") == "FIXED chafed-wire"
   _ = dialogue.say("REOPEN")
 
   odds = odds_of(edit dialogue)
   expect odds[0] == "FAULT pressure-switch 27% surface" and odds.has("FAULT burnt-motor 3% down")
+}
+
+test "of two repairs in one lift, the first is checked once he sends REPAIRED of it again" {
+  var dialogue = submersible_after(two_repairs)
+  expect dialogue.say("READ insulation 50") == "FIXED chafed-wire"
+  expect dialogue.say("REPAIRED burnt-motor") == "ENERGIZE amps"
+  expect dialogue.say("POWER ON") == "CHECK amps 8 min"
+  expect dialogue.say("READ amps 10") == "FIXED burnt-motor"
+  expect dialogue.say("TRIAL") == "ASK no-water"
 }
 
 // ## Wandering calls
