@@ -2,11 +2,12 @@
 import ./call { Call, Repair, Undoable }
 import ./fault_table { Condition, FaultTable, Test }
 import ./odds
-import ./planner { Step }
+import ./planner
 import ./power { Power }
 import ./protocol { Command }
 import ./reply { Refusal, Reply }
 import ./report
+import ./rules/reply_rules { is_worded_as }
 import ./trial
 import ./wording
 
@@ -67,17 +68,6 @@ pub fn Dialogue.respond(edit self, command: Command, line: Str) -> Reply {
     any tested in @known.tests { tested.name == name and tested.condition is :anytime | :live }
   }
 
-  // **Switching.** Once he's told to switch on or off, what he had confirmed counts for nothing.
-  claim if succeeds
-      and (result.says("ENERGIZE") or result.says("ISOLATE") or result.adds("ISOLATE")) {
-    @power is :unconfirmed
-  }
-
-  claim if succeeds and (result.says("LIFT") or result.says("LOWER")) { @power is :off }
-
-  // **Live work.** No reply tells him to make or redo a repair unless the power is confirmed off.
-  claim if succeeds and (result.adds("FIX") or result.adds("Redo")) { @power is :off }
-
   // **Grouping.** The power counts as cut from POWER OFF until POWER ON, a live reading, a repair
   // or a trial's answer about the running well.
   claim if succeeds {
@@ -88,27 +78,6 @@ pub fn Dialogue.respond(edit self, command: Command, line: Str) -> Reply {
       :symptom(_, _) if not needs_no_power(command, @known, old @call) => false
       else => (old @call).is_power_cut
     }
-  }
-
-  // **Steps.** The reply is the planner's step for the call and the power as they now stand. So
-  // asking again gets the same step, even once a confirmation has been cancelled by it.
-  claim if succeeds and gets_a_step(command, @call) {
-    is_worded_as(planner.next_step(@known, @call, @power), result, @call)
-  }
-
-  // **Verdicts.** A cause fits his readings, no repair has ruled out a cause or the reason for a
-  // lift, NOFIT isn't said while a suspect explains the readings better than an unlisted fault,
-  // a repair that's called good has passed its check, and a trial's verdict follows its answers.
-  claim if succeeds { is_sound_verdict(result, @known, @call) }
-
-  // If no fault fits, he's told so.
-  claim if succeeds
-      and gets_a_step(command, @call)
-      and @call.tools is not none
-      and @call.repair is none
-      and @call.trial is none
-      and odds.none_fits(@known, @call.evidence) {
-    result.says("NOFIT")
   }
 
   // **Skipping.** SKIP leaves no reading of the test, and nothing else in the evidence changes.
@@ -169,14 +138,6 @@ pub fn Dialogue.respond(edit self, command: Command, line: Str) -> Reply {
   claim identical(@known, old @known)
   claim if fails { identical(@call, old @call) }
 
-  // **Checking.** If the check has passed, he's told so.
-  claim if succeeds
-      and gets_a_step(command, @call)
-      and @call.tools is not none
-      and has_passed(@call) {
-    result.says("FIXED")
-  }
-
   // A pass comes only from a good reading of the check, given after the latest REPAIRED. A later
   // reading or a skip replaces it.
   claim if succeeds and has_passed(@call) {
@@ -231,8 +192,6 @@ pub fn Dialogue.respond(edit self, command: Command, line: Str) -> Reply {
     @call.repair?.fault == (old @call).repair?.fault
   }
 
-  claim if succeeds and result.says("LIFT") { @call.repair is none and @call.trial is none }
-
   // **Trial.** One starts only from a check that stands passed, and lasts until he ends it.
   claim if command is :trial {
     succeeds == ((old @call).trial is not none or has_passed(old @call))
@@ -281,8 +240,9 @@ pub fn Dialogue.respond(edit self, command: Command, line: Str) -> Reply {
       and (@earlier_power is :unconfirmed or @earlier_power == old @earlier_power)
   }
 
-  // It can't bring back a confirmation from before he was told to switch on.
-  claim if succeeds and result.says("ENERGIZE") { @earlier_power is :unconfirmed }
+  claim if succeeds {
+    reply_rules.hold(result, self, reply_rules.gets_a_step(command, @call))
+  }
 
   undoable: Undoable? = if command.can_be_undone() {
     Undoable { line, before: @call }
@@ -316,27 +276,7 @@ pub fn Dialogue.undo(edit self) -> Reply {
   claim if succeeds { @power is :unconfirmed or @power == old @earlier_power }
   claim if @power is :off { old @power is :off }
 
-  // Its reply keeps the rules that NEXT's does.
-  claim if succeeds {
-    is_worded_as(planner.next_step(@known, @call, @power), result, @call)
-  }
-
-  claim if succeeds { is_sound_verdict(result, @known, @call) }
-  claim if succeeds
-      and (result.says("ENERGIZE") or result.says("ISOLATE") or result.adds("ISOLATE")) {
-    @power is :unconfirmed
-  }
-
-  claim if succeeds and (result.says("LIFT") or result.says("LOWER")) { @power is :off }
-  claim if succeeds and (result.adds("FIX") or result.adds("Redo")) { @power is :off }
-  claim if succeeds and @call.tools is not none and has_passed(@call) { result.says("FIXED") }
-  claim if succeeds
-      and @call.tools is not none
-      and @call.repair is none
-      and @call.trial is none
-      and odds.none_fits(@known, @call.evidence) {
-    result.says("NOFIT")
-  }
+  claim if succeeds { reply_rules.hold(result, self, is_step: true) }
 
   undone = @latest.take() else fail Refusal(:order, "There's nothing to take back.")
   @call = undone.before
@@ -466,19 +406,10 @@ fn Dialogue.prompt(edit self) -> Reply {
 
   claim before report.lift(_, _) { old @power is :off }
 
-  // What he's told is the planner's step, and no other.
+  claim reply_rules.hold(result, self, is_step: true)
+
+  // It was the step before it cancelled his confirmation, too.
   claim is_worded_as(planner.next_step(@known, @call, old @power), result, @call)
-  claim is_sound_verdict(result, @known, @call)
-  claim if result.adds("FIX") or result.adds("Redo") { @power is :off }
-  claim if result.says("ENERGIZE") or result.says("ISOLATE") or result.adds("ISOLATE") {
-    @power is :unconfirmed
-  }
-
-  claim if result.says("LIFT") or result.says("LOWER") { @power is :off }
-  claim if result.says("LIFT") { @call.repair is none and @call.trial is none }
-
-  // It's still the step if it has cancelled his confirmation.
-  claim is_worded_as(planner.next_step(@known, @call, @power), result, @call)
 
   step = planner.next_step(@known, @call, @power)
   reply = match step {
@@ -497,8 +428,8 @@ fn Dialogue.prompt(edit self) -> Reply {
 
   // Taking each kind of step in turn keeps these proofs short.
   prove is_worded_as(step, reply, @call) by { cases step }
-  proof headline_tells_the_step(step, reply, @call)
-  prove is_sound_verdict(reply, @known, @call) by { cases step }
+  proof reply_rules.headline_tells_the_step(step, reply, @call)
+  prove reply_rules.is_sound_verdict(reply, @known, @call) by { cases step }
   prove step is :conclude | :judge_repair(_, _) or report.gives_no_orders(reply.details) by {
     cases step
   }
@@ -531,11 +462,6 @@ fn Dialogue.test_named(self, name: Str) -> Test {
 
 // ## Terms for the claims
 
-spec fn gets_a_step(command: Command, call: Call) -> Bool {
-  if command is :symptom(_, _) { return call.trial is not none }
-  command is not :tools(_) | :time(_) | :lift_time(_) | :odds
-}
-
 // Whether he could know this with the power locked off. A new command has to be put on one side.
 spec fn needs_no_power(command: Command, known: FaultTable, call: Call) -> Bool {
   match command {
@@ -558,36 +484,6 @@ spec fn needs_no_power(command: Command, known: FaultTable, call: Call) -> Bool 
       | :next
       | :odds => true
   }
-}
-
-spec fn is_worded_as(step: Step, reply: Reply, call: Call) -> Bool {
-  match step {
-    :list_tools => reply.says("TOOLS")
-    :isolate => reply.says("ISOLATE")
-    :energize(wanted) => reply.says("ENERGIZE " + wanted.name + ":")
-    :measure(wanted) if call.trial is not none => reply.names("RETEST", wanted.name)
-    :measure(wanted) => reply.names(if call.repair is none { "TEST" } else { "CHECK" }, wanted.name)
-    :lift => reply.says("LIFT")
-    :lower => reply.says("LOWER")
-    :conclude => reply.says("CAUSE") or reply.says("UNSURE") or reply.says("NOFIT")
-    :judge_repair(_, _) => reply.says("FIXED") or reply.says("NOTFIXED") or reply.says("UNCHECKED")
-    :energize_to_ask(symptom) => reply.says("ENERGIZE " + symptom.name + ":")
-    :ask(symptom) => reply.says("ASK " + symptom.name + ":")
-    :judge_trial => reply.says("WORKING") or reply.says("NOTWORKING") or reply.says("UNPROVEN")
-  }
-}
-
-// No two kinds of step are worded alike.
-proof fn headline_tells_the_step(step: Step, reply: Reply, call: Call) {
-  require is_worded_as(step, reply, call)
-  claim reply.says("ISOLATE") == (step is :isolate)
-  claim reply.says("ENERGIZE") == (step is :energize(_) | :energize_to_ask(_))
-  claim reply.says("LIFT") == (step is :lift)
-  claim reply.says("LOWER") == (step is :lower)
-  claim (reply.says("CAUSE") or reply.says("UNSURE") or reply.says("NOFIT")) == (step is :conclude)
-  claim if reply.says("FIXED") { step is :judge_repair(_, _) }
-  claim (reply.says("WORKING") or reply.says("NOTWORKING") or reply.says("UNPROVEN"))
-    == (step is :judge_trial)
 }
 
 // How each command may change the evidence. Only a check that was read counts against a fault, and
@@ -703,29 +599,4 @@ spec fn is_good_check(known: FaultTable, fault_name: Str, test_name: Str, value:
   known.find_fault(fault_name) is some(fault)
     and fault.check_test.name == test_name
     and call.means(fault.check_test, value, fault.good_outcome)
-}
-
-spec fn is_sound_verdict(reply: Reply, known: FaultTable, call: Call) -> Bool {
-  if reply.says("CAUSE") or reply.says("UNSURE") {
-    report.names_the_likeliest(reply, known, call.evidence, odds.weigh(known, call.evidence))
-  } else if reply.says("NOFIT") {
-    every suspect in odds.weigh(known, call.evidence).suspects {
-      not odds.explains_better(known, call.evidence, suspect.fault)
-    }
-  } else if reply.says("LIFT") {
-    reply.details.first() is some(line) and any fault in known.faults {
-      line.starts_with("FAULT " + fault.name + " ") and not call.evidence.cleared.has(fault.name)
-    }
-  } else if reply.says("FIXED") {
-    call.repair is some(repair)
-      and repair.check is :passed(_)
-      and reply.says("FIXED " + repair.fault + ":")
-  } else if reply.says("WORKING") or reply.says("NOTWORKING") or reply.says("UNPROVEN") {
-    call.trial is not none
-      and reply.says("WORKING") == trial.is_all_good(known, call)
-      and reply.says("NOTWORKING")
-        == (trial.has_bad_reading(known, call) or trial.has_symptom_left(known, call))
-  } else {
-    true
-  }
 }

@@ -1,0 +1,125 @@
+// What's claimed of every reply, whether it answers a command or UNDO.
+import ../call { Call }
+import ../dialogue { Dialogue }
+import ../fault_table { FaultTable }
+import ../odds
+import ../planner { Step }
+import ../power { Power }
+import ../protocol { Command }
+import ../reply { Reply }
+import ../report
+import ../trial
+
+// The dialogue is as the reply left it. A reply that isn't a step is an OK or the odds.
+pub spec fn hold(reply: Reply, after: Dialogue, is_step: Bool) -> Bool {
+  suits_the_power(reply, after)
+    and is_sound_verdict(reply, after.known, after.call)
+    and (if reply.says("LIFT") { after.call.repair is none and after.call.trial is none })
+    and if is_step { is_next_step(reply, after.known, after.call, after.power) }
+}
+
+spec fn suits_the_power(reply: Reply, after: Dialogue) -> Bool {
+  // He's told to move the pump, or to make or redo a repair, only with the power confirmed off.
+  is_safe = if reply.says("LIFT")
+      or reply.says("LOWER")
+      or reply.adds("FIX")
+      or reply.adds("Redo") {
+    after.power is :off
+  }
+
+  // Once he's told to switch on or off, what he had confirmed counts for nothing.
+  switching_cancels = if reply.says("ENERGIZE") or reply.says("ISOLATE") or reply.adds("ISOLATE") {
+    after.power is :unconfirmed
+  }
+
+  // UNDO can't bring back a confirmation from before he was told to switch on.
+  energizing_is_final = if reply.says("ENERGIZE") { after.earlier_power is :unconfirmed }
+
+  is_safe and switching_cancels and energizing_is_final
+}
+
+spec fn is_next_step(reply: Reply, known: FaultTable, call: Call, power: Power) -> Bool {
+  // It's the planner's step for the call and the power as they now stand. So asking again gets the
+  // same step, even once a confirmation has been cancelled by it.
+  is_planned = is_worded_as(planner.next_step(known, call, power), reply, call)
+
+  // If no fault fits, he's told so.
+  tells_of_a_misfit = if call.tools is not none
+      and call.repair is none
+      and call.trial is none
+      and odds.none_fits(known, call.evidence) {
+    reply.says("NOFIT")
+  }
+
+  // If the check has passed, he's told so.
+  tells_of_a_pass = if call.tools is not none
+      and call.repair is some(repair)
+      and repair.check is :passed(_) {
+    reply.says("FIXED")
+  }
+
+  is_planned and tells_of_a_misfit and tells_of_a_pass
+}
+
+pub spec fn gets_a_step(command: Command, call: Call) -> Bool {
+  if command is :symptom(_, _) { return call.trial is not none }
+  command is not :tools(_) | :time(_) | :lift_time(_) | :odds
+}
+
+pub spec fn is_worded_as(step: Step, reply: Reply, call: Call) -> Bool {
+  match step {
+    :list_tools => reply.says("TOOLS")
+    :isolate => reply.says("ISOLATE")
+    :energize(wanted) => reply.says("ENERGIZE " + wanted.name + ":")
+    :measure(wanted) if call.trial is not none => reply.names("RETEST", wanted.name)
+    :measure(wanted) => reply.names(if call.repair is none { "TEST" } else { "CHECK" }, wanted.name)
+    :lift => reply.says("LIFT")
+    :lower => reply.says("LOWER")
+    :conclude => reply.says("CAUSE") or reply.says("UNSURE") or reply.says("NOFIT")
+    :judge_repair(_, _) => reply.says("FIXED") or reply.says("NOTFIXED") or reply.says("UNCHECKED")
+    :energize_to_ask(symptom) => reply.says("ENERGIZE " + symptom.name + ":")
+    :ask(symptom) => reply.says("ASK " + symptom.name + ":")
+    :judge_trial => reply.says("WORKING") or reply.says("NOTWORKING") or reply.says("UNPROVEN")
+  }
+}
+
+// No two kinds of step are worded alike.
+pub proof fn headline_tells_the_step(step: Step, reply: Reply, call: Call) {
+  require is_worded_as(step, reply, call)
+  claim reply.says("ISOLATE") == (step is :isolate)
+  claim reply.says("ENERGIZE") == (step is :energize(_) | :energize_to_ask(_))
+  claim reply.says("LIFT") == (step is :lift)
+  claim reply.says("LOWER") == (step is :lower)
+  claim (reply.says("CAUSE") or reply.says("UNSURE") or reply.says("NOFIT")) == (step is :conclude)
+  claim if reply.says("FIXED") { step is :judge_repair(_, _) }
+  claim (reply.says("WORKING") or reply.says("NOTWORKING") or reply.says("UNPROVEN"))
+    == (step is :judge_trial)
+}
+
+// A cause fits his readings, no repair has ruled out a cause or the reason for a lift, NOFIT isn't
+// said while a suspect explains the readings better than an unlisted fault, a repair that's called
+// good has passed its check, and a trial's verdict follows its answers.
+pub spec fn is_sound_verdict(reply: Reply, known: FaultTable, call: Call) -> Bool {
+  if reply.says("CAUSE") or reply.says("UNSURE") {
+    report.names_the_likeliest(reply, known, call.evidence, odds.weigh(known, call.evidence))
+  } else if reply.says("NOFIT") {
+    every suspect in odds.weigh(known, call.evidence).suspects {
+      not odds.explains_better(known, call.evidence, suspect.fault)
+    }
+  } else if reply.says("LIFT") {
+    reply.details.first() is some(line) and any fault in known.faults {
+      line.starts_with("FAULT " + fault.name + " ") and not call.evidence.cleared.has(fault.name)
+    }
+  } else if reply.says("FIXED") {
+    call.repair is some(repair)
+      and repair.check is :passed(_)
+      and reply.says("FIXED " + repair.fault + ":")
+  } else if reply.says("WORKING") or reply.says("NOTWORKING") or reply.says("UNPROVEN") {
+    call.trial is not none
+      and reply.says("WORKING") == trial.is_all_good(known, call)
+      and reply.says("NOTWORKING")
+        == (trial.has_bad_reading(known, call) or trial.has_symptom_left(known, call))
+  } else {
+    true
+  }
+}
