@@ -7,6 +7,7 @@ import ./power { Power }
 import ./protocol { Command }
 import ./reply { Refusal, Reply }
 import ./report
+import ./rules/power_rules
 import ./rules/reply_rules { is_worded_as }
 import ./trial
 import ./wording
@@ -45,40 +46,8 @@ pub fn Dialogue.new(
 }
 
 pub fn Dialogue.respond(edit self, command: Command, line: Str) -> Reply {
-  // Only POWER OFF confirms that the power is off.
-  claim if @power is :off { command is :power_off or old @power is :off }
-
-  // It outlasts only what he could have sent without switching on, even if that's refused.
-  claim if @power is :off { needs_no_power(command, @known, old @call) }
-
-  // A symptom that needs no power leaves it, unless the reply tells him to switch on.
-  claim if old @power is :off
-      and command is :symptom(_, _)
-      and needs_no_power(command, @known, old @call) {
-    @power is :off or (succeeds and result.says("ENERGIZE"))
-  }
-
-  // Likewise, only POWER ON confirms that it's on, and work that needs it off cancels that.
-  claim if @power is :on {
-    command is :power_on
-      or (old @power is :on and command is not :power_off | :pump_up | :repaired(_))
-  }
-
-  claim if @power is :on and command is :reading(name, _) {
-    any tested in @known.tests { tested.name == name and tested.condition is :anytime | :live }
-  }
-
-  // **Grouping.** The power counts as cut from POWER OFF until POWER ON, a live reading, a repair
-  // or a trial's answer about the running well.
-  claim if succeeds {
-    @call.is_power_cut == match command {
-      :power_off => true
-      :power_on | :repaired(_) => false
-      :reading(name, _) if @known.find_test(name)?.condition is some(:live) => false
-      :symptom(_, _) if not needs_no_power(command, @known, old @call) => false
-      else => (old @call).is_power_cut
-    }
-  }
+  spec reply = if succeeds { some(result) } else { none }
+  claim power_rules.hold_for_command(old self, command, reply, self)
 
   // **Skipping.** SKIP leaves no reading of the test, and nothing else in the evidence changes.
   claim if command is :skip(name) and (old @call).repair is none {
@@ -203,13 +172,9 @@ pub fn Dialogue.respond(edit self, command: Command, line: Str) -> Reply {
         or ((old @call).trial is not none and command is not :reopen | :pump_up | :repaired(_)))
   }
 
-  // Its answers are the ones that he has given in it, and he gave each NO with the power on.
+  // Its answers are the ones that he has given in it.
   claim if succeeds and @call.trial is not none {
     every name: Text { is_his_answer(name, command, @known, old @call, @call) }
-  }
-
-  claim if succeeds and command is :symptom(name, some(false)) and @call.trial is not none {
-    old @power is :on or every each in @known.symptoms { each.name != name or each.is_history }
   }
 
   // It covers each test that stands bad at his first repair or later, and no other.
@@ -230,14 +195,9 @@ pub fn Dialogue.respond(edit self, command: Command, line: Str) -> Reply {
 
   // **Undoing.** UNDO goes back to just before the latest accepted line that wasn't a question.
   claim if succeeds and command is not :next | :odds {
-    @latest is some(kept)
-      and kept.line == line
-      and identical(kept.before, old @call)
-      and (@earlier_power is :unconfirmed or @earlier_power == old @power)
+    @latest is some(kept) and kept.line == line and identical(kept.before, old @call)
   } else {
-    identical(@latest, old @latest)
-      and @call.differs_only_in_bad_tests(old @call)
-      and (@earlier_power is :unconfirmed or @earlier_power == old @earlier_power)
+    identical(@latest, old @latest) and @call.differs_only_in_bad_tests(old @call)
   }
 
   claim if succeeds {
@@ -272,10 +232,7 @@ pub fn Dialogue.undo(edit self) -> Reply {
 
   claim @latest is none and identical(@known, old @known)
 
-  // **Switching.** It confirms only what he had before that line, and never revives a POWER OFF.
-  claim if succeeds { @power is :unconfirmed or @power == old @earlier_power }
-  claim if @power is :off { old @power is :off }
-
+  claim power_rules.hold_for_undo(old self, self, succeeds)
   claim if succeeds { reply_rules.hold(result, self, is_step: true) }
 
   undone = @latest.take() else fail Refusal(:order, "There's nothing to take back.")
@@ -461,30 +418,6 @@ fn Dialogue.test_named(self, name: Str) -> Test {
 }
 
 // ## Terms for the claims
-
-// Whether he could know this with the power locked off. A new command has to be put on one side.
-spec fn needs_no_power(command: Command, known: FaultTable, call: Call) -> Bool {
-  match command {
-    :reading(name, _) => any tested in known.tests {
-      tested.name == name and tested.condition is not :live
-    }
-    :symptom(name, some(_)) => call.trial is none
-      or every each in known.symptoms { each.name != name or each.is_history }
-    :power_on | :repaired(_) => false
-    :symptom(_, none)
-      | :tools(_)
-      | :time(_)
-      | :lift_time(_)
-      | :skip(_)
-      | :power_off
-      | :pump_up
-      | :pump_down
-      | :reopen
-      | :trial
-      | :next
-      | :odds => true
-  }
-}
 
 // How each command may change the evidence. Only a check that was read counts against a fault, and
 // only until he repairs that fault again.

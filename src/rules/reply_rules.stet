@@ -9,33 +9,14 @@ import ../protocol { Command }
 import ../reply { Reply }
 import ../report
 import ../trial
+import ./power_rules
 
 // The dialogue is as the reply left it. A reply that isn't a step is an OK or the odds.
 pub spec fn hold(reply: Reply, after: Dialogue, is_step: Bool) -> Bool {
-  suits_the_power(reply, after)
+  power_rules.hold_for_reply(reply, after)
     and is_sound_verdict(reply, after.known, after.call)
     and (if reply.says("LIFT") { after.call.repair is none and after.call.trial is none })
     and if is_step { is_next_step(reply, after.known, after.call, after.power) }
-}
-
-spec fn suits_the_power(reply: Reply, after: Dialogue) -> Bool {
-  // He's told to move the pump, or to make or redo a repair, only with the power confirmed off.
-  is_safe = if reply.says("LIFT")
-      or reply.says("LOWER")
-      or reply.adds("FIX")
-      or reply.adds("Redo") {
-    after.power is :off
-  }
-
-  // Once he's told to switch on or off, what he had confirmed counts for nothing.
-  switching_cancels = if reply.says("ENERGIZE") or reply.says("ISOLATE") or reply.adds("ISOLATE") {
-    after.power is :unconfirmed
-  }
-
-  // UNDO can't bring back a confirmation from before he was told to switch on.
-  energizing_is_final = if reply.says("ENERGIZE") { after.earlier_power is :unconfirmed }
-
-  is_safe and switching_cancels and energizing_is_final
 }
 
 spec fn is_next_step(reply: Reply, known: FaultTable, call: Call, power: Power) -> Bool {

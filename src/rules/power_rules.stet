@@ -1,0 +1,144 @@
+// What a dialogue claims about the power. Which work needs it on or off is claimed of the steps
+// themselves, in planner.next_step.
+import ../call { Call }
+import ../dialogue { Dialogue }
+import ../fault_table { FaultTable }
+import ../protocol { Command }
+import ../reply { Reply }
+
+// The reply is none if the command was refused.
+pub spec fn hold_for_command(
+  before: Dialogue,
+  command: Command,
+  reply: Reply?,
+  after: Dialogue,
+) -> Bool {
+  is_off_only_on_his_word(before, command, after)
+    and is_on_only_on_his_word(before, command, after)
+    and stays_off_through_a_symptom(before, command, reply, after)
+    and keeps_what_undo_may_confirm(before, command, reply, after)
+    and if reply is not none {
+      groups_isolated_tests(before, command, after)
+        and takes_a_no_only_while_on(before, command, after)
+    }
+}
+
+pub spec fn hold_for_reply(reply: Reply, after: Dialogue) -> Bool {
+  // He's told to move the pump, or to make or redo a repair, only with the power confirmed off.
+  is_safe = if reply.says("LIFT")
+      or reply.says("LOWER")
+      or reply.adds("FIX")
+      or reply.adds("Redo") {
+    after.power is :off
+  }
+
+  // Once he's told to switch on or off, what he had confirmed counts for nothing.
+  switching_cancels = if reply.says("ENERGIZE") or reply.says("ISOLATE") or reply.adds("ISOLATE") {
+    after.power is :unconfirmed
+  }
+
+  // UNDO can't bring back a confirmation from before he was told to switch on.
+  energizing_is_final = if reply.says("ENERGIZE") { after.earlier_power is :unconfirmed }
+
+  is_safe and switching_cancels and energizing_is_final
+}
+
+// UNDO confirms only what he had before that line, and never revives a POWER OFF.
+pub spec fn hold_for_undo(before: Dialogue, after: Dialogue, is_accepted: Bool) -> Bool {
+  (if is_accepted {
+    after.power is :unconfirmed or after.power == before.earlier_power
+  }) and if after.power is :off { before.power is :off }
+}
+
+// Only POWER OFF confirms that the power is off. That outlasts only what he could have sent without
+// switching on, even if it's refused.
+spec fn is_off_only_on_his_word(before: Dialogue, command: Command, after: Dialogue) -> Bool {
+  if after.power is :off {
+    (command is :power_off or before.power is :off)
+      and needs_no_power(command, before.known, before.call)
+  }
+}
+
+// Only POWER ON confirms that it's on, and work that needs it off cancels that.
+spec fn is_on_only_on_his_word(before: Dialogue, command: Command, after: Dialogue) -> Bool {
+  if after.power is :on {
+    (command is :power_on
+        or (before.power is :on and command is not :power_off | :pump_up | :repaired(_)))
+      and if command is :reading(name, _) {
+        any tested in before.known.tests {
+          tested.name == name and tested.condition is :anytime | :live
+        }
+      }
+  }
+}
+
+// A symptom that needs no power leaves POWER OFF, unless the reply tells him to switch on.
+spec fn stays_off_through_a_symptom(
+  before: Dialogue,
+  command: Command,
+  reply: Reply?,
+  after: Dialogue,
+) -> Bool {
+  if before.power is :off
+      and command is :symptom(_, _)
+      and needs_no_power(command, before.known, before.call) {
+    after.power is :off or (reply is some(step) and step.says("ENERGIZE"))
+  }
+}
+
+// What's kept for UNDO is nothing, or what he had confirmed before the line that it would take
+// back.
+spec fn keeps_what_undo_may_confirm(
+  before: Dialogue,
+  command: Command,
+  reply: Reply?,
+  after: Dialogue,
+) -> Bool {
+  is_new_line = reply is not none and command is not :next | :odds
+  after.earlier_power is :unconfirmed
+    or after.earlier_power == if is_new_line { before.power } else { before.earlier_power }
+}
+
+// The power counts as cut from POWER OFF until POWER ON, a live reading, a repair or a trial's
+// answer about the running well.
+spec fn groups_isolated_tests(before: Dialogue, command: Command, after: Dialogue) -> Bool {
+  after.call.is_power_cut == match command {
+    :power_off => true
+    :power_on | :repaired(_) => false
+    :reading(name, _) if before.known.find_test(name)?.condition is some(:live) => false
+    :symptom(_, _) if not needs_no_power(command, before.known, before.call) => false
+    else => before.call.is_power_cut
+  }
+}
+
+// In a trial, he gave each NO of a covered symptom with the power confirmed on.
+spec fn takes_a_no_only_while_on(before: Dialogue, command: Command, after: Dialogue) -> Bool {
+  if command is :symptom(name, some(false)) and after.call.trial is not none {
+    before.power is :on
+      or every each in before.known.symptoms { each.name != name or each.is_history }
+  }
+}
+
+// Whether he could know this with the power locked off. A new command has to be put on one side.
+spec fn needs_no_power(command: Command, known: FaultTable, call: Call) -> Bool {
+  match command {
+    :reading(name, _) => any tested in known.tests {
+      tested.name == name and tested.condition is not :live
+    }
+    :symptom(name, some(_)) => call.trial is none
+      or every each in known.symptoms { each.name != name or each.is_history }
+    :power_on | :repaired(_) => false
+    :symptom(_, none)
+      | :tools(_)
+      | :time(_)
+      | :lift_time(_)
+      | :skip(_)
+      | :power_off
+      | :pump_up
+      | :pump_down
+      | :reopen
+      | :trial
+      | :next
+      | :odds => true
+  }
+}
