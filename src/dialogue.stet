@@ -1,5 +1,5 @@
 // One connection's side of a call: what each command changes, and how it's answered.
-import ./call { Call, Repair, Undoable }
+import ./call { Call, Undoable }
 import ./fault_table { Condition, FaultTable, Test }
 import ./odds
 import ./planner
@@ -7,7 +7,9 @@ import ./power { Power }
 import ./protocol { Command }
 import ./reply { Refusal, Reply }
 import ./report
+import ./rules/evidence_rules
 import ./rules/power_rules
+import ./rules/repair_rules
 import ./rules/reply_rules { is_worded_as }
 import ./trial
 import ./wording
@@ -48,122 +50,13 @@ pub fn Dialogue.new(
 pub fn Dialogue.respond(edit self, command: Command, line: Str) -> Reply {
   spec reply = if succeeds { some(result) } else { none }
   claim power_rules.hold_for_command(old self, command, reply, self)
-
-  // **Skipping.** SKIP leaves no reading of the test, and nothing else in the evidence changes.
-  claim if command is :skip(name) and (old @call).repair is none {
-    succeeds == any each in @known.tests { each.name == name }
-      and if succeeds {
-        @call.skipped.has(name) and not @call.evidence.readings.has(name)
-      }
-  }
-
-  // Nor does skipping a repair's check fail it. Only a reading does.
-  claim if succeeds and @call.repair is some(Repair { check: :failed(_), .. }) {
-    command is :reading(_, _) or (command is not :skip(_) and @call.repair == (old @call).repair)
-  }
-
-  // What he reads or sees is taken down as he gave it.
-  claim if succeeds and command is :reading(name, value) and (old @call).repair is none {
-    @known.find_test(name) is some(tested)
-      and @call.evidence.readings.get(name) is some(reading)
-      and call.means(tested, value, reading.outcome)
-  }
-
-  // So is a check. If it fails and he stands by his repair, the trouble gave that reading.
-  claim if succeeds
-      and command is :reading(name, value)
-      and @call.repair
-        is some(Repair { fault: repaired, check: :failed(reading) | :passed(reading) }) {
-    @known.find_fault(repaired) is some(fault)
-      and fault.check_test.name == name
-      and call.means(fault.check_test, value, reading.outcome)
-  }
-
-  claim if succeeds
-      and command is :reopen
-      and (old @call).repair is some(Repair { fault: repaired, check: :failed(reading) }) {
-    @known.find_fault(repaired) is some(fault)
-      and @call.evidence.readings.get(fault.check_test.name) == reading
-  }
-
-  claim if succeeds and command is :symptom(name, is_present) {
-    match is_present {
-      some(answer) => @call.evidence.readings.get(name) is some(reading)
-        and reading.outcome == if answer { "yes" } else { "no" }
-      none => not @call.evidence.readings.has(name)
-    }
-  }
-
-  // **Size.** Every reading is saved, so it's one of the table's names or a short number.
-  claim if succeeds and command is :reading(name, value) {
-    value.size <= 40
-      or (@known.find_test(name) is some(tested) and tested.outcomes.has(value))
-      or (@call.repaired_fault(@known) is some(fault) and fault.check_test.outcomes.has(value))
-  }
-
-  // A command changes only what it's about, and one that's refused leaves the call as it was.
-  claim if succeeds { may_change_evidence(command, @known, old @call, @call) }
-  claim if succeeds { may_change_job(command, old @call, @call) }
+  claim evidence_rules.hold_for_command(@known, old @call, command, succeeds, @call)
+  claim repair_rules.hold_for_command(@known, old @call, command, succeeds, @call)
   claim identical(@known, old @known)
-  claim if fails { identical(@call, old @call) }
-
-  // A pass comes only from a good reading of the check, given after the latest REPAIRED. A later
-  // reading or a skip replaces it.
-  claim if succeeds and has_passed(@call) {
-    (old @call).repair is some(before) and @call.repair?.fault == before.fault and match command {
-      :reading(name, value) => is_good_check(@known, before.fault, name, value)
-      :skip(_) | :repaired(_) | :pump_up | :reopen | :trial => false
-      else => before.check is :passed(_)
-    }
-  }
-
-  claim if command is :reading(name, value)
-      and (old @call).repair is some(repair)
-      and is_good_check(@known, repair.fault, name, value) {
-    if succeeds { has_passed(@call) }
-  }
-
-  // **Going on.** A fault whose repair passed its check is ruled out once that repair no longer
-  // stands, whatever ended it. It stays so until he says that he has repaired it again.
-  claim if succeeds
-      and (old @call).repair is some(Repair { fault: name, check: :passed(_) })
-      and @call.repair?.fault != name {
-    @call.evidence.cleared.has(name)
-  }
-
-  // Unless its check failed, nothing that he saw of what it affects outlasts a repair, whatever
-  // ended it. Only a check that passed is kept.
-  claim if succeeds
-      and (old @call).repair is some(Repair { fault: repaired, check })
-      and check is not :failed(_)
-      and @call.repair?.fault != repaired {
-    @known.find_fault(repaired) is some(fault) and every name: Text {
-      if fault.effects.has(name) and @call.evidence.readings.get(name) is some(reading) {
-        name == fault.check_test.name and check == :passed(reading)
-      }
-    }
-  }
-
-  claim every name in (old @call).evidence.cleared {
-    @call.evidence.cleared.has(name) or (command is :repaired(again) and again == name)
-  }
-
-  // **Repairing.** A repair of any listed fault is taken down, wherever the pump is.
-  claim if command is :repaired(name) {
-    succeeds == any fault in @known.faults { fault.name == name }
-      and if succeeds {
-        @call.repair is some(repair) and repair.fault == name and repair.check is :awaited
-      }
-  }
-
-  // It stands until he says otherwise, and until then he isn't told to lift the pump.
-  claim if succeeds and command is not :repaired(_) | :reopen | :pump_up | :trial {
-    @call.repair?.fault == (old @call).repair?.fault
-  }
 
   // **Trial.** One starts only from a check that stands passed, and lasts until he ends it.
   claim if command is :trial {
-    succeeds == ((old @call).trial is not none or has_passed(old @call))
+    succeeds == ((old @call).trial is not none or repair_rules.has_passed(old @call))
   }
 
   claim if succeeds {
@@ -255,8 +148,15 @@ pub fn Dialogue.cancel_confirmation(edit self) {
 
 fn Dialogue.apply(edit self, command: Command) {
   // These are among respond's claims, and are much quicker to prove here.
-  claim if succeeds { may_change_evidence(command, @known, old @call, @call) }
-  claim if succeeds { may_change_job(command, old @call, @call) }
+  claim if succeeds {
+    evidence_rules.may_change_evidence(old @call, command, @call)
+  }
+
+  claim if succeeds { evidence_rules.may_change_job(old @call, command, @call) }
+  claim if succeeds {
+    repair_rules.may_change_evidence(@known, old @call, command, @call)
+  }
+
   claim if succeeds and @call.trial is not none {
     every name: Text { is_his_answer(name, command, @known, old @call, @call) }
   }
@@ -335,6 +235,7 @@ fn Dialogue.record(edit self, tested: Test, value: Str?) {
 }
 
 fn Dialogue.reply_to(edit self, command: Command) -> Reply {
+  claim reply_rules.hold(result, self, reply_rules.gets_a_step(command, @call))
   claim identical(@call, old @call) and identical(@known, old @known)
 
   match command {
@@ -387,6 +288,7 @@ fn Dialogue.prompt(edit self) -> Reply {
   prove is_worded_as(step, reply, @call) by { cases step }
   proof reply_rules.headline_tells_the_step(step, reply, @call)
   prove reply_rules.is_sound_verdict(reply, @known, @call) by { cases step }
+  prove repair_rules.hold_for_reply(reply, @call, is_step: true) by { cases step }
   prove step is :conclude | :judge_repair(_, _) or report.gives_no_orders(reply.details) by {
     cases step
   }
@@ -419,87 +321,6 @@ fn Dialogue.test_named(self, name: Str) -> Test {
 
 // ## Terms for the claims
 
-// How each command may change the evidence. Only a check that was read counts against a fault, and
-// only until he repairs that fault again.
-spec fn may_change_evidence(
-  command: Command,
-  known: FaultTable,
-  before: Call,
-  after: Call,
-) -> Bool {
-  (was, now) = (before.evidence, after.evidence)
-  if before.repair is some(Repair { fault: name, check })
-      and check is not :failed(_)
-      and goes_on_from(command, name) {
-    has_fresh_readings = known.find_fault(name) is some(repaired) and every other: Text {
-      if other == repaired.check_test.name and check is :passed(reading) {
-        now.readings.get(other) == reading
-      } else if repaired.effects.has(other) {
-        not now.readings.has(other)
-      } else {
-        now.readings.get(other) == was.readings.get(other)
-      }
-    }
-
-    return has_fresh_readings and every fault: Text {
-      now.cleared.has(fault)
-        == ((was.cleared.has(fault) or (fault == name and check is :passed(_)))
-          and not (command is :repaired(next) and next == fault))
-    }
-  }
-
-  match command {
-    :symptom(name, _) => now.differs_only_in(name, was)
-    :reading(name, _) | :skip(name) if before.repair is none => now.differs_only_in(name, was)
-    :repaired(name) => {
-      identical(now.readings, was.readings) and every fault: Text {
-        now.cleared.has(fault) == (was.cleared.has(fault) and fault != name)
-      }
-    }
-    :reopen if before.repair is some(Repair { fault: name, check: :failed(_) }) => {
-      keeps_other_readings = known.find_fault(name) is some(repaired) and every other: Text {
-        other == repaired.check_test.name or now.readings.get(other) == was.readings.get(other)
-      }
-
-      keeps_other_readings and every fault: Text {
-        now.cleared.has(fault) == (was.cleared.has(fault) or fault == name)
-      }
-    }
-    else => identical(now, was)
-  }
-}
-
-spec fn goes_on_from(command: Command, fault_name: Str) -> Bool {
-  command is :reopen | :pump_up | :trial or (command is :repaired(name) and name != fault_name)
-}
-
-// What the planner takes for his truck, his time, the pump's place and his skips is what he said.
-spec fn may_change_job(command: Command, before: Call, after: Call) -> Bool {
-  has_his_tools = if command is :tools(names) {
-    after.tools is some(truck) and every tool: Text { truck.has(tool) == names.has(tool) }
-  } else {
-    identical(after.tools, before.tools)
-  }
-
-  has_his_time = match command {
-    :time(minutes) => after.minutes_left == minutes
-    :reading(_, _) | :pump_up => true  // These use some up.
-    else => after.minutes_left == before.minutes_left
-  }
-
-  has_his_tools
-    and has_his_time
-    and after.lift_minutes
-      == (if command is :lift_time(minutes) { minutes } else { before.lift_minutes })
-    and after.is_lifted == (command is :pump_up or (before.is_lifted and command is not :pump_down))
-    and every name in after.skipped {
-      before.skipped.has(name) or (command is :skip(given) and given == name)
-    }
-    and every name in before.skipped {
-      after.skipped.has(name) or after.evidence.readings.has(name)
-    }
-}
-
 // A trial starts with no answer but the check. Then a symptom or a test is dealt with only by a
 // command that names it, and its answer is what that command left in the evidence.
 spec fn is_his_answer(
@@ -522,14 +343,4 @@ spec fn is_his_answer(
     after.is_due_in_trial(name) == (before.trial is none or before.is_due_in_trial(name))
       and after.trial_answer(name) == before.trial_answer(name)
   }
-}
-
-spec fn has_passed(call: Call) -> Bool {
-  call.repair is some(repair) and repair.check is :passed(_)
-}
-
-spec fn is_good_check(known: FaultTable, fault_name: Str, test_name: Str, value: Str) -> Bool {
-  known.find_fault(fault_name) is some(fault)
-    and fault.check_test.name == test_name
-    and call.means(fault.check_test, value, fault.good_outcome)
 }

@@ -20,6 +20,7 @@ pub fn conclusion(known: FaultTable, call: Call, power: Power) -> Reply {
         not odds.explains_better(known, call.evidence, suspect.fault)
       }))
 
+  claim result.says("CAUSE") or result.says("UNSURE") or result.says("NOFIT")
   claim if not result.says("NOFIT") { names_the_likeliest(result, known, call.evidence, rated) }
 
   // It's the cause, and not just a guess, if it's 80% likely and some reading supports it.
@@ -115,6 +116,8 @@ fn advice_lines(call: Call, power: Power, weighed: Odds, fault: Fault) -> List<T
 
 // This gives the case for lifting, since that takes hours.
 pub fn lift(known: FaultTable, call: Call) -> Reply {
+  claim result.says("LIFT")
+
   // The fault that it's made from is a suspect, and is down the well.
   claim result.details.first() is some(line)
     and any suspect in odds.weigh(known, call.evidence).suspects {
@@ -140,6 +143,7 @@ pub fn repair(known: FaultTable, call: Call, power: Power, fault: Fault, check: 
   claim if check is :passed(_) { result.says("FIXED " + fault.name + ":") }
   claim result.says("FIXED") == (check is :passed(_))
   claim result.says("NOTFIXED") == (check is :failed(_))
+  claim result.says("UNCHECKED") == (check is :awaited | :skipped)
   claim suits_the_power(result.details, power)
 
   subject = "{fault.name}: {fault.description}"

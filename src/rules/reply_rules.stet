@@ -10,12 +10,14 @@ import ../reply { Reply }
 import ../report
 import ../trial
 import ./power_rules
+import ./repair_rules
 
 // The dialogue is as the reply left it. A reply that isn't a step is an OK or the odds.
 pub spec fn hold(reply: Reply, after: Dialogue, is_step: Bool) -> Bool {
   power_rules.hold_for_reply(reply, after)
+    and repair_rules.hold_for_reply(reply, after.call, is_step)
     and is_sound_verdict(reply, after.known, after.call)
-    and (if reply.says("LIFT") { after.call.repair is none and after.call.trial is none })
+    and (if reply.says("LIFT") { after.call.trial is none })
     and if is_step { is_next_step(reply, after.known, after.call, after.power) }
 }
 
@@ -32,14 +34,7 @@ spec fn is_next_step(reply: Reply, known: FaultTable, call: Call, power: Power) 
     reply.says("NOFIT")
   }
 
-  // If the check has passed, he's told so.
-  tells_of_a_pass = if call.tools is not none
-      and call.repair is some(repair)
-      and repair.check is :passed(_) {
-    reply.says("FIXED")
-  }
-
-  is_planned and tells_of_a_misfit and tells_of_a_pass
+  is_planned and tells_of_a_misfit
 }
 
 pub spec fn gets_a_step(command: Command, call: Call) -> Bool {
@@ -78,8 +73,8 @@ pub proof fn headline_tells_the_step(step: Step, reply: Reply, call: Call) {
 }
 
 // A cause fits his readings, no repair has ruled out a cause or the reason for a lift, NOFIT isn't
-// said while a suspect explains the readings better than an unlisted fault, a repair that's called
-// good has passed its check, and a trial's verdict follows its answers.
+// said while a suspect explains the readings better than an unlisted fault, and a trial's
+// verdict follows its answers.
 pub spec fn is_sound_verdict(reply: Reply, known: FaultTable, call: Call) -> Bool {
   if reply.says("CAUSE") or reply.says("UNSURE") {
     report.names_the_likeliest(reply, known, call.evidence, odds.weigh(known, call.evidence))
@@ -91,10 +86,6 @@ pub spec fn is_sound_verdict(reply: Reply, known: FaultTable, call: Call) -> Boo
     reply.details.first() is some(line) and any fault in known.faults {
       line.starts_with("FAULT " + fault.name + " ") and not call.evidence.cleared.has(fault.name)
     }
-  } else if reply.says("FIXED") {
-    call.repair is some(repair)
-      and repair.check is :passed(_)
-      and reply.says("FIXED " + repair.fault + ":")
   } else if reply.says("WORKING") or reply.says("NOTWORKING") or reply.says("UNPROVEN") {
     call.trial is not none
       and reply.says("WORKING") == trial.is_all_good(known, call)
