@@ -11,6 +11,8 @@ import ./rules/evidence_rules
 import ./rules/power_rules
 import ./rules/repair_rules
 import ./rules/reply_rules { is_worded_as }
+import ./rules/trial_rules
+import ./rules/undo_rules
 import ./trial
 import ./wording
 
@@ -48,54 +50,18 @@ pub fn Dialogue.new(
 }
 
 pub fn Dialogue.respond(edit self, command: Command, line: Str) -> Reply {
+  // Each file in rules/ has all that's claimed of its subject.
   spec reply = if succeeds { some(result) } else { none }
   claim power_rules.hold_for_command(old self, command, reply, self)
   claim evidence_rules.hold_for_command(@known, old @call, command, succeeds, @call)
   claim repair_rules.hold_for_command(@known, old @call, command, succeeds, @call)
-  claim identical(@known, old @known)
-
-  // **Trial.** One starts only from a check that stands passed, and lasts until he ends it.
-  claim if command is :trial {
-    succeeds == ((old @call).trial is not none or repair_rules.has_passed(old @call))
-  }
-
-  claim if succeeds {
-    (@call.trial is not none)
-      == (command is :trial
-        or ((old @call).trial is not none and command is not :reopen | :pump_up | :repaired(_)))
-  }
-
-  // Its answers are the ones that he has given in it.
-  claim if succeeds and @call.trial is not none {
-    every name: Text { is_his_answer(name, command, @known, old @call, @call) }
-  }
-
-  // It covers each test that stands bad at his first repair or later, and no other.
-  claim if succeeds {
-    (@call.bad_tests is none)
-      == ((old @call).bad_tests is none
-        and @call.repair is none
-        and @call.evidence.cleared.is_empty())
-  }
-
-  claim if succeeds {
-    every name: Text {
-      @call.has_read_bad(name)
-        == ((old @call).has_read_bad(name)
-          or (@call.bad_tests is not none and @call.stands_bad(@known, name)))
-    }
-  }
-
-  // **Undoing.** UNDO goes back to just before the latest accepted line that wasn't a question.
-  claim if succeeds and command is not :next | :odds {
-    @latest is some(kept) and kept.line == line and identical(kept.before, old @call)
-  } else {
-    identical(@latest, old @latest) and @call.differs_only_in_bad_tests(old @call)
-  }
-
+  claim trial_rules.hold_for_command(@known, old @call, command, succeeds, @call)
+  claim undo_rules.hold_for_command(old self, command, line, succeeds, self)
   claim if succeeds {
     reply_rules.hold(result, self, reply_rules.gets_a_step(command, @call))
   }
+
+  claim identical(@known, old @known)
 
   undoable: Undoable? = if command.can_be_undone() {
     Undoable { line, before: @call }
@@ -116,17 +82,11 @@ pub fn Dialogue.respond(edit self, command: Command, line: Str) -> Reply {
 }
 
 pub fn Dialogue.undo(edit self) -> Reply {
-  // **Undoing.** The call is just as it was before that line, and nothing more can be taken back.
-  claim if old @latest is some(kept) {
-    succeeds and identical(@call, kept.before) and result.details.last() == "UNDONE " + kept.line
-  } else {
-    fails and identical(self, old self)
-  }
-
-  claim @latest is none and identical(@known, old @known)
-
-  claim power_rules.hold_for_undo(old self, self, succeeds)
+  spec answer = if succeeds { some(result) } else { none }
+  claim undo_rules.hold_for_undo(old self, answer, self)
+  claim power_rules.hold_for_undo(old self, succeeds, self)
   claim if succeeds { reply_rules.hold(result, self, is_step: true) }
+  claim identical(@known, old @known)
 
   undone = @latest.take() else fail Refusal(:order, "There's nothing to take back.")
   @call = undone.before
@@ -158,7 +118,9 @@ fn Dialogue.apply(edit self, command: Command) {
   }
 
   claim if succeeds and @call.trial is not none {
-    every name: Text { is_his_answer(name, command, @known, old @call, @call) }
+    every name: Text {
+      trial_rules.is_his_answer(name, @known, old @call, command, @call)
+    }
   }
 
   match command {
@@ -287,8 +249,9 @@ fn Dialogue.prompt(edit self) -> Reply {
   // Taking each kind of step in turn keeps these proofs short.
   prove is_worded_as(step, reply, @call) by { cases step }
   proof reply_rules.headline_tells_the_step(step, reply, @call)
-  prove reply_rules.is_sound_verdict(reply, @known, @call) by { cases step }
+  prove reply_rules.is_sound_diagnosis(reply, @known, @call) by { cases step }
   prove repair_rules.hold_for_reply(reply, @call, is_step: true) by { cases step }
+  prove trial_rules.hold_for_reply(reply, @known, @call) by { cases step }
   prove step is :conclude | :judge_repair(_, _) or report.gives_no_orders(reply.details) by {
     cases step
   }
@@ -317,30 +280,4 @@ fn Dialogue.purpose_of_tests(self) -> wording.Purpose {
 
 fn Dialogue.test_named(self, name: Str) -> Test {
   @known.find_test(name) else fail Refusal(:missing, "The table has no test {name}.")
-}
-
-// ## Terms for the claims
-
-// A trial starts with no answer but the check. Then a symptom or a test is dealt with only by a
-// command that names it, and its answer is what that command left in the evidence.
-spec fn is_his_answer(
-  name: Str,
-  command: Command,
-  known: FaultTable,
-  before: Call,
-  after: Call,
-) -> Bool {
-  is_given = if before.trial is none {
-    before.repaired_fault(known) is some(fault) and fault.check_test.name == name
-  } else {
-    command is :symptom(given, _) | :reading(given, _) | :skip(given) and given == name
-  }
-
-  if is_given {
-    not after.is_due_in_trial(name)
-      and after.trial_answer(name) == after.evidence.readings.get(name)
-  } else {
-    after.is_due_in_trial(name) == (before.trial is none or before.is_due_in_trial(name))
-      and after.trial_answer(name) == before.trial_answer(name)
-  }
 }

@@ -44,7 +44,7 @@ pub spec fn hold_for_reply(reply: Reply, after: Dialogue) -> Bool {
 }
 
 // UNDO confirms only what he had before that line, and never revives a POWER OFF.
-pub spec fn hold_for_undo(before: Dialogue, after: Dialogue, is_accepted: Bool) -> Bool {
+pub spec fn hold_for_undo(before: Dialogue, is_accepted: Bool, after: Dialogue) -> Bool {
   (if is_accepted {
     after.power is :unconfirmed or after.power == before.earlier_power
   }) and if after.power is :off { before.power is :off }

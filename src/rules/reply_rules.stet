@@ -1,4 +1,5 @@
-// What's claimed of every reply, whether it answers a command or UNDO.
+// What's claimed of every reply, whether it answers a command or UNDO. That includes what
+// the other files here say of replies, and the rules for a cause, which only a reply gives.
 import ../call { Call }
 import ../dialogue { Dialogue }
 import ../fault_table { FaultTable }
@@ -8,16 +9,16 @@ import ../power { Power }
 import ../protocol { Command }
 import ../reply { Reply }
 import ../report
-import ../trial
 import ./power_rules
 import ./repair_rules
+import ./trial_rules
 
 // The dialogue is as the reply left it. A reply that isn't a step is an OK or the odds.
 pub spec fn hold(reply: Reply, after: Dialogue, is_step: Bool) -> Bool {
   power_rules.hold_for_reply(reply, after)
     and repair_rules.hold_for_reply(reply, after.call, is_step)
-    and is_sound_verdict(reply, after.known, after.call)
-    and (if reply.says("LIFT") { after.call.trial is none })
+    and trial_rules.hold_for_reply(reply, after.known, after.call)
+    and is_sound_diagnosis(reply, after.known, after.call)
     and if is_step { is_next_step(reply, after.known, after.call, after.power) }
 }
 
@@ -72,10 +73,9 @@ pub proof fn headline_tells_the_step(step: Step, reply: Reply, call: Call) {
     == (step is :judge_trial)
 }
 
-// A cause fits his readings, no repair has ruled out a cause or the reason for a lift, NOFIT isn't
-// said while a suspect explains the readings better than an unlisted fault, and a trial's
-// verdict follows its answers.
-pub spec fn is_sound_verdict(reply: Reply, known: FaultTable, call: Call) -> Bool {
+// A cause fits his readings, no repair has ruled out a cause or the reason for a lift, and NOFIT
+// isn't said while a suspect explains the readings better than an unlisted fault.
+pub spec fn is_sound_diagnosis(reply: Reply, known: FaultTable, call: Call) -> Bool {
   if reply.says("CAUSE") or reply.says("UNSURE") {
     report.names_the_likeliest(reply, known, call.evidence, odds.weigh(known, call.evidence))
   } else if reply.says("NOFIT") {
@@ -86,11 +86,6 @@ pub spec fn is_sound_verdict(reply: Reply, known: FaultTable, call: Call) -> Boo
     reply.details.first() is some(line) and any fault in known.faults {
       line.starts_with("FAULT " + fault.name + " ") and not call.evidence.cleared.has(fault.name)
     }
-  } else if reply.says("WORKING") or reply.says("NOTWORKING") or reply.says("UNPROVEN") {
-    call.trial is not none
-      and reply.says("WORKING") == trial.is_all_good(known, call)
-      and reply.says("NOTWORKING")
-        == (trial.has_bad_reading(known, call) or trial.has_symptom_left(known, call))
   } else {
     true
   }
