@@ -1,9 +1,9 @@
 // One connection's side of a call: what each command changes, and how it's answered.
 import ./call { Call, Undoable }
-import ./fault_table { Condition, FaultTable, Test }
+import ./fault_table { FaultTable, Test }
 import ./odds
 import ./planner
-import ./power { Power }
+import ./power { Confirmation, Sign }
 import ./protocol { Command }
 import ./reply { Refusal, Reply }
 import ./report
@@ -20,16 +20,10 @@ pub type Dialogue {
   pub readonly known: FaultTable,
   pub readonly call: Call,
   pub readonly latest: Undoable? = none,
-  pub readonly power: Power = :unconfirmed,
-
-  // What he had confirmed before that latest line, if it can still be trusted. Taking a line back
-  // can't undo what he may have done at the switch.
-  pub readonly earlier_power: Power = :unconfirmed,
+  pub readonly confirmed: Confirmation = Confirmation(),
 }
-  claim if @power is :off { @call.is_power_cut }
-  claim if @earlier_power is :off {
-    @power is :off and @latest is some(undoable) and undoable.before.is_power_cut
-  }
+  claim if @confirmed.now is :off { @call.is_power_cut }
+  claim if @confirmed.earlier is :off { @latest is some(undoable) and undoable.before.is_power_cut }
 
 pub fn Dialogue.new(
   take known: FaultTable,
@@ -37,7 +31,7 @@ pub fn Dialogue.new(
   take latest: Undoable? = none,
 ) -> Dialogue {
   // **Reconnecting.** Every connection begins here, whatever was confirmed before.
-  claim result.power is :unconfirmed and result.earlier_power is :unconfirmed
+  claim result.confirmed.now is :unconfirmed and result.confirmed.earlier is :unconfirmed
 
   // The call is as it was saved, and no test that has read bad is lost.
   claim result.call.differs_only_in_bad_tests(old call) and identical(result.latest, old latest)
@@ -63,20 +57,7 @@ pub fn Dialogue.respond(edit self, command: Command, line: Str) -> Reply {
 
   claim identical(@known, old @known)
 
-  undoable: Undoable? = if command.can_be_undone() {
-    Undoable { line, before: @call }
-  } else {
-    none
-  }
-
-  confirmed = @power
-  @apply(command)
-  if undoable is not none {
-    may_have_switched_on = confirmed is :off and @power is not :off
-    @earlier_power = if may_have_switched_on { :unconfirmed } else { confirmed }
-    @latest = undoable
-  }
-
+  if command.can_be_undone() { @take_down(command, line) }
   @call.note_bad_tests(@known)
   @reply_to(command)
 }
@@ -90,100 +71,99 @@ pub fn Dialogue.undo(edit self) -> Reply {
 
   undone = @latest.take() else fail Refusal(:order, "There's nothing to take back.")
   @call = undone.before
-  @power = replace(edit @earlier_power, :unconfirmed)
+  @confirmed.undo()
 
   var reply = @prompt()
   reply.details.push("UNDONE {undone.line}")
   reply
 }
 
-// For when the power may be back on, as after a line that couldn't be understood. Not even UNDO
-// brings the confirmation back.
+// For a line that couldn't be understood, which may have meant POWER ON.
 pub fn Dialogue.cancel_confirmation(edit self) {
-  claim @power is :unconfirmed and @earlier_power is :unconfirmed
+  claim @confirmed.now is :unconfirmed and @confirmed.earlier is :unconfirmed
 
-  @power = :unconfirmed
-  @earlier_power = :unconfirmed
+  @confirmed.cancel()
 }
 
-fn Dialogue.apply(edit self, command: Command) {
+// Even if the line is refused, it may show that he has been to the switch.
+fn Dialogue.take_down(edit self, command: Command, line: Str) {
   // These are among respond's claims, and are much quicker to prove here.
+  claim evidence_rules.hold_for_command(@known, old @call, command, succeeds, @call)
+  claim repair_rules.hold_for_command(@known, old @call, command, succeeds, @call)
   claim if succeeds {
-    evidence_rules.may_change_evidence(old @call, command, @call)
+    trial_rules.has_his_answers(@known, old @call, command, @call)
   }
 
-  claim if succeeds { evidence_rules.may_change_job(old @call, command, @call) }
-  claim if succeeds {
-    repair_rules.may_change_evidence(@known, old @call, command, @call)
+  undoable = Undoable { line, before: @call }
+  tested = if command is :reading(name, _) | :skip(name) { @known.find_test(name) } else { none }
+  sign = @sign_of(command, tested)
+  @apply(command, tested, sign) catch refusal {
+    @confirmed.note_refused(sign)
+    fail refusal
   }
 
-  claim if succeeds and @call.trial is not none {
-    every name: Text {
-      trial_rules.is_his_answer(name, @known, old @call, command, @call)
-    }
-  }
+  @confirmed.note_accepted(sign)
+  @call.is_power_cut = sign.leaves_power_cut(@call.is_power_cut)
+  @latest = undoable
+}
 
+// Here and in apply, `tested` is the test that the command names, if the table has it.
+fn Dialogue.sign_of(self, command: Command, tested: Test?) -> Sign {
   match command {
-    :symptom(name, is_present) => {
-      // A well that isn't running hides its symptoms, so a trial's answer is like a live reading.
-      is_live = is_present is not none
-        and @call.trial is not none
-        and trial.symptoms(@known).any(it => it.name == name)
-      if is_live { @note_work(:live) }
-      if is_live and is_present is some(false) and @power is not :on {
-        fail Refusal(
-          :order,
-          "The well has to be running to show that. If it is, send POWER ON and answer again. If not, send NEXT.",
-        )
-      }
+    :power_off => :switched_off
+    :power_on => :switched_on
+    :pump_up => :worked(:lifted)
+    :repaired(_) => :may_have_switched  // He may well have switched on to try it.
 
-      @call.note_symptom(@known, name, is_present)
-      if is_live { @call.is_power_cut = false }
+    // If the table has no such test, he may have meant any.
+    :reading(_, _) => if tested is some(listed) {
+      :worked(listed.condition)
+    } else {
+      :may_have_switched
     }
+
+    // A well that isn't running hides its symptoms, so a trial's answer is a live reading too.
+    :symptom(name, some(_)) if trial.covers_symptom(@known, @call, name) => :worked(:live)
+    :symptom(_, _)
+      | :tools(_)
+      | :time(_)
+      | :lift_time(_)
+      | :skip(_)
+      | :pump_down
+      | :reopen
+      | :trial
+      | :next
+      | :odds => :nothing
+  }
+}
+
+// This changes only the call, and leaves the power to take_down.
+fn Dialogue.apply(edit self, command: Command, tested: Test?, sign: Sign) {
+  match command {
+    :symptom(_, some(false)) if sign is :worked(:live) and @confirmed.now is not :on =>
+      fail Refusal(
+        :order,
+        "The well has to be running to show that. If it is, send POWER ON and answer again. If not, send NEXT.",
+      )
+    :symptom(name, is_present) => @call.note_symptom(@known, name, is_present)
     :tools(names) => @call.tools = Set.of(names)
     :time(minutes) => @call.minutes_left = minutes
     :lift_time(minutes) => @call.lift_minutes = minutes
-    :reading(name, value) => {
-      match @known.find_test(name)?.condition {
-        some(condition) => @note_work(condition)
-        none => @cancel_confirmation()  // He may have meant any test.
-      }
-
-      @record(@test_named(name), value)
-      if @test_named(name).condition is :live { @call.is_power_cut = false }
-    }
-    :skip(name) => @record(@test_named(name), none)
-    :power_off => {
-      @power = :off
-      @call.is_power_cut = true
-    }
-    :power_on => {
-      @cancel_confirmation()
-      @power = :on
-      @call.is_power_cut = false
-    }
-    :pump_up => {
-      if @power is :on { @power = :unconfirmed }  // He must have switched off to lift it.
-      @call.lift(@known)
-    }
+    :reading(name, value) => @record(tested else fail no_test(name), value)
+    :skip(name) => @record(tested else fail no_test(name), none)
+    :pump_up => @call.lift(@known)
     :pump_down => @call.lower()
     :repaired(name) => {
-      @cancel_confirmation()  // He may well have switched on to try it.
       fault = @known.find_fault(name) else fail Refusal(:missing, "The table has no fault {name}.")
       @call.note_repair(@known, fault)
-      @call.is_power_cut = false
     }
     :reopen => @call.reopen(@known)
     :trial => @call.start_trial(@known)
-    :next | :odds => {}
+    :power_off | :power_on | :next | :odds => {}
   }
 }
 
-// A confirmation stands only if he could have done such work without switching.
-fn Dialogue.note_work(edit self, condition: Condition) {
-  if not @power.allows(condition) { @power = :unconfirmed }
-  if not @earlier_power.allows(condition) { @earlier_power = :unconfirmed }
-}
+fn no_test(name: Str) -> Refusal { Refusal(:missing, "The table has no test {name}.") }
 
 // With no value, the test is skipped.
 fn Dialogue.record(edit self, tested: Test, value: Str?) {
@@ -221,17 +201,17 @@ fn Dialogue.reply_to(edit self, command: Command) -> Reply {
 fn Dialogue.prompt(edit self) -> Reply {
   // The planner is told the truth about the power, so what's put into words is safe too.
   claim before wording.measure(asked, _) {
-    if asked.condition is :isolated | :lifted { old @power is :off }
+    if asked.condition is :isolated | :lifted { old @confirmed.now is :off }
   }
 
-  claim before report.lift(_, _) { old @power is :off }
+  claim before report.lift(_, _) { old @confirmed.now is :off }
 
   claim reply_rules.hold(result, self, is_step: true)
 
   // It was the step before it cancelled his confirmation, too.
-  claim is_worded_as(planner.next_step(@known, @call, old @power), result, @call)
+  claim is_worded_as(planner.next_step(@known, @call, old @confirmed.now), result, @call)
 
-  step = planner.next_step(@known, @call, @power)
+  step = planner.next_step(@known, @call, @confirmed.now)
   reply = match step {
     :list_tools => wording.list_tools(@known)
     :isolate => wording.isolate()
@@ -239,8 +219,8 @@ fn Dialogue.prompt(edit self) -> Reply {
     :measure(wanted) => wording.measure(wanted, @purpose_of_tests())
     :lift => report.lift(@known, @call)
     :lower => wording.lower()
-    :conclude => report.conclusion(@known, @call, @power)
-    :judge_repair(fault, check) => report.repair(@known, @call, @power, fault, check)
+    :conclude => report.conclusion(@known, @call, @confirmed.now)
+    :judge_repair(fault, check) => report.repair(@known, @call, @confirmed.now, fault, check)
     :energize_to_ask(symptom) => wording.energize_to_ask(symptom)
     :ask(symptom) => wording.ask(symptom)
     :judge_trial => report.trial_verdict(@known, @call)
@@ -256,13 +236,13 @@ fn Dialogue.prompt(edit self) -> Reply {
     cases step
   }
 
-  proof planner.cancelling_keeps_the_step(@known, @call, @power)
+  proof planner.cancelling_keeps_the_step(@known, @call, @confirmed.now)
 
   // Once he's told to switch the power, he may have done so, whatever he sends next.
   if step is :energize(_) | :energize_to_ask(_) {
-    @cancel_confirmation()
+    @confirmed.cancel()
   } else if step is :isolate or reply.details.has(wording.isolate_line) {
-    @power = :unconfirmed
+    @confirmed.note_told_to_isolate()
   }
 
   reply
@@ -276,8 +256,4 @@ fn Dialogue.purpose_of_tests(self) -> wording.Purpose {
   } else {
     :finding
   }
-}
-
-fn Dialogue.test_named(self, name: Str) -> Test {
-  @known.find_test(name) else fail Refusal(:missing, "The table has no test {name}.")
 }

@@ -14,7 +14,7 @@ import ./wording
 pub type Session { lease: Lease, dialogue: Dialogue }
 
 pub fn open(table_text: Str, source: u64) -> Session {
-  claim if succeeds { result.dialogue.power is :unconfirmed }
+  claim if succeeds { result.dialogue.confirmed.now is :unconfirmed }
 
   // More calls may have expired while his table was on its way.
   if not expiry.make_room() { fail error.unavailable("expired calls are in the way") }
@@ -28,7 +28,7 @@ pub fn open(table_text: Str, source: u64) -> Session {
 }
 
 pub fn resume(code: Str) -> Session {
-  claim if succeeds { result.dialogue.power is :unconfirmed }
+  claim if succeeds { result.dialogue.confirmed.now is :unconfirmed }
 
   resumed = database.change(rules.no_caller(), (state, tx) => {
     tx.allow_when_full()

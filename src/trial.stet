@@ -12,6 +12,11 @@ pub fn symptoms(known: FaultTable) -> List<Symptom> {
   known.symptoms.filter(it => not it.is_history)
 }
 
+// Whether a trial is running, and this is one of its symptoms.
+pub fn covers_symptom(known: FaultTable, call: Call, name: Str) -> Bool {
+  call.trial is not none and symptoms(known).any(it => it.name == name)
+}
+
 pub fn tests(known: FaultTable, call: Call) -> List<Test> {
   known.tests.filter(it => call.has_read_bad(it.name))
 }

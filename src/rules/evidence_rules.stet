@@ -58,7 +58,7 @@ spec fn saves_only_short_readings(known: FaultTable, command: Command, after: Ca
 }
 
 // A command changes only the evidence that it names, and a repair's check changes none.
-pub spec fn may_change_evidence(before: Call, command: Command, after: Call) -> Bool {
+spec fn may_change_evidence(before: Call, command: Command, after: Call) -> Bool {
   (was, now) = (before.evidence, after.evidence)
   match command {
     :symptom(name, _) => now.differs_only_in(name, was)
@@ -69,7 +69,7 @@ pub spec fn may_change_evidence(before: Call, command: Command, after: Call) -> 
 }
 
 // What the planner takes for his truck, his time, the pump's place and his skips is what he said.
-pub spec fn may_change_job(before: Call, command: Command, after: Call) -> Bool {
+spec fn may_change_job(before: Call, command: Command, after: Call) -> Bool {
   has_his_tools = if command is :tools(names) {
     after.tools is some(truck) and every tool: Text { truck.has(tool) == names.has(tool) }
   } else {

@@ -29,16 +29,16 @@ pub spec fn hold_for_reply(reply: Reply, after: Dialogue) -> Bool {
       or reply.says("LOWER")
       or reply.adds("FIX")
       or reply.adds("Redo") {
-    after.power is :off
+    after.confirmed.now is :off
   }
 
   // Once he's told to switch on or off, what he had confirmed counts for nothing.
   switching_cancels = if reply.says("ENERGIZE") or reply.says("ISOLATE") or reply.adds("ISOLATE") {
-    after.power is :unconfirmed
+    after.confirmed.now is :unconfirmed
   }
 
   // UNDO can't bring back a confirmation from before he was told to switch on.
-  energizing_is_final = if reply.says("ENERGIZE") { after.earlier_power is :unconfirmed }
+  energizing_is_final = if reply.says("ENERGIZE") { after.confirmed.earlier is :unconfirmed }
 
   is_safe and switching_cancels and energizing_is_final
 }
@@ -46,24 +46,24 @@ pub spec fn hold_for_reply(reply: Reply, after: Dialogue) -> Bool {
 // UNDO confirms only what he had before that line, and never revives a POWER OFF.
 pub spec fn hold_for_undo(before: Dialogue, is_accepted: Bool, after: Dialogue) -> Bool {
   (if is_accepted {
-    after.power is :unconfirmed or after.power == before.earlier_power
-  }) and if after.power is :off { before.power is :off }
+    after.confirmed.now is :unconfirmed or after.confirmed.now == before.confirmed.earlier
+  }) and if after.confirmed.now is :off { before.confirmed.now is :off }
 }
 
 // Only POWER OFF confirms that the power is off. That outlasts only what he could have sent without
 // switching on, even if it's refused.
 spec fn is_off_only_on_his_word(before: Dialogue, command: Command, after: Dialogue) -> Bool {
-  if after.power is :off {
-    (command is :power_off or before.power is :off)
+  if after.confirmed.now is :off {
+    (command is :power_off or before.confirmed.now is :off)
       and needs_no_power(command, before.known, before.call)
   }
 }
 
 // Only POWER ON confirms that it's on, and work that needs it off cancels that.
 spec fn is_on_only_on_his_word(before: Dialogue, command: Command, after: Dialogue) -> Bool {
-  if after.power is :on {
+  if after.confirmed.now is :on {
     (command is :power_on
-        or (before.power is :on and command is not :power_off | :pump_up | :repaired(_)))
+        or (before.confirmed.now is :on and command is not :power_off | :pump_up | :repaired(_)))
       and if command is :reading(name, _) {
         any tested in before.known.tests {
           tested.name == name and tested.condition is :anytime | :live
@@ -79,10 +79,10 @@ spec fn stays_off_through_a_symptom(
   reply: Reply?,
   after: Dialogue,
 ) -> Bool {
-  if before.power is :off
+  if before.confirmed.now is :off
       and command is :symptom(_, _)
       and needs_no_power(command, before.known, before.call) {
-    after.power is :off or (reply is some(step) and step.says("ENERGIZE"))
+    after.confirmed.now is :off or (reply is some(step) and step.says("ENERGIZE"))
   }
 }
 
@@ -95,8 +95,9 @@ spec fn keeps_what_undo_may_confirm(
   after: Dialogue,
 ) -> Bool {
   is_new_line = reply is not none and command is not :next | :odds
-  after.earlier_power is :unconfirmed
-    or after.earlier_power == if is_new_line { before.power } else { before.earlier_power }
+  after.confirmed.earlier is :unconfirmed
+    or after.confirmed.earlier
+      == if is_new_line { before.confirmed.now } else { before.confirmed.earlier }
 }
 
 // The power counts as cut from POWER OFF until POWER ON, a live reading, a repair or a trial's
@@ -114,7 +115,7 @@ spec fn groups_isolated_tests(before: Dialogue, command: Command, after: Dialogu
 // In a trial, he gave each NO of a covered symptom with the power confirmed on.
 spec fn takes_a_no_only_while_on(before: Dialogue, command: Command, after: Dialogue) -> Bool {
   if command is :symptom(name, some(false)) and after.call.trial is not none {
-    before.power is :on
+    before.confirmed.now is :on
       or every each in before.known.symptoms { each.name != name or each.is_history }
   }
 }

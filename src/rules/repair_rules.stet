@@ -161,7 +161,7 @@ spec fn counts_a_failed_check_at_reopen(
 
 // All that the commands which end a repair may do to the evidence. Only a check that was read
 // counts against a fault, and only until he repairs that fault again.
-pub spec fn may_change_evidence(
+spec fn may_change_evidence(
   known: FaultTable,
   before: Call,
   command: Command,

@@ -19,7 +19,9 @@ pub spec fn hold(reply: Reply, after: Dialogue, is_step: Bool) -> Bool {
     and repair_rules.hold_for_reply(reply, after.call, is_step)
     and trial_rules.hold_for_reply(reply, after.known, after.call)
     and is_sound_diagnosis(reply, after.known, after.call)
-    and if is_step { is_next_step(reply, after.known, after.call, after.power) }
+    and if is_step {
+      is_next_step(reply, after.known, after.call, after.confirmed.now)
+    }
 }
 
 spec fn is_next_step(reply: Reply, known: FaultTable, call: Call, power: Power) -> Bool {

@@ -18,9 +18,7 @@ pub spec fn hold_for_command(
     and if is_accepted {
       lasts_until_he_ends_it(before, command, after)
         and covers_each_bad_test(known, before, after)
-        and if after.trial is not none {
-          every name: Text { is_his_answer(name, known, before, command, after) }
-        }
+        and has_his_answers(known, before, command, after)
     }
 }
 
@@ -60,9 +58,20 @@ spec fn covers_each_bad_test(known: FaultTable, before: Call, after: Call) -> Bo
   }
 }
 
+pub spec fn has_his_answers(
+  known: FaultTable,
+  before: Call,
+  command: Command,
+  after: Call,
+) -> Bool {
+  if after.trial is not none {
+    every name: Text { is_his_answer(name, known, before, command, after) }
+  }
+}
+
 // A trial starts with no answer but the check. Then a symptom or a test is dealt with only by a
 // command that names it, and its answer is what that command left in the evidence.
-pub spec fn is_his_answer(
+spec fn is_his_answer(
   name: Str,
   known: FaultTable,
   before: Call,

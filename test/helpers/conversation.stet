@@ -31,7 +31,7 @@ pub fn Conversation.known(self) -> read FaultTable { @dialogue.known }
 
 pub fn Conversation.call(self) -> read Call { @dialogue.call }
 
-pub fn Conversation.power(self) -> Power { @dialogue.power }
+pub fn Conversation.power(self) -> Power { @dialogue.confirmed.now }
 
 // Fails if the line is refused.
 pub fn Conversation.send(edit self, line: Str) -> Reply {
