@@ -208,6 +208,9 @@ fn Dialogue.prompt(edit self) -> Reply {
 
   claim reply_rules.hold(result, self, is_step: true)
 
+  // Only being told to switch on takes his POWER OFF away.
+  claim if old @confirmed.now is :off { @confirmed.now is :off or result.says("ENERGIZE") }
+
   // It was the step before it cancelled his confirmation, too.
   claim is_worded_as(planner.next_step(@known, @call, old @confirmed.now), result, @call)
 
@@ -232,6 +235,7 @@ fn Dialogue.prompt(edit self) -> Reply {
   prove reply_rules.is_sound_diagnosis(reply, @known, @call) by { cases step }
   prove repair_rules.hold_for_reply(reply, @call, is_step: true) by { cases step }
   prove trial_rules.hold_for_reply(reply, @known, @call) by { cases step }
+  prove (reply.switch is some(:on)) == reply.says("ENERGIZE") by { cases step }
   prove step is :conclude | :judge_repair(_, _) or report.gives_no_orders(reply.details) by {
     cases step
   }
@@ -239,10 +243,10 @@ fn Dialogue.prompt(edit self) -> Reply {
   proof planner.cancelling_keeps_the_step(@known, @call, @confirmed.now)
 
   // Once he's told to switch the power, he may have done so, whatever he sends next.
-  if step is :energize(_) | :energize_to_ask(_) {
-    @confirmed.cancel()
-  } else if step is :isolate or reply.details.has(wording.isolate_line) {
-    @confirmed.note_told_to_isolate()
+  match reply.switch {
+    some(:on) => @confirmed.cancel()
+    some(:off) => @confirmed.note_told_to_isolate()
+    none => {}
   }
 
   reply

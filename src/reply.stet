@@ -1,6 +1,12 @@
 // What the server sends: a headline, any details indented under it, and then an empty line.
 
-pub data Reply { headline: Text, details: List<Text> = [] }
+pub data Reply {
+  headline: Text,
+  details: List<Text> = [],
+  switch: Switch? = none,  // Which way its words tell him to switch the power. This isn't sent.
+}
+
+pub type Switch = on | off
 
 pub fn Reply.text(self) -> Text {
   var text = "{@headline}\n"

@@ -5,7 +5,7 @@ import ./finding
 import ./odds { Evidence, Odds, Reading, Suspect }
 import ./planner { Shortfall }
 import ./power { Power }
-import ./reply { Reply }
+import ./reply { Reply, Switch }
 import ./trial { Item }
 import ./wording
 
@@ -38,7 +38,7 @@ pub fn conclusion(known: FaultTable, call: Call, power: Power) -> Reply {
     gives_no_orders(result.details)
   }
 
-  claim suits_the_power(result.details, power)
+  claim suits_the_power(result.details, result.switch, power)
 
   weighed = odds.weigh(known, call.evidence)
   lacking = shortfall_lines(planner.shortfall(known, call, weighed))
@@ -48,12 +48,14 @@ pub fn conclusion(known: FaultTable, call: Call, power: Power) -> Reply {
   }
 
   is_supported = finding.clues(known, call.evidence, cause.fault).any(clue => clue.supports())
+  advice = advice_on(cause.fault, call, power, weighed)
   Reply {
     headline: "{if is_supported and cause.share >= cause_share { "CAUSE" } else { "UNSURE" }} {describe(cause)}",
     details: clue_lines(known, call.evidence, cause.fault)
       + rival_lines(weighed, cause.fault)
       + lacking
-      + advice_lines(call, power, weighed, cause.fault),
+      + advice.lines,
+    switch: advice.switch,
   }
 }
 
@@ -80,8 +82,9 @@ pub spec fn gives_no_orders(lines: [Text]) -> Bool {
 }
 
 // He's told to repair only while the power is confirmed off, and to isolate only while it isn't.
-spec fn suits_the_power(lines: [Text], power: Power) -> Bool {
-  every line in lines {
+// The switch is set exactly when a line tells him to isolate.
+spec fn suits_the_power(lines: [Text], switch: Switch?, power: Power) -> Bool {
+  has_the_right_lines = every line in lines {
     if power is :off {
       not line.starts_with("ISOLATE")
     } else {
@@ -90,19 +93,33 @@ spec fn suits_the_power(lines: [Text], power: Power) -> Bool {
         and (line == wording.isolate_line or not line.starts_with("ISOLATE"))
     }
   }
+
+  has_the_right_lines
+    and if any line in lines { line.starts_with("ISOLATE") } {
+      switch is some(:off)
+    } else {
+      switch is none
+    }
+}
+
+// The lines that end a verdict.
+data Advice { lines: List<Text>, switch: Switch? = none }
+
+// This takes the place of advice on a repair, until the power is confirmed off.
+fn isolate_first(then: Text) -> Advice {
+  Advice { lines: [wording.isolate_line, then], switch: :off }
 }
 
 // The repair of a fault down the well would mean lifting the pump, and only the planner says when.
-fn advice_lines(call: Call, power: Power, weighed: Odds, fault: Fault) -> List<Text> {
-  claim suits_the_power(result, power)
-  claim if fault.place is :down and not call.is_lifted { gives_no_orders(result) }
+fn advice_on(fault: Fault, call: Call, power: Power, weighed: Odds) -> Advice {
+  claim suits_the_power(result.lines, result.switch, power)
+  claim if fault.place is :down and not call.is_lifted { gives_no_orders(result.lines) }
 
   if fault.place is :surface or call.is_lifted {
-    if power is not :off {
-      return [wording.isolate_line, "Then send POWER OFF, for the repair."]
+    if power is not :off { return isolate_first("Then send POWER OFF, for the repair.") }
+    return Advice {
+      lines: ["FIX: {fault.fix}", "Then send REPAIRED {fault.name}, for a check of the repair."],
     }
-
-    return ["FIX: {fault.fix}", "Then send REPAIRED {fault.name}, for a check of the repair."]
   }
 
   reason: Text = if planner.is_likely_down(weighed) {
@@ -111,7 +128,7 @@ fn advice_lines(call: Call, power: Power, weighed: Odds, fault: Fault) -> List<T
     "The trouble is only {percent(weighed.down_share())} likely to be down the well."
   }
 
-  ["HOLD: Don't lift the pump yet. {reason}"]
+  Advice { lines: ["HOLD: Don't lift the pump yet. {reason}"] }
 }
 
 // This gives the case for lifting, since that takes hours.
@@ -144,7 +161,7 @@ pub fn repair(known: FaultTable, call: Call, power: Power, fault: Fault, check: 
   claim result.says("FIXED") == (check is :passed(_))
   claim result.says("NOTFIXED") == (check is :failed(_))
   claim result.says("UNCHECKED") == (check is :awaited | :skipped)
-  claim suits_the_power(result.details, power)
+  claim suits_the_power(result.details, result.switch, power)
 
   subject = "{fault.name}: {fault.description}"
   tested = fault.check_test
@@ -156,10 +173,14 @@ pub fn repair(known: FaultTable, call: Call, power: Power, fault: Fault, check: 
         "Send TRIAL, to see whether the well works.",
       ],
     }
-    :failed(reading) => Reply {
-      headline: "NOTFIXED {subject}",
-      details: ["FAILED {reading_text(tested.name, reading)}: It should be {fault.good_outcome}."]
-        + redo_lines(power, fault),
+    :failed(reading) => {
+      advice = advice_to_redo(fault, power)
+      Reply {
+        headline: "NOTFIXED {subject}",
+        details: ["FAILED {reading_text(tested.name, reading)}: It should be {fault.good_outcome}."]
+          + advice.lines,
+        switch: advice.switch,
+      }
     }
     :awaited | :skipped => Reply {
       headline: "UNCHECKED {subject}",
@@ -171,13 +192,13 @@ pub fn repair(known: FaultTable, call: Call, power: Power, fault: Fault, check: 
   }
 }
 
-fn redo_lines(power: Power, fault: Fault) -> List<Text> {
+fn advice_to_redo(fault: Fault, power: Power) -> Advice {
   otherwise = "Or if it's sound, send REOPEN."
   if power is not :off {
-    return [wording.isolate_line, "Then send POWER OFF, to redo the repair. {otherwise}"]
+    return isolate_first("Then send POWER OFF, to redo the repair. {otherwise}")
   }
 
-  ["Redo the repair and send REPAIRED {fault.name}. {otherwise}"]
+  Advice { lines: ["Redo the repair and send REPAIRED {fault.name}. {otherwise}"] }
 }
 
 pub fn trial_verdict(known: FaultTable, call: Call) -> Reply {

@@ -40,7 +40,7 @@ pub const isolate_line: Str = "ISOLATE: Switch the pump's power off, lock it out
 
 // This names no test, so that he isn't tempted to start on one.
 pub fn isolate() -> Reply {
-  Reply { headline: isolate_line, details: ["Then send POWER OFF."] }
+  Reply { headline: isolate_line, details: ["Then send POWER OFF."], switch: :off }
 }
 
 const switch_on_line: Str = "Remake any connections, get everyone clear and switch on."
@@ -51,6 +51,7 @@ pub fn energize(wanted: Test) -> Reply {
   Reply {
     headline: "ENERGIZE {wanted.name}: This test needs the power on.",
     details: [switch_on_line, "Then send POWER ON. Or send SKIP {wanted.name}."],
+    switch: :on,
   }
 }
 
@@ -60,6 +61,7 @@ pub fn energize_to_ask(symptom: Symptom) -> Reply {
   Reply {
     headline: "ENERGIZE {symptom.name}: The well has to be running, to look for this symptom.",
     details: [switch_on_line, "Then send POWER ON. Or send SYMPTOM {symptom.name} UNKNOWN."],
+    switch: :on,
   }
 }
 
