@@ -120,23 +120,20 @@ fn Call.note_in_trial(edit self, name: Str) {
   if edit @trial is some(current) { current.dealt_with.add(name) }
 }
 
-// Lifting the pump ends any repair or trial.
 pub fn Call.lift(edit self, known: FaultTable) {
-  @go_on_from_repair(known)
-  @repair = none
-  @trial = none
+  @end_repair_or_trial(known, stands_by_repair: false)
   if not @is_lifted { @spend(@lift_minutes) }
   @is_lifted = true
 }
 
 pub fn Call.lower(edit self) { @is_lifted = false }
 
+// Redoing the same repair doesn't end it, and only forgets its check.
 pub fn Call.note_repair(edit self, known: FaultTable, fault: Fault) {
   claim @repair == Repair { fault: fault.name, check: :awaited }
 
-  if @repair?.fault != fault.name { @go_on_from_repair(known) }
+  if @repair?.fault != fault.name { @end_repair_or_trial(known, stands_by_repair: false) }
   @evidence.cleared.swap_remove(fault.name)
-  @trial = none
   @repair = Repair { fault: fault.name }
 }
 
@@ -170,18 +167,9 @@ pub fn Call.record_check(edit self, fault: Fault, tested: Test, value: Str?) {
   @repair = Repair { fault: fault.name, check }
 }
 
-// Goes back to testing. If the check failed, the repair changed nothing, so whatever is wrong gave
-// the check's reading.
+// Goes back to testing. That's how he says that a repair is sound, though its check failed.
 pub fn Call.reopen(edit self, known: FaultTable) {
-  @go_on_from_repair(known)
-  if @repair is some(Repair { check: :failed(reading), .. })
-      and @repaired_fault(known) is some(fault) {
-    @evidence.cleared.add(fault.name)
-    @note_reading(fault.check_test, reading)
-  }
-
-  @repair = none
-  @trial = none
+  @end_repair_or_trial(known, stands_by_repair: true)
 }
 
 // The check that has just passed is the trial's first answer. During a trial, this does nothing.
@@ -195,18 +183,34 @@ pub fn Call.start_trial(edit self, known: FaultTable) {
   }
 }
 
-// Unless the check failed, what he had seen of the symptoms and tests that the fault affects is out
-// of date. Only a pass shows that the fault is gone.
-fn Call.go_on_from_repair(edit self, known: FaultTable) {
-  if @repair is some(Repair { check, .. })
-      and check is not :failed(_)
-      and @repaired_fault(known) is some(fault) {
-    @evidence.readings.retain((name, _) => not fault.effects.has(name))
-    if check is :passed(reading) {
-      @evidence.cleared.add(fault.name)
-      @note_reading(fault.check_test, reading)
+// This is the only way that either ends.
+fn Call.end_repair_or_trial(edit self, known: FaultTable, stands_by_repair: Bool) {
+  claim @repair is none and @trial is none
+
+  @trial = none
+  if @repaired_fault(known) is some(fault) and @repair.take() is some(ended) {
+    match ended.check {
+      :awaited | :skipped => @drop_readings_affected_by(fault)
+      :passed(reading) => {
+        @drop_readings_affected_by(fault)
+        @rule_out(fault, reading)
+      }
+
+      // The repair changed nothing. If it's sound, whatever else is wrong gave the check's reading.
+      :failed(reading) => if stands_by_repair { @rule_out(fault, reading) }
     }
   }
+}
+
+// Once a fault may be gone, what he had seen of its symptoms and tests is out of date.
+fn Call.drop_readings_affected_by(edit self, fault: Fault) {
+  @evidence.readings.retain((name, _) => not fault.effects.has(name))
+}
+
+// The reading of its check then counts like any other.
+fn Call.rule_out(edit self, fault: Fault, take check_reading: Reading) {
+  @evidence.cleared.add(fault.name)
+  @note_reading(fault.check_test, check_reading)
 }
 
 // From his first repair on, this adds each test whose reading now stands bad. In a call that was
