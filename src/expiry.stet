@@ -7,34 +7,37 @@ import server/rules
 import ./state { database }
 
 const calls_per_change = 32  // Removing them all at once could take more memory than is left.
-const news = tasks.Notify.new()
 
-pub type Demand { is_waiting: Bool = false }
+// A connection makes this request, and the background task clears it once it has done what it can.
+pub type RoomRequest { is_pending: Bool = false }
 
-pub shared port RoomWanted = Demand { get, set }
+pub shared port SharedRoomRequest = RoomRequest { get_pending, set_pending }
 
-pub fn Demand.new() -> Demand { Demand {} }
+const room_request_changed = tasks.Notify.new()
 
-fn Demand.get(self) -> Bool { @is_waiting }
+pub fn RoomRequest.new() -> RoomRequest { RoomRequest {} }
 
-fn Demand.set(edit self, is_waiting: Bool) {
-  @is_waiting = is_waiting
-  news.wake_all()
+fn RoomRequest.get_pending(self) -> Bool { @is_pending }
+
+fn RoomRequest.set_pending(edit self, is_pending: Bool) {
+  @is_pending = is_pending
+  room_request_changed.wake_all()
 }
 
 // Waits until the calls that have expired are gone. Returns false if that couldn't be saved.
 pub fn make_room() -> Bool {
   now = Clock.now()
   if not has_expired_call(now) { return true }
-  RoomWanted.set(true)
-  news.wait_until(() => not RoomWanted.get()) and not has_expired_call(now)
+  SharedRoomRequest.set_pending(true)
+  room_request_changed.wait_until(() => not SharedRoomRequest.get_pending())
+    and not has_expired_call(now)
 }
 
 // This runs until the server stops.
-pub fn forget_on_demand() {
-  while news.wait_until(() => RoomWanted.get()) {
+pub fn serve_room_requests() {
+  while room_request_changed.wait_until(() => SharedRoomRequest.get_pending()) {
     forget_expired_calls() catch failure { Log.line("can't forget expired calls: {failure}") }
-    RoomWanted.set(false)
+    SharedRoomRequest.set_pending(false)
   }
 }
 

@@ -45,7 +45,7 @@ fn run_listener(address: net.Address) {
     port => Console.line("listening on {address.line_with_port(port)}"),
     connection => talk.handle_connection(edit connection),
     talk.send_goodbye,
-    background: expiry.forget_on_demand,
+    background: expiry.serve_room_requests,
   )
   if not has_listened { tasks.quit(1) }
 }
@@ -55,7 +55,7 @@ fn main() {
   options = cli.read<Options>("pump")
   data: Path = options.data?.path() else "data"
   with saved_state.Store = database.open_in(data, saved_state.Options {}),
-      expiry.RoomWanted = expiry.Demand() {
+      expiry.SharedRoomRequest = expiry.RoomRequest() {
     database.upkeep().run(() => run_listener(options.listen))
   }
 }

@@ -5,7 +5,7 @@ import ./odds { Gain, Odds }
 import ./power { Power }
 import ./trial
 
-// A test is worth doing if it's expected to tell a twentieth of a bit. A test that would settle a
+// A test is worthwhile if it's expected to tell a twentieth of a bit. A test that would settle a
 // doubt of 1 in 170 tells about that much.
 const worthwhile_gain = 50_000
 
@@ -175,7 +175,7 @@ pub proof fn cancelling_keeps_the_step(known: FaultTable, call: Call, power: Pow
 
 pub fn is_likely_down(weighed: Odds) -> Bool { weighed.down_share() >= lift_share }
 
-// What would let him do more tests that are worth doing.
+// What would let him do more tests that are worthwhile.
 pub data Shortfall { tools: List<Text> = [], is_short_of_time: Bool = false }
 
 pub fn shortfall(known: FaultTable, call: Call, weighed: Odds) -> Shortfall {
@@ -191,7 +191,7 @@ pub fn shortfall(known: FaultTable, call: Call, weighed: Odds) -> Shortfall {
   }
 
   if is_settled(weighed) { return Shortfall {} }
-  wanted = rate_tests(known, weighed).filter(it => it.is_worth_doing(call))
+  wanted = rate_tests(known, weighed).filter(it => it.is_worthwhile(call))
   prove every each in rate_tests(known, weighed) {
     if is_worthwhile(call, each) { is_among(wanted, each) }
   }
@@ -233,19 +233,23 @@ fn choose(candidates: [Candidate], call: Call, power: Power, is_down: Bool) -> S
   // hour. While the power is cut, any that needs it off beats all that don't.
   claim if asked_for(result) is some(asked) {
     any best in candidates {
-      identical(best.test, asked) and is_eligible(call, best) and every other in candidates {
-        if is_eligible(call, other) { not beats(other, best, call) }
-      }
+      identical(best.test, asked)
+        and is_worthwhile_with_tools_and_time(call, best)
+        and every other in candidates {
+          if is_worthwhile_with_tools_and_time(call, other) { not beats(other, best, call) }
+        }
     }
   }
 
   // He isn't told to stop or to lift while there's such a test.
   claim if result is :conclude | :lift {
-    not any each in candidates { is_eligible(call, each) }
+    not any each in candidates { is_worthwhile_with_tools_and_time(call, each) }
   }
 
   // **Grouping.** The power stays off for as long as one of them needs it off.
-  claim if any each in candidates { is_eligible(call, each) and is_in_group(each, call) } {
+  claim if any each in candidates {
+    is_worthwhile_with_tools_and_time(call, each) and is_in_group(each, call)
+  } {
     if power is :off {
       result is :measure(asked) and asked.condition is :isolated | :lifted
     } else {
@@ -253,27 +257,32 @@ fn choose(candidates: [Candidate], call: Call, power: Power, is_down: Bool) -> S
     }
   }
 
-  useful = candidates.filter(it => it.is_useful(call))
-  prove every each in useful { is_among(candidates, each) and is_outstanding(call, each) }
-  prove if not useful.is_empty() { is_outstanding(call, useful[0]) }
-  affordable = useful.filter(it => call.has_time_for(it.test.minutes))
-  prove every each in affordable { is_eligible(call, each) }
-  prove every each in candidates {
-    if is_eligible(call, each) { is_among(affordable, each) }
+  with_tools = candidates.filter(it => it.is_worthwhile(call) and call.has_tools_for(it.test))
+  prove every each in with_tools {
+    is_among(candidates, each) and is_worthwhile_with_tools(call, each)
   }
 
-  if best_of(affordable, call) is some(best) {
-    prove is_among(candidates, best) and is_eligible(call, best)
+  prove if not with_tools.is_empty() { is_worthwhile_with_tools(call, with_tools[0]) }
+  with_tools_and_time = with_tools.filter(it => call.has_time_for(it.test.minutes))
+  prove every each in with_tools_and_time { is_worthwhile_with_tools_and_time(call, each) }
+  prove every each in candidates {
+    if is_worthwhile_with_tools_and_time(call, each) { is_among(with_tools_and_time, each) }
+  }
+
+  if best_of(with_tools_and_time, call) is some(best) {
+    prove is_among(candidates, best) and is_worthwhile_with_tools_and_time(call, best)
     prove every other in candidates {
-      if is_eligible(call, other) { not beats(other, best, call) }
+      if is_worthwhile_with_tools_and_time(call, other) { not beats(other, best, call) }
     }
 
     return request(best.test, power)
   }
 
-  // A useful check that he has no time for still holds up the lift.
-  should_lift =
-    is_down and not call.is_lifted and useful.is_empty() and call.has_time_for(call.lift_minutes)
+  // A worthwhile check that he has no time for still holds up the lift.
+  should_lift = is_down
+    and not call.is_lifted
+    and with_tools.is_empty()
+    and call.has_time_for(call.lift_minutes)
   if not should_lift { :conclude } else if power is :off { :lift } else { :isolate }
 }
 
@@ -304,11 +313,8 @@ fn request_after_repair(wanted: Test, power: Power) -> Step {
   if power is :on { :measure(wanted) } else { :energize(wanted) }
 }
 
-fn Candidate.is_useful(self, call: Call) -> Bool {
-  @is_worth_doing(call) and call.has_tools_for(@test)
-}
-
-fn Candidate.is_worth_doing(self, call: Call) -> Bool {
+// This goes by the test alone, whatever tools and time he has.
+fn Candidate.is_worthwhile(self, call: Call) -> Bool {
   @gain >= worthwhile_gain
     and not call.has_dealt_with(@test)
     and is_possible(@test.condition, call.is_lifted)
@@ -344,7 +350,7 @@ spec fn is_right_choice(
   power: Power,
   is_down: Bool,
 ) -> Bool {
-  if any each in candidates { is_eligible(call, each) } {
+  if any each in candidates { is_worthwhile_with_tools_and_time(call, each) } {
     any best in candidates {
       is_best(best, candidates, call) and leads_to(step, best.test, power)
     }
@@ -356,8 +362,8 @@ spec fn is_right_choice(
 }
 
 spec fn is_best(best: Candidate, candidates: [Candidate], call: Call) -> Bool {
-  is_eligible(call, best) and every other in candidates {
-    if is_eligible(call, other) { not beats(other, best, call) }
+  is_worthwhile_with_tools_and_time(call, best) and every other in candidates {
+    if is_worthwhile_with_tools_and_time(call, other) { not beats(other, best, call) }
   }
 }
 
@@ -372,17 +378,17 @@ spec fn leads_to(step: Step, wanted: Test, power: Power) -> Bool {
   }
 }
 
-spec fn is_proving_a_repair(call: Call) -> Bool {
-  call.repair is not none or call.trial is not none
-}
-
-// Likewise, but a check that doesn't need the power off needs it on.
+// This is like leads_to, but a check that doesn't need the power off needs it on.
 spec fn leads_to_check(step: Step, wanted: Test, power: Power) -> Bool {
   if wanted.condition is :anytime and power is not :on {
     step is :energize(asked) and identical(asked, wanted)
   } else {
     leads_to(step, wanted, power)
   }
+}
+
+spec fn is_proving_a_repair(call: Call) -> Bool {
+  call.repair is not none or call.trial is not none
 }
 
 // The isolated tests, the symptoms and then the other tests, unless a bad answer cuts them short.
@@ -422,7 +428,7 @@ spec fn needs_asking(call: Call, symptom: Symptom) -> Bool {
 spec fn is_ready_to_lift(candidates: [Candidate], call: Call) -> Bool {
   not call.is_lifted
     and is_in_time(call, call.lift_minutes)
-    and every each in candidates { not is_outstanding(call, each) }
+    and every each in candidates { not is_worthwhile_with_tools(call, each) }
 }
 
 spec fn asked_for(step: Step) -> Test? {
@@ -441,6 +447,8 @@ spec fn is_in_time(call: Call, minutes: Int) -> Bool {
   if call.minutes_left is some(left) { minutes <= left } else { true }
 }
 
+// It would tell enough, he hasn't dealt with it, and the pump is in the right place for it. Only
+// the next two take in his tools and his time.
 spec fn is_worthwhile(call: Call, candidate: Candidate) -> Bool {
   wanted = candidate.test
   candidate.gain >= 50_000
@@ -448,13 +456,12 @@ spec fn is_worthwhile(call: Call, candidate: Candidate) -> Bool {
     and wanted.condition != if call.is_lifted { Condition.live } else { Condition.lifted }
 }
 
-// Only time could keep him from it.
-spec fn is_outstanding(call: Call, candidate: Candidate) -> Bool {
+spec fn is_worthwhile_with_tools(call: Call, candidate: Candidate) -> Bool {
   is_worthwhile(call, candidate) and is_on_truck(call, candidate.test)
 }
 
-spec fn is_eligible(call: Call, candidate: Candidate) -> Bool {
-  is_outstanding(call, candidate) and is_in_time(call, candidate.test.minutes)
+spec fn is_worthwhile_with_tools_and_time(call: Call, candidate: Candidate) -> Bool {
+  is_worthwhile_with_tools(call, candidate) and is_in_time(call, candidate.test.minutes)
 }
 
 spec fn is_among(candidates: [Candidate], wanted: Candidate) -> Bool {
