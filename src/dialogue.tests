@@ -39,7 +39,7 @@ test "once he's told to switch on, an isolated test needs a new confirmation" {
   expect dialogue.say("POWER OFF") == "TEST insulation 20 min"
 }
 
-test "being told to switch on for a repair's check cancels the confirmation too" {
+test "being told to switch on for a repair's check cancels POWER OFF" {
   var dialogue = small_after(["TOOLS meter", "READ volts 240", "REPAIRED supply"])
   expect dialogue.say("POWER OFF") == "ENERGIZE volts"
   expect dialogue.say("REOPEN") == "ISOLATE"
@@ -52,7 +52,7 @@ test "once he's told to switch off, a live test needs a new confirmation" {
   expect dialogue.say("NEXT") == "ENERGIZE volts"
 }
 
-test "once a verdict has told him to switch off, a live test needs a new confirmation too" {
+test "once a verdict has told him to switch off, a live test needs a new confirmation" {
   var guessed = small_after(["TOOLS"])
   expect guessed.say("POWER ON") == "UNSURE supply 38% surface"
   _ = guessed.say("TOOLS meter")
@@ -196,7 +196,7 @@ test "a reading that's typical of a rare fault fits it" {
 }
 
 // An unlisted fault reads dead 10% of the time.
-test "it fits only if the fault gives it more often than an unlisted one does" {
+test "a reading fits a rare fault only if that gives it more often than an unlisted one does" {
   (dead, verdict) = each((5, "NOFIT"), (10, "NOFIT"), (11, "UNSURE fuse 2% surface"))
   var dialogue =
     Conversation(rare_fuse.replace("dead 100", "dead {dead} normal {100 - dead}"), ["TOOLS"])
@@ -204,7 +204,7 @@ test "it fits only if the fault gives it more often than an unlisted one does" {
 }
 
 // An unlisted fault shows each symptom half the time, and .25 × 1 = .5 × .5.
-test "the readings are compared together, and exactly, however many there are" {
+test "a fault is compared with an unlisted one on all the readings together, and exactly" {
   (last_percent, verdict) = each((25, "NOFIT"), (26, "UNSURE fuse 2% surface"))
   var symptoms = "", rows = ""
   for i in 0..200 {
@@ -464,7 +464,7 @@ test "a test has read bad if it stood so at the first repair, or has since" {
   expect bad_tests(small_after(lines)) == expected
 }
 
-test "a repair or a reading that's refused counts for nothing" {
+test "a repair or a reading that's refused adds no test to those that have read bad" {
   var dialogue = small_after(["READ volts 0"])
   expect dialogue.say("REPAIRED nothing") == "ERR missing"
   dialogue.tell(["READ volts 240", "REPAIRED motor"])

@@ -81,7 +81,7 @@ test "a reading is listed if the fault changes its chance by a factor of 1.05" {
 }
 
 // Here b is so rare that without a, the chance of a hum is about a half.
-test "a smaller rise counts if the reading is at most half as likely under another fault" {
+test "a rise of under 1.05 is listed if the reading is at most half as likely under another fault" {
   (hum, rival_hum, expected) =
     each((52, 26, "FOR hums yes"), (52, 27, "unlisted"), (49, 1, "unlisted"))
   expect clue_line(two_faults(999_999, "surface", hum, rival_hum)) == expected
@@ -95,7 +95,7 @@ test "a rival is named if it's 5% likely" {
 }
 
 // An unlisted fault has .025, and the listed ones .95(.51w + .49(1 - w)), so it's 5% when w = .5.
-test "so is an unlisted fault" {
+test "an unlisted fault is named beside the cause if it's 5% likely" {
   (weight, is_named) = each((499_999, true), (500_001, false))
   verdict = reply_to(two_faults(weight, "surface", 51, 49), ["SYMPTOM hums", "SKIP probe"])
   expect verdict.contains("UNLISTED") == is_named

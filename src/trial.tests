@@ -69,7 +69,7 @@ test "FIXED tells him to send TRIAL, and HELP lists it" {
   expect wording.help().details.any(line => line.starts_with("TRIAL "))
 }
 
-test "it goes on from the repair as REOPEN does, and during one TRIAL only repeats the step" {
+test "TRIAL goes on from the repair as REOPEN does, and during a trial only repeats the step" {
   var reopened = checking_a_new_capacitor(), dialogue = trying_a_new_capacitor()
   reopened.tell(["READ amps 10.4", "REOPEN"])
   expect dialogue.call().evidence == reopened.call().evidence
@@ -77,7 +77,7 @@ test "it goes on from the repair as REOPEN does, and during one TRIAL only repea
   expect dialogue.say("TRIAL") == "ASK weak-flow"
 }
 
-test "REOPEN, PUMP UP or REPAIRED ends it, and its answers stay as evidence" {
+test "REOPEN, PUMP UP or REPAIRED ends a trial, and its answers stay as evidence" {
   var dialogue = trying_a_new_capacitor()
   expect dialogue.say("REPAIRED nothing") == "ERR missing"
   dialogue.tell(["POWER ON"])
@@ -88,7 +88,7 @@ test "REOPEN, PUMP UP or REPAIRED ends it, and its answers stay as evidence" {
   expect dialogue.say("TRIAL") == "ERR order" and dialogue.say("SYMPTOM trips no") == "OK"
 }
 
-test "the next trial starts afresh" {
+test "a second trial starts with none of the first one's answers" {
   var dialogue = trying_a_new_capacitor()
   expect five_noes(edit dialogue) == "WORKING"
   dialogue.tell(["REPAIRED pressure-switch", "POWER ON", "READ switch-volts 240", "TRIAL"])
@@ -105,7 +105,7 @@ test "the well works once every symptom but the storm is found absent" {
   expect dialogue.say("TRIAL") == "WORKING"
 }
 
-test "a symptom that's still there leads on to the second fault" {
+test "a symptom that's still there in a trial leads on to the second fault" {
   var dialogue = trying_a_new_capacitor()
   dialogue.tell(["SYMPTOM no-water no", "SYMPTOM weak-flow no", "SYMPTOM trips no"])
   expect dialogue.say("SYMPTOM short-cycles yes") == "ASK sputters"
@@ -123,7 +123,7 @@ test "a symptom that's still there leads on to the second fault" {
   expect cause[0] == "CAUSE waterlogged-tank 98% surface" and cause.has("ISOLATE")
 }
 
-test "his latest answer stands, and history has no say" {
+test "his latest answer in a trial stands, and history has no say" {
   var dialogue = trying_a_new_capacitor()
   _ = five_noes(edit dialogue)
   expect dialogue.say("SYMPTOM storm yes") == "WORKING"
@@ -178,7 +178,7 @@ fn with_a_new_motor() -> Conversation {
 
 const all_open: List<Text> = symptom_names.map(name => "OPEN {name}")
 
-test "the isolated tests come first, then the symptoms and then the rest, whatever time is left" {
+test "a trial has the isolated tests, then the symptoms and then the rest, whatever time is left" {
   var dialogue = with_a_new_motor()
   dialogue.tell(["TIME 0"])
   expect dialogue.say("TRIAL") == "ISOLATE"
@@ -216,14 +216,14 @@ test "while an isolated retest is due, a NO gets the same refusal, even after PO
   expect dialogue.say("SYMPTOM no-water no") == "ASK weak-flow"
 }
 
-test "as after a live reading, the isolated tests no longer come first once he has answered" {
+test "the isolated tests no longer come first once he has answered a trial's question" {
   (answer, step) = each(("unknown", "TEST insulation 15 min"), ("yes", "ENERGIZE switch-volts"))
   var dialogue = with_a_new_motor()
   dialogue.tell(["TRIAL", "POWER OFF", "SYMPTOM no-water {answer}"])
   expect dialogue.say("REOPEN") == step
 }
 
-test "history, UNKNOWN and a symptom outside a trial cancel nothing" {
+test "history, UNKNOWN and a symptom outside a trial don't cancel POWER OFF" {
   var dialogue = with_a_new_motor()
   dialogue.tell(["POWER OFF", "SYMPTOM no-water no", "SYMPTOM trips yes"])
   for line in ["TRIAL", "SYMPTOM storm yes", "SYMPTOM storm no", "SYMPTOM sputters unknown"] {
@@ -231,7 +231,7 @@ test "history, UNKNOWN and a symptom outside a trial cancel nothing" {
   }
 }
 
-test "a bad reading ends the asking at once, until it's corrected" {
+test "a bad reading ends a trial's questions at once, until it's corrected" {
   var dialogue = with_a_new_motor()
   dialogue.tell(["TRIAL", "POWER OFF"])
   expect outline(dialogue.answer("READ insulation 0.1"))
@@ -247,7 +247,7 @@ test "a bad reading ends the asking at once, until it's corrected" {
   expect dialogue.say(line) == step
 }
 
-test "a YES takes the place of the tests of the running well, but not of the isolated ones" {
+test "a YES takes the place of the retests of the running well, but not of the isolated ones" {
   var dialogue = with_a_new_motor()
   dialogue.tell(["TRIAL"])
   expect dialogue.say("SYMPTOM no-water yes") == "ISOLATE"
@@ -258,7 +258,7 @@ test "a YES takes the place of the tests of the running well, but not of the iso
   expect dialogue.say("SYMPTOM no-water no") == "RETEST tank-gauge 2 min"
 }
 
-test "what he doesn't know, skips or lacks a tool for stays open" {
+test "what he doesn't know, skips or lacks a tool for stays open in a trial" {
   var dialogue = with_a_new_motor()
   dialogue.tell(["TOOLS meter clamp"])
   expect dialogue.say("TRIAL") == "ASK no-water"
@@ -296,7 +296,7 @@ test "a bad reading from before the trial is no answer, but one that comes unask
   expect outline(dialogue.answer("NEXT")).last() == "GOOD supply-volts normal (240)"
 }
 
-test "a good reading from before the latest repair is taken again" {
+test "a trial asks again for a good reading from before the latest repair" {
   var dialogue = submersible_after([
     "TOOLS meter clamp",
     "READ tank-gauge 0",
@@ -316,7 +316,7 @@ test "a good reading from before the latest repair is taken again" {
     == ["WORKING"] + all_absent + ["GOOD switch-volts present (240)"]
 }
 
-test "an unasked reading adds its test only if it's bad, and takes time as any does" {
+test "an unasked reading adds its test to a trial only if it's bad, and takes time as any does" {
   var dialogue = trying_a_new_capacitor()
   _ = five_noes(edit dialogue)
   dialogue.tell(["TIME 100", "READ flow nothing", "READ supply-volts 240"])
@@ -329,7 +329,7 @@ test "an unasked reading adds its test only if it's bad, and takes time as any d
   expect dialogue.call().minutes_left == 80
 }
 
-test "an unasked good reading counts whatever the power" {
+test "an unasked good reading counts in a trial whatever the power" {
   var dialogue = with_a_new_motor()
   dialogue.tell(["TRIAL", each("POWER OFF", "NEXT"), "READ tank-gauge 45"])
   dialogue.tell(["POWER OFF", "READ insulation 50", "POWER ON"])

@@ -25,7 +25,7 @@ test "a new call has nothing to take back, and his tools or POWER OFF can be" {
   expect head(take_back(edit dialogue, "power off").headline) == "ISOLATE"
 }
 
-test "a fault that REOPEN ruled out is a suspect again" {
+test "taking back REOPEN makes the fault that it ruled out a suspect again" {
   var dialogue = submersible_after(new_capacitor)
   expect dialogue.say("READ amps 20") == "NOTFIXED start-capacitor"
   _ = dialogue.say("REOPEN")
@@ -47,7 +47,7 @@ test "a line that changed nothing is the one taken back, and is repeated in his 
   expect dialogue.call() == submersible_after(opening).call()
 }
 
-test "it passes over questions and refused lines, which give it nothing more to take back" {
+test "UNDO passes over questions and refused lines, which give it nothing more to take back" {
   var dialogue = submersible_after(opening + ["SKIP flow"])
   passed_over = each("NEXT", "ODDS", "TRIAL", "READ amps lots", "REPAIRED nothing", "UNDO 2")
   _ = dialogue.say(passed_over)
@@ -59,7 +59,7 @@ test "it passes over questions and refused lines, which give it nothing more to 
 
 // ## Carrying on from there
 
-test "a reading's time comes back, and only one line does" {
+test "UNDO gives back a reading's time, and goes back only one line" {
   var dialogue = submersible_after(opening + ["TIME 10", "POWER OFF"])
   expect dialogue.say("READ  Capacitor 31") == "CAUSE start-capacitor 97% surface"
   undone = dialogue.answer("UNDO")
@@ -70,7 +70,7 @@ test "a reading's time comes back, and only one line does" {
   expect undone == Reply { ..next, details: next.details + ["UNDONE read capacitor 31"] }
 }
 
-test "a reading that was replaced or withdrawn comes back" {
+test "UNDO brings back a reading that was replaced or withdrawn" {
   var dialogue = submersible_after(opening + ["POWER OFF", "READ capacitor 31"])
   for slip in ["read capacitor 130", "skip capacitor"] {
     expect dialogue.say(slip) == "TEST windings 12 min"
@@ -81,7 +81,7 @@ test "a reading that was replaced or withdrawn comes back" {
   }
 }
 
-test "REOPEN in place of TRIAL doesn't cost him the check" {
+test "a REOPEN in place of TRIAL doesn't cost him the check, if he takes it back" {
   var dialogue = submersible_after(new_capacitor + ["READ amps 10.4"])
   expect dialogue.say("REOPEN") == "TEST tank-gauge 2 min"
   expect dialogue.say("TRIAL") == "ERR order"
@@ -91,13 +91,13 @@ test "REOPEN in place of TRIAL doesn't cost him the check" {
   expect dialogue.say("TRIAL") == "ASK no-water"
 }
 
-test "what he dropped by going on from an unchecked repair comes back" {
+test "UNDO brings back what he dropped by going on from an unchecked repair" {
   var dialogue = submersible_after(new_motor + ["SKIP amps", "REOPEN"])
   expect head(take_back(edit dialogue, "reopen").headline) == "UNCHECKED burnt-motor"
   expect dialogue.answer("ODDS").details[0].starts_with("FAULT burnt-motor >99%")
 }
 
-test "a stray PUMP UP costs no time" {
+test "a stray PUMP UP that he takes back costs no time" {
   var dialogue = submersible_after(
     opening + [
       "READ tank-gauge 0",
@@ -114,7 +114,7 @@ test "a stray PUMP UP costs no time" {
   expect head(take_back(edit dialogue, "pump up").headline) == "LIFT 180 min"
 }
 
-test "a mistyped reading adds no retest to a trial" {
+test "a mistyped reading that he takes back adds no retest to a trial" {
   var dialogue = submersible_after(new_capacitor + ["READ amps 10.4", "TRIAL"])
   expect dialogue.say("READ supply-volts 24") == "NOTWORKING"
   expect head(take_back(edit dialogue, "read supply-volts 24").headline) == "ASK no-water"
@@ -136,14 +136,14 @@ test "taking back a line that may mean he switched on doesn't confirm that the p
   expect dialogue.say("POWER OFF") == "TEST capacitor 10 min"
 }
 
-test "nor does taking back a line after which he was told to switch on" {
+test "UNDO brings back no POWER OFF once he has been told to switch on" {
   var dialogue = submersible_after(opening + ["SKIP tank-gauge", "POWER OFF"])
   expect dialogue.say("TOOLS clamp") == "OK"
   expect dialogue.say("NEXT") == "ENERGIZE amps"
   expect head(take_back(edit dialogue, "tools clamp").headline) == "ISOLATE"
 }
 
-test "nor does taking back a trial's answer, or the line before one that was refused" {
+test "UNDO brings back no POWER OFF after a trial's answer, even one that was refused" {
   var dialogue = submersible_after(new_motor + ["READ amps 10", "TRIAL", "POWER OFF", "TIME 100"])
   (answer, reply, undone) = each(
     ("SYMPTOM trips yes", "ISOLATE", "symptom trips yes"),
@@ -157,7 +157,7 @@ test "nor does taking back a trial's answer, or the line before one that was ref
   }
 }
 
-test "he isn't told to make a repair on a confirmation from before ENERGIZE" {
+test "UNDO doesn't tell him to make a repair on a confirmation from before ENERGIZE" {
   var dialogue = submersible_after(opening + ["POWER OFF", "READ capacitor 31"])
   expect dialogue.say("REPAIRED start-capacitor") == "ENERGIZE amps"
   cause = take_back(edit dialogue, "repaired start-capacitor")
@@ -165,13 +165,13 @@ test "he isn't told to make a repair on a confirmation from before ENERGIZE" {
   expect cause.details.has(wording.isolate_line) and not cause.text().contains("FIX")
 }
 
-test "what a refused line cancelled stays cancelled" {
+test "UNDO brings back no POWER OFF that a refused line has cancelled" {
   var dialogue = submersible_after(opening + ["POWER OFF", "TIME 100"])
   expect dialogue.say(each("READ amps lots", "READ apms 9", "REPAIRED nothing")).starts_with("ERR")
   expect head(take_back(edit dialogue, "time 100").headline) == "ISOLATE"
 }
 
-test "a trial that a slip ended goes on, without his saying POWER ON twice" {
+test "taking back a slip that ended a trial goes on with it, without his saying POWER ON twice" {
   var dialogue =
     submersible_after(new_capacitor + ["READ amps 10.4", "TRIAL", "SYMPTOM no-water no"])
   (slip, step) = each(
@@ -183,7 +183,7 @@ test "a trial that a slip ended goes on, without his saying POWER ON twice" {
   expect head(take_back(edit dialogue, slip).headline) == "ASK weak-flow"
 }
 
-test "but he says it again after ENERGIZE, or a refused line that would have cancelled it" {
+test "UNDO brings back no POWER ON after ENERGIZE, or a refused line that would have cancelled it" {
   (slip, since, step) = each(
     ("power off", "ODDS", "ENERGIZE no-water"),
     ("pump up", "READ capacitor lots", "ENERGIZE no-water"),

@@ -127,7 +127,7 @@ test "he's told to isolate a live switch, and only then to replace it" {
   expect resumed.answer("NEXT") == live
 }
 
-test "a best guess waits for the power to be off too, and so does redoing a repair" {
+test "a best guess's fix, and the advice to redo a repair, wait for the power to be off" {
   var dialogue = testing_a_live_switch()
   _ = dialogue.say("READ amps 0")
   guess = dialogue.answer("SKIP supply-volts")
@@ -217,7 +217,7 @@ test "a new motor isn't lifted on the old one's readings" {
   expect dialogue.say("POWER OFF") == "TEST windings 12 min"
 }
 
-test "nor is it blamed if he lifts it himself" {
+test "a new motor isn't blamed if he lifts it himself" {
   var dialogue = motor_fixed_without_a_megger()
   _ = dialogue.say("PUMP UP")
   expect dialogue.say("POWER OFF") == "TEST drop-pipe 10 min"
@@ -302,7 +302,7 @@ test "a new motor whose check he skipped isn't lifted on the old one's readings"
   expect dialogue.say("POWER OFF") == "TEST capacitor 10 min"
 }
 
-test "however the check was left, and however he goes on, his skips and the bad tests stay" {
+test "however he goes on from an unchecked repair, his skips and the bad tests stay" {
   left: List<Text> = each(
     [],
     ["TOOLS meter"],
@@ -465,7 +465,9 @@ test "however he wanders from what's asked, he's asked for nothing unsafe, impos
   wander(samples.submersible(), edit rng)
 }
 
-test "nor is he on any small table" (seed: u64) {
+test "on any small table, however he wanders, he's asked for nothing unsafe, impossible or done" (
+  seed: u64,
+) {
   var rng = random.new(seed)
   table_text = samples.random_table(edit rng)
   wander(table_text, edit rng)
