@@ -1,58 +1,108 @@
 # Before Pulling the Pump
 
-A TCP dialogue for a well repairer. He sends a table of faults, symptoms and tests, and describes the call and his truck. The server asks for the test that tells most per minute, groups the ones that need the power off, and exhausts the worthwhile surface checks before it has him lift the pump. It ends with a likely cause, the readings that support it, a check of the repair and a trial run of the well, or says that no listed fault fits.
+Lifting a pump from a deep well takes hours, so you want to be sure that the trouble is down there. This is a TCP server that helps a well repairer find out.
 
-## Running it
+You send it a table of faults, symptoms and tests, and describe the call and the tools on your truck. It asks for the test that tells most per minute, and groups the tests that need the power off. It has you do every worthwhile surface check that you can before you lift the pump. It ends with a likely cause and the readings that support it, or says that no listed fault fits. After your repair, it asks for a check, and offers a trial run of the well.
+
+## Running a call
+Build the server and start it. It keeps the open calls in the folder `data`.
+
     stet build
     tmp/main --listen 127.0.0.1:7000 --data data
 
-Any client that sends lines will do. In bash, this sends the sample table and then lets you type:
+Any client that sends lines will do. In a second terminal, this line of bash sends the sample table and then lets you type. The sample's figures are made up, so put in your own before you rely on it.
 
     exec 3<>/dev/tcp/127.0.0.1/7000; cat <&3 & cat tables/submersible.txt - >&3
 
-The server answers with the call's code, and the table's symptoms and tools. Here's the rest of a call, with `>` before what's typed, and with the `OK` replies, the hints and the readings that `FIXED` repeats left out:
+Here is a whole call, from the server's answer to the table. Type each line that's marked with `>`, without the mark. Your call will have a different code. Keep it, since you need it to go on after a dropped connection.
 
-    > SYMPTOM no-water yes
-    > SYMPTOM trips yes
-    > TOOLS meter clamp megger
-    > TIME 300
-    > NEXT
-    ISOLATE: Switch the pump's power off, lock it out and prove it dead.
-    > POWER OFF
-    TEST capacitor 10 min: Discharge the start capacitor and measure it, in microfarads
-    > READ capacitor 31
-    CAUSE start-capacitor 97% surface: The start capacitor has failed
-      FOR capacitor weak (31): 96% with this fault, 3% without
-      FOR trips yes: 70% with this fault, 22% without
-      FOR no-water yes: 95% with this fault, 70% without
-      FIX: Replace the start capacitor and its relay
-    > REPAIRED start-capacitor
-    ENERGIZE amps: This test needs the power on.
-    > POWER ON
-    CHECK amps 8 min: Clamp the yellow lead while the pump is called for, in amps
-    > READ amps 10.4
-    FIXED start-capacitor: The start capacitor has failed
-      PASSED amps normal (10.4)
-    > TRIAL
-    ASK no-water: No water at all
-    > SYMPTOM no-water no
-    ASK weak-flow: Water comes, but weakly
-    > SYMPTOM weak-flow no
-    ASK trips: The breaker or the overload trips
-    > SYMPTOM trips no
-    ASK short-cycles: The pump starts and stops every few seconds
-    > SYMPTOM short-cycles no
-    ASK sputters: The taps spit air
-    > SYMPTOM sputters no
-    WORKING: The well has passed its trial.
-      GOOD no-water no
-      GOOD weak-flow no
-      GOOD trips no
-      GOOD short-cycles no
-      GOOD sputters no
-    > CLOSE
+```text
+CALL f6a3625ae91dd831a2c73ed76bf980c2
+  SYMPTOM no-water: No water at all
+  SYMPTOM weak-flow: Water comes, but weakly
+  SYMPTOM trips: The breaker or the overload trips
+  SYMPTOM short-cycles: The pump starts and stops every few seconds
+  SYMPTOM sputters: The taps spit air
+  SYMPTOM storm: It began after a lightning storm
+  TOOLS meter clamp tire-gauge megger sounder
 
-The sample's figures are made up, so put in your own before you rely on it.
+> SYMPTOM no-water yes
+OK
+
+> SYMPTOM trips yes
+OK
+
+> TOOLS meter clamp megger
+OK
+
+> TIME 300
+OK
+
+> NEXT
+ISOLATE: Switch the pump's power off, lock it out and prove it dead.
+  Then send POWER OFF.
+
+> POWER OFF
+TEST capacitor 10 min: Discharge the start capacitor and measure it, in microfarads
+  Send READ capacitor and a number, or one of weak (from 0), good (from 100). Or send SKIP capacitor.
+
+> READ capacitor 31
+CAUSE start-capacitor 97% surface: The start capacitor has failed
+  FOR capacitor weak (31): 96% with this fault, 3% without
+  FOR trips yes: 70% with this fault, 22% without
+  FOR no-water yes: 95% with this fault, 70% without
+  FIX: Replace the start capacitor and its relay
+  Then send REPAIRED start-capacitor, for a check of the repair.
+
+> REPAIRED start-capacitor
+ENERGIZE amps: This test needs the power on.
+  Remake any connections, get everyone clear and switch on.
+  Then send POWER ON. Or send SKIP amps.
+
+> POWER ON
+CHECK amps 8 min: Clamp the yellow lead while the pump is called for, in amps
+  Send READ amps and a number, or one of none (from 0), light (from 1), normal (from 8), heavy (from 13). Or send SKIP amps.
+
+> READ amps 10.4
+FIXED start-capacitor: The start capacitor has failed
+  FOR capacitor weak (31): 96% with this fault, 3% without
+  FOR trips yes: 70% with this fault, 22% without
+  FOR no-water yes: 95% with this fault, 70% without
+  PASSED amps normal (10.4)
+  Send TRIAL, to see whether the well works.
+
+> TRIAL
+ASK no-water: No water at all
+  Send SYMPTOM no-water and YES, NO or UNKNOWN, as the well is now.
+
+> SYMPTOM no-water no
+ASK weak-flow: Water comes, but weakly
+  Send SYMPTOM weak-flow and YES, NO or UNKNOWN, as the well is now.
+
+> SYMPTOM weak-flow no
+ASK trips: The breaker or the overload trips
+  Send SYMPTOM trips and YES, NO or UNKNOWN, as the well is now.
+
+> SYMPTOM trips no
+ASK short-cycles: The pump starts and stops every few seconds
+  Send SYMPTOM short-cycles and YES, NO or UNKNOWN, as the well is now.
+
+> SYMPTOM short-cycles no
+ASK sputters: The taps spit air
+  Send SYMPTOM sputters and YES, NO or UNKNOWN, as the well is now.
+
+> SYMPTOM sputters no
+WORKING: The well has passed its trial.
+  GOOD no-water no
+  GOOD weak-flow no
+  GOOD trips no
+  GOOD short-cycles no
+  GOOD sputters no
+  Send CLOSE to end the call.
+
+> CLOSE
+OK
+```
 
 ## The protocol
 A request is one line, in upper or lower case. A reply is a headline, any details indented under it, and an empty line.

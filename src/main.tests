@@ -56,6 +56,23 @@ test "each table opens a call with a code of its own" {
   })
 }
 
+const readme: [u8] = embed "../README.md"
+
+test "the call in README.md runs as shown, apart from its code" {
+  text = readme.utf8_lossy()
+  example = text.cut_text("```text\n").1?.cut_text("\n```").0 else panic("there's an example")
+  turns = example.split_text("\n\n> ").list()
+  expect turns.last() == "CLOSE\nOK"
+  with_server(() => {
+    opened = send("ann", "TABLE\n{samples.submersible()}\nEND")
+    expect opened.starts_with("CALL ") and opened.cut('\n').1 == turns[0].cut('\n').1
+    for turn in turns[1..] {
+      (line, reply) = turn.cut('\n')
+      expect reply == send("ann", line)
+    }
+  })
+}
+
 test "a stranger's first line closes the connection, and the lines after it aren't run" {
   with_server(() => {
     reply = write_bytes("stranger", "HELLO\nTABLE\nEND\n", 1s)
