@@ -158,7 +158,7 @@ A request that's refused gets `ERR`, one of these words, and advice. It leaves t
 After `ERR down` or no reply, reconnect, `RESUME` and send the line again. A repeated reading isn't counted twice, and a repeated `UNDO` takes back no more. But if a line arrived both times, `UNDO` takes back only the second.
 
 ### The power
-The server knows only what it's told, so it can't tell that the power is really off. It asks for work that needs isolation only while your `POWER OFF` stands. Likewise, a verdict gives its `FIX`, or its advice to redo a repair, only then. Otherwise it has an `ISOLATE` line in their place, and `POWER OFF` gets the same verdict with its advice. `REPAIRED` is accepted whatever the power.
+The server knows only what it's told, so it can't tell that the power is really off. It asks for work that needs isolation only while your `POWER OFF` stands. That includes a verdict's `FIX`, and its advice to redo a repair. Until then the verdict has an `ISOLATE` line in their place, and `POWER OFF` gets the same verdict with its advice. `REPAIRED` is accepted whatever the power.
 
 A confirmation is cancelled by whatever suggests that you've been to the switch since, even a line that's refused:
 - `POWER OFF` is cancelled by `POWER ON`, by a reading of a `live` test, and by a trial's `YES` or `NO` of a symptom that it covers.
@@ -231,74 +231,24 @@ On the server:
 - Open calls are held in memory, at up to about 610 KB each, so 5,000 of the largest need about 4.4 GB. Once memory is short, a request that adds data gets `ERR down`. Any line that `UNDO` could take back may add some.
 - A server that's restarted with too little memory for its saved calls answers nobody, even if they've expired. One that was filled at 64 MB was silent at 50 MB, and took calls again at 64 MB.
 
-## What's proved and what's tested
-All of this is proved for any table, except where it says "only tested". "He" is the repairer.
-- The proofs start once the table and the command have been read. They cover the reply's headline, and the few details that are named here.
-- They follow a call on one connection. That `RESUME` carries on with all that he had said, and with the line that `UNDO` would take back, is only tested.
-- They say nothing of a command that panics, which ends its connection with no reply.
-- `UNDO` has its own part. What the other parts say of how a call changes leaves it out.
+## What's proved
+`stet prove` shows that these hold for any table and any call. The proofs start once a table and a command have been read, follow a call on one connection, and take the odds and the time that's left as given. They assume that Stet's store works, and say nothing of a command that panics, which ends its connection with no reply. Most of the claims are in src/rules/ and src/planner.stet.
 
-**The power.** All of this holds in a trial too.
-- A test that needs isolation, a repair's check included, is asked for only while the power is confirmed off, and so is lifting or lowering the pump. One that needs the power on is asked for only while that's confirmed, and never of a lifted pump. So is a check or a retest whose test is `anytime`.
-- No reply has a `FIX` line, or the line about redoing a repair, unless the power is confirmed off. After `ISOLATE`, as a step or in a verdict, the power is unconfirmed.
-- A call that's opened or resumed starts with the power unconfirmed, and only `POWER OFF` confirms that it's off. `POWER ON` and `REPAIRED` cancel that, as does a reading of a live or an unknown test, and so does being told `ENERGIZE`.
-- So does a trial's `YES` or `NO` of a covered symptom, even if it's refused. No other symptom does, unless its reply is `ENERGIZE`.
-- `RESUME` takes the call from any earlier connection for good. A command is run only after a check that its connection still has the call.
-- Only tested: that `POWER OFF` and `POWER ON` do confirm the power, so that he gets past `ISOLATE` and `ENERGIZE`, and that a verdict has its `ISOLATE` line or its advice.
-- Also only tested: that a garbled line cancels a confirmation, that a connection drops its last call and confirmation at `TABLE` or `RESUME`, and what happens when connections race.
+- **The power.** You're asked to do an isolated test, move the pump, or make or redo a repair only while your `POWER OFF` stands. It never outlasts `RESUME`, `ENERGIZE`, `POWER ON`, `REPAIRED`, a live reading or a trial's `YES` or `NO` of a covered symptom, and `UNDO` never brings it back. A live test is asked for only with the power confirmed on and the pump in the well.
+- **The next test.** Until the readings settle it, you're asked for the worthwhile test that tells most per minute, of those that your tools and time allow. Those that need the power off come first while it's cut.
+- **The lift.** You're told `LIFT` only if the trouble is 80% likely to be down the well, and you've done or skipped every worthwhile surface check that you have the tools for.
+- **Your readings.** A symptom or a reading that's accepted is taken down as you gave it. A skip is never taken for evidence, and a refused line leaves the call as it was, apart from the confirmation of the power.
+- **The cause.** The fault that's named could have given every reading, no repair has ruled it out, and no listed fault is rated likelier. If every fault is ruled out while you're testing, you're told `NOFIT`.
+- **The repair.** `FIXED` needs a good reading of that fault's check, given since your latest `REPAIRED`. Going on from a passed or an unchecked repair drops the earlier readings that its fault affects, and no others.
+- **The trial.** Its verdict follows only from your answers in that trial and the check that led to it. `WORKING` needs every covered test to read good, and every covered symptom to be found absent with the power confirmed on.
+- **`UNDO`.** It puts the call back exactly as it was before your latest line, apart from the confirmation of the power, and goes back no further. Its reply keeps the same rules as any other.
+- **Saved calls.** Only the connection that last opened or resumed a call can use it. Other calls make no difference to what `RESUME` finds for a code. Making room removes only calls that have expired.
 
-**The next step.** These take as given the faults' odds, how much each test would tell, and the time that's left.
-- Once he has listed his tools, he's asked for a test, or to switch the power for it, whenever one is worthwhile, untried, possible with the pump where it is, and within his tools and time. That stops only if a surface fault is 96% likely or every fault is ruled out, or during a check or a trial.
-- No other such test tells more per hour, to a millionth of a bit. But from `POWER OFF` until `POWER ON`, a live reading, a trial's `YES` or `NO` of a covered symptom, or `REPAIRED`, those that need the power off come first, even if the confirmation has been cancelled.
-- Failing such a test, the lift is called for exactly when the pump is down, the trouble is 80% likely to be down the well, he has time to lift it, and no worthwhile surface check is left, unless he skipped it or lacks a tool for it. A conclusion gives no `FIX` for a fault down the well while the pump is still there.
-- The step is `ISOLATE` only if the power isn't confirmed off, and confirming it would lead straight to a test that needs that, or to lifting or lowering the pump.
-- The tools, the pump's place and the skips that it goes by are the ones he gave.
-- Only tested: that the first of equal tests is chosen, the `LACKING` and `SHORT` lines, and the time that work uses up.
+## What's only tested
+`stet test --scripts` tries the rest on examples, on generated calls, on simulated failures and on the built server at its largest sizes.
 
-**Skipping.**
-- `SKIP` leaves no reading of that test, and the rest of the evidence as it was. Skipping a repair's check neither passes nor fails it, and changes no evidence until he goes on.
-- A `SYMPTOM` that's accepted records the outcome that he gave, and changes no other. So does a `READ`, outside a repair's check. That a valid one is accepted is only tested.
-- A command that's refused leaves the call as it was, though it may cancel the confirmation of the power.
-
-**The cause.**
-- `CAUSE` and `UNSURE` name a listed fault that could have given every reading, and that no repair has ruled out. No other listed fault is rated likelier. Only a test's latest reading counts, and a check's counts only from `REOPEN` after it has failed, or once he has gone on from its pass.
-- It's `CAUSE` exactly when that fault is rated 80% likely and has a supporting reading. Finding the supporting readings is only tested.
-- If every fault is ruled out, the step is `NOFIT`, once he has listed his tools and outside a check or a trial. Any other conclusion is `NOFIT` exactly when an unlisted fault is rated over 50%, and no suspect is found to explain the readings better. That comparison's arithmetic is only tested.
-
-**The repair.**
-- `REPAIRED` is accepted of any listed fault. He then gets no `LIFT` until he has sent `REOPEN` or `PUMP UP`. `NOTFIXED` may still tell him to redo a repair that's down the well.
-- `FIXED` names the fault that he repaired, and is said only if the latest reading of its own check, given since the latest `REPAIRED` and not withdrawn, has the good outcome. If such a reading is accepted and he has listed his tools, it's said.
-- A repair rules its fault out exactly when he sends `REOPEN` after a failed check, or goes on from a passed one. Either adds the check's reading to the evidence, as he gave it. Only `REPAIRED` of that fault makes it a suspect again, and until then it's never named by `CAUSE`, `UNSURE` or a lift's `FAULT` line.
-- Going on from a repair whose check has passed, or has no reading, drops the symptoms and readings that the fault affects, and no more. Only the pass itself is kept. A skip is lost only to a reading of that test.
-- Only tested: that a check whose reading isn't the good one fails and gets `NOTFIXED`, and that a pass or a failure stands until he changes it or goes on.
-
-**The trial.**
-- `TRIAL` is accepted exactly when a check stands passed or a trial is running. Only `REOPEN`, `PUMP UP` or `REPAIRED` ends a trial, and it has no ordinary test, lift or conclusion.
-- A trial starts with no answer but the check that has just passed. After that, only a `SYMPTOM`, `READ` or `SKIP` of that name changes an answer. A covered symptom's `NO` is accepted only while the power is confirmed on.
-- From his first repair on, a test is covered exactly if it has stood bad, in the evidence or as a check.
-- Once he has listed his tools, he's asked for the isolated tests, the symptoms and then the other tests, each until he has answered or passed over it, and a test only if he has its tools. The last two kinds are asked for only with the power confirmed on. The verdict comes when none is left, at once on a bad reading, or in place of the other tests after a `YES`.
-- It's `WORKING` exactly when every covered symptom's answer is `NO`, there's at least one, and every covered test's answer is good. It's `NOTWORKING` exactly when one of their answers is bad. A test that no `check` row names is never covered, whatever it reads.
-- Only tested: the order within each kind, the verdict's lines, that a symptom and a test never share a name, and which tests a call from before there were trials covers.
-
-**Taking a line back.**
-- `UNDO` leaves the whole call, apart from the confirmation of the power, exactly as it was before the latest accepted command other than `NEXT` or `ODDS`. There's then nothing to take back until another is accepted, and an `UNDO` with nothing to take back is refused and changes nothing.
-- Its reply is the step from there, with `UNDONE` and that line last. What's proved above of steps and verdicts holds of it too.
-- It leaves the power unconfirmed, or as it was confirmed before that line, and off only if it was still confirmed off. It brings back no confirmation from before `RESUME` or `ENERGIZE`, but can bring back a `POWER ON` from before `ISOLATE`.
-- Only tested: that a confirmation does come back when it should, the spelling of the repeated line, and that each line is saved for `UNDO` before it's answered.
-
-**Expiry.**
-- Making room for a new call removes only calls that have been left for over 30 days, with their tables, and leaves the rest as they were. While any such call is left, the search for them finds one.
-- Only tested: that this goes by the server's clock, and that they're all removed before a new call is opened, so that it gets their memory and their places.
-
-**Privacy.** Another call's existence and contents make no difference to what `RESUME` finds for a code, or to whether a connection still has its call. The replies that a stranger gets, and that codes are random, are only tested. `ERR full` does tell that many calls are open.
-
-The proofs about saved calls assume that Stet's store works as it says. That an earlier connection can't get a call back is also checked at every save.
-
-The rest is only tested:
-- The arithmetic of the odds and ratings, against hand calculations, and against a plain version on generated tables.
-- A trial's steps and verdicts, in full, against a plain version on wandering calls.
-- `UNDO`'s whole reply, against `NEXT`'s on wandering calls.
-- Reading tables, commands and numbers, and the replies' other details and wording.
-- The thresholds and limits in NOTES.md, each on both sides of its edge.
-- That all that was answered survives a crash.
-- The built server, which test/largest.py runs with the largest table, with the most readings and suspects, with the largest trial and `UNDO`, with 50 calls at once, and with its memory full. test/expired.stet runs it with 64 MB and 128 MB, full of calls that have expired.
+- **The arithmetic.** Tests check the odds, how much a test would tell, which readings support a cause, whether a suspect fits better than an unlisted fault, and the time that work uses up.
+- **Reading your lines.** Tests check how tables, commands and numbers are read, that a valid reading is accepted, and that a garbled line cancels a confirmation.
+- **Getting on with the job.** Tests check that `POWER OFF` and `POWER ON` do confirm the power, that a verdict has its advice or its `ISOLATE` line, that `UNDO` brings a confirmation back when it should, that a bad check gets `NOTFIXED`, and that a check's result stands until you change it.
+- **The replies.** Tests check their wording and details, the order of equal tests and of a trial's items of one kind, and the limits on sizes and times.
+- **Connections and the disk.** Tests check that a call carries on after a crash or `RESUME` with all that was answered, that `TABLE` or `RESUME` drops a connection's last call, and what happens when connections race. They also check that codes are random, what a stranger is told, that expired calls make room in time, and which tests are covered in a call from before there were trials.
