@@ -233,8 +233,8 @@ fn Dialogue.prompt(edit self) -> Reply {
   prove is_worded_as(step, reply, @call) by { cases step }
   proof reply_rules.headline_tells_the_step(step, reply, @call)
   prove reply_rules.is_sound_diagnosis(reply, @known, @call) by { cases step }
-  prove repair_rules.hold_for_reply(reply, @call, is_step: true) by { cases step }
-  prove trial_rules.hold_for_reply(reply, @known, @call) by { cases step }
+  prove repair_rules.hold_for_reply(reply, @call, is_step: true)
+  prove trial_rules.hold_for_reply(reply, @known, @call)
   prove (reply.switch is some(:on)) == reply.says("ENERGIZE") by { cases step }
   prove step is :conclude | :judge_repair(_, _) or report.gives_no_orders(reply.details) by {
     cases step
