@@ -44,7 +44,7 @@ pub fn Dialogue.new(
 }
 
 pub fn Dialogue.respond(edit self, command: Command, line: Str) -> Reply {
-  // Each file in rules/ has all that's claimed of its subject.
+  // Each file in rules/ gathers the claims on one subject, for commands, UNDO and their replies.
   spec reply = if succeeds { some(result) } else { none }
   claim power_rules.hold_for_command(old self, command, reply, self)
   claim evidence_rules.hold_for_command(@known, old @call, command, succeeds, @call)

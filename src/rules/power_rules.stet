@@ -1,5 +1,5 @@
-// What a dialogue claims about the power. Which work needs it on or off is claimed of the steps
-// themselves, in planner.next_step.
+// What a dialogue's commands, UNDO and replies claim about the power. Dialogue.new claims that it
+// starts unconfirmed, and planner.next_step claims which steps need it on or off.
 import ../call { Call }
 import ../dialogue { Dialogue }
 import ../fault_table { FaultTable }
